@@ -1,0 +1,165 @@
+// Tidies addresses, so that two spellings of one place compare equal. Where tidying could make two
+// places look alike, the difference is kept: a missed link is better than a wrong one.
+import text_search
+import unicode
+
+// A tidied address. `unit` is empty if none was given.
+pub data Place { postcode: Text, street: Text, unit: Text }
+
+pub fn Place.building(self) -> Place { Place { ..self, unit: "" } }
+
+const abbreviations: Map<Text, Text> = Map.of_pairs([
+  ("alley", "aly"),
+  ("avenue", "ave"),
+  ("av", "ave"),
+  ("boulevard", "blvd"),
+  ("building", "bldg"),
+  ("circle", "cir"),
+  ("close", "cl"),
+  ("court", "ct"),
+  ("crescent", "cres"),
+  ("drive", "dr"),
+  ("gardens", "gdns"),
+  ("heights", "hts"),
+  ("highway", "hwy"),
+  ("lane", "ln"),
+  ("mount", "mt"),
+  ("parkway", "pkwy"),
+  ("place", "pl"),
+  ("road", "rd"),
+  ("route", "rte"),
+  ("saint", "st"),
+  ("square", "sq"),
+  ("street", "st"),
+  ("terrace", "ter"),
+  ("trail", "trl"),
+  ("north", "n"),
+  ("south", "s"),
+  ("east", "e"),
+  ("west", "w"),
+  ("northeast", "ne"),
+  ("northwest", "nw"),
+  ("southeast", "se"),
+  ("southwest", "sw"),
+  ("first", "1st"),
+  ("second", "2nd"),
+  ("third", "3rd"),
+  ("fourth", "4th"),
+  ("fifth", "5th"),
+  ("sixth", "6th"),
+  ("seventh", "7th"),
+  ("eighth", "8th"),
+  ("ninth", "9th"),
+  ("tenth", "10th"),
+])
+
+// The unit may be in the address, in `unit` or in both. If they differ, both are kept.
+pub fn tidy(address: Str, unit: Str, postcode: Str) -> Place {
+  (street_words, unit_words) = split_off_unit(address)
+  inside = tidy_unit(unit_words)
+  beside = tidy_unit(words(unit))
+  Place {
+    postcode: tidy_postcode(postcode),
+    street: tidy_street(street_words),
+    unit: if inside == beside { inside } else { join_unit([inside, beside]) },
+  }
+}
+
+fn tidy_street(street_words: [Text]) -> Text {
+  var street = List<Text>()
+  for word in street_words {
+    short = abbreviations.get(word) else word
+    if short is "e" | "w" and edit street.last() is some(last) and last is "n" | "s" {
+      last.add(short)  // N.W. is NW.
+    } else {
+      street.push(short)
+    }
+  }
+
+  street.join(" ")
+}
+
+// Drops the last four digits of a ZIP+4, and the leading zeros that a spreadsheet would lose.
+pub fn tidy_postcode(postcode: Str) -> Text {
+  code = words(postcode).join("").replace("-", "")
+  if not code.bytes.all(byte => byte.is_digit()) { return code }
+  zip = if code.size == 9 { code.first_bytes(5) } else { code[..] }
+  unicode.split_prefix_where(zip, c => c == '0').1
+}
+
+// Returns the words in lower case, without accents or the punctuation that means nothing.
+fn words(text: Str) -> List<Text> {
+  chars = " {text_search.fold(text)} ".char_list()
+  var spaced = ""
+  for at in 1..chars.size - 1 {
+    spaced.add(tidy_char(chars[at - 1], chars[at], chars[at + 1]))
+  }
+
+  unicode.words(spaced).map(word => "{word}")
+}
+
+// 4-B is 4B, but 1-12 isn't 112, 1.2 isn't 12, and the basement's -1 isn't 1.
+fn tidy_char(before: Char, char: Char, after: Char) -> Text {
+  match char {
+    '#' => " # "
+    ',' | '(' | ')' | ':' => " "
+    '\'' | '’' => ""
+    '.' if before.is_digit() and after.is_digit() => "."
+    '.' => " "
+    '-' | '–' if after.is_digit() and not unicode.is_letter(before) => "-"
+    '-' | '–' if before.is_digit() or after.is_digit() => ""
+    '-' | '–' => " "
+    else => "{char}"
+  }
+}
+
+// Returns the words of the street, and those of the unit, which runs from its marker to a comma.
+fn split_off_unit(address: Str) -> (List<Text>, List<Text>) {
+  var street = List<Text>(), unit = List<Text>()
+  for phrase in address.split(',') {
+    found = words(phrase)
+    start = find_unit(found) else found.size
+    street.extend(found[..start])
+    unit.extend(found[start..])
+  }
+
+  // In "Flat 2 10 High Street", no comma ends the unit.
+  if street.is_empty() and unit.find_where(word => not is_unit_marker(word)) is some(number) {
+    street = unit.split_off(number + 1)
+  }
+
+  (street, unit)
+}
+
+fn find_unit(phrase: [Text]) -> Size? {
+  for at, word in phrase {
+    // "Flat" is also in the names of streets, such as Flat Rock Road.
+    is_name = word == "flat" and phrase.get(at + 1) is some(next) and not is_unit_number(next)
+    if is_unit_marker(word) and not is_name { return at }
+  }
+
+  none
+}
+
+fn is_unit_marker(word: Str) -> Bool {
+  word is "#" | "apartment" | "apt" | "flat" | "ste" | "suite" | "unit"
+}
+
+fn is_unit_number(word: Str) -> Bool { word.size == 1 or word.bytes.any(byte => byte.is_digit()) }
+
+fn tidy_unit(unit_words: [Text]) -> Text {
+  unit = join_unit(unit_words.filter(word => not is_unit_marker(word) and word != "no"))
+  if unit is "n/a" | "na" | "none" | "null" | "tba" | "tbd" | "unknown" | "?" { "" } else { unit }
+}
+
+// "4 B" is 4b, but "1 12" is 1-12.
+fn join_unit(pieces: [Text]) -> Text {
+  var unit = ""
+  for piece in pieces {
+    first = piece.bytes.first() else continue
+    if unit.bytes.last() is some(last) and last.is_digit() == first.is_digit() { unit.push('-') }
+    unit.add(piece)
+  }
+
+  unit
+}
