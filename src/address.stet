@@ -65,6 +65,11 @@ pub fn tidy(address: Str, unit: Str, postcode: Str) -> Place {
   }
 }
 
+// Returns a unit as it's shown after a street: "4B" is "#4B", and "Apt 4B" stays as it is.
+pub fn label_unit(unit: Str) -> Text {
+  if words(unit).any(word => is_unit_marker(word)) { unit } else { "#{unit}" }
+}
+
 fn tidy_street(street_words: [Text]) -> Text {
   var street = List<Text>()
   for word in street_words {

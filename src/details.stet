@@ -1,7 +1,8 @@
 // A home's physical details, and whether two descriptions can be of the same home.
+import ./amount { Amount }
 
-pub type Rooms = Decimal(2) where it >= 0
-pub type Area = Decimal(2) where it > 0
+pub type Rooms = Amount where it >= 0
+pub type Area = Amount where it > 0
 pub type Kind = house | apartment
 
 // Each is none if the listing doesn't say.

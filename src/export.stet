@@ -1,0 +1,159 @@
+// Reads a day's export, which is a CSV file with a row for each listing.
+import csv
+import unicode
+import ./address { Place }
+import ./amount { Amount }
+import ./details { Area, Details, Kind, Rooms }
+import ./standing { Price, Standing }
+
+// `address` is for people to read, and `place` is for matching.
+pub data Row {
+  id: Text,
+  agent: Text,
+  address: Text,
+  place: Place,
+  details: Details,
+  standing: Standing,
+}
+
+// Everything that's wrong with an export. One bad row refuses it all, since a row that was skipped
+// would look like a withdrawal.
+pub data Invalid { problems: List<Text> }
+
+table Column | is_required: Bool | other_names: Str {
+  listing_id | true              | "id, listing, mls, mls id, mls number, reference"
+  address    | true              | "street address"
+  unit       | false             | "unit number, unit no, apt, apt number, apt no, apartment, flat, suite"
+  postcode   | true              | "postal code, zip, zip code"
+  status     | true              | "standard status"
+  price      | true              | "list price, asking price"
+  agent      | false             | "listing agent"
+  type       | false             | "property type"
+  beds       | false             | "bedrooms"
+  baths      | false             | "bathrooms"
+  sqft       | false             | "square feet, sqm, floor area, living area"
+}
+
+type BadRow { problem: Text }
+
+// Returns the rows in the order of their ids, so that the export's own order decides nothing.
+pub fn parse(text: Str) -> List<Row> {
+  var rows = Map<(Text, Place), Row>(), problems = List<Text>()
+  {
+    var reader = open(text)
+    while reader.next() {
+      if reader.row.all(cell => cell.is_blank()) { continue }
+      add_row(edit rows, parse_row(reader)) catch bad {
+        problems.push("line {reader.line}: {bad.problem}")
+      }
+    }
+  } catch csv.ParseError(e) {
+    problems.push("{e}")
+  }
+
+  if not problems.is_empty() { fail Invalid { problems } }
+  rows.values().sorted_by(row => (row.id[..], row.address[..]))
+}
+
+fn open(text: Str) -> csv.Reader {
+  var reader = csv.named_reader(text, csv.guess_separator(text))
+  reader.rename_columns(heading => column_named(heading)?.name else heading)
+  missing = Column.all.filter(column => column.is_required and not reader.names.has(column.name))
+  if not missing.is_empty() {
+    fail Invalid { problems: missing.map(column => "there's no {column.name} column") }
+  }
+
+  reader
+}
+
+fn column_named(heading: Str) -> Column? {
+  wanted = keyword(heading)
+  Column.all.first_where(column => {
+    keyword(column.name) == wanted
+      or column.other_names.split(',').any(name => keyword(name) == wanted)
+  })
+}
+
+// "For Sale", "for_sale" and "FOR-SALE" are all "forsale".
+fn keyword(text: Str) -> Text {
+  unicode.split_where(text.lower_ascii(), char => char is not 'a'..='z' | '0'..='9').join("")
+}
+
+fn add_row(edit rows: Map<(Text, Place), Row>, row: Row) {
+  if rows.get_or_insert((row.id, row.place), row) != row {
+    fail BadRow { problem: "listing {row.id} differs from an earlier row of the same listing" }
+  }
+}
+
+fn parse_row(reader: csv.Reader) -> Row {
+  id = filled_cell(reader, :listing_id)
+  street = filled_cell(reader, :address)
+  unit = cell(reader, :unit)
+  postcode = filled_cell(reader, :postcode)
+  place = address.tidy(street, unit, postcode)
+  is_unit_separate = not unit.is_empty() and place != address.tidy(street, "", postcode)
+  Row {
+    id,
+    agent: cell(reader, :agent),
+    address: if is_unit_separate {
+      "{street} {address.label_unit(unit)}, {postcode}"
+    } else {
+      "{street}, {postcode}"
+    },
+    place,
+    details: Details {
+      kind: kind_named(keyword(cell(reader, :type))),
+      beds: number(reader, :beds),
+      baths: number(reader, :baths),
+      area: positive_number(reader, :sqft),
+    },
+    standing: parse_standing(reader),
+  }
+}
+
+table kind_named(name: Str) -> Kind? {
+  "house" or "singlefamily" or "singlefamilyresidence" or "bungalow" => :house
+  "detached" or "semidetached" or "terraced" => :house
+  "apartment" or "apt" or "flat" or "condo" or "condominium" => :apartment
+  "coop" or "studio" or "maisonette" or "penthouse" => :apartment
+  else                                       => none
+}
+
+fn parse_standing(reader: csv.Reader) -> Standing {
+  status = filled_cell(reader, :status)
+  match keyword(status) {
+    "active" | "forsale" | "available" | "new" | "backonmarket" => {
+      price = positive_number(reader, :price)
+        else fail BadRow { problem: "a listing that's for sale needs a price" }
+      :for_sale(price)
+    }
+    "pending" | "contingent" | "undercontract" | "activeundercontract" => :under_contract
+    "underoffer" | "saleagreed" | "soldstc" => :under_contract
+    "sold" | "closed" => :sold(positive_number(reader, :price))
+    "withdrawn" | "expired" | "canceled" | "cancelled" => :withdrawn
+    "offmarket" | "hold" | "comingsoon" => :withdrawn
+    else => fail BadRow { problem: "\"{status}\" isn't a status, such as active, pending or sold" }
+  }
+}
+
+// A column that the export doesn't have is blank in every row.
+fn cell(reader: csv.Reader, column: Column) -> Str { unicode.trim(reader.get(column.name) else "") }
+
+fn filled_cell(reader: csv.Reader, column: Column) -> Str {
+  text = cell(reader, column)
+  if text.is_empty() { fail BadRow { problem: "{column.name} is blank" } }
+  text
+}
+
+fn number(reader: csv.Reader, column: Column) -> Amount? {
+  text = cell(reader, column)
+  if text.is_empty() { return none }
+  amount.parse(text)
+    else fail BadRow { problem: "{column.name} \"{text}\" isn't a number like 1,250.50" }
+}
+
+// Exports write 0 for a price or an area that they don't know.
+fn positive_number(reader: csv.Reader, column: Column) -> Amount? {
+  value = try number(reader, column)
+  if value > 0 { value } else { none }
+}

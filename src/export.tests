@@ -1,0 +1,64 @@
+const header = "id,address,postcode,status,price\n"
+
+fn problems_of(text: Str) -> List<Text> {
+  _ = parse(text) catch invalid { return invalid.problems }
+  []
+}
+
+test "columns are found by their usual names, and others are ignored" {
+  text = "\u{feff}MLS #,Street Address,Apt,ZIP,Status,List Price,Agent,Type,Bedrooms,Baths,Sq Ft,Pool\r\n"
+    + "A1, 10 High Street ,4B,62704,For Sale,\"$250,000\",Ann,Condo,2,1.5,\"1,020\",no\r\n"
+  expect parse(text) == [
+    Row {
+      id: "A1",
+      agent: "Ann",
+      address: "10 High Street #4B, 62704",
+      place: Place { postcode: "62704", street: "10 high st", unit: "4b" },
+      details: Details { kind: :apartment, beds: 2, baths: 1.5, area: 1020 },
+      standing: :for_sale(250_000),
+    },
+  ]
+}
+
+test "only a listing that's for sale needs a price" {
+  rows = parse(header + "1,a,1,Sold STC,\n2,a,1,closed,0\n3,a,1,sold,9\n4,a,1,Expired,\n")
+  expect rows.map(row => row.standing) == [:under_contract, :sold(none), :sold(9), :withdrawn]
+}
+
+expect parse(header).is_empty()
+expect parse("id;address;zip;status;price\nA;1 Oak St;1;active;1,000\n").size == 1
+
+test "repeated and blank rows are dropped, and the rest are sorted" {
+  rows = parse(header + "B,1 Oak St,1,active,5\n,,,,\nA,2 Oak St,1,active,5\nB,1 Oak St,1,active,5")
+  expect rows.map(row => row.id) == ["A", "B"]
+}
+
+test "every bad row is reported" {
+  rows = """
+    A,1 Oak St,1,active,5
+    A,1 Oak St,1,active,6
+    B,,1,active,5
+    C,3 Oak St,1,haunted,5
+    D,4 Oak St,1,active,0
+    E,5 Oak St,1,active,450.000
+    """
+  expect problems_of(header + rows) == [
+    "line 3: listing A differs from an earlier row of the same listing",
+    "line 4: address is blank",
+    "line 5: \"haunted\" isn't a status, such as active, pending or sold",
+    "line 6: a listing that's for sale needs a price",
+    "line 7: price \"450.000\" isn't a number like 1,250.50",
+  ]
+}
+
+expect problems_of("id,address,status,price\n") == ["there's no postcode column"]
+
+test "a file that's empty, cut off in a row or ambiguous is refused" {
+  expect parse(each("", header + "A,1 Oak", "zip,{header}")) fails Invalid { .. }
+}
+
+test "a damaged export is read or refused, and its row is never skipped" (at: u8, damage: Text) {
+  var row = "A,Flat 2 1 Oak St,62704,active,\"1,000.50\""
+  row.insert(Int(at) % row.size, damage)
+  expect not problems_of(header + row).is_empty() or not parse(header + row).is_empty()
+}

@@ -1,0 +1,12 @@
+// Where a listing or a home stands in its sale, and at what price.
+import ./amount { Amount }
+
+pub type Price = Amount where it > 0
+
+pub type Standing = for_sale(Price) | under_contract | sold(Price?) | withdrawn
+
+pub fn Standing.is_open(self) -> Bool { self is :for_sale(_) | :under_contract }
+
+pub fn Standing.asking_price(self) -> Price? {
+  if self is :for_sale(price) { price } else { none }
+}
