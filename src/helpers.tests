@@ -2,6 +2,7 @@
 import ./address
 import ./details { Details }
 import ./export { Row }
+import ./snapshot { Day, Snapshot }
 import ./standing { Standing }
 
 pub fn row(
@@ -11,4 +12,14 @@ pub fn row(
   details: Details = Details {},
 ) -> Row {
   Row { id, agent: "", address: at, place: address.tidy(at, "", "62704"), details, standing }
+}
+
+// Returns the history that these exports give one home. Each is a day and the home's rows.
+pub fn history_of(exports: List<(Day, List<Row>)>) -> List<Snapshot> {
+  var history = List<Snapshot>()
+  for (day, rows) in exports {
+    history.push((history.last() else Snapshot.unlisted(day)).next(day, rows, true))
+  }
+
+  history
 }
