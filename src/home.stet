@@ -1,0 +1,35 @@
+// A remembered property, with a snapshot for each day on which something about it changed.
+import ./address { Place }
+import ./count { is_in_order }
+import ./export { Row }
+import ./snapshot { Day, Snapshot }
+
+pub type Home {
+  pub readonly place: Place,
+  // As its first listing wrote it.
+  pub readonly address: Text,
+  pub readonly history: List<Snapshot>,
+}
+  // There's one snapshot for a day, however many agents list the home.
+  claim is_in_order(@history)
+
+pub fn Home.new(row: Row) -> Home { Home { place: row.place, address: row.address, history: [] } }
+
+pub fn Home.record(edit self, day: Day, rows: [Row], is_complete: Bool) {
+  // Nothing about another apartment, or another building, gets into this home's history.
+  proved require every row in rows { row.place == @place }
+  require if @history.last() is some(latest) { latest.day < day }
+
+  previous = @history.last() else Snapshot.unlisted(day)
+  next = previous.next(day, rows, is_complete)
+  if not next.says_the_same_as(previous) { @history.push(next) }
+}
+
+// Returns the history as it was after the export of `day`.
+pub fn Home.history_until(self, day: Day) -> [Snapshot] {
+  @history[..(@history.find_where(snapshot => snapshot.day > day) else @history.size)]
+}
+
+pub fn Home.has_listing(self, id: Str) -> Bool {
+  @history.last() is some(latest) and latest.has_listing(id)
+}

@@ -1,0 +1,81 @@
+// Decides which home each row of an export is about.
+import ./address { Place }
+import ./details { Details, Kind }
+import ./export { Row }
+import ./home { Home }
+
+// A home, and its rows in the export.
+pub type Link {
+  pub readonly home: Home,
+  pub readonly rows: List<Row> = [],
+  // What's known of the home, including from those rows.
+  details: Details,
+}
+  claim every row in @rows { row.place == @home.place }
+
+fn Link.new(take home: Home) -> Link {
+  details = home.history.last()?.details else Details {}
+  Link { home, details }
+}
+
+fn Link.add(edit self, row: Row) {
+  proved require row.place == @home.place
+
+  @details = row.details.filled_from(@details)
+  @rows.push(row)
+}
+
+// Returns a link for each remembered home, in their order, and then one for each new home.
+pub fn link(homes: [Home], rows: [Row]) -> List<Link> {
+  claim result.size >= homes.size and every at, home in homes { result[at].home == home }
+
+  divided = divided_buildings(homes.map(home => home.place) + rows.map(row => row.place))
+  var links = homes.map(home => Link(home))
+  var positions = Map<Place, List<Size>>()
+  for at, home in homes { positions.get_or_insert(home.place, []).push(at) }
+  for row in rows {
+    edit candidates = positions.get_or_insert(row.place, [])
+    if find_home(links, candidates, row, divided.has(row.place)) is some(at) {
+      links[at].add(row)
+    } else if row.standing is not :withdrawn {
+      candidates.push(links.size)
+      links.push(Link { home: Home(row), rows: [row], details: row.details })
+    }
+  }
+
+  links
+}
+
+// Returns the buildings that are known to have units.
+fn divided_buildings(places: [Place]) -> Set<Place> {
+  Set.of(places.filter(place => not place.unit.is_empty()).map(place => place.building()))
+}
+
+fn find_home(links: [Link], candidates: [Size], row: Row, is_divided: Bool) -> Size? {
+  claim if result is some(at) { at < links.size and links[at].home.place == row.place }
+
+  var agreeing = List<Size>()
+  for at in candidates {
+    if links[at].home.place != row.place { panic("homes are indexed by their places") }
+    if links[at].home.has_listing(row.id) { return at }
+    if links[at].could_be(row, is_divided) { agreeing.push(at) }
+  }
+
+  // A row that fits several homes equally well isn't given to any of them.
+  if agreeing.size > 1 { agreeing.retain(at => links[at].details == row.details) }
+  if agreeing is [only] { only } else { none }
+}
+
+fn Link.could_be(self, row: Row, is_divided: Bool) -> Bool {
+  is_unit_unknown =
+    row.place.unit.is_empty() and may_be_apartment(@details.kind, row.details.kind, is_divided)
+  not is_unit_unknown and @details.agrees_with(row.details)
+}
+
+// A building's apartments are often identical, so without a unit their details prove nothing.
+table may_be_apartment(remembered: Kind?, listed: Kind?, is_divided: Bool) -> Bool {
+  some(:apartment) | _                | _    => true
+  _                | some(:apartment) | _    => true
+  none             | none             | true => true
+  _                | _                | _    => false
+}

@@ -1,0 +1,80 @@
+import ./helpers { row }
+
+fn listing(id: Str, at: Str = "12 Oak St", details: Details = Details {}) -> Row {
+  row(id, :for_sale(500), at, details)
+}
+
+// Imports each export, and returns the ids that each home has had.
+fn groups(exports: List<List<Row>>) -> List<Text> {
+  var homes = List<Home>()
+  for day, rows in exports {
+    homes = link(homes, rows).map(linked => {
+      var home = linked.home
+      home.record(day, linked.rows, true)
+      home
+    })
+  }
+
+  homes.map(home => home.history[home.history.size - 1].listings.map(each => each.id).join(" "))
+}
+
+// Tries the rows in one export, and in one each.
+fn together_or_apart(rows: List<Row>) -> List<Text> {
+  groups(if each(true, false) { [rows] } else { rows.map(only => [only]) })
+}
+
+const small = Details { beds: 1, area: 600 }
+const large = Details { beds: 3, area: 1500 }
+
+test "a new id at the same tidied address is the same home" {
+  expect together_or_apart([
+    listing("A", "12 Oak Street", large),
+    listing("B", "12 OAK ST.", large),
+  ]) == ["A B"]
+}
+
+test "identical apartments in one building stay apart, even under one id" {
+  rows = ["1 Elm St #1", "1 Elm St #2", "1 Elm St"].map(at => listing("A", at, small))
+  expect together_or_apart(rows) == ["A", "A", "A"]
+}
+
+test "different details at one address are different homes" {
+  rows = [listing("A", details: small), listing("B", details: large), listing("C", details: small)]
+  expect together_or_apart(rows) == ["A C", "B"]
+}
+
+test "a listing that corrects its details keeps its home" {
+  expect groups([
+    [listing("A", details: small)],
+    [listing("A", details: large)],
+    [listing("B", details: large)],
+  ]) == ["A B"]
+}
+
+test "an apartment with no unit is followed by its id alone" {
+  flat = Details { ..small, kind: :apartment }
+  expect together_or_apart([listing("A", details: flat), listing("B", details: small)])
+    == ["A", "B"]
+  expect together_or_apart([listing("A", details: small), listing("B", details: flat)])
+    == ["A", "B"]
+  expect together_or_apart([listing("U", "12 Oak St #9"), listing("A"), listing("B")])
+    == ["U", "A", "B"]
+  expect groups([[listing("A", details: flat)], [], [listing("A", details: flat)]]) == ["A"]
+}
+
+test "a house with an annex is still recognized" {
+  house = listing("A", details: Details { kind: :house })
+  expect together_or_apart([listing("U", "12 Oak St #9"), house, listing("B")]) == ["U", "A B"]
+}
+
+test "a row that fits two homes goes to the exact one, or to neither" {
+  both = [
+    listing("A", details: Details { area: 1000 }),
+    listing("B", details: Details { area: 1200 }),
+  ]
+  between = Details { area: 1100 }
+  expect groups([both, [listing("C", details: between)], [listing("D", details: between)]])
+    == ["A", "B", "C D"]
+}
+
+expect groups([[row("A", :withdrawn)]]).is_empty()
