@@ -3,6 +3,7 @@ import ./address { Place }
 import ./details { Details, Kind }
 import ./export { Row }
 import ./home { Home }
+import ./snapshot { Day }
 
 // A home, and its rows in the export.
 pub type Link {
@@ -25,14 +26,25 @@ fn Link.add(edit self, row: Row) {
   @rows.push(row)
 }
 
+// Returns the home, with the day's rows added to its history.
+pub fn Link.record(take self, day: Day, is_complete: Bool) -> Home {
+  Link { home, rows, .. } = take self
+  var updated = home
+  updated.record(day, rows, is_complete)
+  updated
+}
+
 // Returns a link for each remembered home, in their order, and then one for each new home.
-pub fn link(homes: [Home], rows: [Row]) -> List<Link> {
-  claim result.size >= homes.size and every at, home in homes { result[at].home == home }
+pub fn link(take homes: List<Home>, rows: [Row]) -> List<Link> {
+  claim result.size >= (old homes).size and every at, home in old homes { result[at].home == home }
 
   divided = divided_buildings(homes.map(home => home.place) + rows.map(row => row.place))
-  var links = homes.map(home => Link(home))
-  var positions = Map<Place, List<Size>>()
-  for at, home in homes { positions.get_or_insert(home.place, []).push(at) }
+  var links = List<Link>(), positions = Map<Place, List<Size>>()
+  for home in take homes {
+    positions.get_or_insert(home.place, []).push(links.size)
+    links.push(Link(home))
+  }
+
   for row in rows {
     edit candidates = positions.get_or_insert(row.place, [])
     if find_home(links, candidates, row, divided.has(row.place)) is some(at) {

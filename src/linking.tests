@@ -8,11 +8,7 @@ fn listing(id: Str, at: Str = "12 Oak St", details: Details = Details {}) -> Row
 fn groups(exports: List<List<Row>>) -> List<Text> {
   var homes = List<Home>()
   for day, rows in exports {
-    homes = link(homes, rows).map(linked => {
-      var home = linked.home
-      home.record(day, linked.rows, true)
-      home
-    })
+    homes = link(homes, rows).map(linked => linked.record(day, true))
   }
 
   homes.map(home => home.history[home.history.size - 1].listings.map(each => each.id).join(" "))

@@ -68,8 +68,9 @@ fn Listing.next(self, day: Day, listed: [Row], is_complete: Bool) -> Listing {
     return if is_withdrawn { Listing { ..self, standing: :withdrawn } } else { self }
   }
 
-  // A leftover counts again once its agent puts it back on sale or changes its price.
-  is_revived = row.standing is :for_sale(_) and row.standing != @standing
+  // A leftover counts again once its agent does anything but catch up with the sale.
+  is_revived = (row.standing is :for_sale(_) and row.standing != @standing)
+    or (row.standing is :under_contract and @standing is :sold(_))
   Listing {
     id: @id,
     agent: row.agent,

@@ -44,6 +44,11 @@ test "a leftover listing that changes its price is for sale after all" {
   expect standings([[a(), b()], [a(:sold(480)), b()], [b(:for_sale(470))]])[2] == :for_sale(470)
 }
 
+test "a leftover listing that goes from sold back under contract is news" {
+  expect standings([[a(), b()], [a(:sold(480)), b(:sold(480))], [b(:under_contract)]])[2]
+    == :under_contract
+}
+
 test "an old sale that stays in the export doesn't sell the home again" {
   expect standings([[a()], [a(:sold(480))], [a(:sold(480)), b()], [a(:sold(480))]])
     == [:for_sale(500), :sold(480), :for_sale(490), :withdrawn]

@@ -1,0 +1,41 @@
+// Everything that's remembered, and the ways in which it may change.
+import ./count { Gap }
+import ./coverage { Coverage }
+import ./export { Row }
+import ./home { Home }
+import ./linking
+import ./snapshot { Day }
+
+pub data Import { day: Day, coverage: Coverage, is_complete: Bool }
+
+pub type Market {
+  pub gap: Gap = 90,
+  pub readonly homes: List<Home> = [],
+  pub readonly imports: List<Import> = [],
+}
+
+pub data OutOfOrder { latest: Day }
+
+pub fn Market.new() -> Market { Market {} }
+
+// `is_vouched_for` is the user's word that the export is complete, however short it looks.
+pub fn Market.add_export(edit self, day: Day, rows: [Row], is_vouched_for: Bool = false) -> Import {
+  claim fails == ((old @imports).last() is some(latest) and day <= latest.day)
+  claim if fails { identical(self, old self) }
+  claim if succeeds {
+    result.is_complete == (is_vouched_for or not result.coverage.is_short())
+  }
+
+  if @imports.last() is some(latest) and day <= latest.day {
+    fail OutOfOrder { latest: latest.day }
+  }
+
+  links = linking.link(replace(edit @homes, []), rows)
+  coverage = Coverage(links, rows.size)
+  is_complete = is_vouched_for or not coverage.is_short()
+  for link in take links { @homes.push(link.record(day, is_complete)) }
+
+  imported = Import { day, coverage, is_complete }
+  @imports.push(imported)
+  imported
+}

@@ -1,0 +1,117 @@
+import ./count
+import ./helpers { row }
+import ./standing { Standing }
+
+fn houses(
+  from: Int,
+  until: Int,
+  prefix: Str = "A",
+  standing: Standing = :for_sale(500),
+) -> List<Row> {
+  List.filled_by(until - from, at => row("{prefix}{from + at}", standing, "{from + at} Oak St"))
+}
+
+fn market_of(rows: [Row]) -> Market {
+  var market = Market()
+  _ = market.add_export(1, rows)
+  market
+}
+
+fn Market.withdrawn(self) -> Int {
+  @homes.count(home => home.history.last()?.standing == :withdrawn)
+}
+
+fn withdrawn_by(first: [Row], second: [Row]) -> Int {
+  var market = market_of(first)
+  _ = market.add_export(2, second)
+  market.withdrawn()
+}
+
+test "an export may leave out a fifth of the listings, but no more" {
+  expect withdrawn_by(houses(0, 100), houses(0, 80)) == 20
+  expect withdrawn_by(houses(0, 100), houses(0, 79)) == 0
+}
+
+test "a small agency may lose one listing, but not to an empty export" {
+  expect withdrawn_by(houses(0, 2), houses(0, 1)) == 1
+  expect withdrawn_by(houses(0, 1), []) == 0
+}
+
+test "other rows don't make up for the missing ones" {
+  padding = houses(100, 200, standing: each(Standing.sold(none), Standing.for_sale(1)))
+  expect withdrawn_by(houses(0, 10), houses(0, 5) + padding) == 0
+}
+
+test "listings that are renumbered or marked withdrawn aren't missing" {
+  expect withdrawn_by(houses(0, 10), houses(0, 9, "B")) == 1
+  expect withdrawn_by(houses(0, 10), houses(0, 9, standing: :withdrawn)) == 10
+}
+
+test "a short export is trusted only when the user vouches for it, however often it comes" {
+  var market = market_of(houses(0, 10))
+  short = houses(0, 4) + houses(4, 5, standing: :withdrawn)
+  for day in 2..9 { expect not market.add_export(day, short).is_complete }
+  expect market.withdrawn() == 0
+  expect market.add_export(9, short, is_vouched_for: true).is_complete
+  expect market.withdrawn() == 6
+}
+
+test "days have to come in order" {
+  var market = market_of(houses(0, 1))
+  expect market.add_export(each(0, 1), []) fails OutOfOrder { latest: 1 }
+}
+
+type Days = Int where 1 <= it <= 5
+type Situation = with_ann | with_bo | with_both | under_contract | sold | unlisted
+data Export { days: Days, first: Situation, second: Situation, has_new_ids: Bool }
+
+fn rows_for(unit: Int, situation: Situation, series: Int) -> List<Row> {
+  ann = row("A{series}", :for_sale(500), "1 Elm Street Apt {unit}")
+  bo = row("B{series}", :for_sale(490), "Flat {unit}, 1 ELM ST.")
+  match situation {
+    :with_ann => [ann]
+    :with_bo => [bo]
+    :with_both => [ann, bo]
+    :under_contract => [Row { ..ann, standing: :under_contract }]
+    :sold => [Row { ..ann, standing: :sold(none) }, Row { ..bo, standing: :sold(none) }]
+    :unlisted => []
+  }
+}
+
+// Counts as a person would, by looking at what's really happening to the home every day.
+data Watcher { days: Int = 0, days_away: Int = 0, is_sold: Bool = false }
+
+fn Watcher.see(edit self, situation: Situation, gap: Int) {
+  if situation is :unlisted {
+    if not @is_sold { @days_away += 1 }
+    return
+  }
+
+  if @days_away > gap or (@is_sold and situation is not :sold) { @days = 0 }
+  @days_away = 0
+  @is_sold = situation is :sold
+  if situation is :with_ann | :with_bo | :with_both { @days += 1 }
+}
+
+test "two apartments are counted as by someone who watched them" (
+  exports: List<Export>,
+  gap: Days,
+) {
+  var market = Market(), watchers = [Watcher {}, Watcher {}], day = 0, series = 0
+  for export in exports {
+    if export.has_new_ids { series += 1 }
+    rows = rows_for(0, export.first, series) + rows_for(1, export.second, series)
+    _ = market.add_export(day, rows, is_vouched_for: true)
+    for _ in 0..export.days {
+      watchers[0].see(export.first, gap)
+      watchers[1].see(export.second, gap)
+      for unit, watcher in watchers {
+        found = market.homes.filter(home => home.place.unit == "{unit}")
+        expect found.size <= 1
+        expect found.sum(home => count.days_for_sale(home.history, gap, day)) == watcher.days
+      }
+
+      day += 1
+    }
+  }
+}
