@@ -2,7 +2,7 @@
 import ./address { Place }
 import ./count { is_in_order }
 import ./export { Row }
-import ./snapshot { Day, Snapshot }
+import ./snapshot { Day, Snapshot, withdraws_nothing }
 
 pub type Home {
   pub readonly place: Place,
@@ -15,10 +15,23 @@ pub type Home {
 
 pub fn Home.new(row: Row) -> Home { Home { place: row.place, address: row.address, history: [] } }
 
+// What any import owes a home: its place and its past are kept, and only a complete export
+// withdraws.
+pub spec fn follows_from(before: Home, after: Home, is_complete: Bool) -> Bool {
+  known = before.history.size
+  after.place == before.place
+    and after.history.size >= known
+    and after.history[..known] == before.history
+    and (is_complete
+      or known == 0
+      or withdraws_nothing(before.history[known - 1], after.history[after.history.size - 1]))
+}
+
 pub fn Home.record(edit self, day: Day, rows: [Row], is_complete: Bool) {
   // Nothing about another apartment, or another building, gets into this home's history.
   proved require every row in rows { row.place == @place }
   require if @history.last() is some(latest) { latest.day < day }
+  claim follows_from(old self, self, is_complete)
 
   previous = @history.last() else Snapshot.unlisted(day)
   next = previous.next(day, rows, is_complete)

@@ -2,7 +2,7 @@
 import ./address { Place }
 import ./details { Details, Kind }
 import ./export { Row }
-import ./home { Home }
+import ./home { Home, follows_from }
 import ./snapshot { Day }
 
 // A home, and its rows in the export.
@@ -28,6 +28,8 @@ fn Link.add(edit self, row: Row) {
 
 // Returns the home, with the day's rows added to its history.
 pub fn Link.record(take self, day: Day, is_complete: Bool) -> Home {
+  claim follows_from(old @home, result, is_complete)
+
   Link { home, rows, .. } = take self
   var updated = home
   updated.record(day, rows, is_complete)

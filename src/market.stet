@@ -2,7 +2,7 @@
 import ./count { Gap }
 import ./coverage { Coverage }
 import ./export { Row }
-import ./home { Home }
+import ./home { Home, follows_from }
 import ./linking
 import ./snapshot { Day }
 
@@ -24,6 +24,11 @@ pub fn Market.add_export(edit self, day: Day, rows: [Row], is_vouched_for: Bool 
   claim if fails { identical(self, old self) }
   claim if succeeds {
     result.is_complete == (is_vouched_for or not result.coverage.is_short())
+  }
+
+  claim if succeeds {
+    @homes.size >= (old @homes).size
+      and every at, home in old @homes { follows_from(home, @homes[at], result.is_complete) }
   }
 
   if @imports.last() is some(latest) and day <= latest.day {

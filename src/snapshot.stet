@@ -25,6 +25,16 @@ pub type Snapshot {
   pub readonly listings: List<Listing>,
   pub readonly standing: Standing,
 }
+  claim if @standing.is_open() { @listings.any(listing => listing.is_live()) }
+
+// Neither the home nor any of its listings has become withdrawn, or been dropped.
+pub spec fn withdraws_nothing(before: Snapshot, after: Snapshot) -> Bool {
+  (after.standing is not :withdrawn or before.standing is :withdrawn)
+    and after.listings.size >= before.listings.size
+    and every at, listing in before.listings {
+      after.listings[at].standing is not :withdrawn or listing.standing is :withdrawn
+    }
+}
 
 // What's known of a home before its first listing.
 pub fn Snapshot.unlisted(day: Day) -> Snapshot {
@@ -33,6 +43,9 @@ pub fn Snapshot.unlisted(day: Day) -> Snapshot {
 
 // Returns the snapshot that follows this one, given the home's rows in the export of `day`.
 pub fn Snapshot.next(self, day: Day, rows: [Row], is_complete: Bool) -> Snapshot {
+  claim result.day == day
+  claim if not is_complete { withdraws_nothing(self, result) }
+
   listed = rows.filter(row => row.standing is not :withdrawn)
   sale = listed.first_where(row => row.standing is :sold(_) and @has_live_listing(row.id))
   var listings = @listings.map(listing => listing.next(day, listed, is_complete))
