@@ -6,9 +6,7 @@ import ./snapshot { Day, Snapshot }
 pub type Gap = Int where it >= 0
 
 pub spec fn is_in_order(history: [Snapshot]) -> Bool {
-  every later in 0..history.size {
-    every at in 0..later { history[at].day < history[later].day }
-  }
+  every at in 1..history.size { history[at - 1].day < history[at].day }
 }
 
 // Whether the home had been on the market within `gap` days before `history[at]`.

@@ -1,4 +1,5 @@
 // A remembered property, with a snapshot for each day on which something about it changed.
+import bytes { Bytes }
 import ./address { Place }
 import ./count { is_in_order }
 import ./export { Row }
@@ -12,6 +13,8 @@ pub type Home {
 }
   // There's one snapshot for a day, however many agents list the home.
   claim is_in_order(@history)
+
+pub Home is Bytes
 
 pub fn Home.new(row: Row) -> Home { Home { place: row.place, address: row.address, history: [] } }
 

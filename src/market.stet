@@ -1,10 +1,12 @@
 // Everything that's remembered, and the ways in which it may change.
+import bytes { Bytes }
 import ./count { Gap }
 import ./coverage { Coverage }
 import ./export { Row }
 import ./home { Home, follows_from }
 import ./linking
 import ./snapshot { Day }
+import ./wording { date }
 
 pub data Import { day: Day, coverage: Coverage, is_complete: Bool }
 
@@ -14,7 +16,15 @@ pub type Market {
   pub readonly imports: List<Import> = [],
 }
 
+pub Market is Bytes { is_saved = true }
+
 pub data OutOfOrder { latest: Day }
+
+pub OutOfOrder is Shown {
+  fn text(self) -> Text {
+    "{date(@latest)} is already imported, so the next export has to be later"
+  }
+}
 
 pub fn Market.new() -> Market { Market {} }
 

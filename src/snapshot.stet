@@ -1,4 +1,5 @@
 // One home's listings on one day, and the single standing that they add up to.
+import bytes { Bytes }
 import time
 import ./details { Details }
 import ./export { Row }
@@ -26,6 +27,8 @@ pub type Snapshot {
   pub readonly standing: Standing,
 }
   claim if @standing.is_open() { @listings.any(listing => listing.is_live()) }
+
+pub Snapshot is Bytes
 
 // Neither the home nor any of its listings has become withdrawn, or been dropped.
 pub spec fn withdraws_nothing(before: Snapshot, after: Snapshot) -> Bool {

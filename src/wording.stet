@@ -1,0 +1,23 @@
+// How values are written in reports.
+import time { Date }
+import ./amount { Amount }
+import ./snapshot { Day, Listing, Snapshot }
+
+pub fn date(day: Day) -> Text { "{Date.from_day_number(day)}" }
+
+pub fn money(price: Amount) -> Text { price.text().with_commas().trim_suffix(".00") }
+
+pub fn money_or_dash(price: Amount?) -> Text { price.map(known => money(known)) else "-" }
+
+pub fn days(number: Int) -> Text { number.with_noun("day", "days") }
+
+pub fn live_listings(snapshot: Snapshot) -> Text {
+  snapshot.listings.filter(listing => listing.is_live()).map(listing => name(listing)).join(", ")
+}
+
+fn name(listing: Listing) -> Text {
+  if listing.agent.is_empty() { listing.id } else { "{listing.id} ({listing.agent})" }
+}
+
+expect money(1_450_000) == "1,450,000"
+expect money(999.5) == "999.50"
