@@ -1,8 +1,35 @@
 // What agents read after each export.
-import ./market { Import }
-import ./wording { date }
+import unicode
+import ./address { Place }
+import ./changes
+import ./market { Import, Market }
+import ./snapshot { Day, Snapshot }
+import ./summary { Summary }
+import ./wording { date, money_or_dash }
 
-pub fn render(imported: Import) -> Text { heading(imported) }
+// A home that the day's export changed, with its history up to that day.
+type Update { address: Str, place: Place, history: [Snapshot], summary: Summary }
+
+pub fn render(market: Market, imported: Import) -> Text {
+  updates = updates_on(market, imported.day)
+  heading(imported) + change_table(market, updates) + unlinked_homes(market, updates, imported.day)
+}
+
+// Puts the homes that have been for sale the longest first.
+fn updates_on(market: Market, day: Day) -> List<Update> {
+  var updates = List<Update>()
+  for home in market.homes {
+    history = home.history_until(day)
+    if history.last()?.day != day { continue }
+    summary = Summary(history, market.gap, day)
+    updates.push(Update { address: home.address, place: home.place, history, summary })
+  }
+
+  updates.sort_by_int(update => -update.summary.days)
+  updates
+}
+
+fn Update.listings(self) -> Text { wording.live_listings(@history[@history.size - 1]) }
 
 fn heading(imported: Import) -> Text {
   coverage = imported.coverage
@@ -13,4 +40,36 @@ fn heading(imported: Import) -> Text {
   }
 
   text
+}
+
+fn change_table(market: Market, updates: [Update]) -> Text {
+  var lines: List<List<Text>> = [["Address", "Change", "Days", "Asking", "At first", "Listings"]]
+  for update in updates {
+    found = changes.latest(update.history, market.gap)
+    if found.is_empty() { continue }
+    lines.push([
+      update.address,
+      found.map(change => change.describe()).join(", "),
+      "{update.summary.days}",
+      money_or_dash(update.summary.last_price),
+      money_or_dash(update.summary.first_price),
+      update.listings(),
+    ])
+  }
+
+  if lines.size == 1 { return "\nNo changes.\n" }
+  "\n" + unicode.format_table(lines, [:left, :left, :right, :right, :right])
+}
+
+// Linking errs toward keeping homes apart, so a person is shown where it did.
+fn unlinked_homes(market: Market, updates: [Update], day: Day) -> Text {
+  var homes_at = Map<Place, Int>()
+  for home in market.homes {
+    if not home.history_until(day).is_empty() { homes_at.increment(home.place) }
+  }
+
+  doubtful = updates.filter(update => update.history.size == 1 and homes_at.get(update.place) != 1)
+  if doubtful.is_empty() { return "" }
+  "\nKept apart from another home at the same address (other details, or no unit):\n"
+    + unicode.format_table(doubtful.map(update => ["  {update.address}", update.listings()]), [])
 }

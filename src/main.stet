@@ -1,11 +1,13 @@
 // The command line of tdom, True Days on Market.
 import cli
+import error
 import io
 import system
 import time { Date }
 import ./daily_report
 import ./export
 import ./home_report
+import ./market { Market }
 import ./storage
 
 // Follows homes through daily listing exports, to show their true days on the market.
@@ -16,6 +18,7 @@ data Options {
 
 type Command =
   | import(date: Date, export: cli.File, ImportOptions)  // add a day's export, and print its report
+  | report(date: Date?)  // print a day's report again (default: the latest)
   | homes(HomesOptions)  // list the homes on the market, with their true days and cuts
 
 data ImportOptions {
@@ -37,12 +40,19 @@ fn run(command: Command, path: Path) -> Text {
       rows = export.parse(io.read_text(file.path()))
       storage.change(path, (edit market) => {
         imported = market.add_export(date.day_number(), rows, options.complete)
-        daily_report.render(imported)
+        daily_report.render(market, imported)
       })
     }
+    :report(date) => report(storage.load(path), date)
     :homes(options) =>
       home_report.list(storage.load(path), home => options.all or home.standing.is_open())
   }
+}
+
+fn report(market: Market, date: Date?) -> Text {
+  imported = market.imports.last_where(each => date is none or date?.day_number() == each.day)
+    else fail error.other("no export has been imported for that day")
+  daily_report.render(market, imported)
 }
 
 fn complain(problems: [Text]) -> u8 {

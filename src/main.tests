@@ -49,6 +49,40 @@ fn import_until(last: Int) {
   }
 }
 
+test "the daily report sees through a relisting" with scenarios {
+  with_tool(() => {
+    import_until(8)
+    expect output_of("import 2027-01-11 11.csv") == """
+      2027-01-11: 3 listings
+
+      Address               Change                   Days   Asking  At first  Listings
+      1 Elm Road #2, 62704  sold for 255,000            7  260,000   260,000  -
+      12 Oak Street, 62704  relisted, cut by 25,000     5  425,000   450,000  C7 (Cy)
+      1 Elm Road #1, 62704  sale fell through           5  250,000   250,000  A2 (Ann)
+      """
+    expect output_of("import 2027-01-12 11.csv") == "2027-01-12: 3 listings\n\nNo changes."
+  })
+}
+
+test "an earlier day's report is printed as it was" with scenarios {
+  with_tool(() => {
+    first = output_of("import 2027-01-04 4.csv")
+    second = output_of("import 2027-01-08 8.csv")
+    expect output_of("report 2027-01-04") == first
+    expect output_of("report") == second
+    expect run_command("report 2027-01-05") == refusal("no export has been imported for that day")
+  })
+}
+
+test "a listing that's kept apart from a home at its address is pointed out" with scenarios {
+  with_tool(() => {
+    import_until(4)
+    write_file("5.csv", "{monday}\nD1,12 Oak St,,62704,active,900000,6,4000,\n")
+    expect output_of("import 2027-01-05 5.csv").ends_with("or no unit):\n  12 Oak St, 62704  D1")
+    expect not output_of("report 2027-01-04").contains("Kept apart")
+  })
+}
+
 test "homes are listed with their true days and cuts" with scenarios {
   with_tool(() => {
     import_until(11)

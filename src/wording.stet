@@ -12,7 +12,8 @@ pub fn money_or_dash(price: Amount?) -> Text { price.map(known => money(known)) 
 pub fn days(number: Int) -> Text { number.with_noun("day", "days") }
 
 pub fn live_listings(snapshot: Snapshot) -> Text {
-  snapshot.listings.filter(listing => listing.is_live()).map(listing => name(listing)).join(", ")
+  live = snapshot.listings.filter(listing => listing.is_live())
+  if live.is_empty() { "-" } else { live.map(listing => name(listing)).join(", ") }
 }
 
 fn name(listing: Listing) -> Text {

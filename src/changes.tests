@@ -1,0 +1,45 @@
+import ./export { Row }
+import ./helpers { history_of, row }
+import ./standing { Standing }
+
+fn a(standing: Standing = :for_sale(500)) -> Row { row("A", standing) }
+fn b(standing: Standing = :for_sale(500)) -> Row { row("B", standing) }
+
+// Returns the last day's changes, given an export for each day and a gap of two days.
+fn news(exports: List<List<Row>>) -> List<Change> {
+  latest(history_of(List.filled_by(exports.size, day => (day, exports[day]))), 2)
+}
+
+test "only a home that's never been seen is new" {
+  expect news([[a()]]) == [:new]
+  expect news([[a()], [b()]]) == [:relisted]
+  expect news([[a()], [], [a()]]) == [:relisted]
+  expect news([[a()], [a(), b()]]) == [:also_listed]
+  expect news([[a()], [], [], [], [b(:for_sale(450))]]) == [:new_count]
+  expect news([[a(:sold(none))], [b()]]) == [:new_count]
+}
+
+test "prices are compared across listings" {
+  expect news([[a()], [], [], [b(:for_sale(450))]]) == [:relisted, :cut(500, 450)]
+  expect news([[a()], [a(:for_sale(510))]]) == [:raised(500, 510)]
+}
+
+test "a sale that falls through is seen, even behind a relisting" {
+  expect news([[a()], [a(:under_contract)]]) == [:under_contract]
+  expect news([[a()], [a(:under_contract)], [a()]]) == [:fell_through]
+  expect news([[a()], [a(:under_contract)], [], [b(:for_sale(450))]])
+    == [:fell_through, :relisted, :cut(500, 450)]
+}
+
+test "a sale or a withdrawal is news once" {
+  expect news([[a()], [a(:sold(480))]]) == [:sold(480)]
+  expect news([[a()], [a(:sold(480))], []]).is_empty()
+  expect news([[a(:sold(none))], [a(:sold(480))]]) == [:sale_price(480)]
+  expect news([[a()], []]) == [:withdrawn]
+  expect news([[a()], [], []]).is_empty()
+}
+
+test "it's no news that one of two agents has left, or that the agent has changed" {
+  expect news([[a(), b()], [b()]]).is_empty()
+  expect news([[a()], [Row { ..a(), agent: "Bo" }]]).is_empty()
+}
