@@ -1,18 +1,22 @@
 // What agents read after each export.
+import printf
 import unicode
 import ./address { Place }
 import ./changes
 import ./market { Import, Market }
 import ./snapshot { Day, Snapshot }
 import ./summary { Summary }
-import ./wording { date, money_or_dash }
+import ./wording { date, money, money_or_dash }
 
 // A home that the day's export changed, with its history up to that day.
 type Update { address: Str, place: Place, history: [Snapshot], summary: Summary }
 
 pub fn render(market: Market, imported: Import) -> Text {
   updates = updates_on(market, imported.day)
-  heading(imported) + change_table(market, updates) + unlinked_homes(market, updates, imported.day)
+  heading(imported)
+    + change_table(market, updates)
+    + budget_news(market, updates)
+    + unlinked_homes(market, updates, imported.day)
 }
 
 // Puts the homes that have been for sale the longest first.
@@ -59,6 +63,24 @@ fn change_table(market: Market, updates: [Update]) -> Text {
 
   if lines.size == 1 { return "\nNo changes.\n" }
   "\n" + unicode.format_table(lines, [:left, :left, :right, :right, :right])
+}
+
+fn budget_news(market: Market, updates: [Update]) -> Text {
+  var text = ""
+  for buyer in market.buyers {
+    entered = updates.filter(update => buyer.should_hear_of(update.history, market.gap))
+    if entered.is_empty() { continue }
+    text += "\nNewly within budget for {printf.replace_control_chars(buyer.name)} ({money(buyer.budget)}):\n"
+    lines: List<List<Text>> = entered.map(update => [
+      "  {update.address}",
+      money_or_dash(update.summary.last_price),
+      wording.days(update.summary.days),
+      update.listings(),
+    ])
+    text += unicode.format_table(lines, [:left, :right, :right])
+  }
+
+  text
 }
 
 // Linking errs toward keeping homes apart, so a person is shown where it did.

@@ -4,11 +4,16 @@ import error
 import io
 import system
 import time { Date }
+import unicode
+import ./amount
+import ./buyer { Buyer }
 import ./daily_report
 import ./export
 import ./home_report
 import ./market { Market }
+import ./standing { Price }
 import ./storage
+import ./wording { money }
 
 // Follows homes through daily listing exports, to show their true days on the market.
 data Options {
@@ -20,6 +25,13 @@ type Command =
   | import(date: Date, export: cli.File, ImportOptions)  // add a day's export, and print its report
   | report(date: Date?)  // print a day's report again (default: the latest)
   | homes(HomesOptions)  // list the homes on the market, with their true days and cuts
+  | buyer(BuyerCommand)  // keep the buyers and their budgets
+
+type BuyerCommand =
+  | set(name: buyer.Name, budget: Text)  // add a buyer, or change their budget
+  | remove(name: Text)                   // forget a buyer
+  | list                                 // list the buyers
+  | homes(name: Text)                    // list every home that's for sale within a buyer's budget
 
 data ImportOptions {
   complete: Bool,  // withdraw what's missing, even if the export looks too short
@@ -44,6 +56,7 @@ fn run(command: Command, path: Path) -> Text {
       })
     }
     :report(date) => report(storage.load(path), date)
+    :buyer(subcommand) => run_buyer(subcommand, path)
     :homes(options) =>
       home_report.list(storage.load(path), home => options.all or home.standing.is_open())
   }
@@ -53,6 +66,35 @@ fn report(market: Market, date: Date?) -> Text {
   imported = market.imports.last_where(each => date is none or date?.day_number() == each.day)
     else fail error.other("no export has been imported for that day")
   daily_report.render(market, imported)
+}
+
+fn run_buyer(command: BuyerCommand, path: Path) -> Text {
+  match command {
+    :set(name, written) => {
+      budget = parse_price(written) else fail error.other("a budget is an amount, such as 450,000")
+      storage.change(path, (edit market) => {
+        market.put_buyer(Buyer { name, budget })
+        buyer_list(market)
+      })
+    }
+    :remove(name) => storage.change(path, (edit market) => {
+      market.remove_buyer(name)
+      buyer_list(market)
+    })
+    :list => buyer_list(storage.load(path))
+    :homes(name) => {
+      market = storage.load(path)
+      client = market.buyer(name)
+      home_report.list(market, home => client.can_buy(home.standing))
+    }
+  }
+}
+
+fn parse_price(written: Str) -> Price? { Price.of(try amount.parse(written)) }
+
+fn buyer_list(market: Market) -> Text {
+  if market.buyers.is_empty() { return "There are no buyers.\n" }
+  unicode.format_table(market.buyers.map(each => [each.name, money(each.budget)]), [:left, :right])
 }
 
 fn complain(problems: [Text]) -> u8 {

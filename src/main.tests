@@ -83,6 +83,33 @@ test "a listing that's kept apart from a home at its address is pointed out" wit
   })
 }
 
+test "each buyer hears once of a home that enters their budget" with scenarios {
+  with_tool(() => {
+    for buyer in ["'Kim Lee' 430,000", "Max 500000", "Pat 100000"] {
+      _ = output_of("buyer set {buyer}")
+    }
+
+    import_until(8)
+    (_, news) = output_of("import 2027-01-11 11.csv").cut_text("Newly within budget for ")
+    expect news == "Kim Lee (430,000):\n  12 Oak Street, 62704  425,000  5 days  C7 (Cy)"
+    expect not output_of("import 2027-01-12 11.csv").contains("budget")
+  })
+}
+
+test "buyers are added, changed and removed by name" with scenarios {
+  with_tool(() => {
+    import_until(4)
+    expect output_of("buyer set kim 250000") == "kim  250,000"
+    expect output_of("buyer homes Kim").starts_with("1 home on")
+    _ = output_of("buyer set Kim 260000")
+    expect output_of("buyer homes Kim").starts_with("2 homes on")
+    expect run_command("buyer set Kim 0") == refusal("a budget is an amount, such as 450,000")
+    expect output_of("buyer list") == "Kim  260,000"
+    expect output_of("buyer remove KIM") == "There are no buyers."
+    expect run_command("buyer remove Kim") == refusal("there's no buyer named Kim")
+  })
+}
+
 test "homes are listed with their true days and cuts" with scenarios {
   with_tool(() => {
     import_until(11)
@@ -137,6 +164,7 @@ table Concurrent | arguments: Str {
   friday         | "import 2027-01-08 8.csv"
   monday         | "import 2027-01-11 11.csv"
   homes          | "homes"
+  buyer          | "buyer set Kim 430000"
 }
 
 test "two commands at once act as if one ran after the other" (

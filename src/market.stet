@@ -1,5 +1,6 @@
 // Everything that's remembered, and the ways in which it may change.
 import bytes { Bytes }
+import ./buyer { Buyer }
 import ./count { Gap }
 import ./coverage { Coverage }
 import ./export { Row }
@@ -14,6 +15,7 @@ pub type Market {
   pub gap: Gap = 90,
   pub readonly homes: List<Home> = [],
   pub readonly imports: List<Import> = [],
+  pub readonly buyers: List<Buyer> = [],
 }
 
 pub Market is Bytes { is_saved = true }
@@ -24,6 +26,12 @@ pub OutOfOrder is Shown {
   fn text(self) -> Text {
     "{date(@latest)} is already imported, so the next export has to be later"
   }
+}
+
+pub data UnknownBuyer { name: Text }
+
+pub UnknownBuyer is Shown {
+  fn text(self) -> Text { "there's no buyer named {@name}" }
 }
 
 pub fn Market.new() -> Market { Market {} }
@@ -53,4 +61,22 @@ pub fn Market.add_export(edit self, day: Day, rows: [Row], is_vouched_for: Bool 
   imported = Import { day, coverage, is_complete }
   @imports.push(imported)
   imported
+}
+
+// Adds the buyer, in place of any with that name.
+pub fn Market.put_buyer(edit self, buyer: Buyer) {
+  if edit @buyers.first_where(each => each.is_named(buyer.name)) is some(known) {
+    known = buyer
+  } else {
+    @buyers.push(buyer)
+  }
+}
+
+pub fn Market.buyer(self, name: Str) -> Buyer {
+  @buyers.first_where(each => each.is_named(name)) else fail UnknownBuyer { name }
+}
+
+pub fn Market.remove_buyer(edit self, name: Str) {
+  leaving = @buyer(name)
+  @buyers.retain(each => each != leaving)
 }
