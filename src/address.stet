@@ -65,6 +65,24 @@ pub fn tidy(address: Str, unit: Str, postcode: Str) -> Place {
   }
 }
 
+// An address that someone typed, which may or may not end with a comma and a postcode.
+pub type Search { readings: List<Place> }
+
+pub fn Search.new(query: Str) -> Search {
+  var readings: List<Place> = [tidy(query, "", "")]
+  if query.cut_last(',') is (address, some(postcode)) { readings.push(tidy(address, "", postcode)) }
+  Search { readings }
+}
+
+// With no unit it finds the whole building, and with no postcode it looks in every town.
+pub fn Search.finds(self, place: Place) -> Bool {
+  @readings.any(wanted => {
+    wanted.street == place.street
+      and (wanted.unit.is_empty() or wanted.unit == place.unit)
+      and (wanted.postcode.is_empty() or wanted.postcode == place.postcode)
+  })
+}
+
 // Returns a unit as it's shown after a street: "4B" is "#4B", and "Apt 4B" stays as it is.
 pub fn label_unit(unit: Str) -> Text {
   if words(unit).any(word => is_unit_marker(word)) { unit } else { "#{unit}" }
@@ -85,7 +103,7 @@ fn tidy_street(street_words: [Text]) -> Text {
 }
 
 // Drops the last four digits of a ZIP+4, and the leading zeros that a spreadsheet would lose.
-pub fn tidy_postcode(postcode: Str) -> Text {
+fn tidy_postcode(postcode: Str) -> Text {
   code = words(postcode).join("").replace("-", "")
   if not code.bytes.all(byte => byte.is_digit()) { return code }
   zip = if code.size == 9 { code.first_bytes(5) } else { code[..] }

@@ -1,7 +1,12 @@
 // Reports on homes as they stand after the latest export.
+import printf
 import unicode
+import ./address
+import ./changes
+import ./count { Gap }
+import ./home { Home }
 import ./market { Market }
-import ./snapshot { Snapshot }
+import ./snapshot { Day, Snapshot }
 import ./summary { Summary }
 import ./wording { date, money_or_dash }
 
@@ -13,7 +18,7 @@ pub fn list(market: Market, is_wanted: fn(Snapshot) -> Bool) -> Text {
     latest = home.history.last() else continue
     if not is_wanted(latest) { continue }
     summary = Summary(home.history, market.gap, today)
-    rows.push((summary.days, cells(home.address, latest, summary)))
+    rows.push((summary.days, cells(home, latest, summary)))
   }
 
   title = "{rows.size.with_noun("home", "homes")} on {date(today)}\n"
@@ -26,9 +31,9 @@ pub fn list(market: Market, is_wanted: fn(Snapshot) -> Bool) -> Text {
   title + unicode.format_table(lines, [:left, :left, :left, :right, :right, :right, :right])
 }
 
-fn cells(address: Str, latest: Snapshot, summary: Summary) -> List<Text> {
+fn cells(home: Home, latest: Snapshot, summary: Summary) -> List<Text> {
   [
-    address,
+    home.address,
     latest.standing.status().label,
     date(summary.began),
     "{summary.days}",
@@ -37,4 +42,41 @@ fn cells(address: Str, latest: Snapshot, summary: Summary) -> List<Text> {
     "{summary.cuts}",
     wording.live_listings(latest),
   ]
+}
+
+pub data NotFound {}
+
+pub NotFound is Shown {
+  fn text(self) -> Text { "no home has that address or listing id" }
+}
+
+// Tells the story of each home that has this listing id or address.
+pub fn show(market: Market, query: Str) -> Text {
+  today = market.imports.last()?.day else fail NotFound {}
+  search = address.Search(query)
+  found = market.homes.filter(home => home.has_listing(query) or search.finds(home.place))
+  if found.is_empty() { fail NotFound {} }
+  found.map(home => story(home, market.gap, today)).join("\n")
+}
+
+fn story(home: Home, gap: Gap, today: Day) -> Text {
+  latest = home.history[home.history.size - 1]
+  summary = Summary(home.history, gap, today)
+  var lines: List<List<Text>> = [["Date", "Status", "Asking", "Change", "Listings"]]
+  for at, snapshot in home.history {
+    found = changes.latest(home.history[..at + 1], gap)
+    if found.is_empty() { continue }
+    lines.push([
+      date(snapshot.day),
+      snapshot.standing.status().label,
+      money_or_dash(snapshot.standing.asking_price()),
+      found.map(change => change.describe()).join(", "),
+      wording.live_listings(snapshot),
+    ])
+  }
+
+  "{printf.replace_control_chars(home.address)} ({wording.details(latest.details)})\n"
+    + "{wording.days(summary.days)} for sale and {summary.cuts.with_noun("cut", "cuts")} "
+    + "from {date(summary.began)} to {date(today)}\n\n"
+    + unicode.format_table(lines, [:left, :left, :right])
 }

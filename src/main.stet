@@ -25,6 +25,7 @@ type Command =
   | import(date: Date, export: cli.File, ImportOptions)  // add a day's export, and print its report
   | report(date: Date?)  // print a day's report again (default: the latest)
   | homes(HomesOptions)  // list the homes on the market, with their true days and cuts
+  | show(home: Text)  // print the history of a home, given its address or a listing id
   | buyer(BuyerCommand)  // keep the buyers and their budgets
 
 type BuyerCommand =
@@ -56,6 +57,7 @@ fn run(command: Command, path: Path) -> Text {
       })
     }
     :report(date) => report(storage.load(path), date)
+    :show(query) => home_report.show(storage.load(path), query)
     :buyer(subcommand) => run_buyer(subcommand, path)
     :homes(options) =>
       home_report.list(storage.load(path), home => options.all or home.standing.is_open())

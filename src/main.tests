@@ -123,6 +123,32 @@ test "homes are listed with their true days and cuts" with scenarios {
   })
 }
 
+test "a home's history is found by any of its ids, or any spelling of its address" with scenarios {
+  with_tool(() => {
+    import_until(11)
+    query = each("A1", "C7", "'12 oak st'", "'12 Oak Street, 62704'")
+    expect output_of("show {query}") == """
+      12 Oak Street, 62704 (beds 3, area 1850)
+      5 days for sale and 1 cut from 2027-01-04 to 2027-01-11
+
+      Date        Status      Asking  Change                   Listings
+      2027-01-04  for sale   450,000  new                      A1 (Ann), B1 (Bo)
+      2027-01-08  withdrawn        -  withdrawn                -
+      2027-01-11  for sale   425,000  relisted, cut by 25,000  C7 (Cy)
+      """
+  })
+}
+
+test "a building's address shows each of its apartments" with scenarios {
+  with_tool(() => {
+    import_until(11)
+    expect output_of("show '1 Elm Rd'").count("1 Elm Road #") == 2
+    expect output_of("show 'Flat 2, 1 Elm Rd'").count("1 Elm Road #") == 1
+    expect run_command("show '1 Elm Rd, 10001'")
+      == refusal("no home has that address or listing id")
+  })
+}
+
 test "a short export is called out, and withdraws only with --complete" with scenarios {
   with_tool(() => {
     import_until(4)

@@ -1,6 +1,7 @@
 // How values are written in reports.
 import time { Date }
 import ./amount { Amount }
+import ./details { Details }
 import ./snapshot { Day, Listing, Snapshot }
 
 pub fn date(day: Day) -> Text { "{Date.from_day_number(day)}" }
@@ -10,6 +11,20 @@ pub fn money(price: Amount) -> Text { price.text().with_commas().trim_suffix(".0
 pub fn money_or_dash(price: Amount?) -> Text { price.map(known => money(known)) else "-" }
 
 pub fn days(number: Int) -> Text { number.with_noun("day", "days") }
+
+pub fn details(home: Details) -> Text {
+  known = [
+    home.kind.map(kind => "{kind.name}"),
+    measure("beds", home.beds),
+    measure("baths", home.baths),
+    measure("area", home.area),
+  ].filter_map(part => part)
+  if known.is_empty() { "no details" } else { known.join(", ") }
+}
+
+fn measure(label: Str, amount: Amount?) -> Text? {
+  "{label} {(try amount).text().without_trailing_zeros()}"
+}
 
 pub fn live_listings(snapshot: Snapshot) -> Text {
   live = snapshot.listings.filter(listing => listing.is_live())
