@@ -7,6 +7,7 @@ import time { Date }
 import unicode
 import ./amount
 import ./buyer { Buyer }
+import ./count { Gap }
 import ./daily_report
 import ./export
 import ./home_report
@@ -26,6 +27,7 @@ type Command =
   | report(date: Date?)  // print a day's report again (default: the latest)
   | homes(HomesOptions)  // list the homes on the market, with their true days and cuts
   | show(home: Text)  // print the history of a home, given its address or a listing id
+  | gap(days: Gap?)  // show or set how long a home may be off the market and keep its count
   | buyer(BuyerCommand)  // keep the buyers and their budgets
 
 type BuyerCommand =
@@ -58,6 +60,11 @@ fn run(command: Command, path: Path) -> Text {
     }
     :report(date) => report(storage.load(path), date)
     :show(query) => home_report.show(storage.load(path), query)
+    :gap(none) => describe_gap(storage.load(path))
+    :gap(some(days)) => storage.change(path, (edit market) => {
+      market.gap = days
+      describe_gap(market)
+    })
     :buyer(subcommand) => run_buyer(subcommand, path)
     :homes(options) =>
       home_report.list(storage.load(path), home => options.all or home.standing.is_open())
@@ -68,6 +75,10 @@ fn report(market: Market, date: Date?) -> Text {
   imported = market.imports.last_where(each => date is none or date?.day_number() == each.day)
     else fail error.other("no export has been imported for that day")
   daily_report.render(market, imported)
+}
+
+fn describe_gap(market: Market) -> Text {
+  "A relisting within {wording.days(market.gap)} continues the old count.\n"
 }
 
 fn run_buyer(command: BuyerCommand, path: Path) -> Text {

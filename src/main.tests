@@ -149,6 +149,18 @@ test "a building's address shows each of its apartments" with scenarios {
   })
 }
 
+test "the chosen gap applies to the past too" with scenarios {
+  with_tool(() => {
+    import_until(11)
+    expect output_of("gap") == "A relisting within 90 days continues the old count."
+    expect output_of("gap 2") == "A relisting within 2 days continues the old count."
+    expect output_of("show C7").contains("\n1 day for sale and 0 cuts from 2027-01-11")
+    _ = output_of("gap 3")
+    expect output_of("show C7").contains("\n5 days for sale and 1 cut from 2027-01-04")
+    expect run_command("gap -1").exit_code == 2
+  })
+}
+
 test "a short export is called out, and withdraws only with --complete" with scenarios {
   with_tool(() => {
     import_until(4)
