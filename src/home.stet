@@ -41,6 +41,10 @@ pub fn Home.record(edit self, day: Day, rows: [Row], is_complete: Bool) {
   if not next.says_the_same_as(previous) { @history.push(next) }
 }
 
+pub fn Home.forget(edit self, day: Day) {
+  if @history.last()?.day == day { _ = @history.pop() }
+}
+
 // Returns the history as it was after the export of `day`.
 pub fn Home.history_until(self, day: Day) -> [Snapshot] {
   @history[..(@history.find_where(snapshot => snapshot.day > day) else @history.size)]

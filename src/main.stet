@@ -24,6 +24,7 @@ data Options {
 
 type Command =
   | import(date: Date, export: cli.File, ImportOptions)  // add a day's export, and print its report
+  | undo(date: Date)  // take back the latest import, which has to be of this date
   | report(date: Date?)  // print a day's report again (default: the latest)
   | homes(HomesOptions)  // list the homes on the market, with their true days and cuts
   | show(home: Text)  // print the history of a home, given its address or a listing id
@@ -58,6 +59,10 @@ fn run(command: Command, path: Path) -> Text {
         daily_report.render(market, imported)
       })
     }
+    :undo(date) => storage.change(path, (edit market) => {
+      market.undo(date.day_number())
+      "The import of {date} is undone.\n"
+    })
     :report(date) => report(storage.load(path), date)
     :show(query) => home_report.show(storage.load(path), query)
     :gap(none) => describe_gap(storage.load(path))

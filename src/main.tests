@@ -161,6 +161,18 @@ test "the chosen gap applies to the past too" with scenarios {
   })
 }
 
+test "an import under a mistyped date can be undone, once" with scenarios {
+  with_tool(() => {
+    import_until(4)
+    saved = read_file_bytes("tdom.data")
+    _ = output_of("import 9027-01-08 8.csv")
+    expect output_of("undo 9027-01-08") == "The import of 9027-01-08 is undone."
+    expect run_command("undo 9027-01-08")
+      == refusal("only the latest import can be undone, which is 2027-01-04")
+    expect read_file_bytes("tdom.data") == saved
+  })
+}
+
 test "a short export is called out, and withdraws only with --complete" with scenarios {
   with_tool(() => {
     import_until(4)
@@ -180,7 +192,7 @@ test "an import that's refused changes nothing" with scenarios {
       == refusal("line 5: address is blank\ntdom: nothing was imported")
     expect run_command("import 2027-01-09 x") == refusal("\"x\": no such file or folder")
     expect run_command("import 2027-01-08 11.csv")
-      == refusal("2027-01-08 is already imported, so the next export has to be later")
+      == refusal("2027-01-08 is already imported, so give a later date or undo it")
     expect run_command("import 2027-02-30 11.csv").exit_code == 2
     expect read_file_bytes("tdom.data") == saved
   })
@@ -202,6 +214,7 @@ table Concurrent | arguments: Str {
   friday         | "import 2027-01-08 8.csv"
   monday         | "import 2027-01-11 11.csv"
   homes          | "homes"
+  undo           | "undo 2027-01-04"
   buyer          | "buyer set Kim 430000"
 }
 

@@ -24,7 +24,16 @@ pub data OutOfOrder { latest: Day }
 
 pub OutOfOrder is Shown {
   fn text(self) -> Text {
-    "{date(@latest)} is already imported, so the next export has to be later"
+    "{date(@latest)} is already imported, so give a later date or undo it"
+  }
+}
+
+pub data NotLatest { latest: Day? }
+
+pub NotLatest is Shown {
+  fn text(self) -> Text {
+    day = @latest else return "there's no import to undo"
+    "only the latest import can be undone, which is {date(day)}"
   }
 }
 
@@ -61,6 +70,15 @@ pub fn Market.add_export(edit self, day: Day, rows: [Row], is_vouched_for: Bool 
   imported = Import { day, coverage, is_complete }
   @imports.push(imported)
   imported
+}
+
+// Naming the day keeps a repeated command from taking back a second import.
+pub fn Market.undo(edit self, day: Day) {
+  latest = @imports.last()?.day
+  if latest != day { fail NotLatest { latest } }
+  _ = @imports.pop()
+  for edit home in @homes { home.forget(day) }
+  @homes.retain(home => not home.history.is_empty())
 }
 
 // Adds the buyer, in place of any with that name.

@@ -115,3 +115,16 @@ test "two apartments are counted as by someone who watched them" (
     }
   }
 }
+
+test "undoing an import leaves no trace of it" (exports: List<Export>) {
+  var market = Market()
+  for day, export in exports {
+    series = if export.has_new_ids { day } else { 0 }
+    rows = rows_for(0, export.first, series) + rows_for(1, export.second, series)
+    var undone = copy market
+    _ = undone.add_export(day, rows)
+    undone.undo(day)
+    expect undone == market
+    _ = market.add_export(day, rows)
+  }
+}
