@@ -1,0 +1,70 @@
+#!/usr/bin/env python3
+"""Follows a city's homes through the built program, and checks each one's figures.
+
+For a longer run, give the number of homes and of days as arguments.
+"""
+import datetime
+import os
+import random
+import re
+import subprocess
+import sys
+
+HOMES, DAYS = map(int, sys.argv[1:] or (20_000, 12))
+GAP = 3
+rng = random.Random(1)
+
+
+class Home:
+    """What really happens to a home, which the program has to work out from the exports."""
+
+    def __init__(self, number):
+        self.number = number
+        self.listing = self.days = self.days_away = self.cuts = 0
+        self.price = self.first_price = rng.randrange(500, 900) * 1000
+
+    def pass_day(self, is_first):
+        """Returns the home's rows in the day's export."""
+        if not is_first:
+            if rng.random() < (0.6 if self.days_away else 0.02):
+                self.days_away += 1
+                return ""
+            if rng.random() < (0.5 if self.days_away else 0.02):
+                self.price -= 1000
+                self.cuts += 1
+        if self.days_away:
+            self.listing += 1
+        if self.days_away > GAP:
+            self.days, self.cuts, self.first_price = 0, 0, self.price
+        self.days_away = 0
+        self.days += 1
+        return self.row("Ann") + (self.row("Bo") if self.number % 10 == 0 else "")
+
+    def row(self, agent):
+        building, unit = divmod(self.number, 40)
+        spellings = [f"{building} North Oak Street,{unit}", f"{building} N. OAK ST Apt {unit},"]
+        address = spellings[self.listing % 2]
+        return f"{agent}{self.number}-{self.listing},{address},62704,active,{self.price},2,900\n"
+
+
+def tdom(*arguments):
+    return subprocess.check_output([os.environ["PROGRAM"], *arguments], text=True)
+
+
+homes = [Home(number) for number in range(HOMES)]
+tdom("gap", str(GAP))
+tdom("buyer", "set", "Kim", "600000")
+for day in range(DAYS):
+    with open("export.csv", "w") as export:
+        export.write("id,address,unit,postcode,status,price,beds,sqft\n")
+        export.writelines(home.pass_day(day == 0) for home in homes)
+    tdom("import", str(datetime.date(2027, 1, 1) + datetime.timedelta(day)), "export.csv")
+
+lines = tdom("homes", "--all").splitlines()[2:]
+assert len(lines) == HOMES, len(lines)
+for line in lines:
+    address, _, _, *figures, _ = re.split(r"  +", line)
+    building, unit = map(int, re.match(r"(\d+) .*#(\d+),", address).groups())
+    home = homes[building * 40 + unit]
+    expected = [home.days, home.price, home.first_price, home.cuts]
+    assert [int(figure.replace(",", "")) for figure in figures] == expected, (line, expected)
