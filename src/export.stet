@@ -23,7 +23,7 @@ pub data Invalid { problems: List<Text> }
 table Column | is_required: Bool | other_names: Str {
   listing_id | true              | "id, listing, mls, mls id, mls number, reference"
   address    | true              | "street address"
-  unit       | false             | "unit number, unit no, apt, apt number, apt no, apartment, flat, suite"
+  unit       | false             | "address 2, address line 2"
   postcode   | true              | "postal code, zip, zip code"
   status     | true              | "standard status"
   price      | true              | "list price, asking price"
@@ -68,10 +68,18 @@ fn open(text: Str) -> csv.Reader {
 
 fn column_named(heading: Str) -> Column? {
   wanted = keyword(heading)
+  if is_unit_heading(wanted) { return :unit }
   Column.all.first_where(column => {
     keyword(column.name) == wanted
       or column.other_names.split(',').any(name => keyword(name) == wanted)
   })
+}
+
+// Overlooking the unit's column would merge a building, so this takes "Apt/Suite No." and the like.
+fn is_unit_heading(name: Str) -> Bool {
+  var rest: Text = name
+  for word in ["apartment", "apt", "flat", "suite", "unit"] { rest = rest.replace(word, "") }
+  rest != name and rest is "" | "no" | "nr" | "num" | "number"
 }
 
 // "For Sale", "for_sale" and "FOR-SALE" are all "forsale".

@@ -20,6 +20,12 @@ test "columns are found by their usual names, and others are ignored" {
   ]
 }
 
+test "the unit's column is found under many headings" {
+  heading = each("Unit #", "UnitNumber", "Flat No.", "Apt/Suite", "Address Line 2")
+  rows = parse("{heading},Units,Number,{header}4B,20,1,A,10 High St,1,active,5")
+  expect rows[0].place.unit == "4b"
+}
+
 test "only a listing that's for sale needs a price" {
   rows = parse(header + "1,a,1,Sold STC,\n2,a,1,closed,0\n3,a,1,sold,9\n4,a,1,Expired,\n")
   expect rows.map(row => row.standing) == [:under_contract, :sold(none), :sold(9), :withdrawn]

@@ -41,6 +41,7 @@ pub fn link(take homes: List<Home>, rows: [Row]) -> List<Link> {
   claim result.size >= (old homes).size and every at, home in old homes { result[at].home == home }
 
   divided = divided_buildings(homes.map(home => home.place) + rows.map(row => row.place))
+    .union(listed_twice_by_one_agent(rows))
   var links = List<Link>(), positions = Map<Place, List<Size>>()
   for home in take homes {
     positions.get_or_insert(home.place, []).push(links.size)
@@ -63,6 +64,17 @@ pub fn link(take homes: List<Home>, rows: [Row]) -> List<Link> {
 // Returns the buildings that are known to have units.
 fn divided_buildings(places: [Place]) -> Set<Place> {
   Set.of(places.filter(place => not place.unit.is_empty()).map(place => place.building()))
+}
+
+// Two agents may offer one home, but one agent with two offers at an address likely has two homes.
+fn listed_twice_by_one_agent(rows: [Row]) -> Set<Place> {
+  var seen = Set<(Place, Text)>(), repeated = Set<Place>()
+  for row in rows {
+    if row.agent.is_empty() or not row.standing.is_open() { continue }
+    if not seen.add((row.place, row.agent)) { repeated.add(row.place) }
+  }
+
+  repeated
 }
 
 fn find_home(links: [Link], candidates: [Size], row: Row, is_divided: Bool) -> Size? {

@@ -58,6 +58,14 @@ test "an apartment with no unit is followed by its id alone" {
   expect groups([[listing("A", details: flat)], [], [listing("A", details: flat)]]) == ["A"]
 }
 
+test "one agent's two listings at an address are two homes, unless it's known to be one" {
+  ann = Row { ..listing("A"), agent: "Ann" }
+  expect groups([[ann, Row { ..ann, id: "B" }]]) == ["A", "B"]
+  expect groups([[ann, Row { ..ann, id: "B", agent: "Bo" }]]) == ["A B"]
+  expect groups([[ann, Row { ..ann, id: "B", details: Details { kind: :house } }]]) == ["A B"]
+  expect groups([[ann], [Row { ..ann, standing: :withdrawn }, Row { ..ann, id: "B" }]]) == ["A B"]
+}
+
 test "a house with an annex is still recognized" {
   house = listing("A", details: Details { kind: :house })
   expect together_or_apart([listing("U", "12 Oak St #9"), house, listing("B")]) == ["U", "A B"]
