@@ -41,6 +41,7 @@ fn heading(imported: Import) -> Text {
   if not imported.is_complete {
     text += "This export is suspiciously short, so nothing was withdrawn. "
     text += "Open listings left out: {coverage.missing} of {coverage.expected}.\n"
+    text += "If they're really gone, undo this import and repeat it with --complete.\n"
   }
 
   text

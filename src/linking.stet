@@ -93,6 +93,8 @@ fn find_home(links: [Link], candidates: [Size], row: Row, is_divided: Bool) -> S
 }
 
 fn Link.could_be(self, row: Row, is_divided: Bool) -> Bool {
+  // The withdrawal of a listing that was never seen says nothing about the home's other listings.
+  if row.standing is :withdrawn { return false }
   is_unit_unknown =
     row.place.unit.is_empty() and may_be_apartment(@details.kind, row.details.kind, is_divided)
   not is_unit_unknown and @details.agrees_with(row.details)

@@ -52,13 +52,7 @@ HomesOptions is cli.Cli
 // Returns what the command prints.
 fn run(command: Command, path: Path) -> Text {
   match command {
-    :import(date, file, options) => {
-      rows = export.parse(io.read_text(file.path()))
-      storage.change(path, (edit market) => {
-        imported = market.add_export(date.day_number(), rows, options.complete)
-        daily_report.render(market, imported)
-      })
-    }
+    :import(date, file, options) => import_export(date, io.read_text(file.path()), options, path)
     :undo(date) => storage.change(path, (edit market) => {
       market.undo(date.day_number())
       "The import of {date} is undone.\n"
@@ -74,6 +68,20 @@ fn run(command: Command, path: Path) -> Text {
     :homes(options) =>
       home_report.list(storage.load(path), home => options.all or home.standing.is_open())
   }
+}
+
+fn import_export(date: Date, text: Str, options: ImportOptions, path: Path) -> Text {
+  rows = export.parse(text)
+  storage.change(path, (edit market) => {
+    imported = market.add_export(date.day_number(), rows, options.complete)
+
+    // A download that stops inside a last cell still parses, with 450000 as 45 or unit 12 as 1.
+    if not imported.is_complete and not text.ends_with("\n") {
+      fail export.Invalid { problems: ["the export is short, and its last line looks cut off"] }
+    }
+
+    daily_report.render(market, imported)
+  })
 }
 
 fn report(market: Market, date: Date?) -> Text {

@@ -183,6 +183,17 @@ test "a short export is called out, and withdraws only with --complete" with sce
   })
 }
 
+test "an export that stops in the middle of a price isn't taken for a cut" with scenarios {
+  with_tool(() => {
+    import_until(4)
+    before = output_of("homes")
+    write_file("cut.csv", "id,address,postcode,status,price\nA1,12 Oak St,62704,active,45")
+    expect run_command("import 2027-01-05 cut.csv")
+      == refusal("the export is short, and its last line looks cut off\ntdom: nothing was imported")
+    expect output_of("homes") == before
+  })
+}
+
 test "an import that's refused changes nothing" with scenarios {
   with_tool(() => {
     import_until(8)

@@ -42,6 +42,10 @@ test "other rows don't make up for the missing ones" {
   expect withdrawn_by(houses(0, 10), houses(0, 5) + padding) == 0
 }
 
+test "withdrawn listings that were never seen don't stand in for the missing ones" {
+  expect withdrawn_by(houses(0, 10), houses(0, 10, "Old", :withdrawn)) == 0
+}
+
 test "listings that are renumbered or marked withdrawn aren't missing" {
   expect withdrawn_by(houses(0, 10), houses(0, 9, "B")) == 1
   expect withdrawn_by(houses(0, 10), houses(0, 9, standing: :withdrawn)) == 10
