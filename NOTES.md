@@ -3,6 +3,9 @@
 ## Open questions
 - **What does an export look like?** SPEC.md doesn't say. It's taken to be a CSV file of the whole
   market on one day, with English addresses.
+- **How can apartments be told apart if an export gives neither their units nor their type?** If
+  their details agree too, and nothing under "Linking" hints otherwise, they look just like one
+  house with two listings, and are linked as one.
 - **Do days under contract count as days for sale?** Taken as no. The count pauses, and goes on if
   the sale falls through.
 - **What's suspiciously short?** Taken as leaving out more than a fifth of the open listings. Such
@@ -19,3 +22,40 @@
 5. An import never changes what's remembered of earlier days, and one that fails changes nothing.
 6. A buyer is only told of homes that are for sale within their budget, and is told whenever a cut
    brings one into it.
+
+## Linking
+- A row can only join a home with the same tidied street, unit and postcode. So a listing whose
+  address is corrected to another place starts a new home there, and leaves the old one.
+- There, a known listing id decides. Otherwise the details have to agree: the same beds and baths
+  with an area within 10%, or each off by at most one with an area within 2%. A blank agrees with
+  anything. A row that fits several homes joins the one that it fits exactly, or starts a new one.
+- An apartment with no unit is followed by its id alone. A listing is taken for an apartment if its
+  type says so. With no type, it is if its building has known units, or if one agent has two open
+  listings at its address in that export. Any other is taken for a house.
+- The day's report lists each new home that was kept apart from another at the same place.
+
+## Counting
+- The first day that a home is seen for sale counts, and so does the latest export's. The day on
+  which it's found withdrawn, under contract or sold doesn't. Nothing is known of the time before
+  the first export, and a day without an export is like the day before it.
+- The gap runs from the day of the withdrawal to that of the return, so Friday to Monday is 3 days.
+- A new gap applies to the past too. A report that's printed again uses today's gap and buyers.
+- The first price and the cuts start again with the count. Only active listings' prices are compared.
+
+## Several listings of one home
+- The lowest asking price is the home's.
+- If one listing is active and another pending, the later news wins, and pending wins a tie.
+- A sale through one listing sells the home. The others are then ignored, until one changes its
+  asking price, goes back on sale, or goes from sold to pending.
+- A sold row of a listing that wasn't open sells the home only if it has no open listing.
+
+## Exports
+- A listing that's missing from a complete export is withdrawn, even if it was pending. If the home
+  is active again within the gap, its sale fell through.
+- An export is short if it leaves out more than a fifth of the open listings, and at least two, or
+  if it's empty while any are open. A listing that's replaced by a new id at the same home isn't left
+  out. A short export's new listings, prices and sales still count.
+- A short export whose last line has no line ending is refused, since that line may be cut off.
+- A withdrawn row of a listing that was never seen is ignored. "Coming soon" counts as withdrawn.
+- A repeated row counts once, and two different rows for one listing refuse the export.
+- The price in a sold row is taken as the sale price. A price or an area of 0 is taken as blank.

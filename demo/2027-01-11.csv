@@ -1,0 +1,4 @@
+id,address,unit,postcode,status,price,beds,sqft,agent
+C7,12 Oak St.,,62704,active,425000,3,1850,Cy
+A2,1 Elm Road,1,62704,active,250000,2,900,Ann
+A3,1 Elm Rd #2,,62704,sold,255000,2,900,Ann
