@@ -71,7 +71,8 @@ fn budget_news(market: Market, updates: [Update]) -> Text {
   for buyer in market.buyers {
     entered = updates.filter(update => buyer.should_hear_of(update.history, market.gap))
     if entered.is_empty() { continue }
-    text += "\nNewly within budget for {printf.replace_control_chars(buyer.name)} ({money(buyer.budget)}):\n"
+    name = printf.replace_control_chars(buyer.name)
+    text += "\nNewly within budget for {name} ({money(buyer.budget)}):\n"
     lines: List<List<Text>> = entered.map(update => [
       "  {update.address}",
       money_or_dash(update.summary.last_price),

@@ -6,7 +6,8 @@ fn problems_of(text: Str) -> List<Text> {
 }
 
 test "columns are found by their usual names, and others are ignored" {
-  text = "\u{feff}MLS #,Street Address,Apt,ZIP,Status,List Price,Agent,Type,Bedrooms,Baths,Sq Ft,Pool\r\n"
+  text = "\u{feff}MLS #,Street Address,Apt,ZIP,Status,List Price,"
+    + "Agent,Type,Bedrooms,Baths,Sq Ft,Pool\r\n"
     + "A1, 10 High Street ,4B,62704,For Sale,\"$250,000\",Ann,Condo,2,1.5,\"1,020\",no\r\n"
   expect parse(text) == [
     Row {
