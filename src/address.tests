@@ -13,6 +13,98 @@ expect at("12-14 Oak St") != at("1214 Oak St")
 expect at("2/10 High St") != at("3/10 High St")
 expect at("12 Oak St") != at("12 Oak Ave")
 
+// The ways to write each word. They're spelled out here so that a slip in `abbreviations` shows.
+const directions: List<Text> = [
+  "North N N.",
+  "South S S.",
+  "East E E.",
+  "West W W.",
+  "Northeast NE N.E. North-East",
+  "Northwest NW N.W. North-West",
+  "Southeast SE S.E. South-East",
+  "Southwest SW S.W. South-West",
+]
+
+const street_words: List<Text> = [
+  "Alley Aly", "Avenue Ave Av", "Boulevard Blvd", "Building Bldg", "Circle Cir", "Close Cl",
+  "Court Ct", "Crescent Cres", "Drive Dr", "Gardens Gdns", "Heights Hts", "Highway Hwy", "Lane Ln",
+  "Mount Mt", "Parkway Pkwy", "Place Pl", "Road Rd", "Route Rte", "Square Sq", "Street St Saint",
+  "Terrace Ter", "Trail Trl", "Park", "Way",
+]
+
+const ordinals: List<Text> = [
+  "First 1st", "Second 2nd", "Third 3rd", "Fourth 4th", "Fifth 5th", "Sixth 6th", "Seventh 7th",
+  "Eighth 8th", "Ninth 9th", "Tenth 10th", "11th",
+]
+
+const vocabulary: List<Text> = directions + street_words + ordinals
+
+test "each word's spellings are one place, and no two words are" {
+  (before, after) = each(("12", "Oak St"), ("12 Oak", ""))
+  var seen = Set.of([at("{before} {after}")])
+  for word in vocabulary {
+    places = word.words().map(spelling => at("{before} {spelling} {after}"))
+    expect Set.of(places).size == 1
+    expect seen.add(places[0])
+  }
+}
+
+test "every word that's abbreviated is in the vocabulary above" {
+  spellings = vocabulary.join(" ").lower_ascii()
+  for word, _ in abbreviations { expect spellings.words().has(word) }
+}
+
+// Writes a word in the way that `style` picks.
+fn spell(word: Str, style: u8) -> Text {
+  spellings = word.words().list()
+  spellings[Int(style) % spellings.size]
+}
+
+const unit_markers = "Apartment Apt Apt. Flat Ste Suite Unit #"
+
+// An address is a choice for each of its parts.
+const parts: List<List<Text>> = [
+  ["1", "12", "21", "12A 12-A", "12B 12b", "1-2"],
+  directions + ["."],
+  ordinals + ["Oak OAK", "Oaks"],
+  street_words,
+  directions + ["."],
+  ["1", "2", "12", "1A 1-a", "1B", "A", "N", "S", "1-2"],
+  ["62704 62704-1234", "62705", "02704 2704", "27040", "SW1A1AA sw1a1aa", "SW1A1AB"],
+]
+
+fn written(choices: [u8], styles: [u8; 9]) -> Place {
+  chosen = List.filled_by(parts.size, part => {
+    spell(parts[part][Int(choices[part]) % parts[part].size], styles[part])
+  })
+
+  street = chosen[..5].join(" ")
+  unit = "{spell(unit_markers, styles[7])} {chosen[5]}"
+  postcode = chosen[6]
+  match styles[8] % 4 {
+    0 => tidy(street, chosen[5], postcode)
+    1 => tidy(street, unit, postcode)
+    2 => tidy("{street} {unit}", "", postcode)
+    else => tidy("{unit}, {street}", "", postcode)
+  }
+}
+
+test "however two addresses are written, they're one place only if every part is the same" (
+  choices: [u8; 7],
+  first_styles: [u8; 9],
+  second_styles: [u8; 9],
+  replacement: u8,
+) {
+  first = written(choices, first_styles)
+  expect written(choices, second_styles) == first
+  for part, words in parts {
+    var changed = copy choices
+    changed[part] = replacement
+    is_same = Int(replacement) % words.size == Int(choices[part]) % words.size
+    expect (written(changed, second_styles) == first) == is_same
+  }
+}
+
 test "a unit is found wherever it's written" {
   (address, unit) = each(
     ("10 High St", "4B"),
@@ -27,6 +119,14 @@ test "a unit is found wherever it's written" {
   )
   expect at(address, unit) == Place { postcode: "62704", street: "10 high st", unit: "4b" }
 }
+
+test "a placeholder isn't a unit" {
+  placeholder = each("-", "?", "N/A", "NA", "None", "NULL", "TBA", "TBD", "Unknown")
+  expect at("10 High St", placeholder).unit.is_empty()
+}
+
+expect label_unit("4B") == "#4B"
+expect label_unit("Apt 4B") == "Apt 4B"
 
 test "units that look alike stay apart" {
   units = ["", "1", "-1", "01", "12", "1.2", "1/2", "112", "1-12", "11-2", "1A", "A1", "A", "Rear"]
