@@ -46,7 +46,8 @@
 - The lowest asking price is the home's.
 - If one listing is active and another pending, the later news wins, and pending wins a tie.
 - A sale through one listing sells the home. The others are then ignored, until one changes its
-  asking price, goes back on sale, or goes from sold to pending.
+  asking price, goes back on sale, or goes from sold to pending. That's later news than the sale, so
+  if it's then withdrawn, so is the home.
 - A sold row of a listing that wasn't open sells the home only if it has no open listing.
 
 ## Exports

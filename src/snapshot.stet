@@ -11,7 +11,7 @@ pub data Listing {
   id: Text,
   agent: Text,
   standing: Standing,
-  // When it last went on sale, went under contract or sold.
+  // When it last went on sale, went under contract, sold or stopped being a leftover.
   since: Day,
   // Whether the home has sold through another listing, which left this one out of date.
   is_leftover: Bool = false,
@@ -85,13 +85,17 @@ fn Listing.next(self, day: Day, listed: [Row], is_complete: Bool) -> Listing {
   }
 
   // A leftover counts again once its agent does anything but catch up with the sale.
-  is_revived = (row.standing is :for_sale(_) and row.standing != @standing)
-    or (row.standing is :under_contract and @standing is :sold(_))
+  is_revived = @is_leftover
+    and ((row.standing is :for_sale(_) and row.standing != @standing)
+      or (row.standing is :under_contract and @standing is :sold(_)))
+
+  // Its revival has to be later news than that sale, or its withdrawal would sell the home again.
+  is_news = is_revived or row.standing.status() != @standing.status()
   Listing {
     id: @id,
     agent: row.agent,
     standing: row.standing,
-    since: if row.standing.status() == @standing.status() { @since } else { day },
+    since: if is_news { day } else { @since },
     is_leftover: @is_leftover and not is_revived,
   }
 }

@@ -60,3 +60,9 @@ test "a sale may be reported late, under any id, and its price later still" {
   expect standings([[a()], [], [row(id, :sold(none))], [row(id, :sold(480))]])
     == [:for_sale(500), :withdrawn, :sold(none), :sold(480)]
 }
+
+test "a home that's back on sale through a leftover listing isn't sold again when that goes" {
+  old_sale: List<Row> = if each(true, false) { [a(:sold(480))] } else { [] }
+  found = standings([[a(), b()], [a(:sold(480)), b()], old_sale + [b(:for_sale(470))], old_sale])
+  expect found[1..] == [:sold(480), :for_sale(470), :withdrawn]
+}
