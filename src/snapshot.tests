@@ -1,4 +1,6 @@
+import ./drawn { Says }
 import ./helpers { row }
+import ./model { Board }
 
 // Returns the home's standing after each export.
 fn standings(exports: List<List<Row>>, is_complete: Bool = true) -> List<Standing> {
@@ -65,4 +67,61 @@ test "a home that's back on sale through a leftover listing isn't sold again whe
   old_sale: List<Row> = if each(true, false) { [a(:sold(480))] } else { [] }
   found = standings([[a(), b()], [a(:sold(480)), b()], old_sale + [b(:for_sale(470))], old_sale])
   expect found[1..] == [:sold(480), :for_sale(470), :withdrawn]
+}
+
+test "each detail is the last one that a listing gave" {
+  first = Row { ..a(), details: Details { kind: :house, beds: 3, baths: 2, area: 1800 } }
+  second = Row { ..b(), details: Details { beds: 4 } }
+  gone = Row { ..a(:withdrawn), details: Details { area: 5 } }
+  snapshot = Snapshot.unlisted(0).next(0, [first], true).next(1, [gone, second], true)
+  expect snapshot.details == Details { kind: :house, beds: 4, baths: 2, area: 1800 }
+}
+
+test "a home's listings add up as the model's do" (seed: u64) {
+  var snapshot = Snapshot.unlisted(0), board = Board {}
+  for export in drawn.exports(seed, 30, properties: 1) {
+    is_complete = export.is_vouched_for or not export.homes.is_empty()
+    snapshot = snapshot.next(export.day, export.rows(), is_complete)
+    board.read(export.day, export.rows(), is_complete)
+    expect snapshot.standing == board.standing
+    expect snapshot.listings.filter(each => each.is_live()).map(each => each.id) == board.open_ids()
+  }
+}
+
+// A home, its model, and whether a listing has reported a sale that hasn't sold it yet.
+data World { snapshot: Snapshot, board: Board, has_unused_sale: Bool }
+
+fn World.next(self, day: Day, rows: [Row]) -> World {
+  snapshot = @snapshot.next(day, rows, true)
+  var board = @board
+  board.read(day, rows, true)
+  expect snapshot.standing == board.standing
+
+  // A sale restarts the count, so one that's used twice would hide days on the market.
+  has_sale = @has_unused_sale
+    or rows.any(row => row.standing is :sold(_) and @board.says.get(row.id) is not some(:sold(_)))
+  is_sold = snapshot.standing is :sold(_)
+  if is_sold and @snapshot.standing is not :sold(_) { expect has_sale }
+  World { snapshot, board, has_unused_sale: has_sale and not is_sold }
+}
+
+test "whatever two agents say for five days, it adds up, and one sale sells the home once" {
+  choices = [Says.dear, :cheap, :pending, :sold, :nothing].map(says => says.standing)
+  var worlds: List<World> = [
+    World { snapshot: Snapshot.unlisted(0), board: Board {}, has_unused_sale: false },
+  ]
+  for day in 0..5 {
+    var reached = Map<Text, World>()
+    for first in choices {
+      for second in choices {
+        rows = [first.map(a), second.map(b)].filter_map(row => row)
+        for world in worlds {
+          next = world.next(day, rows)
+          reached["{next.snapshot.listings} {next.snapshot.standing} {next.has_unused_sale}"] = next
+        }
+      }
+    }
+
+    worlds = reached.values()
+  }
 }
