@@ -36,6 +36,13 @@ pub fn Home.record(edit self, day: Day, rows: [Row], is_complete: Bool) {
   require if @history.last() is some(latest) { latest.day < day }
   claim follows_from(old self, self, is_complete)
 
+  // Leaving out a day on which nothing changed loses nothing.
+  spec due = ((old @history).last() else Snapshot.unlisted(day)).next(day, rows, is_complete)
+  claim {
+    kept = @history.last() else Snapshot.unlisted(day)
+    kept.standing == due.standing and kept.listings == due.listings and kept.details == due.details
+  }
+
   previous = @history.last() else Snapshot.unlisted(day)
   next = previous.next(day, rows, is_complete)
   if not next.says_the_same_as(previous) { @history.push(next) }

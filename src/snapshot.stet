@@ -3,7 +3,7 @@ import bytes { Bytes }
 import time
 import ./details { Details }
 import ./export { Row }
-import ./standing { Standing }
+import ./standing { Price, Standing }
 
 pub type Day = time.DayNumber
 
@@ -17,7 +17,11 @@ pub data Listing {
   is_leftover: Bool = false,
 }
 
-pub fn Listing.is_live(self) -> Bool { @standing.is_open() and not @is_leftover }
+pub fn Listing.is_live(self) -> Bool {
+  claim result == (@standing is :for_sale(_) | :under_contract and not @is_leftover)
+
+  @standing.is_open() and not @is_leftover
+}
 
 pub type Snapshot {
   pub readonly day: Day,
@@ -39,6 +43,74 @@ pub spec fn withdraws_nothing(before: Snapshot, after: Snapshot) -> Bool {
     }
 }
 
+// A live listing is pending, and none went on sale after it did.
+spec fn is_contract_latest(listings: [Listing]) -> Bool {
+  any pending in listings {
+    pending.is_live() and pending.standing is :under_contract and every other in listings {
+      if other.is_live() { other.since <= pending.since }
+    }
+  }
+}
+
+spec fn is_lowest_price(listings: [Listing], price: Price) -> Bool {
+  listings.any(listing => listing.is_live() and listing.standing == :for_sale(price))
+    and every listing in listings {
+      if listing.is_live() and listing.standing is :for_sale(asked) { price <= asked }
+    }
+}
+
+// No listing that was withdrawn has news as late as this sale's.
+spec fn is_latest_sale(listings: [Listing], sale: Listing) -> Bool {
+  sale.standing is :sold(_) and not sale.is_leftover and every other in listings {
+    if other.standing is :withdrawn and not other.is_leftover { other.since < sale.since }
+  }
+}
+
+// Whether a home with these listings has this standing, on a day when no live listing sold.
+spec fn adds_up_to(listings: [Listing], standing: Standing, previous: Standing) -> Bool {
+  is_listed = listings.any(listing => listing.is_live())
+  match standing {
+    :for_sale(price) => is_lowest_price(listings, price) and not is_contract_latest(listings)
+    :under_contract => is_contract_latest(listings)
+    :sold(_) => not is_listed
+      and (standing == previous
+        or listings.any(sale => sale.standing == standing and is_latest_sale(listings, sale)))
+    :withdrawn => not is_listed
+      and previous is not :sold(_)
+      and not listings.any(sale => is_latest_sale(listings, sale))
+  }
+}
+
+// Whether the row reports that one of these listings has sold, while it was live.
+spec fn is_sale(row: Row, listings: [Listing]) -> Bool {
+  row.standing is :sold(_) and listings.any(listing => listing.id == row.id and listing.is_live())
+}
+
+// Of the listings from before the sale, all but the one that sold are left over.
+spec fn is_sold_through(id: Str, before: [Listing], after: [Listing]) -> Bool {
+  after.size >= before.size
+    and every at, listing in before { after[at].is_leftover == (listing.id != id) }
+}
+
+// A listing says what its row does. With none, or one that's withdrawn, a complete export ends it.
+spec fn follows_rows(before: Listing, after: Listing, rows: [Row], is_complete: Bool) -> Bool {
+  after.id == before.id
+    and if rows.any(row => row.id == before.id and row.standing is not :withdrawn) {
+      after.standing is not :withdrawn
+        and rows.any(row => row.id == before.id and row.standing == after.standing)
+    } else if is_complete and before.standing is not :sold(_) {
+      after.standing is :withdrawn
+    } else {
+      after.standing == before.standing
+    }
+}
+
+spec fn is_new(listing: Listing, rows: [Row], day: Int) -> Bool {
+  listing.since == day
+    and not listing.is_leftover
+    and rows.any(row => row.id == listing.id and row.standing == listing.standing)
+}
+
 // What's known of a home before its first listing.
 pub fn Snapshot.unlisted(day: Day) -> Snapshot {
   Snapshot { day, details: Details {}, listings: [], standing: :withdrawn }
@@ -49,6 +121,46 @@ pub fn Snapshot.next(self, day: Day, rows: [Row], is_complete: Bool) -> Snapshot
   claim result.day == day
   claim if not is_complete { withdraws_nothing(self, result) }
 
+  // Each listing follows its row, and every row that isn't withdrawn has a listing.
+  claim result.listings.size >= @listings.size and every at, before in @listings {
+    follows_rows(before, result.listings[at], rows, is_complete)
+  }
+
+  claim every row in rows { row.standing is :withdrawn or result.has_listing(row.id) }
+  claim every at in @listings.size..result.listings.size { is_new(result.listings[at], rows, day) }
+
+  // A sale through one live listing sells the home, and leaves the others over.
+  spec has_sale = rows.any(row => is_sale(row, @listings))
+  claim if has_sale {
+    any sale in rows {
+      is_sale(sale, @listings)
+        and result.standing == sale.standing
+        and is_sold_through(sale.id, @listings, result.listings)
+    }
+  } else {
+    adds_up_to(result.listings, result.standing, @standing)
+  }
+
+  // Nobody is quoted a price that a complete export doesn't ask.
+  claim if is_complete and result.standing is :for_sale(_) {
+    rows.any(row => row.standing == result.standing)
+  }
+
+  // Only a sale leaves a listing over, and an agent who lags behind it can't undo it.
+  claim has_sale or every at, before in @listings {
+    after = result.listings[at]
+    if after.standing == before.standing {
+      after.is_leftover == before.is_leftover and after.since == before.since
+    } else {
+      before.is_leftover or not after.is_leftover
+    }
+  }
+
+  // A listing that comes back is that day's news, so no earlier sale can outlast it.
+  claim has_sale or every at, before in @listings {
+    if result.listings[at].is_live() and not before.is_live() { result.listings[at].since == day }
+  }
+
   listed = rows.filter(row => row.standing is not :withdrawn)
   sale = listed.first_where(row => row.standing is :sold(_) and @has_live_listing(row.id))
   var listings = @listings.map(listing => listing.next(day, listed, is_complete))
@@ -56,14 +168,25 @@ pub fn Snapshot.next(self, day: Day, rows: [Row], is_complete: Bool) -> Snapshot
     for edit listing in listings { listing.is_leftover = listing.id != sold.id }
   }
 
+  spec known = listings
+  prove (sale is not none) == has_sale
+  prove if sale is some(sold) {
+    rows.has(sold) and is_sale(sold, @listings) and is_sold_through(sold.id, @listings, known)
+  }
+
   var details = @details
-  for row in listed {
+  for done, row in listed {
+    invariant listings.size >= known.size and listings[..known.size] == known
+    invariant every each in listed[..done] { listings.any(listing => listing.id == each.id) }
+    invariant every at in known.size..listings.size { is_new(listings[at], rows, day) }
+
     details = row.details.filled_from(details)
     if not @has_listing(row.id) {
       listings.push(Listing { id: row.id, agent: row.agent, standing: row.standing, since: day })
     }
   }
 
+  prove if sale is some(sold) { is_sold_through(sold.id, @listings, listings) }
   standing = sale?.standing else open_standing(listings) else closed_standing(listings, @standing)
   Snapshot { day, details, listings, standing }
 }
@@ -103,11 +226,23 @@ fn Listing.next(self, day: Day, listed: [Row], is_complete: Bool) -> Listing {
 // Agents update their listings at different speeds, so the latest news decides whether the home is
 // under contract. If it isn't, it's for sale at the lowest price that anyone asks.
 fn open_standing(listings: [Listing]) -> Standing? {
+  claim match result {
+    some(:for_sale(price)) => is_lowest_price(listings, price) and not is_contract_latest(listings)
+    some(:under_contract) => is_contract_latest(listings)
+    some(_) => false
+    none => not listings.any(listing => listing.is_live())
+  }
+
   live = listings.filter(listing => listing.is_live())
   latest = try live.max_by(listing => (listing.since, listing.standing is :under_contract))
   :for_sale(latest_price) = latest.standing else return :under_contract
   var lowest = latest_price
-  for listing in live {
+  for done, listing in live {
+    invariant live.any(each => each.standing == :for_sale(lowest))
+    invariant every each in live[..done] {
+      if each.standing is :for_sale(asked) { lowest <= asked }
+    }
+
     if listing.standing is :for_sale(price) and price < lowest { lowest = price }
   }
 
@@ -116,6 +251,8 @@ fn open_standing(listings: [Listing]) -> Standing? {
 
 // With no live listing, a home is sold if a sale is the latest news of it, and otherwise withdrawn.
 fn closed_standing(listings: [Listing], previous: Standing) -> Standing {
+  claim listings.any(listing => listing.is_live()) or adds_up_to(listings, result, previous)
+
   current = listings.filter(listing => not listing.is_leftover)
   latest = current.max_by(listing => (listing.since, listing.standing is :withdrawn))
   if latest is some(listing) and listing.standing is :sold(_) { return listing.standing }
