@@ -1,6 +1,9 @@
 import ./count
+import ./drawn
 import ./helpers { row }
+import ./model { Town, Verdict }
 import ./standing { Standing }
+import ./summary { Summary }
 
 fn houses(
   from: Int,
@@ -40,6 +43,17 @@ test "a small agency may lose one listing, but not to an empty export" {
 test "other rows don't make up for the missing ones" {
   padding = houses(100, 200, standing: each(Standing.sold(none), Standing.for_sale(1)))
   expect withdrawn_by(houses(0, 10), houses(0, 5) + padding) == 0
+}
+
+test "pending listings can be missing too" {
+  pending = houses(10, 20, standing: :under_contract)
+  expect withdrawn_by(houses(0, 10) + pending, houses(0, 10)) == 0
+  expect withdrawn_by(houses(0, 10) + pending, houses(0, 6) + pending) == 4
+}
+
+test "one home's extra listings don't make up for other homes' missing ones" {
+  extras = List.filled_by(5, at => row("B{at}", :for_sale(500), "0 Oak St"))
+  expect withdrawn_by(houses(0, 10), houses(0, 5) + extras) == 0
 }
 
 test "withdrawn listings that were never seen don't stand in for the missing ones" {
@@ -130,5 +144,45 @@ test "undoing an import leaves no trace of it" (exports: List<Export>) {
     undone.undo(day)
     expect undone == market
     _ = market.add_export(day, rows)
+  }
+}
+
+test "drawn exports are judged, linked and counted as the model does" (seed: u64, gap: u8) {
+  var market = Market(), town = Town {}
+  for export in drawn.exports(seed, 25) {
+    imported = market.add_export(export.day, export.rows(), export.is_vouched_for)
+    Coverage { expected, missing, .. } = imported.coverage
+    expect Verdict { expected, missing, is_complete: imported.is_complete } == town.read(export)
+    expect market.homes.size == town.houses.size
+    for at, house in town.houses.values() {
+      expect_same(market.homes[at], house, gap % 8, export.day)
+    }
+  }
+}
+
+fn expect_same(home: Home, house: model.House, gap: Gap, today: Day) {
+  latest = home.history[home.history.size - 1]
+  expect latest.listings.map(listing => listing.id) == house.board.says.keys()
+  expect latest.listings.map(listing => listing.standing) == house.board.says.values()
+  expect latest.standing == house.board.standing
+
+  prices = house.prices(gap)
+  expect Summary(home.history, gap, today) == Summary {
+    began: today + 1 - house.counted(gap).size,
+    days: prices.size,
+    first_price: prices.first(),
+    last_price: prices.last(),
+    cuts: house.cuts(gap),
+  }
+}
+
+test "undoing a drawn export, short or not, leaves no trace of it" (seed: u64) {
+  var market = Market()
+  for export in drawn.exports(seed, 12) {
+    var undone = copy market
+    _ = undone.add_export(export.day, export.rows(), not export.is_vouched_for)
+    undone.undo(export.day)
+    expect undone == market
+    _ = market.add_export(export.day, export.rows(), export.is_vouched_for)
   }
 }

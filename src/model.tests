@@ -1,7 +1,8 @@
 // A slow, plain version of the rules in NOTES.md, for the tests to compare the program with. It
 // shares only types with the program, so that one slip can't change both.
+import ./drawn { Export }
 import ./export { Row }
-import ./standing { Standing }
+import ./standing { Price, Standing }
 
 // What's known of one home's listings, by their ids.
 pub data Board {
@@ -72,4 +73,85 @@ fn Board.add_up(self) -> Standing {
   }
 
   if @standing is :sold(_) { @standing } else { :withdrawn }
+}
+
+// `calendar` has the home's standing on every day since it was first listed.
+pub data House { first_row: Row, board: Board = Board {}, calendar: List<Standing> = [] }
+
+// Returns the days of the current count.
+pub fn House.counted(self, gap: Int) -> [Standing] {
+  var start = 0, days_away = 0
+  for at, standing in @calendar {
+    if standing is :withdrawn {
+      days_away += 1
+      continue
+    }
+
+    is_after_sale = at > 0 and @calendar[at - 1] is :sold(_) and standing is not :sold(_)
+    if days_away > gap or is_after_sale { start = at }
+    days_away = 0
+  }
+
+  @calendar[start..]
+}
+
+// Returns the asking price on each day for sale in the current count.
+pub fn House.prices(self, gap: Int) -> List<Price> {
+  @counted(gap).filter_map(standing => if standing is :for_sale(price) { price } else { none })
+}
+
+pub fn House.cuts(self, gap: Int) -> Int {
+  prices = @prices(gap)
+  var cuts = 0
+  for at, price in prices {
+    if at > 0 and price < prices[at - 1] { cuts += 1 }
+  }
+
+  cuts
+}
+
+// The model is told which property each row is about, where the program has to work that out.
+pub data Town { houses: Map<Int, House> = Map(), today: Int = 0 }
+pub data Verdict { expected: Int, missing: Int, is_complete: Bool }
+
+pub fn Town.read(edit self, export: Export) -> Verdict {
+  verdict = @judge(export)
+  for property, rows in export.homes {
+    first_row = rows.first_where(row => row.standing is not :withdrawn) else continue
+    _ = @houses.get_or_insert(property, House { first_row })
+  }
+
+  for property, edit house in @houses {
+    if not house.calendar.is_empty() {
+      house.calendar.grow_by(export.day - @today - 1, house.board.standing)
+    }
+
+    house.board.read(export.day, export.homes.get(property) else [], verdict.is_complete)
+    house.calendar.push(house.board.standing)
+  }
+
+  @today = export.day
+  verdict
+}
+
+// Goes through the open listings, and lets each new listing stand in for one of its own home's.
+fn Town.judge(self, export: Export) -> Verdict {
+  var expected = 0, missing = 0
+  for property, house in @houses {
+    rows = export.homes.get(property) else []
+    var spare =
+      rows.filter(row => row.standing is not :withdrawn and not house.board.says.has(row.id))
+    for id in house.board.open_ids() {
+      expected += 1
+      if not rows.any(row => row.id == id) and spare.pop() is none { missing += 1 }
+    }
+  }
+
+  is_short = if export.rows().is_empty() {
+    expected > 0
+  } else {
+    missing > 1 and missing * 5 > expected
+  }
+
+  Verdict { expected, missing, is_complete: export.is_vouched_for or not is_short }
 }
