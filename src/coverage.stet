@@ -1,4 +1,6 @@
 // Judges whether an export is too short to be trusted with withdrawals.
+import ./export { Row }
+import ./home { Home }
 import ./linking { Link }
 
 pub data Coverage {
@@ -9,10 +11,45 @@ pub data Coverage {
   missing: Int,
 }
 
+// How many of the home's listings are active or pending, apart from those left over from a sale.
+pub spec fn open_listings(home: Home) -> Int {
+  latest = home.history.last() else return 0
+  latest.listings.count(listing => listing.is_live())
+}
+
+// How many of those the home's own rows neither mention, nor replace by a new id.
+spec fn left_out(home: Home, rows: [Row]) -> Int {
+  latest = home.history.last() else return 0
+  absent = latest.listings.count(each => each.is_live() and not rows.any(row => row.id == each.id))
+  max(absent - rows.count(row => not latest.listings.any(each => each.id == row.id)), 0)
+}
+
+// How many of them are missing from a whole export, however its rows are linked: their ids aren't
+// at the home's place, and nor is a new one.
+pub spec fn surely_left_out(home: Home, rows: [Row]) -> Int {
+  latest = home.history.last() else return 0
+  if rows.any(
+    row => row.place == home.place and not latest.listings.any(each => each.id == row.id)
+  ) {
+    return 0
+  }
+
+  latest.listings.count(each => {
+    each.is_live() and not rows.any(row => row.place == home.place and row.id == each.id)
+  })
+}
+
 // Counts listings and not rows, since old sales or another town's homes can pad out an export.
 pub fn Coverage.new(links: [Link], rows: Int) -> Coverage {
+  claim result.rows == rows
+  claim result.expected == links.sum(link => open_listings(link.home))
+  claim result.missing == links.sum(link => left_out(link.home, link.rows))
+
   var expected = 0, missing = 0
-  for link in links {
+  for done, link in links {
+    invariant expected == links[..done].sum(each => open_listings(each.home))
+    invariant missing == links[..done].sum(each => left_out(each.home, each.rows))
+
     latest = link.home.history.last() else continue
     live = latest.listings.filter(listing => listing.is_live())
     absent = live.count(listing => not link.rows.any(row => row.id == listing.id))
@@ -29,4 +66,23 @@ pub fn Coverage.is_short(self) -> Bool {
   claim result == ((@rows == 0 and @expected > 0) or (@missing >= 2 and @missing * 5 > @expected))
 
   (@rows == 0 and @expected > 0) or @missing > max(@expected / 5, 1)
+}
+
+// Linking can't hide a missing listing, since it only hands out the export's own rows.
+pub proof fn linking_hides_nothing(homes: [Home], rows: [Row], links: [Link]) {
+  require linking.is_linking_of(links, homes, rows)
+  claim links.sum(link => open_listings(link.home)) == homes.sum(home => open_listings(home))
+  claim links.sum(link => left_out(link.home, link.rows))
+    >= homes.sum(home => surely_left_out(home, rows))
+
+  if links.size > 0 {
+    last = links.size - 1
+    linking_hides_nothing(homes[..min(homes.size, last)], rows, links[..last])
+    if last < homes.size { hides_nothing_of(links[last], rows) }
+  }
+}
+
+proof fn hides_nothing_of(link: Link, rows: [Row]) {
+  require every row in link.rows { rows.has(row) }
+  claim left_out(link.home, link.rows) >= surely_left_out(link.home, rows)
 }

@@ -36,9 +36,17 @@ pub fn Link.record(take self, day: Day, is_complete: Bool) -> Home {
   updated
 }
 
-// Returns a link for each remembered home, in their order, and then one for each new home.
+// There's a link for each remembered home, in their order, and then one for each new home. Their
+// rows all come from the export.
+pub spec fn is_linking_of(links: [Link], homes: [Home], rows: [Row]) -> Bool {
+  links.size >= homes.size and every at, linked in links {
+    (if at < homes.size { linked.home == homes[at] } else { linked.home.history.is_empty() })
+      and every row in linked.rows { rows.has(row) }
+  }
+}
+
 pub fn link(take homes: List<Home>, rows: [Row]) -> List<Link> {
-  claim result.size >= (old homes).size and every at, home in old homes { result[at].home == home }
+  claim is_linking_of(result, old homes, rows)
 
   divided = divided_buildings(homes.map(home => home.place) + rows.map(row => row.place))
     .union(listed_twice_by_one_agent(rows))

@@ -2,7 +2,7 @@
 import bytes { Bytes }
 import ./buyer { Buyer }
 import ./count { Gap }
-import ./coverage { Coverage }
+import ./coverage { Coverage, linking_hides_nothing, open_listings, surely_left_out }
 import ./export { Row }
 import ./home { Home, follows_from }
 import ./linking
@@ -58,11 +58,23 @@ pub fn Market.add_export(edit self, day: Day, rows: [Row], is_vouched_for: Bool 
       and every at, home in old @homes { follows_from(home, @homes[at], result.is_complete) }
   }
 
+  // An export that's empty, or lacks over a fifth of the open listings, is never trusted unasked.
+  spec open = (old @homes).sum(home => open_listings(home))
+  spec lost = (old @homes).sum(home => surely_left_out(home, rows))
+  claim if succeeds {
+    result.coverage.expected == open and result.coverage.missing >= lost
+  }
+
+  claim if succeeds and result.is_complete and not is_vouched_for {
+    (lost <= 1 or lost * 5 <= open) and (open == 0 or not rows.is_empty())
+  }
+
   if @imports.last() is some(latest) and day <= latest.day {
     fail OutOfOrder { latest: latest.day }
   }
 
   links = linking.link(replace(edit @homes, []), rows)
+  proof linking_hides_nothing(old @homes, rows, links)
   coverage = Coverage(links, rows.size)
   is_complete = is_vouched_for or not coverage.is_short()
   for link in take links { @homes.push(link.record(day, is_complete)) }
