@@ -75,8 +75,15 @@ fn Board.add_up(self) -> Standing {
   if @standing is :sold(_) { @standing } else { :withdrawn }
 }
 
-// `calendar` has the home's standing on every day since it was first listed.
-pub data House { first_row: Row, board: Board = Board {}, calendar: List<Standing> = [] }
+pub data House {
+  first_row: Row,
+  board: Board = Board {},
+  // The home's standing on every day since it was first listed.
+  calendar: List<Standing> = [],
+  // The ids that were open before the latest export.
+  open_before: List<Text> = [],
+  agents: Map<Text, Text> = Map(),
+}
 
 // Returns the days of the current count.
 pub fn House.counted(self, gap: Int) -> [Standing] {
@@ -126,7 +133,10 @@ pub fn Town.read(edit self, export: Export) -> Verdict {
       house.calendar.grow_by(export.day - @today - 1, house.board.standing)
     }
 
-    house.board.read(export.day, export.homes.get(property) else [], verdict.is_complete)
+    rows = export.homes.get(property) else []
+    for row in rows { house.agents[row.id] = row.agent }
+    house.open_before = house.board.open_ids()
+    house.board.read(export.day, rows, verdict.is_complete)
     house.calendar.push(house.board.standing)
   }
 
