@@ -40,6 +40,26 @@ pub data Export { day: Day, homes: List<List<Row>>, is_vouched_for: Bool }
 
 pub fn Export.rows(self) -> List<Row> { @homes.flat_map(rows => rows) }
 
+pub fn Export.csv(self) -> Text {
+  var text = "id,agent,address,postcode,type,beds,baths,sqft,status,price\n"
+  for row in @rows() {
+    Details { kind, beds, baths, area } = row.details
+    details = "{kind?.name else ""},{cell(beds)},{cell(baths)},{cell(area)}"
+    standing: Text = match row.standing {
+      :for_sale(price) => "active,{price}"
+      :under_contract => "pending,999"
+      :sold(price) => "sold,{cell(price)}"
+      :withdrawn => "withdrawn,1"
+    }
+
+    text += "{row.id},{row.agent},{row.address},{details},{standing}\n"
+  }
+
+  text
+}
+
+fn cell(amount: Amount?) -> Text { amount.map(known => "{known}") else "" }
+
 // Draws from a seed, since generated lists are too short and repetitive to reach a second sale.
 pub fn exports(seed: u64, size: Size, properties: Size = Property.all.size) -> List<Export> {
   var rng = random.new(seed), feed = List.filled(properties, [Says.nothing; 3])

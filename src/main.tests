@@ -2,6 +2,9 @@
 import server/scenarios {
   CommandResult, check_all_or_nothing, check_concurrent, read_file_bytes, run_command, write_file,
 }
+import ./drawn
+import ./model { Town }
+import ./model_report { squeeze }
 
 const header = "id,address,unit,postcode,status,price,beds,sqft,agent\n"
 
@@ -155,6 +158,7 @@ test "the chosen gap applies to the past too" with scenarios {
     expect output_of("gap") == "A relisting within 90 days continues the old count."
     expect output_of("gap 2") == "A relisting within 2 days continues the old count."
     expect output_of("show C7").contains("\n1 day for sale and 0 cuts from 2027-01-11")
+    expect output_of("show C7").contains("425,000  listed again, with a new count  C7 (Cy)")
     _ = output_of("gap 3")
     expect output_of("show C7").contains("\n5 days for sale and 1 cut from 2027-01-04")
     expect run_command("gap -1").exit_code == 2
@@ -218,6 +222,40 @@ test "a file that isn't whole, or isn't ours, is never overwritten" (size: u16) 
       expect run_command("import 2027-01-08 8.csv --data {name}")
         == refusal("the data file is damaged, or isn't one of tdom's")
     }
+  })
+}
+
+test "the commands print what the model does, given drawn export files" (seed: u64, gaps: (u8, u8))
+    with scenarios {
+  with_tool(() => {
+    var town = Town {}, buyers: List<(Text, Price)> = [("Kim", 450), ("Max", 500)], gap = 0
+    _ = output_of("buyer set Kim 450")
+    _ = output_of("buyer set Max 500")
+    for at, drawn_export in drawn.exports(seed, 12) {
+      // Halfway through, the agency changes its gap and a buyer's budget.
+      if at is 0 | 6 {
+        gap = (if at == 0 { gaps.0 } else { gaps.1 }) % 6
+        _ = output_of("gap {gap}")
+      }
+
+      if at == 6 {
+        buyers[0].1 = 400
+        _ = output_of("buyer set Kim 400")
+      }
+
+      write_file("day.csv", drawn_export.csv())
+      flag = if drawn_export.is_vouched_for { " --complete" } else { "" }
+      printed = output_of("import {Date.from_day_number(drawn_export.day)} day.csv{flag}")
+      verdict = town.read(drawn_export)
+      rows = drawn_export.rows().size
+      expect squeeze(printed) == model_report.daily(town, verdict, rows, gap, buyers)
+    }
+
+    expect squeeze(output_of("homes --all")) == model_report.homes(town, gap, _ => true)
+    expect squeeze(output_of("homes"))
+      == model_report.homes(town, gap, standing => standing is :for_sale(_) | :under_contract)
+    expect squeeze(output_of("buyer homes Kim"))
+      == model_report.homes(town, gap, standing => standing is :for_sale(price) and price <= 400)
   })
 }
 

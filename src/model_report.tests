@@ -15,7 +15,7 @@ pub fn daily(
   gap: Int,
   buyers: [(Text, Price)],
 ) -> List<Text> {
-  var lines: List<Text> = ["{date(town.today)}: {rows} listing{if rows == 1 { "" } else { "s" }}"]
+  var lines: List<Text> = ["{date(town.today)}: {counting(rows, "listing")}"]
   if not verdict.is_complete {
     lines.push(
       "This export is suspiciously short, so nothing was withdrawn. "
@@ -42,7 +42,7 @@ pub fn daily(
 
     for house in entered {
       prices = house.prices(gap)
-      days = "{prices.size} day{if prices.size == 1 { "" } else { "s" }}"
+      days = counting(prices.size, "day")
       lines.push("{house.first_row.address} {money(prices.last())} {days} {listings(house)}")
     }
   }
@@ -57,6 +57,29 @@ pub fn daily(
   }
 
   lines + kept_apart.map(house => "{house.first_row.address} {listings(house)}")
+}
+
+pub fn homes(town: Town, gap: Int, is_wanted: fn(Standing) -> Bool) -> List<Text> {
+  houses = longest_first(town, gap).filter(house => is_wanted(house.board.standing))
+  var lines: List<Text> = ["{counting(houses.size, "home")} on {date(town.today)}"]
+  if not houses.is_empty() {
+    lines.push("Address Status Since Days Asking At first Cuts Listings")
+  }
+
+  for house in houses {
+    status = match house.board.standing {
+      :for_sale(_) => "for sale"
+      :under_contract => "under contract"
+      :sold(_) => "sold"
+      :withdrawn => "withdrawn"
+    }
+
+    began = date(town.today + 1 - house.counted(gap).size)
+    numbers = "{figures(house, gap)} {house.cuts(gap)}"
+    lines.push("{house.first_row.address} {status} {began} {numbers} {listings(house)}")
+  }
+
+  lines
 }
 
 // The home is for sale within the budget, and on its previous day for sale it wasn't.
@@ -122,6 +145,8 @@ fn listings(house: House) -> Text {
   names = house.board.open_ids().map(id => "{id} ({house.agents.get(id) else ""})")
   if names.is_empty() { "-" } else { names.join(", ") }
 }
+
+fn counting(number: Int, noun: Str) -> Text { number.with_noun(noun, "{noun}s") }
 
 fn date(day: Int) -> Text { "{Date.from_day_number(day)}" }
 
