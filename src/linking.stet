@@ -56,9 +56,20 @@ pub fn link(take homes: List<Home>, rows: [Row]) -> List<Link> {
     links.push(Link(home))
   }
 
-  for row in rows {
+  // Known listings go first, so that a new one is compared with what they say today.
+  var newcomers = List<Size>()
+  for number, row in rows {
+    if find_by_id(links, positions.get(row.place) else [], row) is some(at) {
+      links[at].add(row)
+    } else {
+      newcomers.push(number)
+    }
+  }
+
+  for number in newcomers {
+    row = rows[number]
     edit candidates = positions.get_or_insert(row.place, [])
-    if find_home(links, candidates, row, divided.has(row.place)) is some(at) {
+    if find_by_details(links, candidates, row, divided.has(row.place)) is some(at) {
       links[at].add(row)
     } else if row.standing is not :withdrawn {
       candidates.push(links.size)
@@ -85,13 +96,20 @@ fn listed_twice_by_one_agent(rows: [Row]) -> Set<Place> {
   repeated
 }
 
-fn find_home(links: [Link], candidates: [Size], row: Row, is_divided: Bool) -> Size? {
+fn find_by_id(links: [Link], candidates: [Size], row: Row) -> Size? {
+  claim if result is some(at) { at < links.size and links[at].home.place == row.place }
+
+  at = try candidates.first_where(each => links[each].home.has_listing(row.id))
+  if links[at].home.place != row.place { panic("homes are indexed by their places") }
+  at
+}
+
+fn find_by_details(links: [Link], candidates: [Size], row: Row, is_divided: Bool) -> Size? {
   claim if result is some(at) { at < links.size and links[at].home.place == row.place }
 
   var agreeing = List<Size>()
   for at in candidates {
     if links[at].home.place != row.place { panic("homes are indexed by their places") }
-    if links[at].home.has_listing(row.id) { return at }
     if links[at].could_be(row, is_divided) { agreeing.push(at) }
   }
 

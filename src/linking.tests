@@ -47,6 +47,20 @@ test "a listing that corrects its details keeps its home" {
   ]) == ["A B"]
 }
 
+test "a new listing is compared with what the home's own listing says that day" {
+  (known, new) = each(("A", "B"), ("B", "A"))
+  flat = Details { kind: :apartment }
+  for (was, now, listed, is_same) in [
+    (Details {}, flat, Details {}, false),
+    (Details {}, small, large, false),
+    (small, large, large, true),
+  ] {
+    rows = [listing(known, details: now), listing(new, details: listed)].sorted_by(row => row.id)
+    expected: List<Text> = if is_same { ["{known} {new}"] } else { [known, new] }
+    expect groups([[listing(known, details: was)], rows]) == expected
+  }
+}
+
 test "an apartment with no unit is followed by its id alone" {
   flat = Details { ..small, kind: :apartment }
   expect together_or_apart([listing("A", details: flat), listing("B", details: small)])
