@@ -19,8 +19,16 @@ fn Link.new(take home: Home) -> Link {
   Link { home, details }
 }
 
+// A new listing never joins a home whose details differ, or an apartment whose unit isn't known.
+spec fn may_join(row: Row, known: Details) -> Bool {
+  row.standing is not :withdrawn
+    and known.agrees_with(row.details)
+    and (row.place.unit != "" or (known.kind != :apartment and row.details.kind != :apartment))
+}
+
 fn Link.add(edit self, row: Row) {
   proved require row.place == @home.place
+  proved require @home.has_listing(row.id) or may_join(row, @details)
 
   @details = row.details.filled_from(@details)
   @rows.push(row)
@@ -45,8 +53,26 @@ pub spec fn is_linking_of(links: [Link], homes: [Home], rows: [Row]) -> Bool {
   }
 }
 
+spec fn is_linked(row: Row, links: [Link]) -> Bool {
+  any linked in links { linked.rows.has(row) }
+}
+
+// Rows are only ever added, so one that's linked stays linked.
+proof fn stays_linked(before: [Link], after: [Link], at: Int, added: Row, rows: [Row]) {
+  require 0 <= at < after.size and before.size <= after.size
+  require after[at].rows == (if at < before.size { before[at].rows + [added] } else { [added] })
+  require every other in 0..before.size { other == at or after[other].rows == before[other].rows }
+  claim is_linked(added, after)
+  claim every row in rows {
+    if is_linked(row, before) { is_linked(row, after) }
+  }
+}
+
 pub fn link(take homes: List<Home>, rows: [Row]) -> List<Link> {
   claim is_linking_of(result, old homes, rows)
+
+  // No listing that's on the market or sold is dropped.
+  claim every row in rows { row.standing is :withdrawn or is_linked(row, result) }
 
   divided = divided_buildings(homes.map(home => home.place) + rows.map(row => row.place))
     .union(listed_twice_by_one_agent(rows))
@@ -59,21 +85,32 @@ pub fn link(take homes: List<Home>, rows: [Row]) -> List<Link> {
   // Known listings go first, so that a new one is compared with what they say today.
   var newcomers = List<Size>()
   for number, row in rows {
+    invariant every done in 0..number { newcomers.has(done) or is_linked(rows[done], links) }
+
+    spec before = links
     if find_by_id(links, positions.get(row.place) else [], row) is some(at) {
       links[at].add(row)
+      proof stays_linked(before, links, at, row, rows)
     } else {
       newcomers.push(number)
     }
   }
 
-  for number in newcomers {
+  for placed, number in newcomers {
+    invariant every each, row in rows {
+      newcomers[placed..].has(each) or row.standing is :withdrawn or is_linked(row, links)
+    }
+
+    spec before = links
     row = rows[number]
     edit candidates = positions.get_or_insert(row.place, [])
     if find_by_details(links, candidates, row, divided.has(row.place)) is some(at) {
       links[at].add(row)
+      proof stays_linked(before, links, at, row, rows)
     } else if row.standing is not :withdrawn {
       candidates.push(links.size)
       links.push(Link { home: Home(row), rows: [row], details: row.details })
+      proof stays_linked(before, links, before.size, row, rows)
     }
   }
 
@@ -98,6 +135,7 @@ fn listed_twice_by_one_agent(rows: [Row]) -> Set<Place> {
 
 fn find_by_id(links: [Link], candidates: [Size], row: Row) -> Size? {
   claim if result is some(at) { at < links.size and links[at].home.place == row.place }
+  claim if result is some(at) { links[at].home.has_listing(row.id) }
 
   at = try candidates.first_where(each => links[each].home.has_listing(row.id))
   if links[at].home.place != row.place { panic("homes are indexed by their places") }
@@ -106,6 +144,7 @@ fn find_by_id(links: [Link], candidates: [Size], row: Row) -> Size? {
 
 fn find_by_details(links: [Link], candidates: [Size], row: Row, is_divided: Bool) -> Size? {
   claim if result is some(at) { at < links.size and links[at].home.place == row.place }
+  claim if result is some(at) { may_join(row, links[at].details) }
 
   var agreeing = List<Size>()
   for at in candidates {
