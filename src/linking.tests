@@ -1,4 +1,7 @@
+import random
+import ./details { Area }
 import ./helpers { row }
+import ./standing { Standing }
 
 fn listing(id: Str, at: Str = "12 Oak St", details: Details = Details {}) -> Row {
   row(id, :for_sale(500), at, details)
@@ -96,3 +99,84 @@ test "a row that fits two homes goes to the exact one, or to neither" {
 }
 
 expect groups([[row("A", :withdrawn)]]).is_empty()
+
+// The model's idea of a home, in one building. Areas are either equal or far apart.
+data Group { unit: Text, ids: List<Text>, known: Details }
+
+fn Group.learn(edit self, row: Row) {
+  @ids.push_unique(row.id)
+  @known.kind = row.details.kind else @known.kind
+  @known.area = row.details.area else @known.area
+}
+
+fn Group.fits(self, row: Row, is_divided: Bool) -> Bool {
+  kinds = [@known.kind, row.details.kind].filter_map(kind => kind)
+  is_apartment = if kinds.is_empty() { is_divided } else { kinds.has(:apartment) }
+  @unit == row.place.unit
+    and not (is_apartment and @unit.is_empty())
+    and (@known.area is none or row.details.area is none or @known.area == row.details.area)
+}
+
+// Follows the rules under "Linking" in NOTES.md.
+fn link_plainly(edit found: List<Group>, rows: [Row]) {
+  offers = rows.filter(row => {
+    row.place.unit.is_empty() and row.standing is :for_sale(_) | :under_contract
+  })
+
+  is_divided = found.any(group => not group.unit.is_empty())
+    or rows.any(row => not row.place.unit.is_empty())
+    or ["Ann", "Bo"].any(agent => offers.count(row => row.agent == agent) > 1)
+
+  var unknown = List<Row>()
+  for row in rows {
+    match found.find_where(group => group.unit == row.place.unit and group.ids.has(row.id)) {
+      some(at) => found[at].learn(row)
+      none => if row.standing is not :withdrawn { unknown.push(row) }
+    }
+  }
+
+  for row in unknown {
+    fitting = List.filled_by(found.size, at => at).filter(at => found[at].fits(row, is_divided))
+    exact = fitting.filter(at => fitting.size == 1 or found[at].known == row.details)
+    if exact is [at] {
+      found[at].learn(row)
+    } else {
+      found.push(Group { unit: row.place.unit, ids: [row.id], known: row.details })
+    }
+  }
+}
+
+fn draw_rows(edit rng: random.Rng, units: [Str]) -> List<Row> {
+  standings: List<Standing> = [:for_sale(500), :under_contract, :sold(none), :withdrawn]
+  kinds: List<Kind?> = [none, none, :house, :apartment]
+  areas: List<Area?> = [none, 600, 1500]
+  var rows = List<Row>()
+  for id in ["A", "B", "C", "D", "E", "F"] {
+    if rng.below(3) > 0 { continue }
+    standing = standings[rng.below(4)]
+    details = Details { kind: kinds[rng.below(4)], area: areas[rng.below(3)] }
+    rows.push(Row {
+      id,
+      agent: ["", "Ann", "Bo"][rng.below(3)],
+      address: "",
+      place: Place { postcode: "1", street: "1 elm rd", unit: units[rng.below(units.size)] },
+      // The details in a withdrawn row aren't kept.
+      details: if standing is :withdrawn { Details {} } else { details },
+      standing,
+    })
+  }
+
+  rows
+}
+
+test "drawn listings in one building are grouped as the model groups them" (seed: u64) {
+  units = ["", "", "1", "2"].first_items(each(1, 4))
+  var rng = random.new(seed), exports = List<List<Row>>(), expected = List<Group>()
+  for _ in 0..6 {
+    rows = draw_rows(edit rng, units)
+    link_plainly(edit expected, rows)
+    exports.push(rows)
+  }
+
+  expect groups(exports) == expected.map(group => group.ids.join(" "))
+}
