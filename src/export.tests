@@ -32,6 +32,65 @@ test "only a listing that's for sale needs a price" {
   expect rows.map(row => row.standing) == [:under_contract, :sold(none), :sold(9), :withdrawn]
 }
 
+test "each status has its meaning" {
+  (statuses, standing) = each(
+    ("Active,For Sale,Available,New,Back on Market", Standing.for_sale(5)),
+    ("Pending,Contingent,Under Contract,Active Under Contract", Standing.under_contract),
+    ("Under Offer,Sale Agreed,Sold STC", Standing.under_contract),
+    ("Sold,Closed", Standing.sold(5)),
+    ("Withdrawn,Expired,Canceled,Cancelled,Off Market,Hold,Coming Soon", Standing.withdrawn),
+  )
+  for status in statuses.split(',') {
+    expect parse("{header}A,1 Oak St,1,{status},5")[0].standing == standing
+  }
+}
+
+// An apartment that's taken for a house could be merged with its neighbors.
+test "each type has its meaning, and one that could be either has none" {
+  for (names, kind) in [
+    ("House,Single Family,Single Family Residence,Bungalow", some(Kind.house)),
+    ("Detached,Semi-Detached,Terraced", some(Kind.house)),
+    (
+      "Apartment,Apt,Flat,Condo,Condominium,Co-op,Studio,Maisonette,Penthouse",
+      some(Kind.apartment),
+    ),
+    ("Residential,Townhouse,Duplex,", none),
+  ] {
+    for name in names.split(',') {
+      expect parse("type,{header}{name},A,1 Oak St,1,active,5")[0].details.kind == kind
+    }
+  }
+}
+
+test "each column is found under each of its headings" {
+  headings = [
+    "ID,Listing ID,Listing,MLS,MLS ID,MLS Number,Reference",
+    "Address,Street Address",
+    "Unit,Apartment,Apt Nr,Suite Num,Address 2",
+    "Postcode,Postal Code,ZIP,ZIP Code",
+    "Status,Standard Status",
+    "Price,List Price,Asking Price",
+    "Agent,Listing Agent",
+    "Type,Property Type",
+    "Beds,Bedrooms",
+    "Baths,Bathrooms",
+    "SqFt,Square Feet,SqM,Floor Area,Living Area",
+  ].map(names => names.split(',').list())
+  found = List.filled_by(7, choice => {
+    chosen = headings.map(names => names[choice % names.size])
+    parse("{chosen.join(",")}\nA,1 Oak St,4,62704,active,5,Ann,flat,2,1,900")
+  })
+
+  expect found.all(rows => rows == found[0])
+  expect found[0][0].place.unit == "4" and found[0][0].agent == "Ann"
+  expect found[0][0].details == Details { kind: :apartment, beds: 2, baths: 1, area: 900 }
+}
+
+test "apartments that share an id are each kept" {
+  rows = parse(header + "A,1 Elm Rd #2,1,active,5\nA,1 Elm Rd #1,1,active,6\n")
+  expect rows.map(row => row.place.unit) == ["1", "2"]
+}
+
 expect parse(header).is_empty()
 expect parse("id;address;zip;status;price\nA;1 Oak St;1;active;1,000\n").size == 1
 
