@@ -48,7 +48,15 @@ pub fn Home.record(edit self, day: Day, rows: [Row], is_complete: Bool) {
   if not next.says_the_same_as(previous) { @history.push(next) }
 }
 
+// The home is as it was, but for a last snapshot of that day.
+pub spec fn is_without_day(before: Home, after: Home, day: Int) -> Bool {
+  kept = before.history.size - if before.history.last()?.day == day { 1 } else { 0 }
+  after.place == before.place and after.history == before.history[..kept]
+}
+
 pub fn Home.forget(edit self, day: Day) {
+  claim is_without_day(old self, self, day)
+
   if @history.last()?.day == day { _ = @history.pop() }
 }
 

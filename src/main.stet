@@ -16,6 +16,9 @@ import ./standing { Price }
 import ./storage
 import ./wording { money }
 
+// Every command saves through the one function that locks the file, and replaces it whole.
+claim never uses files except [files.read, storage.change]
+
 // Follows homes through daily listing exports, to show their true days on the market.
 data Options {
   data: cli.File?,  // where homes are remembered (default: tdom.data)

@@ -4,7 +4,7 @@ import ./buyer { Buyer }
 import ./count { Gap }
 import ./coverage { Coverage, linking_hides_nothing, open_listings, surely_left_out }
 import ./export { Row }
-import ./home { Home, follows_from }
+import ./home { Home, follows_from, is_without_day }
 import ./linking
 import ./snapshot { Day }
 import ./wording { date }
@@ -49,6 +49,8 @@ pub fn Market.new() -> Market { Market {} }
 pub fn Market.add_export(edit self, day: Day, rows: [Row], is_vouched_for: Bool = false) -> Import {
   claim fails == ((old @imports).last() is some(latest) and day <= latest.day)
   claim if fails { identical(self, old self) }
+  claim @gap == old @gap and @buyers == old @buyers
+  claim if succeeds { result.day == day and @imports == old @imports + [result] }
   claim if succeeds {
     result.is_complete == (is_vouched_for or not result.coverage.is_short())
   }
@@ -86,6 +88,19 @@ pub fn Market.add_export(edit self, day: Day, rows: [Row], is_vouched_for: Bool 
 
 // Naming the day keeps a repeated command from taking back a second import.
 pub fn Market.undo(edit self, day: Day) {
+  claim fails == ((old @imports).last()?.day != day)
+  claim if fails { identical(self, old self) }
+  claim @gap == old @gap and @buyers == old @buyers
+
+  // A home that was known before that day keeps all of its earlier history.
+  claim if succeeds {
+    every before in old @homes {
+      if before.history.any(snapshot => snapshot.day != day) {
+        @homes.any(after => is_without_day(before, after, day))
+      }
+    }
+  }
+
   latest = @imports.last()?.day
   if latest != day { fail NotLatest { latest } }
   _ = @imports.pop()
