@@ -110,6 +110,7 @@ test "a unit is found wherever it's written" {
     ("10 High St", "4B"),
     ("10 High St", "Apt. 4-b"),
     ("10 High St", "No. 4 B"),
+    ("10 High St", "Apt.4B"),
     ("10 High St #4B", ""),
     ("10 High St, Unit #4B", "n/a"),
     ("10 High St Apt 4B", "4b"),
@@ -133,6 +134,8 @@ test "units that look alike stay apart" {
   expect Set.of(units.map(unit => at("10 High St", unit))).size == units.size
   expect Set.of(units.map(unit => at("10 High St Apt {unit}"))).size == units.size
 }
+
+expect at("10 High St", "A1 2") != at("10 High St", "A12")
 
 test "a different floor or door is a different place" (a: (u8, u8), b: (u8, u8)) {
   between = each("-", " ", ".", "/", ", #")

@@ -86,6 +86,10 @@ test "each column is found under each of its headings" {
   expect found[0][0].details == Details { kind: :apartment, beds: 2, baths: 1, area: 900 }
 }
 
+test "a unit that's given twice is shown once" {
+  expect parse("unit,{header}2,A,1 Elm Rd Apt 2,1,active,5")[0].address == "1 Elm Rd Apt 2, 1"
+}
+
 test "apartments that share an id are each kept" {
   rows = parse(header + "A,1 Elm Rd #2,1,active,5\nA,1 Elm Rd #1,1,active,6\n")
   expect rows.map(row => row.place.unit) == ["1", "2"]

@@ -147,6 +147,7 @@ test "a building's address shows each of its apartments" with scenarios {
     import_until(11)
     expect output_of("show '1 Elm Rd'").count("1 Elm Road #") == 2
     expect output_of("show 'Flat 2, 1 Elm Rd'").count("1 Elm Road #") == 1
+    expect output_of("show 'Flat 2, 1 Elm Rd'").starts_with("1 Elm Road #2,")
     expect run_command("show '1 Elm Rd, 10001'")
       == refusal("no home has that address or listing id")
   })
