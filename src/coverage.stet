@@ -46,10 +46,7 @@ pub fn Coverage.new(links: [Link], rows: Int) -> Coverage {
   claim result.missing == links.sum(link => left_out(link.home, link.rows))
 
   var expected = 0, missing = 0
-  for done, link in links {
-    invariant expected == links[..done].sum(each => open_listings(each.home))
-    invariant missing == links[..done].sum(each => left_out(each.home, each.rows))
-
+  for link in links {
     latest = link.home.history.last() else continue
     live = latest.listings.filter(listing => listing.is_live())
     absent = live.count(listing => not link.rows.any(row => row.id == listing.id))

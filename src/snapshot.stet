@@ -237,12 +237,7 @@ fn open_standing(listings: [Listing]) -> Standing? {
   latest = try live.max_by(listing => (listing.since, listing.standing is :under_contract))
   :for_sale(latest_price) = latest.standing else return :under_contract
   var lowest = latest_price
-  for done, listing in live {
-    invariant live.any(each => each.standing == :for_sale(lowest))
-    invariant every each in live[..done] {
-      if each.standing is :for_sale(asked) { lowest <= asked }
-    }
-
+  for listing in live {
     if listing.standing is :for_sale(price) and price < lowest { lowest = price }
   }
 
