@@ -11,6 +11,10 @@
 - **What's suspiciously short?** Taken as leaving out more than a fifth of the open listings. Such
   an export withdraws nothing at all, not even a listing that it marks as withdrawn.
 - **Can a sale fall through once it's marked sold?** Taken as no. The next listing starts a new count.
+- **Is a sold row old or new, if it first appears while another listing is open?** Exports have no
+  sale dates, so it's taken as a sale that the other agent lags behind. Once that listing goes, the
+  home is sold, unless a listing has gone on sale or under contract since. If it was really an old
+  sale, a relisting then loses its count.
 - **Has a home "just entered" a budget if it comes back at a price that the buyer could already
   pay?** Taken as no, while its count continues. It's still among the day's changes.
 
@@ -26,6 +30,7 @@
 ## Linking
 - A row can only join a home with the same tidied street, unit and postcode. So a listing whose
   address is corrected to another place starts a new home there, and leaves the old one.
+- A word and its abbreviation are the same everywhere, so North Street is also N Street.
 - There, a known listing id decides. Otherwise the details have to agree: the same beds and baths
   with an area within 10%, or each off by at most one with an area within 2%. A blank agrees with
   anything. A row that fits several homes joins the one that it fits exactly, or starts a new one.
@@ -49,6 +54,7 @@
 - A sale through one listing sells the home. The others are then ignored, until one changes its
   asking price, goes back on sale, or goes from sold to pending. That's later news than the sale, so
   if it's then withdrawn, so is the home.
+- A listing that first appears on the day of a sale starts its count with the next export.
 - A sold row of a listing that wasn't open sells the home only if it has no open listing.
 
 ## Exports
@@ -57,6 +63,8 @@
 - An export is short if it leaves out more than a fifth of the open listings, and at least two, or
   if it's empty while any are open. A listing that's replaced by a new id at the same home isn't left
   out. A short export's new listings, prices and sales still count.
+- A new id replaces one listing, even if it's marked sold. An id that the home had before replaces
+  none. A listing that's ignored after a sale isn't counted as open.
 - A short export whose last line has no line ending is refused, since that line may be cut off.
 - A withdrawn row of a listing that was never seen is ignored. "Coming soon" counts as withdrawn.
 - A repeated row counts once, and two different rows for one listing refuse the export.
