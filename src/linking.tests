@@ -75,6 +75,17 @@ test "an apartment with no unit is followed by its id alone" {
   expect groups([[listing("A", details: flat)], [], [listing("A", details: flat)]]) == ["A"]
 }
 
+// Groups two agents' listings of like homes at one address, as they're read from an export.
+fn two_offers(kind: Str, unit: Str = "", street: Str = "1 Elm Rd") -> List<Text> {
+  home = "{street},{unit},{kind},62704,active,500"
+  header = "id,agent,address,address 2,type,postcode,status,price"
+  together_or_apart(export.parse("{header}\nA,Ann,{home}\nB,Bo,{home}\n"))
+}
+
+test "two ground floor flats with no unit stay apart" {
+  expect two_offers("Ground Floor Flat") == ["A", "B"]
+}
+
 test "one agent's two listings at an address are two homes, unless it's known to be one" {
   ann = Row { ..listing("A"), agent: "Ann" }
   expect groups([[ann, Row { ..ann, id: "B" }]]) == ["A", "B"]
