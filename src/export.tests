@@ -62,6 +62,14 @@ test "each type has its meaning, and one that could be either has none" {
   }
 }
 
+test "a type that mentions an apartment is one, whatever else it says" (before: Text, after: Text) {
+  names = "Apartment Apt Flat Condo Co-op Studio Maisonette Penthouse Loft High-Rise"
+  for name in names.words() {
+    kind = "{before}{name}{after}".replace("\"", "\"\"")
+    expect parse("type,{header}\"{kind}\",A,1 Oak St,1,active,5")[0].details.kind == :apartment
+  }
+}
+
 test "each column is found under each of its headings" {
   headings = [
     "ID,Listing ID,Listing,MLS,MLS ID,MLS Number,Reference",
