@@ -36,8 +36,8 @@
   anything. A row that fits several homes joins the one that it fits exactly, or starts a new one.
 - A home's details are the last that were given, counting its known listings' rows in that export.
 - An apartment with no unit is followed by its id alone. A listing is taken for an apartment if its
-  type says so. With no type, it is if its building has known units, or if one agent has two open
-  listings at its address in that export. Any other is taken for a house.
+  type mentions one, as "Condo/Townhouse" does. With no known type, it is if its building has known
+  units, or if one agent has two open listings at its address in that export. Any other is a house.
 - The day's report lists each new home that was kept apart from another at the same place.
 
 ## Counting

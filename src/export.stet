@@ -119,12 +119,16 @@ fn parse_row(reader: csv.Reader) -> Row {
   }
 }
 
-table kind_named(name: Str) -> Kind? {
-  "house" or "singlefamily" or "singlefamilyresidence" or "bungalow" => :house
-  "detached" or "semidetached" or "terraced" => :house
-  "apartment" or "apt" or "flat" or "condo" or "condominium" => :apartment
-  "coop" or "studio" or "maisonette" or "penthouse" => :apartment
-  else                                       => none
+const apartment_words =
+  "apartment apt flat condo coop studio maisonette penthouse loft highrise midrise lowrise"
+
+const house_types =
+  "house singlefamily singlefamilyresidence bungalow detached semidetached terraced"
+
+// An apartment that's overlooked may be merged with its neighbors, so any mention of one counts.
+fn kind_named(name: Str) -> Kind? {
+  if apartment_words.words().any(word => name.contains(word)) { return :apartment }
+  if house_types.words().has(name) { :house } else { none }
 }
 
 fn parse_standing(reader: csv.Reader) -> Standing {
