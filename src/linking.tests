@@ -86,6 +86,11 @@ test "two ground floor flats with no unit stay apart" {
   expect two_offers("Ground Floor Flat") == ["A", "B"]
 }
 
+test "two flats stay apart if what passes for their unit isn't one" {
+  expect two_offers("flat", each("TBC", "N.A.", "0", "Upper Norwood")) == ["A", "B"]
+  expect two_offers("condo", street: "5 Ste. Marie St") == ["A", "B"]
+}
+
 test "one agent's two listings at an address are two homes, unless it's known to be one" {
   ann = Row { ..listing("A"), agent: "Ann" }
   expect groups([[ann, Row { ..ann, id: "B" }]]) == ["A", "B"]
