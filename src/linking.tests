@@ -91,6 +91,24 @@ test "two flats stay apart if what passes for their unit isn't one" {
   expect two_offers("condo", street: "5 Ste. Marie St") == ["A", "B"]
 }
 
+test "no made-up word singles out an apartment, or keeps a house apart" (letters: [u8; 4]) {
+  word = "Q" + letters.map(letter => "{Char('a' + letter % 26)}").join("")
+  unit: Text = each("{word}", "{word} Garden City", "Apt {word}")
+  expect two_offers("flat", unit) == ["A", "B"]
+  expect two_offers(each("house", ""), unit) == ["A B"]
+}
+
+test "an apartment is recognized by its number, its letter or its position" (number: u8) {
+  for unit in "{Int(number) + 1},{number}B,G,AA,PH-A,Two,Rear,Ground Floor,Garden Flat".split(',') {
+    rows = ["A", "B"].map(id => Row {
+      ..listing(id, details: Details { kind: :apartment }),
+      place: address.tidy("1 Elm Rd", unit, "62704"),
+    })
+
+    expect groups([rows]) == ["A B"]
+  }
+}
+
 test "one agent's two listings at an address are two homes, unless it's known to be one" {
   ann = Row { ..listing("A"), agent: "Ann" }
   expect groups([[ann, Row { ..ann, id: "B" }]]) == ["A", "B"]
