@@ -38,6 +38,8 @@
 - An apartment with no unit is followed by its id alone. A listing is taken for an apartment if its
   type mentions one, as "Condo/Townhouse" does. With no known type, it is if its building has known
   units, or if one agent has two open listings at its address in that export. Any other is a house.
+- Only a number, a letter or two, or a position such as "Rear" singles out an apartment. With any
+  other unit, such as "TBC" or a district, it's followed by its id alone too.
 - The day's report lists each new home that was kept apart from another at the same place.
 
 ## Counting

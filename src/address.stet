@@ -8,6 +8,20 @@ pub data Place { postcode: Text, street: Text, unit: Text }
 
 pub fn Place.building(self) -> Place { Place { ..self, unit: "" } }
 
+// Whether the unit singles out an apartment, by a number, a letter or two, or a position. Any other
+// text may be a placeholder or a district, which all of a building's apartments would share.
+pub fn Place.has_known_unit(self) -> Bool {
+  if @unit.bytes.any(byte => byte.is_digit()) { return true }
+  if @unit.size <= 2 { return @unit.bytes.any(byte => byte.is_letter()) }
+  named = @unit.split('-').filter(word => word.size > 1)
+  not named.is_empty() and named.all(word => unit_names.words().has(word))
+}
+
+const unit_names = """
+  one two three four five six seven eight nine ten first second third fourth floor level
+  basement garden ground lower middle upper top penthouse ph front rear back left right
+  """
+
 const abbreviations: Map<Text, Text> = Map.of_pairs([
   ("alley", "aly"),
   ("avenue", "ave"),

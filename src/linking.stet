@@ -23,7 +23,8 @@ fn Link.new(take home: Home) -> Link {
 spec fn may_join(row: Row, known: Details) -> Bool {
   row.standing is not :withdrawn
     and known.agrees_with(row.details)
-    and (row.place.unit != "" or (known.kind != :apartment and row.details.kind != :apartment))
+    and (row.place.has_known_unit()
+      or (known.kind != :apartment and row.details.kind != :apartment))
 }
 
 fn Link.add(edit self, row: Row) {
@@ -74,7 +75,7 @@ pub fn link(take homes: List<Home>, rows: [Row]) -> List<Link> {
   // No listing that's on the market or sold is dropped.
   claim every row in rows { row.standing is :withdrawn or is_linked(row, result) }
 
-  divided = divided_buildings(homes.map(home => home.place) + rows.map(row => row.place))
+  divided = beside_other_units(homes.map(home => home.place) + rows.map(row => row.place))
     .union(listed_twice_by_one_agent(rows))
   var links = List<Link>(), positions = Map<Place, List<Size>>()
   for home in take homes {
@@ -117,9 +118,18 @@ pub fn link(take homes: List<Home>, rows: [Row]) -> List<Link> {
   links
 }
 
-// Returns the buildings that are known to have units.
-fn divided_buildings(places: [Place]) -> Set<Place> {
-  Set.of(places.filter(place => not place.unit.is_empty()).map(place => place.building()))
+// Returns the places with no known unit, in buildings that have some other unit.
+fn beside_other_units(places: [Place]) -> Set<Place> {
+  var units = Map<Place, Set<Text>>()
+  for place in places {
+    if not place.unit.is_empty() { units.get_or_insert(place.building(), Set()).add(place.unit) }
+  }
+
+  Set.of(places.filter(place => {
+    not place.has_known_unit()
+      and units.get(place.building()) is some(given)
+      and given.any(unit => unit != place.unit)
+  }))
 }
 
 // Two agents may offer one home, but one agent with two offers at an address likely has two homes.
@@ -161,7 +171,7 @@ fn Link.could_be(self, row: Row, is_divided: Bool) -> Bool {
   // The withdrawal of a listing that was never seen says nothing about the home's other listings.
   if row.standing is :withdrawn { return false }
   is_unit_unknown =
-    row.place.unit.is_empty() and may_be_apartment(@details.kind, row.details.kind, is_divided)
+    not row.place.has_known_unit() and may_be_apartment(@details.kind, row.details.kind, is_divided)
   not is_unit_unknown and @details.agrees_with(row.details)
 }
 

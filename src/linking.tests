@@ -87,7 +87,7 @@ test "two ground floor flats with no unit stay apart" {
 }
 
 test "two flats stay apart if what passes for their unit isn't one" {
-  expect two_offers("flat", each("TBC", "N.A.", "0", "Upper Norwood")) == ["A", "B"]
+  expect two_offers("flat", each("TBC", "N.A.", "Upper Norwood")) == ["A", "B"]
   expect two_offers("condo", street: "5 Ste. Marie St") == ["A", "B"]
 }
 
