@@ -117,6 +117,11 @@ test "one agent's two listings at an address are two homes, unless it's known to
   expect groups([[ann], [Row { ..ann, standing: :withdrawn }, Row { ..ann, id: "B" }]]) == ["A B"]
 }
 
+test "an agent is the same however their name is capitalized" {
+  rows = [Row { ..listing("A"), agent: "Zoë Lee" }, Row { ..listing("B"), agent: "ZOË LEE" }]
+  expect groups([rows]) == ["A", "B"]
+}
+
 test "a house with an annex is still recognized" {
   house = listing("A", details: Details { kind: :house })
   expect together_or_apart([listing("U", "12 Oak St #9"), house, listing("B")]) == ["U", "A B"]
