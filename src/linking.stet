@@ -1,4 +1,5 @@
 // Decides which home each row of an export is about.
+import unicode
 import ./address { Place }
 import ./details { Details, Kind }
 import ./export { Row }
@@ -137,7 +138,7 @@ fn listed_twice_by_one_agent(rows: [Row]) -> Set<Place> {
   var seen = Set<(Place, Text)>(), repeated = Set<Place>()
   for row in rows {
     if row.agent.is_empty() or not row.standing.is_open() { continue }
-    if not seen.add((row.place, row.agent)) { repeated.add(row.place) }
+    if not seen.add((row.place, unicode.name_key(row.agent))) { repeated.add(row.place) }
   }
 
   repeated
