@@ -50,6 +50,17 @@ test "a listing that corrects its details keeps its home" {
   ]) == ["A B"]
 }
 
+test "an old row that lingers doesn't hide the relisting of a home that's been extended" {
+  stale = row("A", each(Standing.withdrawn, Standing.sold(none)), details: small)
+  expect groups([
+    [listing("A", details: small)],
+    [stale, listing("B", details: small)],
+    [stale, listing("B", details: large)],
+    [stale],
+    [stale, listing("C", details: large)],
+  ]) == ["A B C"]
+}
+
 test "a new listing is compared with what the home's own listing says that day" {
   (known, new) = each(("A", "B"), ("B", "A"))
   flat = Details { kind: :apartment }
