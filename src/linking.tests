@@ -155,8 +155,9 @@ data Group { unit: Text, ids: List<Text>, known: Details }
 
 fn Group.learn(edit self, row: Row) {
   @ids.push_unique(row.id)
-  @known.kind = row.details.kind else @known.kind
-  @known.area = row.details.area else @known.area
+  is_current = row.standing is :for_sale(_) | :under_contract
+  if is_current or @known.kind is none { @known.kind = row.details.kind else @known.kind }
+  if is_current or @known.area is none { @known.area = row.details.area else @known.area }
 }
 
 fn Group.fits(self, row: Row, is_divided: Bool) -> Bool {
@@ -210,8 +211,7 @@ fn draw_rows(edit rng: random.Rng, units: [Str]) -> List<Row> {
       agent: ["", "Ann", "Bo"][rng.below(3)],
       address: "",
       place: Place { postcode: "1", street: "1 elm rd", unit: units[rng.below(units.size)] },
-      // The details in a withdrawn row aren't kept.
-      details: if standing is :withdrawn { Details {} } else { details },
+      details,
       standing,
     })
   }
