@@ -34,7 +34,8 @@
 - There, a known listing id decides. Otherwise the details have to agree: the same beds and baths
   with an area within 10%, or each off by at most one with an area within 2%. A blank agrees with
   anything. A row that fits several homes joins the one that it fits exactly, or starts a new one.
-- A home's details are the last that were given, counting its known listings' rows in that export.
+- A home's details are the last that an open listing gave, counting its known listings' rows in that
+  export. A sold or withdrawn row only fills in blanks.
 - An apartment with no unit is followed by its id alone. A listing is taken for an apartment if its
   type mentions one, as "Condo/Townhouse" does. With no known type, it is if its building has known
   units, or if one agent has two open listings at its address in that export. Any other is a house.

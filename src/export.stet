@@ -16,6 +16,12 @@ pub data Row {
   standing: Standing,
 }
 
+// Returns what's known of a home once this row is read. A sold or withdrawn row only fills in
+// blanks, since it may linger in the exports long after the home has changed.
+pub fn Row.details_after(self, known: Details) -> Details {
+  if @standing.is_open() { @details.filled_from(known) } else { known.filled_from(@details) }
+}
+
 // Everything that's wrong with an export. One bad row refuses it all, since a row that was skipped
 // would look like a withdrawal.
 pub data Invalid { problems: List<Text> }

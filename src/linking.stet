@@ -32,7 +32,7 @@ fn Link.add(edit self, row: Row) {
   proved require row.place == @home.place
   proved require @home.has_listing(row.id) or may_join(row, @details)
 
-  @details = row.details.filled_from(@details)
+  @details = row.details_after(@details)
   @rows.push(row)
 }
 

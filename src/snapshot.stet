@@ -174,17 +174,18 @@ pub fn Snapshot.next(self, day: Day, rows: [Row], is_complete: Bool) -> Snapshot
     rows.has(sold) and is_sale(sold, @listings) and is_sold_through(sold.id, @listings, known)
   }
 
-  var details = @details
   for done, row in listed {
     invariant listings.size >= known.size and listings[..known.size] == known
     invariant every each in listed[..done] { listings.any(listing => listing.id == each.id) }
     invariant every at in known.size..listings.size { is_new(listings[at], rows, day) }
 
-    details = row.details.filled_from(details)
     if not @has_listing(row.id) {
       listings.push(Listing { id: row.id, agent: row.agent, standing: row.standing, since: day })
     }
   }
+
+  var details = @details
+  for row in rows { details = row.details_after(details) }
 
   prove if sale is some(sold) { is_sold_through(sold.id, @listings, listings) }
   standing = sale?.standing else open_standing(listings) else closed_standing(listings, @standing)
