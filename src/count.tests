@@ -33,3 +33,13 @@ test "a sale ends the count, however soon the home is listed again" {
   expect days_on(12, [(1, listed), (11, :sold(none))]) == 10
   expect days_on(12, [(1, listed), (11, :sold(none)), (12, listed)]) == 1
 }
+
+test "a sale that closes later than the gap keeps its selling time" {
+  expect days_on(80, [(1, listed), (11, :under_contract), (12, :withdrawn), (80, :sold(none))])
+    == 10
+}
+
+test "a sale through a new listing, later than the gap, doesn't take the old one's days" {
+  history = history_of([(1, [row("A", listed)]), (11, []), (80, [row("B", :sold(none))])])
+  expect days_for_sale(history, 30, 80) == 0
+}
