@@ -47,6 +47,11 @@ fn starts_count(history: [Snapshot], at: Size, gap: Gap) -> Bool {
 pub fn start(history: [Snapshot], gap: Gap) -> Size {
   claim result == 0 or result < history.size
 
+  // However late a known listing's sale is reported, it doesn't wipe out the days that led to it.
+  claim if result > 0 and history[result].standing is :sold(_) {
+    history[result].listings.size > history[result - 1].listings.size
+  }
+
   // Nothing else restarts a count, so a relisting within the gap continues the old one.
   claim if is_in_order(history) {
     is_fresh_start(history, result, gap)
