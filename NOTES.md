@@ -48,6 +48,7 @@
   which it's found withdrawn, under contract or sold doesn't. Nothing is known of the time before
   the first export, and a day without an export is like the day before it.
 - The gap runs from the day of the withdrawal to that of the return, so Friday to Monday is 3 days.
+- A withdrawn listing that's later marked sold keeps its count, even after the gap.
 - A new gap applies to the past too. A report that's printed again uses today's gap and buyers.
 - The first price and the cuts start again with the count. Only active listings' prices are compared.
 

@@ -17,13 +17,20 @@ spec fn is_within_gap(history: [Snapshot], at: Int, gap: Int) -> Bool {
 }
 
 // A count starts with the first listing, the first after a sale, or one that's later than the gap.
+// A known listing's sale only ends its count.
 pub spec fn is_fresh_start(history: [Snapshot], at: Int, gap: Int) -> Bool {
   if at == 0 { return true }
   if history[at - 1].standing is :sold(_) {
     return history[at].standing is :for_sale(_) | :under_contract
   }
 
-  history[at].standing is not :withdrawn and not is_within_gap(history, at, gap)
+  is_back = match history[at].standing {
+    :for_sale(_) | :under_contract => true
+    :sold(_) => history[at].listings.size > history[at - 1].listings.size
+    :withdrawn => false
+  }
+
+  is_back and not is_within_gap(history, at, gap)
 }
 
 fn starts_count(history: [Snapshot], at: Size, gap: Gap) -> Bool {
@@ -35,7 +42,9 @@ fn starts_count(history: [Snapshot], at: Size, gap: Gap) -> Bool {
     :for_sale(_) | :under_contract => false
     :sold(_) => now.standing.is_open()
     :withdrawn => {
+      has_new_listing = now.listings.size > history[at - 1].listings.size
       if now.standing is :withdrawn { return false }
+      if now.standing is :sold(_) and not has_new_listing { return false }
       last_listed =
         history[..at].find_last_where(each => each.standing is not :withdrawn) else return true
       now.day - history[last_listed + 1].day > gap

@@ -80,6 +80,8 @@ pub data House {
   board: Board = Board {},
   // The home's standing on every day since it was first listed.
   calendar: List<Standing> = [],
+  // The positions in the calendar of the days on which a new id appeared.
+  debuts: Set<Int> = Set(),
   // The ids that were open before the latest export.
   open_before: List<Text> = [],
   agents: Map<Text, Text> = Map(),
@@ -95,7 +97,8 @@ pub fn House.counted(self, gap: Int) -> [Standing] {
     }
 
     is_after_sale = at > 0 and @calendar[at - 1] is :sold(_) and standing is not :sold(_)
-    if days_away > gap or is_after_sale { start = at }
+    is_closing = standing is :sold(_) and not @debuts.has(at)
+    if (days_away > gap and not is_closing) or is_after_sale { start = at }
     days_away = 0
   }
 
@@ -135,6 +138,10 @@ pub fn Town.read(edit self, export: Export) -> Verdict {
 
     rows = export.homes.get(property) else []
     for row in rows { house.agents[row.id] = row.agent }
+    if rows.any(row => row.standing is not :withdrawn and not house.board.says.has(row.id)) {
+      house.debuts.add(house.calendar.size)
+    }
+
     house.open_before = house.board.open_ids()
     house.board.read(export.day, rows, verdict.is_complete)
     house.calendar.push(house.board.standing)
