@@ -57,6 +57,11 @@ test "an old sale that stays in the export doesn't sell the home again" {
   expect standings([[a(:sold(480)), b()], [a(:sold(480))]]) == [:for_sale(490), :withdrawn]
 }
 
+test "a sold row doesn't sell a home whose price has been cut since" {
+  found = standings([[a()], [a(), b(:sold(200))], [a(:for_sale(450))], []])
+  expect found[2..] == [:for_sale(450), :withdrawn]
+}
+
 test "a sale may be reported late, under any id, and its price later still" {
   id = each("A", "C")
   expect standings([[a()], [], [row(id, :sold(none))], [row(id, :sold(480))]])
