@@ -103,7 +103,14 @@ fn World.next(self, day: Day, rows: [Row]) -> World {
   expect snapshot.standing == board.standing
 
   // A sale restarts the count, so one that's used twice would hide days on the market.
-  has_sale = @has_unused_sale
+  // So would one that an asking price has since contradicted.
+  is_repriced = rows.any(row => {
+    row.standing is :for_sale(now)
+      and @board.says.get(row.id) is some(:for_sale(was))
+      and was != now
+  })
+
+  has_sale = (@has_unused_sale and not is_repriced)
     or rows.any(row => row.standing is :sold(_) and @board.says.get(row.id) is not some(:sold(_)))
   is_sold = snapshot.standing is :sold(_)
   if is_sold and @snapshot.standing is not :sold(_) { expect has_sale }
