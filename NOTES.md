@@ -13,8 +13,8 @@
 - **Can a sale fall through once it's marked sold?** Taken as no. The next listing starts a new count.
 - **Is a sold row old or new, if it first appears while another listing is open?** Exports have no
   sale dates, so it's taken as a sale that the other agent lags behind. Once that listing goes, the
-  home is sold, unless a listing has gone on sale or under contract since. If it was really an old
-  sale, a relisting then loses its count.
+  home is sold, unless a listing has gone on sale, changed its price or gone under contract since.
+  If it was really an old sale, a relisting then loses its count.
 - **Has a home "just entered" a budget if it comes back at a price that the buyer could already
   pay?** Taken as no, while its count continues. It's still among the day's changes.
 

@@ -34,6 +34,13 @@ pub fn Board.read(edit self, day: Int, rows: [Row], is_complete: Bool) {
     if is_gone and @said_by(id) is not :sold(_) { @says[id] = :withdrawn }
   }
 
+  for row in listed {
+    if (@said_by(row.id), row.standing) is (:for_sale(before), :for_sale(after))
+        and before != after {
+      @ignored.extend(@ids(says => says is :sold(_)))
+    }
+  }
+
   for row in listed { @hear(day, row.id, row.standing) }
 
   if listed.first_where(row => open.has(row.id) and row.standing is :sold(_)) is some(sale) {

@@ -13,7 +13,8 @@ pub data Listing {
   standing: Standing,
   // When it last went on sale, went under contract, sold or stopped being a leftover.
   since: Day,
-  // Whether the home has sold through another listing, which left this one out of date.
+  // Whether later news has left it out of date: a sale through another listing, or if it's sold
+  // itself, another's new asking price.
   is_leftover: Bool = false,
 }
 
@@ -86,6 +87,12 @@ spec fn is_sale(row: Row, listings: [Listing]) -> Bool {
   row.standing is :sold(_) and listings.any(listing => listing.id == row.id and listing.is_live())
 }
 
+spec fn is_new_price(row: Row, listings: [Listing]) -> Bool {
+  row.standing is :for_sale(now) and any listing in listings {
+    listing.id == row.id and listing.standing is :for_sale(was) and was != now
+  }
+}
+
 // Of the listings from before the sale, all but the one that sold are left over.
 spec fn is_sold_through(id: Str, before: [Listing], after: [Listing]) -> Bool {
   after.size >= before.size
@@ -146,10 +153,14 @@ pub fn Snapshot.next(self, day: Day, rows: [Row], is_complete: Bool) -> Snapshot
     rows.any(row => row.standing == result.standing)
   }
 
-  // Only a sale leaves a listing over, and an agent who lags behind it can't undo it.
+  // A new asking price overrules earlier sales. Otherwise only a sale leaves a listing over, and an
+  // agent who lags behind it can't undo it.
+  spec has_new_price = rows.any(row => is_new_price(row, @listings))
   claim has_sale or every at, before in @listings {
     after = result.listings[at]
-    if after.standing == before.standing {
+    if has_new_price and before.standing is :sold(_) and after.standing is :sold(_) {
+      after.is_leftover
+    } else if after.standing == before.standing {
       after.is_leftover == before.is_leftover and after.since == before.since
     } else {
       before.is_leftover or not after.is_leftover
@@ -163,7 +174,12 @@ pub fn Snapshot.next(self, day: Day, rows: [Row], is_complete: Bool) -> Snapshot
 
   listed = rows.filter(row => row.standing is not :withdrawn)
   sale = listed.first_where(row => row.standing is :sold(_) and @has_live_listing(row.id))
-  var listings = @listings.map(listing => listing.next(day, listed, is_complete))
+  is_repriced = rows.any(row => @listings.any(listing => listing.is_repriced_by(row)))
+  var listings = @listings.map(listing => {
+    is_leftover = listing.is_leftover or (is_repriced and listing.standing is :sold(_))
+    Listing { ..listing, is_leftover }.next(day, listed, is_complete)
+  })
+
   if sale is some(sold) {
     for edit listing in listings { listing.is_leftover = listing.id != sold.id }
   }
@@ -200,6 +216,13 @@ pub fn Snapshot.has_live_listing(self, id: Str) -> Bool {
 
 pub fn Snapshot.says_the_same_as(self, other: Snapshot) -> Bool {
   @standing == other.standing and @details == other.details and @listings == other.listings
+}
+
+fn Listing.is_repriced_by(self, row: Row) -> Bool {
+  row.id == @id
+    and @standing is :for_sale(_)
+    and row.standing is :for_sale(_)
+    and row.standing != @standing
 }
 
 fn Listing.next(self, day: Day, listed: [Row], is_complete: Bool) -> Listing {
