@@ -74,6 +74,12 @@ test "a short export is trusted only when the user vouches for it, however often
   expect market.withdrawn() == 6
 }
 
+test "a short export's own new listings don't make it look whole the next day" {
+  var market = market_of(houses(0, 10))
+  for day in 2..5 { _ = market.add_export(day, houses(3, 15)) }
+  expect market.withdrawn() == 0
+}
+
 test "days have to come in order" {
   var market = market_of(houses(0, 1))
   expect market.add_export(each(0, 1), []) fails OutOfOrder { latest: 1 }
