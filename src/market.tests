@@ -80,6 +80,25 @@ test "a short export's own new listings don't make it look whole the next day" {
   expect market.withdrawn() == 0
 }
 
+test "exports that leave out the same listings are judged alike, whatever they add" (
+  sizes: (u8, u8),
+  growth: [u8; 4],
+) {
+  missing = Int(sizes.0 % 8)
+  var until = missing + 1 + Int(sizes.1 % 20)
+  var market = market_of(houses(0, until)), verdicts = Set<Bool>()
+  for at, added in growth {
+    until += Int(added % 30)
+    verdicts.add(market.add_export(2 + at, houses(missing, until)).is_complete)
+  }
+
+  expect verdicts.size == 1
+
+  // Once they're back, the market is judged at its new size.
+  expect market.add_export(8, houses(0, until)).is_complete
+  expect market.add_export(9, houses(until / 5, until)).is_complete
+}
+
 test "days have to come in order" {
   var market = market_of(houses(0, 1))
   expect market.add_export(each(0, 1), []) fails OutOfOrder { latest: 1 }
