@@ -67,6 +67,7 @@
 - An export is short if it leaves out more than a fifth of the open listings, and at least two, or
   if it's empty while any are open. A listing that's replaced by a new id at the same home isn't left
   out. A short export's new listings, prices and sales still count.
+- Until the next complete export, listings that short ones add don't raise the number that may go.
 - A new id replaces one listing, even if it's marked sold. An id that the home had before replaces
   none. A listing that's ignored after a sale isn't counted as open.
 - A short export whose last line has no line ending is refused, since that line may be cut off.

@@ -52,7 +52,7 @@ pub fn Market.add_export(edit self, day: Day, rows: [Row], is_vouched_for: Bool 
   claim @gap == old @gap and @buyers == old @buyers
   claim if succeeds { result.day == day and @imports == old @imports + [result] }
   claim if succeeds {
-    result.is_complete == (is_vouched_for or not result.coverage.is_short())
+    result.is_complete == (is_vouched_for or not is_suspicious(result.coverage, old @imports))
   }
 
   claim if succeeds {
@@ -78,12 +78,24 @@ pub fn Market.add_export(edit self, day: Day, rows: [Row], is_vouched_for: Bool 
   links = linking.link(replace(edit @homes, []), rows)
   proof linking_hides_nothing(old @homes, rows, links)
   coverage = Coverage(links, rows.size)
-  is_complete = is_vouched_for or not coverage.is_short()
+  is_complete = is_vouched_for or not is_suspicious(coverage, @imports)
   for link in take links { @homes.push(link.record(day, is_complete)) }
 
   imported = Import { day, coverage, is_complete }
   @imports.push(imported)
   imported
+}
+
+// Short exports add listings but remove none, so they'd soon make the missing ones seem few. Until
+// there's a complete one, exports are also judged by what was open before the first short one.
+fn is_suspicious(coverage: Coverage, earlier: [Import]) -> Bool {
+  claim if coverage.is_short() { result }
+  claim if earlier.last()?.is_complete != false { result == coverage.is_short() }
+
+  last_complete: Int = earlier.find_last_where(each => each.is_complete) else -1
+  first_short = earlier.get(last_complete + 1) else return coverage.is_short()
+  expected = min(coverage.expected, first_short.coverage.expected)
+  coverage.is_short() or Coverage { ..coverage, expected }.is_short()
 }
 
 // Naming the day keeps a repeated command from taking back a second import.

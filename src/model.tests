@@ -128,7 +128,13 @@ pub fn House.cuts(self, gap: Int) -> Int {
 }
 
 // The model is told which property each row is about, where the program has to work that out.
-pub data Town { houses: Map<Int, House> = Map(), today: Int = 0 }
+pub data Town {
+  houses: Map<Int, House> = Map(),
+  today: Int = 0,
+  // While exports are short, how many listings were open before they began to be.
+  open_before_doubt: Int? = none,
+}
+
 pub data Verdict { expected: Int, missing: Int, is_complete: Bool }
 
 pub fn Town.read(edit self, export: Export) -> Verdict {
@@ -155,6 +161,12 @@ pub fn Town.read(edit self, export: Export) -> Verdict {
   }
 
   @today = export.day
+  @open_before_doubt = if verdict.is_complete {
+    none
+  } else {
+    @open_before_doubt else verdict.expected
+  }
+
   verdict
 }
 
@@ -174,7 +186,7 @@ fn Town.judge(self, export: Export) -> Verdict {
   is_short = if export.rows().is_empty() {
     expected > 0
   } else {
-    missing > 1 and missing * 5 > expected
+    missing > 1 and missing * 5 > min(expected, @open_before_doubt else expected)
   }
 
   Verdict { expected, missing, is_complete: export.is_vouched_for or not is_short }
