@@ -199,6 +199,22 @@ test "an export that stops in the middle of a price isn't taken for a cut" with 
   })
 }
 
+test "an export that loses just the end of its last price isn't taken for a cut" with scenarios {
+  with_tool(() => {
+    whole = "id,address,postcode,status,price\nA1,12 Oak St,62704,active,450000\n"
+    write_file("whole.csv", whole)
+    write_file("cut.csv", whole.trim_suffix("0000\n"))
+    _ = output_of("import 2027-01-04 whole.csv")
+    expect run_command("import 2027-01-05 cut.csv") == refusal(unended)
+  })
+}
+
+const unended = """
+  the export's last line looks cut off, since it has no line ending and the previous one's did
+  tdom: if it's really whole, repeat this once with --complete
+  tdom: nothing was imported
+  """
+
 test "an import that's refused changes nothing" with scenarios {
   with_tool(() => {
     import_until(8)
