@@ -215,6 +215,32 @@ const unended = """
   tdom: nothing was imported
   """
 
+test "wherever a line is cut off, the export changes nothing" with scenarios {
+  with_tool(() => {
+    whole = "id,address,zip,status,price,unit\nA,1 Elm,1,new,50,1\nB,1 Elm,1,new,30,12\n"
+    write_file("day.csv", whole)
+    _ = output_of("import 2027-01-04 day.csv")
+    saved = read_file_bytes("tdom.data")
+    for size in 0..whole.size {
+      cut = whole.first_bytes(size)
+      if cut.ends_with("\n") { continue }
+      write_file("day.csv", cut)
+      expect run_command("import 2027-01-05 day.csv").exit_code == 1
+      expect read_file_bytes("tdom.data") == saved
+    }
+  })
+}
+
+test "an exporter that stops ending its last line is vouched for just once" with scenarios {
+  with_tool(() => {
+    write_file("3.csv", "{monday}\n")
+    _ = output_of("import 2027-01-03 3.csv")
+    expect run_command("import 2027-01-04 4.csv") == refusal(unended)
+    _ = output_of("import 2027-01-04 4.csv --complete")
+    expect output_of("import 2027-01-08 8.csv").contains("withdrawn")
+  })
+}
+
 test "an import that's refused changes nothing" with scenarios {
   with_tool(() => {
     import_until(8)
