@@ -71,6 +71,7 @@
 - A new id replaces one listing, even if it's marked sold. An id that the home had before replaces
   none. A listing that's ignored after a sale isn't counted as open.
 - A short export whose last line has no line ending is refused, since that line may be cut off.
+  So is any other export, without `--complete`, if the previous one's last line had one.
 - A withdrawn row of a listing that was never seen is ignored. "Coming soon" counts as withdrawn.
 - A repeated row counts once, and two different rows for one listing refuse the export.
 - The price in a sold row is taken as the sale price. A price or an area of 0 is taken as blank.

@@ -75,12 +75,23 @@ fn run(command: Command, path: Path) -> Text {
 
 fn import_export(date: Date, text: Str, options: ImportOptions, path: Path) -> Text {
   rows = export.parse(text)
+  is_ended = text.ends_with("\n")
   storage.change(path, (edit market) => {
-    imported = market.add_export(date.day_number(), rows, options.complete)
+    was_ended = market.imports.last()?.is_ended else false
+    imported = market.add_export(date.day_number(), rows, options.complete, is_ended)
 
     // A download that stops inside a last cell still parses, with 450000 as 45 or unit 12 as 1.
-    if not imported.is_complete and not text.ends_with("\n") {
+    if not imported.is_complete and not is_ended {
       fail export.Invalid { problems: ["the export is short, and its last line looks cut off"] }
+    }
+
+    if was_ended and not is_ended and not options.complete {
+      fail export.Invalid {
+        problems: [
+          "the last line looks cut off, since the previous export's had a line ending",
+          "if it's really whole, repeat this once with --complete",
+        ],
+      }
     }
 
     daily_report.render(market, imported)

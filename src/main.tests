@@ -210,7 +210,7 @@ test "an export that loses just the end of its last price isn't taken for a cut"
 }
 
 const unended = """
-  the export's last line looks cut off, since it has no line ending and the previous one's did
+  the last line looks cut off, since the previous export's had a line ending
   tdom: if it's really whole, repeat this once with --complete
   tdom: nothing was imported
   """

@@ -9,7 +9,13 @@ import ./linking
 import ./snapshot { Day }
 import ./wording { date }
 
-pub data Import { day: Day, coverage: Coverage, is_complete: Bool }
+pub data Import {
+  day: Day,
+  coverage: Coverage,
+  is_complete: Bool,
+  // Whether the file's last line had a line ending.
+  is_ended: Bool = false,
+}
 
 pub type Market {
   pub gap: Gap = 90,
@@ -46,7 +52,13 @@ pub UnknownBuyer is Shown {
 pub fn Market.new() -> Market { Market {} }
 
 // `is_vouched_for` is the user's word that the export is complete, however short it looks.
-pub fn Market.add_export(edit self, day: Day, rows: [Row], is_vouched_for: Bool = false) -> Import {
+pub fn Market.add_export(
+  edit self,
+  day: Day,
+  rows: [Row],
+  is_vouched_for: Bool = false,
+  is_ended: Bool = false,
+) -> Import {
   claim fails == ((old @imports).last() is some(latest) and day <= latest.day)
   claim if fails { identical(self, old self) }
   claim @gap == old @gap and @buyers == old @buyers
@@ -81,7 +93,7 @@ pub fn Market.add_export(edit self, day: Day, rows: [Row], is_vouched_for: Bool 
   is_complete = is_vouched_for or not is_suspicious(coverage, @imports)
   for link in take links { @homes.push(link.record(day, is_complete)) }
 
-  imported = Import { day, coverage, is_complete }
+  imported = Import { day, coverage, is_complete, is_ended }
   @imports.push(imported)
   imported
 }
