@@ -94,6 +94,14 @@ test "each column is found under each of its headings" {
   expect found[0][0].details == Details { kind: :apartment, beds: 2, baths: 1, area: 900 }
 }
 
+test "a price per square foot isn't an area" {
+  expect parse("$/SqFt,{header}250,A,1 Oak St,1,active,500000")[0].details.area is none
+}
+
+test "columns that are ignored may have the same heading, or none" {
+  expect problems_of("Phone,Phone,,,{header}1,2,,,A,1 Oak St,1,active,5").is_empty()
+}
+
 test "a unit that's given twice is shown once" {
   expect parse("unit,{header}2,A,1 Elm Rd Apt 2,1,active,5")[0].address == "1 Elm Rd Apt 2, 1"
 }
