@@ -102,6 +102,19 @@ test "columns that are ignored may have the same heading, or none" {
   expect problems_of("Phone,Phone,,,{header}1,2,,,A,1 Oak St,1,active,5").is_empty()
 }
 
+test "no choice of other columns changes what's read" (choices: List<(u8, Bool)>) {
+  others = ",Phone,Notes,$/SqFt,£ / sq m,$/SQUARE FEET,Listing $,Price %,Agent %".split(',').list()
+  var headings = "id,address,zip,status,price,sqft", cells = "A,1 Oak St,1,active,5,900"
+  expected = parse("{headings}\n{cells}")
+  for (choice, is_first) in choices {
+    other = others[Int(choice) % others.size]
+    headings = if is_first { "{other},{headings}" } else { "{headings},{other}" }
+    cells = if is_first { "7,{cells}" } else { "{cells},7" }
+  }
+
+  expect parse("{headings}\n{cells}") == expected
+}
+
 test "a unit that's given twice is shown once" {
   expect parse("unit,{header}2,A,1 Elm Rd Apt 2,1,active,5")[0].address == "1 Elm Rd Apt 2, 1"
 }
