@@ -73,5 +73,6 @@
 - A short export whose last line has no line ending is refused, since that line may be cut off.
   So is any other export, without `--complete`, if the previous one's last line had one.
 - A withdrawn row of a listing that was never seen is ignored. "Coming soon" counts as withdrawn.
+- Two headings for one column, such as `ID` and `MLS #`, refuse the export.
 - A repeated row counts once, and two different rows for one listing refuse the export.
 - The price in a sold row is taken as the sale price. A price or an area of 0 is taken as blank.

@@ -40,16 +40,24 @@ table Column | is_required: Bool | other_names: Str {
   sqft       | false             | "square feet, sqm, floor area, living area"
 }
 
+type Header { size: Size, positions: Map<Column, Size> }
+type Line { header: read Header, cells: [Text] }
 type BadRow { problem: Text }
 
 // Returns the rows in the order of their ids, so that the export's own order decides nothing.
 pub fn parse(text: Str) -> List<Row> {
   var rows = Map<(Text, Place), Row>(), problems = List<Text>()
   {
-    var reader = open(text)
+    var reader = csv.reader(text, csv.guess_separator(text))
+    if not reader.next() { fail Invalid { problems: ["the export is empty"] } }
+    header = Header(reader.row)
     while reader.next() {
+      if reader.row.size != header.size {
+        fail csv.ParseError { line: reader.line, kind: :wrong_cell_count }
+      }
+
       if reader.row.all(cell => cell.is_blank()) { continue }
-      add_row(edit rows, parse_row(reader)) catch bad {
+      add_row(edit rows, parse_row(Line { header, cells: reader.row })) catch bad {
         problems.push("line {reader.line}: {bad.problem}")
       }
     }
@@ -61,24 +69,40 @@ pub fn parse(text: Str) -> List<Row> {
   rows.values().sorted_by(row => (row.id[..], row.address[..]))
 }
 
-fn open(text: Str) -> csv.Reader {
-  var reader = csv.named_reader(text, csv.guess_separator(text))
-  reader.rename_columns(heading => column_named(heading)?.name else heading)
-  missing = Column.all.filter(column => column.is_required and not reader.names.has(column.name))
-  if not missing.is_empty() {
-    fail Invalid { problems: missing.map(column => "there's no {column.name} column") }
+fn Header.new(headings: [Text]) -> Header {
+  var positions = Map<Column, Size>(), problems = List<Text>()
+  for at, heading in headings {
+    column = column_named(heading) else continue
+    first = positions.get_or_insert(column, at)
+    if first != at {
+      problems.push("\"{headings[first]}\" and \"{heading}\" are both the {column.name} column")
+    }
   }
 
-  reader
+  for column in Column.all {
+    if column.is_required and not positions.has(column) {
+      problems.push("there's no {column.name} column")
+    }
+  }
+
+  if not problems.is_empty() { fail Invalid { problems } }
+  Header { size: headings.size, positions }
 }
 
 fn column_named(heading: Str) -> Column? {
   wanted = keyword(heading)
-  if is_unit_heading(wanted) { return :unit }
-  Column.all.first_where(column => {
-    keyword(column.name) == wanted
-      or column.other_names.split(',').any(name => keyword(name) == wanted)
-  })
+  column = if is_unit_heading(wanted) {
+    Column.unit
+  } else {
+    try Column.all.first_where(each => {
+      keyword(each.name) == wanted
+        or each.other_names.split(',').any(name => keyword(name) == wanted)
+    })
+  }
+
+  // "$/SqFt" isn't an area, and "Price %" isn't a price.
+  is_money = heading.char_list().any(char => char is '$' | '£' | '€')
+  if heading.has('%') or (is_money and column is not :price) { none } else { column }
 }
 
 // Overlooking the unit's column would merge a building, so this takes "Apt/Suite No." and the like.
@@ -99,16 +123,16 @@ fn add_row(edit rows: Map<(Text, Place), Row>, row: Row) {
   }
 }
 
-fn parse_row(reader: csv.Reader) -> Row {
-  id = filled_cell(reader, :listing_id)
-  street = filled_cell(reader, :address)
-  unit = cell(reader, :unit)
-  postcode = filled_cell(reader, :postcode)
+fn parse_row(line: Line) -> Row {
+  id = filled_cell(line, :listing_id)
+  street = filled_cell(line, :address)
+  unit = cell(line, :unit)
+  postcode = filled_cell(line, :postcode)
   place = address.tidy(street, unit, postcode)
   is_unit_separate = not unit.is_empty() and place != address.tidy(street, "", postcode)
   Row {
     id,
-    agent: cell(reader, :agent),
+    agent: cell(line, :agent),
     address: if is_unit_separate {
       "{street} {address.label_unit(unit)}, {postcode}"
     } else {
@@ -116,12 +140,12 @@ fn parse_row(reader: csv.Reader) -> Row {
     },
     place,
     details: Details {
-      kind: kind_named(keyword(cell(reader, :type))),
-      beds: number(reader, :beds),
-      baths: number(reader, :baths),
-      area: positive_number(reader, :sqft),
+      kind: kind_named(keyword(cell(line, :type))),
+      beds: number(line, :beds),
+      baths: number(line, :baths),
+      area: positive_number(line, :sqft),
     },
-    standing: parse_standing(reader),
+    standing: parse_standing(line),
   }
 }
 
@@ -137,17 +161,17 @@ fn kind_named(name: Str) -> Kind? {
   if house_types.words().has(name) { :house } else { none }
 }
 
-fn parse_standing(reader: csv.Reader) -> Standing {
-  status = filled_cell(reader, :status)
+fn parse_standing(line: Line) -> Standing {
+  status = filled_cell(line, :status)
   match keyword(status) {
     "active" | "forsale" | "available" | "new" | "backonmarket" => {
-      price = positive_number(reader, :price)
+      price = positive_number(line, :price)
         else fail BadRow { problem: "a listing that's for sale needs a price" }
       :for_sale(price)
     }
     "pending" | "contingent" | "undercontract" | "activeundercontract" => :under_contract
     "underoffer" | "saleagreed" | "soldstc" => :under_contract
-    "sold" | "closed" => :sold(positive_number(reader, :price))
+    "sold" | "closed" => :sold(positive_number(line, :price))
     "withdrawn" | "expired" | "canceled" | "cancelled" => :withdrawn
     "offmarket" | "hold" | "comingsoon" => :withdrawn
     else => fail BadRow { problem: "\"{status}\" isn't a status, such as active, pending or sold" }
@@ -155,23 +179,26 @@ fn parse_standing(reader: csv.Reader) -> Standing {
 }
 
 // A column that the export doesn't have is blank in every row.
-fn cell(reader: csv.Reader, column: Column) -> Str { unicode.trim(reader.get(column.name) else "") }
+fn cell(line: Line, column: Column) -> Str {
+  at = line.header.positions.get(column) else return ""
+  unicode.trim(line.cells[at])
+}
 
-fn filled_cell(reader: csv.Reader, column: Column) -> Str {
-  text = cell(reader, column)
+fn filled_cell(line: Line, column: Column) -> Str {
+  text = cell(line, column)
   if text.is_empty() { fail BadRow { problem: "{column.name} is blank" } }
   text
 }
 
-fn number(reader: csv.Reader, column: Column) -> Amount? {
-  text = cell(reader, column)
+fn number(line: Line, column: Column) -> Amount? {
+  text = cell(line, column)
   if text.is_empty() { return none }
   amount.parse(text)
     else fail BadRow { problem: "{column.name} \"{text}\" isn't a number like 1,250.50" }
 }
 
 // Exports write 0 for a price or an area that they don't know.
-fn positive_number(reader: csv.Reader, column: Column) -> Amount? {
-  value = try number(reader, column)
+fn positive_number(line: Line, column: Column) -> Amount? {
+  value = try number(line, column)
   if value > 0 { value } else { none }
 }

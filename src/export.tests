@@ -152,6 +152,10 @@ test "every bad row is reported" {
 
 expect problems_of("id,address,status,price\n") == ["there's no postcode column"]
 
+expect problems_of("MLS #,{header}") == [`"MLS #" and "id" are both the listing_id column`]
+expect problems_of("id,address,zip,status,Price ($)\n").is_empty()
+expect parse(header + "A,1 Oak St,1,active,450,000") fails Invalid { .. }
+
 test "a file that's empty, cut off in a row or ambiguous is refused" {
   expect parse(each("", header + "A,1 Oak", "zip,{header}")) fails Invalid { .. }
 }
