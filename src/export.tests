@@ -32,6 +32,11 @@ test "only a listing that's for sale needs a price" {
   expect rows.map(row => row.standing) == [:under_contract, :sold(none), :sold(9), :withdrawn]
 }
 
+test "a sold row's list price isn't what the home sold for" {
+  rows = parse("id,address,zip,status,List Price,Close Price\nA,1 Oak St,1,sold,500,430")
+  expect rows[0].standing == :sold(none)
+}
+
 test "each status has its meaning" {
   (statuses, standing) = each(
     ("Active,For Sale,Available,New,Back on Market", Standing.for_sale(5)),
