@@ -37,6 +37,14 @@ test "a sold row's list price isn't what the home sold for" {
   expect rows[0].standing == :sold(none)
 }
 
+test "only a plain heading gives a sale price, though each gives an asking price" {
+  for heading in ["price"[..]] + Column.price.other_names.split(',').list() {
+    rows = parse("id,address,zip,status,{heading}\nA,a,1,active,5\nB,b,1,sold,6")
+    paid: Price? = if heading == "price" { 6 } else { none }
+    expect rows.map(row => row.standing) == [:for_sale(5), :sold(paid)]
+  }
+}
+
 test "each status has its meaning" {
   (statuses, standing) = each(
     ("Active,For Sale,Available,New,Back on Market", Standing.for_sale(5)),
