@@ -75,4 +75,5 @@
 - A withdrawn row of a listing that was never seen is ignored. "Coming soon" counts as withdrawn.
 - Two headings for one column, such as `ID` and `MLS #`, refuse the export.
 - A repeated row counts once, and two different rows for one listing refuse the export.
-- The price in a sold row is taken as the sale price. A price or an area of 0 is taken as blank.
+- A sold row's price is the sale price, unless it's headed as a list or an asking price.
+- A price or an area of 0 is taken as blank.

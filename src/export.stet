@@ -40,7 +40,7 @@ table Column | is_required: Bool | other_names: Str {
   sqft       | false             | "square feet, sqm, floor area, living area"
 }
 
-type Header { size: Size, positions: Map<Column, Size> }
+type Header { size: Size, positions: Map<Column, Size>, has_sale_prices: Bool }
 type Line { header: read Header, cells: [Text] }
 type BadRow { problem: Text }
 
@@ -86,7 +86,10 @@ fn Header.new(headings: [Text]) -> Header {
   }
 
   if not problems.is_empty() { fail Invalid { problems } }
-  Header { size: headings.size, positions }
+
+  // A "List Price" is still what was asked, even in a sold row.
+  has_sale_prices = positions.get(:price) is some(at) and keyword(headings[at]) == "price"
+  Header { size: headings.size, positions, has_sale_prices }
 }
 
 fn column_named(heading: Str) -> Column? {
@@ -171,7 +174,10 @@ fn parse_standing(line: Line) -> Standing {
     }
     "pending" | "contingent" | "undercontract" | "activeundercontract" => :under_contract
     "underoffer" | "saleagreed" | "soldstc" => :under_contract
-    "sold" | "closed" => :sold(positive_number(line, :price))
+    "sold" | "closed" => {
+      price = positive_number(line, :price)
+      :sold(if line.header.has_sale_prices { price } else { none })
+    }
     "withdrawn" | "expired" | "canceled" | "cancelled" => :withdrawn
     "offmarket" | "hold" | "comingsoon" => :withdrawn
     else => fail BadRow { problem: "\"{status}\" isn't a status, such as active, pending or sold" }
