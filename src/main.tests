@@ -268,6 +268,16 @@ test "a file that isn't whole, or isn't ours, is never overwritten" (size: u16) 
   })
 }
 
+test "a data file whose address has been damaged is refused" with scenarios {
+  with_tool(() => {
+    import_until(4)
+    saved = read_file_bytes("tdom.data") else panic("the import saves")
+    write_file("tdom.data", saved.replace("12 oak st", "13 oak st"))
+    expect run_command("import 2027-01-08 8.csv")
+      == refusal("the data file is damaged, or isn't one of tdom's")
+  })
+}
+
 test "the commands print what the model does, given drawn export files" (seed: u64, gaps: (u8, u8))
     with scenarios {
   with_tool(() => {
