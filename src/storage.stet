@@ -1,8 +1,12 @@
 // Keeps the market in one file, which is replaced whole or not at all.
 import bytes
+import crc
 import error
 import io
 import ./market { Market }
+
+// A file is this mark, a CRC-32 and the market's bytes. An older file has just the market's bytes.
+const mark = "tdom"
 
 pub fn load(path: Path) -> Market { decode(io.read(path)) }
 
@@ -12,13 +16,24 @@ pub fn change<E>(path: Path, apply: pure fn(edit Market) -> Text fails E) -> Tex
   io.update(path, contents => {
     var market = if contents is some(saved) { decode(saved) } else { Market() }
     reply = apply(edit market)
-    bytes.encode(market)
+    encode(market)
   })
 
   reply
 }
 
+fn encode(market: Market) -> List<u8> {
+  body = bytes.encode(market)
+  concat([mark, crc.crc32(0, body).be_bytes(), body])
+}
+
 fn decode(saved: [u8]) -> Market {
-  bytes.try_decode<Market>(saved)
-    else fail error.other("the data file is damaged, or isn't one of tdom's")
+  try_decode(saved) else fail error.other("the data file is damaged, or isn't one of tdom's")
+}
+
+fn try_decode(saved: [u8]) -> Market? {
+  checked = saved.strip_prefix(mark) else return bytes.try_decode<Market>(saved)
+  checksum = try checked.be32(0)
+  body = checked[4..]
+  if checksum == crc.crc32(0, body) { bytes.try_decode<Market>(body) } else { none }
 }

@@ -1,3 +1,4 @@
+import codec
 import system { FakeDisk }
 import ./helpers { row }
 
@@ -20,4 +21,14 @@ test "a saved market is read back, but not with any bit changed" {
       expect decode(damaged) fails error.Error { .. }
     }
   }
+}
+
+test "a file from before there were checksums is still read" {
+  saved = codec.from_base64(
+    "hOQbTTvYaW2xoQPqQSdyssWDr5nyqfO0AQAAARlTUaEDOQWuyyr6SDEgRWxtLCAxoQRPNcKqssVQ5cHhgRn0AYRQ"
+      + "OxSNS7qu5+Dg4OAZU1GhBascTzXYXTF4Qb4ZU1HB4YEZ9AFBQQBAgxpVW3Ky8kExRTEgZWxtQBhaYA=="
+  ) else panic("it's base64")
+  market = decode(saved)
+  expect market.homes.map(home => home.address) == ["1 Elm, 1"]
+  expect market.homes[0].history[0].standing == :for_sale(5)
 }
