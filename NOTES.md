@@ -5,18 +5,28 @@
   market on one day, with English addresses.
 - **How can apartments be told apart if an export gives neither their units nor their type?** If
   their details agree too, and nothing under "Linking" hints otherwise, they look just like one
-  house with two listings, and are linked as one.
+  house with two listings, and are linked as one. So are apartments whose unit is 0, which is taken
+  as a real one, and houses in one postcode whose address is just a street, or "Undisclosed".
+- **Should a person be able to join or split homes?** There's no command for it. A home loses its
+  count if its address is corrected, or is relisted with an abbreviation that isn't known. So does a
+  relisted apartment with no marked unit, as in "10 High St 4B" or "Garden Flat, 10 High St", and an
+  untyped house whose agent's old and new listings overlap, then and at each later relisting.
 - **Do days under contract count as days for sale?** Taken as no. The count pauses, and goes on if
   the sale falls through.
 - **What's suspiciously short?** Taken as leaving out more than a fifth of the open listings. Such
   an export withdraws nothing at all, not even a listing that it marks as withdrawn.
-- **Can a sale fall through once it's marked sold?** Taken as no. The next listing starts a new count.
+- **Can a sale fall through once it's marked sold?** Taken as no. The next listing starts a new count,
+  even if it's the same one on the next day. That could instead continue it, within the gap.
+- **How long may a second agent lag?** Taken as for ever. Their active listing stays ignored after a
+  sale until it changes, even if it's really the new owner's. And while another listing is pending,
+  its cuts aren't reported. Either could instead put the home back on sale.
 - **Is a sold row old or new, if it first appears while another listing is open?** Exports have no
   sale dates, so it's taken as a sale that the other agent lags behind. Once that listing goes, the
   home is sold, unless a listing has gone on sale, changed its price or gone under contract since.
   If it was really an old sale, a relisting then loses its count.
 - **Has a home "just entered" a budget if it comes back at a price that the buyer could already
-  pay?** Taken as no, while its count continues. It's still among the day's changes.
+  pay?** Taken as no, while its count continues. It's still among the day's changes. So a buyer who
+  was added while it was pending or withdrawn isn't told when it returns.
 
 ## Rules that must always hold
 1. Different apartments in one building are never merged.
@@ -58,6 +68,7 @@
 - A sale through one listing sells the home. The others are then ignored, until one changes its
   asking price, goes back on sale, or goes from sold to pending. That's later news than the sale, so
   if it's then withdrawn, so is the home.
+- Only that listing gives the sale price. If several sell on one day, it's the first by id.
 - A listing that first appears on the day of a sale starts its count with the next export.
 - A sold row of a listing that wasn't open sells the home only if it has no open listing.
 
@@ -71,7 +82,8 @@
 - A new id replaces one listing, even if it's marked sold. An id that the home had before replaces
   none. A listing that's ignored after a sale isn't counted as open.
 - A short export whose last line has no line ending is refused, since that line may be cut off.
-  So is any other export, without `--complete`, if the previous one's last line had one.
+  So is any other export, without `--complete`, if the previous one's last line had one. With an
+  exporter that never ends its last line, a cut near the end can't be seen.
 - A withdrawn row of a listing that was never seen is ignored. "Coming soon" counts as withdrawn.
 - Two headings for one column, such as `ID` and `MLS #`, refuse the export.
 - A repeated row counts once, and two different rows for one listing refuse the export.

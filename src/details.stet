@@ -47,7 +47,7 @@ pub fn Details.filled_from(self, earlier: Details) -> Details {
   }
 }
 
-// A home that's described just as before is always recognized, whichever listing came first.
+// A description agrees with itself, and it doesn't matter which of two came first.
 claim every details: Details { details.agrees_with(details) }
 
 claim every a: Details {
