@@ -122,15 +122,17 @@ fn rows_for(unit: Int, situation: Situation, series: Int) -> List<Row> {
 }
 
 // Counts as a person would, by looking at what's really happening to the home every day.
-data Watcher { days: Int = 0, days_away: Int = 0, is_sold: Bool = false }
+data Watcher { days: Int = 0, days_away: Int = 0, is_sold: Bool = false, ids: Set<Text> = Set() }
 
-fn Watcher.see(edit self, situation: Situation, gap: Int) {
+fn Watcher.see(edit self, situation: Situation, rows: [Row], gap: Int) {
   if situation is :unlisted {
     if not @is_sold { @days_away += 1 }
     return
   }
 
-  if @days_away > gap or (@is_sold and situation is not :sold) { @days = 0 }
+  is_closing = situation is :sold and rows.all(row => @ids.has(row.id))
+  @ids.extend(rows.map(row => row.id))
+  if (@days_away > gap and not is_closing) or (@is_sold and situation is not :sold) { @days = 0 }
   @days_away = 0
   @is_sold = situation is :sold
   if situation is :with_ann | :with_bo | :with_both { @days += 1 }
@@ -146,8 +148,8 @@ test "two apartments are counted as by someone who watched them" (
     rows = rows_for(0, export.first, series) + rows_for(1, export.second, series)
     _ = market.add_export(day, rows, is_vouched_for: true)
     for _ in 0..export.days {
-      watchers[0].see(export.first, gap)
-      watchers[1].see(export.second, gap)
+      watchers[0].see(export.first, rows_for(0, export.first, series), gap)
+      watchers[1].see(export.second, rows_for(1, export.second, series), gap)
       for unit, watcher in watchers {
         found = market.homes.filter(home => home.place.unit == "{unit}")
         expect found.size <= 1
@@ -157,6 +159,13 @@ test "two apartments are counted as by someone who watched them" (
       day += 1
     }
   }
+}
+
+test "two agents' listings that close later than the gap keep the home's count" {
+  var market = market_of(rows_for(1, :with_both, 0))
+  _ = market.add_export(2, [], is_vouched_for: true)
+  _ = market.add_export(4, rows_for(1, :sold, 0))
+  expect count.days_for_sale(market.homes[0].history, 1, 4) == 1
 }
 
 test "undoing an import leaves no trace of it" (exports: List<Export>) {
