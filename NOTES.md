@@ -15,8 +15,8 @@
   the sale falls through.
 - **What's suspiciously short?** Taken as leaving out more than a fifth of the open listings. Such
   an export withdraws nothing at all, not even a listing that it marks as withdrawn.
-- **Can a sale fall through once it's marked sold?** Taken as no. The next listing starts a new count,
-  even if it's the same one on the next day. That could instead continue it, within the gap.
+- **Can a sale fall through once it's marked sold?** Taken as no. The next listing starts a new
+  count, even if it's the same one on the next day. That could instead continue it, within the gap.
 - **How long may a second agent lag?** Taken as for ever. Their active listing stays ignored after a
   sale until it changes, even if it's really the new owner's. And while another listing is pending,
   its cuts aren't reported. Either could instead put the home back on sale.
@@ -60,7 +60,8 @@
 - The gap runs from the day of the withdrawal to that of the return, so Friday to Monday is 3 days.
 - A withdrawn listing that's later marked sold keeps its count, even after the gap.
 - A new gap applies to the past too. A report that's printed again uses today's gap and buyers.
-- The first price and the cuts start again with the count. Only active listings' prices are compared.
+- The first price and the cuts start again with the count. Only active listings' prices are
+  compared.
 
 ## Several listings of one home
 - The lowest asking price is the home's.
@@ -76,8 +77,8 @@
 - A listing that's missing from a complete export is withdrawn, even if it was pending. If the home
   is active again within the gap, its sale fell through.
 - An export is short if it leaves out more than a fifth of the open listings, and at least two, or
-  if it's empty while any are open. A listing that's replaced by a new id at the same home isn't left
-  out. A short export's new listings, prices and sales still count.
+  if it's empty while any are open. A listing that's replaced by a new id at the same home isn't
+  left out. A short export's new listings, prices and sales still count.
 - Until the next complete export, listings that short ones add don't raise the number that may go.
 - A new id replaces one listing, even if it's marked sold. An id that the home had before replaces
   none. A listing that's ignored after a sale isn't counted as open.
