@@ -67,6 +67,24 @@ test "the daily report sees through a relisting" with scenarios {
   })
 }
 
+// Imports one house's listings, each as "id,status,price", and returns the report below its
+// heading.
+fn news_on(day: Str, listings: [Str]) -> List<Text> {
+  lines = listings.map(listing => "{listing},3 Elm Rd,1\n")
+  write_file("day.csv", "id,status,price,address,postcode\n{lines.join("")}")
+  report = squeeze(output_of("import 2027-{day} day.csv --complete"))
+  copy report[2..]
+}
+
+test "a sale that falls through after it's marked sold keeps the count" with scenarios {
+  with_tool(() => {
+    _ = news_on("01-04", ["A1,active,450000"])
+    _ = news_on("02-04", ["A1,sold,440000"])
+    expect news_on("02-05", ["A1,active,430000"])
+      == ["3 Elm Rd, 1 sale fell through, cut by 20,000 32 430,000 450,000 A1"]
+  })
+}
+
 test "an earlier day's report is printed as it was" with scenarios {
   with_tool(() => {
     first = output_of("import 2027-01-04 4.csv")
