@@ -31,6 +31,13 @@ test "a sale that falls through is seen, even behind a relisting" {
     == [:fell_through, :relisted, :cut(500, 450)]
 }
 
+test "a sold listing that reopens is neither a relisting nor an extra listing" {
+  sold: List<List<Row>> = [[a()], [a(:sold(480))]]
+  expect news(sold + [[a()]]) == [:fell_through]
+  expect news(sold + [[a(:under_contract)]]) == [:under_contract]
+  expect news(sold + [[a(), b()]]) == [:fell_through, :also_listed]
+}
+
 test "a sale or a withdrawal is news once" {
   expect news([[a()], [a(:sold(480))]]) == [:sold(480)]
   expect news([[a()], [a(:sold(480))], []]).is_empty()

@@ -16,12 +16,27 @@ spec fn is_within_gap(history: [Snapshot], at: Int, gap: Int) -> Bool {
   }
 }
 
-// A count starts with the first listing, the first after a sale, or one that's later than the gap.
-// A known listing's sale only ends its count.
+// Whether a listing went from sold to open at `history[at]`, within `gap` days of the home's being
+// found sold.
+spec fn is_sale_undone(history: [Snapshot], at: Int, gap: Int) -> Bool {
+  is_reopened = any sale in history[at - 1].listings {
+    sale.standing is :sold(_)
+      and any now in history[at].listings { now.id == sale.id and now.is_live() }
+  }
+
+  is_reopened and any found in 0..at {
+    (found == 0 or history[found - 1].standing is not :sold(_))
+      and history[at].day - history[found].day <= gap
+  }
+}
+
+// A count starts with the first listing, the first after a sale that didn't fall through, or one
+// that's later than the gap. A known listing's sale only ends its count.
 pub spec fn is_fresh_start(history: [Snapshot], at: Int, gap: Int) -> Bool {
   if at == 0 { return true }
   if history[at - 1].standing is :sold(_) {
     return history[at].standing is :for_sale(_) | :under_contract
+      and not is_sale_undone(history, at, gap)
   }
 
   is_back = match history[at].standing {

@@ -29,9 +29,19 @@ test "a contract that outlasts the gap doesn't restart the count" {
   expect days_on(200, [(1, listed), (11, :under_contract), (200, listed)]) == 11
 }
 
-test "a sale ends the count, however soon the home is listed again" {
+test "a sale ends the count, however soon another listing follows it" {
   expect days_on(12, [(1, listed), (11, :sold(none))]) == 10
-  expect days_on(12, [(1, listed), (11, :sold(none)), (12, listed)]) == 1
+  sale = row("A", :sold(none))
+  history = history_of([(1, [row("A", listed)]), (11, [sale]), (12, [sale, row("B", listed)])])
+  expect days_for_sale(history, 30, 12) == 1
+}
+
+test "a sale may fall through within the gap, which its late price doesn't extend" {
+  sold: List<(Day, Standing)> = [(1, listed), (11, :sold(none)), (20, :sold(480))]
+  expect days_on(41, sold + [(41, listed)]) == 11
+  expect days_on(42, sold + [(42, listed)]) == 1
+  expect days_on(99, sold + [(41, :under_contract), (99, listed)]) == 11
+  expect days_on(99, sold + [(42, :under_contract), (99, listed)]) == 1
 }
 
 test "a sale that closes later than the gap keeps its selling time" {

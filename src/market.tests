@@ -122,19 +122,31 @@ fn rows_for(unit: Int, situation: Situation, series: Int) -> List<Row> {
 }
 
 // Counts as a person would, by looking at what's really happening to the home every day.
-data Watcher { days: Int = 0, days_away: Int = 0, is_sold: Bool = false, ids: Set<Text> = Set() }
+data Watcher {
+  days: Int = 0,
+  days_away: Int = 0,
+  days_sold: Int = 0,
+  ids: Set<Text> = Set(),
+  sold_ids: Set<Text> = Set(),
+}
 
 fn Watcher.see(edit self, situation: Situation, rows: [Row], gap: Int) {
   if situation is :unlisted {
-    if not @is_sold { @days_away += 1 }
+    if @days_sold > 0 { @days_sold += 1 } else { @days_away += 1 }
     return
   }
 
   is_closing = situation is :sold and rows.all(row => @ids.has(row.id))
-  @ids.extend(rows.map(row => row.id))
-  if (@days_away > gap and not is_closing) or (@is_sold and situation is not :sold) { @days = 0 }
+  has_fallen_through = @days_sold <= gap and rows.any(row => @sold_ids.has(row.id))
+  is_resale = @days_sold > 0 and situation is not :sold and not has_fallen_through
+  for row in rows {
+    @ids.add(row.id)
+    if situation is :sold { @sold_ids.add(row.id) } else { @sold_ids.swap_remove(row.id) }
+  }
+
+  if (@days_away > gap and not is_closing) or is_resale { @days = 0 }
   @days_away = 0
-  @is_sold = situation is :sold
+  @days_sold = if situation is :sold { @days_sold + 1 } else { 0 }
   if situation is :with_ann | :with_bo | :with_both { @days += 1 }
 }
 

@@ -19,7 +19,7 @@ fn Board.ids(self, is_wanted: fn(Standing) -> Bool) -> List<Text> {
 
 pub fn Board.open_ids(self) -> List<Text> { @ids(says => says is :for_sale(_) | :under_contract) }
 
-fn Board.said_by(self, id: Str) -> Standing { @says.get(id) else :withdrawn }
+pub fn Board.said_by(self, id: Str) -> Standing { @says.get(id) else :withdrawn }
 
 fn Board.latest_news(self, ids: [Text]) -> Int {
   ids.filter_map(id => @news_days.get(id)).max() else -1
@@ -89,24 +89,28 @@ pub data House {
   calendar: List<Standing> = [],
   // The positions in the calendar of the days on which a new id appeared.
   debuts: Set<Int> = Set(),
-  // The ids that were open before the latest export.
-  open_before: List<Text> = [],
+  // Those on which a listing went from sold to active or pending.
+  reopenings: Set<Int> = Set(),
+  // What was known before the latest export.
+  before: Board = Board {},
   agents: Map<Text, Text> = Map(),
 }
 
 // Returns the days of the current count.
 pub fn House.counted(self, gap: Int) -> [Standing] {
-  var start = 0, days_away = 0
+  var start = 0, days_away = 0, days_sold = 0
   for at, standing in @calendar {
     if standing is :withdrawn {
       days_away += 1
       continue
     }
 
-    is_after_sale = at > 0 and @calendar[at - 1] is :sold(_) and standing is not :sold(_)
+    has_fallen_through = days_sold <= gap and @reopenings.has(at)
+    is_after_sale = days_sold > 0 and standing is not :sold(_) and not has_fallen_through
     is_closing = standing is :sold(_) and not @debuts.has(at)
     if (days_away > gap and not is_closing) or is_after_sale { start = at }
     days_away = 0
+    days_sold = if standing is :sold(_) { days_sold + 1 } else { 0 }
   }
 
   @calendar[start..]
@@ -155,7 +159,13 @@ pub fn Town.read(edit self, export: Export) -> Verdict {
       house.debuts.add(house.calendar.size)
     }
 
-    house.open_before = house.board.open_ids()
+    for row in rows {
+      if (house.board.said_by(row.id), row.standing) is (:sold(_), :for_sale(_) | :under_contract) {
+        house.reopenings.add(house.calendar.size)
+      }
+    }
+
+    house.before = house.board
     house.board.read(export.day, rows, verdict.is_complete)
     house.calendar.push(house.board.standing)
   }

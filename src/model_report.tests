@@ -112,13 +112,14 @@ fn changes(house: House, gap: Int) -> List<Text> {
 
 fn changes_for_sale(house: House, earlier: [Standing], prices: [Price]) -> List<Text> {
   var found = List<Text>()
-  if earlier.filter(standing => standing is not :withdrawn).last() == :under_contract {
-    found.push("sale fell through")
-  }
+  listed = earlier.filter(standing => standing is not :withdrawn)
+  if listed.last() is some(:under_contract | :sold(_)) { found.push("sale fell through") }
 
-  before = Set.of(house.open_before)
+  before = Set.of(house.before.open_ids())
   now = Set.of(house.board.open_ids())
-  if not before.has_all(now) {
+  if house.before.standing is :sold(_) {
+    if now.any(id => house.before.said_by(id) is :withdrawn) { found.push("extra listing") }
+  } else if not before.has_all(now) {
     found.push(
       if not before.is_empty() and now.has_all(before) { "extra listing" } else { "relisted" }
     )
