@@ -15,8 +15,6 @@
   the sale falls through.
 - **What's suspiciously short?** Taken as leaving out more than a fifth of the open listings. Such
   an export withdraws nothing at all, not even a listing that it marks as withdrawn.
-- **Can a sale fall through once it's marked sold?** Taken as no. The next listing starts a new
-  count, even if it's the same one on the next day. That could instead continue it, within the gap.
 - **How long may a second agent lag?** Taken as for ever. Their active listing stays ignored after a
   sale until it changes, even if it's really the new owner's. And while another listing is pending,
   its cuts aren't reported. Either could instead put the home back on sale.
@@ -31,7 +29,7 @@
 ## Rules that must always hold
 1. Different apartments in one building are never merged.
 2. A day counts once, even when two agents list the same home.
-3. A relisting within the chosen gap continues the old count.
+3. A relisting within the chosen gap continues the old count, unless the home really sold.
 4. A suspiciously short export withdraws nothing.
 5. An import never changes what's remembered of earlier days, and one that fails changes nothing.
 6. A buyer is only told of homes that are for sale within their budget, and is told whenever a cut
@@ -58,6 +56,10 @@
   which it's found withdrawn, under contract or sold doesn't. Nothing is known of the time before
   the first export, and a day without an export is like the day before it.
 - The gap runs from the day of the withdrawal to that of the return, so Friday to Monday is 3 days.
+- A sale fell through if the home returns within the gap of being found sold, and that day one of
+  its listings goes from sold to active or pending. The count goes on, without the days marked sold.
+  Active reads "sale fell through", and pending reads "under contract". Any other return after a
+  sale starts a new count.
 - A withdrawn listing that's later marked sold keeps its count, even after the gap.
 - A new gap applies to the past too. A report that's printed again uses today's gap and buyers.
 - The first price and the cuts start again with the count. Only active listings' prices are

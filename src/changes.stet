@@ -6,7 +6,7 @@ import ./wording { money }
 
 pub type Change =
   | new
-  | new_count  // A remembered home is listed after a sale, or later than the gap.
+  | new_count  // A remembered home is listed after a real sale, or later than the gap.
   | relisted
   | also_listed
   | cut(from: Price, to: Price)
@@ -70,6 +70,13 @@ fn earlier_in_count(history: [Snapshot], gap: Gap) -> [Snapshot] {
 // Says how a home that's for sale now came to be so.
 fn listing_changes(earlier: [Snapshot], now: Snapshot) -> List<Change> {
   before = earlier[earlier.size - 1]
+  if before.standing is :sold(_) {
+    // A listing that had sold, or was ignored after the sale, was there all along.
+    kept = before.listings.filter(listing => listing.standing is not :withdrawn)
+    has_extra = now.listings.any(each => each.is_live() and not kept.any(was => was.id == each.id))
+    return if has_extra { [:fell_through, :also_listed] } else { [:fell_through] }
+  }
+
   var changes = List<Change>()
   if earlier.last_where(each => each.standing is not :withdrawn)?.standing == :under_contract {
     changes.push(:fell_through)

@@ -55,7 +55,16 @@ fn starts_count(history: [Snapshot], at: Size, gap: Gap) -> Bool {
   now = history[at]
   match history[at - 1].standing {
     :for_sale(_) | :under_contract => false
-    :sold(_) => now.standing.is_open()
+    :sold(_) => {
+      if not now.standing.is_open() { return false }
+      is_reopened = history[at - 1].listings.any(listing => {
+        listing.standing is :sold(_) and now.has_live_listing(listing.id)
+      })
+
+      last_unsold: Int =
+        history[..at].find_last_where(each => each.standing is not :sold(_)) else -1
+      not is_reopened or now.day - history[last_unsold + 1].day > gap
+    }
     :withdrawn => {
       has_new_listing = now.listings.size > history[at - 1].listings.size
       if now.standing is :withdrawn { return false }
