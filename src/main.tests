@@ -85,6 +85,17 @@ test "a sale that falls through after it's marked sold keeps the count" with sce
   })
 }
 
+test "an old sale doesn't sell a home that's withdrawn and relisted" with scenarios {
+  with_tool(() => {
+    old_sale = "B0,sold,100000"
+    _ = news_on("01-04", ["B1,active,300000"])
+    expect news_on("02-04", [old_sale, "B1,active,300000"]).is_empty()
+    expect news_on("02-05", [old_sale]) == ["3 Elm Rd, 1 withdrawn 32 300,000 300,000 -"]
+    expect news_on("02-08", [old_sale, "B2,active,300000"])
+      == ["3 Elm Rd, 1 relisted 33 300,000 300,000 B2"]
+  })
+}
+
 test "an earlier day's report is printed as it was" with scenarios {
   with_tool(() => {
     first = output_of("import 2027-01-04 4.csv")
