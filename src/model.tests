@@ -49,6 +49,10 @@ pub fn Board.read(edit self, day: Int, rows: [Row], is_complete: Bool) {
   } else {
     @standing = @add_up()
   }
+
+  if @standing is :for_sale(_) and listed.any(row => row.standing is :for_sale(_)) {
+    @ignored.extend(@ids(says => says is :sold(_)).filter(id => not known.has(id)))
+  }
 }
 
 fn Board.hear(edit self, day: Int, id: Str, now: Standing) {

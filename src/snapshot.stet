@@ -114,7 +114,6 @@ spec fn follows_rows(before: Listing, after: Listing, rows: [Row], is_complete: 
 
 spec fn is_new(listing: Listing, rows: [Row], day: Int) -> Bool {
   listing.since == day
-    and not listing.is_leftover
     and rows.any(row => row.id == listing.id and row.standing == listing.standing)
 }
 
@@ -135,6 +134,13 @@ pub fn Snapshot.next(self, day: Day, rows: [Row], is_complete: Bool) -> Snapshot
 
   claim every row in rows { row.standing is :withdrawn or result.has_listing(row.id) }
   claim every at in @listings.size..result.listings.size { is_new(result.listings[at], rows, day) }
+
+  // Every new listing counts, but for a sale that the same export contradicts.
+  spec is_offered =
+    result.standing is :for_sale(_) and rows.any(row => row.standing is :for_sale(_))
+  claim every at in @listings.size..result.listings.size {
+    result.listings[at].is_leftover == (is_offered and result.listings[at].standing is :sold(_))
+  }
 
   // A sale through one live listing sells the home, and leaves the others over.
   spec has_sale = rows.any(row => is_sale(row, @listings))
@@ -164,6 +170,13 @@ pub fn Snapshot.next(self, day: Day, rows: [Row], is_complete: Bool) -> Snapshot
       after.is_leftover == before.is_leftover and after.since == before.since
     } else {
       before.is_leftover or not after.is_leftover
+    }
+  }
+
+  // An old sale stays old, whatever its price becomes, so it never sells the home.
+  claim has_sale or every at, before in @listings {
+    if before.is_leftover and result.listings[at].standing is :sold(_) {
+      result.listings[at].is_leftover
     }
   }
 

@@ -62,6 +62,18 @@ test "a sold row doesn't sell a home whose price has been cut since" {
   expect found[2..] == [:for_sale(450), :withdrawn]
 }
 
+test "a new sold row is only an old sale if its export has the home active and for sale" {
+  sale = b(:sold(200))
+  expect standings([[a()], [a(), sale], [b(:sold(210))]])[2] == :withdrawn
+  expect standings([[a()], [a(:under_contract)], [a(:under_contract), sale], []])[3] == :sold(200)
+
+  contract: List<Row> = [a(), row("C", :under_contract)]
+  expect standings([contract, contract + [sale], []])[2] == :sold(200)
+
+  after_short = Snapshot.unlisted(0).next(0, [a()], true).next(1, [sale], false)
+  expect after_short.next(2, [sale], true).standing == :sold(200)
+}
+
 test "a sale may be reported late, under any id, and its price later still" {
   id = each("A", "C")
   expect standings([[a()], [], [row(id, :sold(none))], [row(id, :sold(480))]])
