@@ -18,10 +18,6 @@
 - **How long may a second agent lag?** Taken as for ever. Their active listing stays ignored after a
   sale until it changes, even if it's really the new owner's. And while another listing is pending,
   its cuts aren't reported. Either could instead put the home back on sale.
-- **Is a sold row old or new, if it first appears while another listing is open?** Exports have no
-  sale dates, so it's taken as a sale that the other agent lags behind. Once that listing goes, the
-  home is sold, unless a listing has gone on sale, changed its price or gone under contract since.
-  If it was really an old sale, a relisting then loses its count.
 - **Has a home "just entered" a budget if it comes back at a price that the buyer could already
   pay?** Taken as no, while its count continues. It's still among the day's changes. So a buyer who
   was added while it was pending or withdrawn isn't told when it returns.
@@ -73,7 +69,10 @@
   if it's then withdrawn, so is the home.
 - Only that listing gives the sale price. If several sell on one day, it's the first by id.
 - A listing that first appears on the day of a sale starts its count with the next export.
-- A sold row of a listing that wasn't open sells the home only if it has no open listing.
+- A listing that's first seen as sold is an old sale if that export also lists the home as active
+  and leaves it for sale. That sale never sells the home.
+- Any other sold row of a listing that wasn't open sells the home once it has no open listing,
+  unless one has gone on sale, changed its price or gone under contract since.
 
 ## Exports
 - A listing that's missing from a complete export is withdrawn, even if it was pending. If the home

@@ -14,7 +14,7 @@ pub data Listing {
   // When it last went on sale, went under contract, sold or stopped being a leftover.
   since: Day,
   // Whether later news has left it out of date: a sale through another listing, or if it's sold
-  // itself, another's new asking price.
+  // itself, another's new asking price, or an active listing in the export that first showed it.
   is_leftover: Bool = false,
 }
 
@@ -213,12 +213,37 @@ pub fn Snapshot.next(self, day: Day, rows: [Row], is_complete: Bool) -> Snapshot
     }
   }
 
-  var details = @details
-  for row in rows { details = row.details_after(details) }
-
   prove if sale is some(sold) { is_sold_through(sold.id, @listings, listings) }
   standing = sale?.standing else open_standing(listings) else closed_standing(listings, @standing)
+
+  // Exports have no sale dates, but a sale that turns up while the home is on offer is an old one.
+  if standing is :for_sale(_) and rows.any(row => row.standing is :for_sale(_)) {
+    spec unmarked = listings
+    for edit newcomer in listings[@listings.size..] {
+      if newcomer.standing is :sold(_) { newcomer.is_leftover = true }
+    }
+
+    proof sales_change_no_offer(unmarked, listings, standing, @standing)
+  }
+
+  var details = @details
+  for row in rows { details = row.details_after(details) }
   Snapshot { day, details, listings, standing }
+}
+
+// Whether a home is for sale, and at what price, doesn't depend on its sold listings.
+proof fn sales_change_no_offer(
+  before: [Listing],
+  after: [Listing],
+  offer: Standing,
+  previous: Standing,
+) {
+  require offer is :for_sale(_) and adds_up_to(before, offer, previous)
+  require after.size == before.size and every at, listing in before {
+    if listing.standing is :sold(_) { after[at].standing is :sold(_) } else { after[at] == listing }
+  }
+
+  claim adds_up_to(after, offer, previous)
 }
 
 pub fn Snapshot.has_listing(self, id: Str) -> Bool { @listings.any(listing => listing.id == id) }
