@@ -96,6 +96,19 @@ test "an old sale doesn't sell a home that's withdrawn and relisted" with scenar
   })
 }
 
+test "a stale pending listing doesn't hide another's cut" with scenarios {
+  with_tool(() => {
+    _ = output_of("buyer set Kim 310,000")
+    _ = news_on("01-04", ["C1,active,330000", "C2,active,330000"])
+    _ = news_on("02-04", ["C1,pending,330000", "C2,active,330000"])
+    expect news_on("02-05", ["C1,pending,330000", "C2,active,305000"]) == [
+      "3 Elm Rd, 1 sale fell through, cut by 25,000 32 305,000 330,000 C1, C2",
+      "Newly within budget for Kim (310,000):",
+      "3 Elm Rd, 1 305,000 32 days C1, C2",
+    ]
+  })
+}
+
 test "an earlier day's report is printed as it was" with scenarios {
   with_tool(() => {
     first = output_of("import 2027-01-04 4.csv")
