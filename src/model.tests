@@ -8,6 +8,7 @@ import ./standing { Price, Standing }
 pub data Board {
   says: Map<Text, Standing> = Map(),
   news_days: Map<Text, Int> = Map(),
+  price_change_days: Map<Text, Int> = Map(),
   ignored: Set<Text> = Set(),
   standing: Standing = :withdrawn,
 }
@@ -38,6 +39,7 @@ pub fn Board.read(edit self, day: Int, rows: [Row], is_complete: Bool) {
     if (@said_by(row.id), row.standing) is (:for_sale(before), :for_sale(after))
         and before != after {
       @ignored.extend(@ids(says => says is :sold(_)))
+      @price_change_days[row.id] = day
     }
   }
 
@@ -71,7 +73,8 @@ fn Board.hear(edit self, day: Int, id: Str, now: Standing) {
 fn Board.add_up(self) -> Standing {
   active = @ids(says => says is :for_sale(_))
   pending = @ids(says => says is :under_contract)
-  if not pending.is_empty() and @latest_news(pending) >= @latest_news(active) {
+  is_overruled = active.any(id => (@price_change_days.get(id) else -1) > @latest_news(pending))
+  if not pending.is_empty() and @latest_news(pending) >= @latest_news(active) and not is_overruled {
     return :under_contract
   }
 

@@ -173,6 +173,16 @@ pub fn Snapshot.next(self, day: Day, rows: [Row], is_complete: Bool) -> Snapshot
     }
   }
 
+  // No contract from an earlier day hides a changed asking price.
+  claim every at, before in @listings {
+    after = result.listings[at]
+    is_changed =
+      (before.standing, after.standing) is (:for_sale(was), :for_sale(now)) and was != now
+    if is_changed and not has_sale and result.standing is not :for_sale(_) {
+      result.listings.any(each => each.standing is :under_contract and each.since >= day)
+    }
+  }
+
   // An old sale stays old, whatever its price becomes, so it never sells the home.
   claim has_sale or every at, before in @listings {
     if before.is_leftover and result.listings[at].standing is :sold(_) {

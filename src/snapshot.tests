@@ -36,6 +36,17 @@ test "a new listing overrules an older contract" {
     == [:under_contract, :for_sale(490)]
 }
 
+test "a cut or a rise overrules an older contract, but not that day's" {
+  asked = Standing.for_sale(each(450, 510))
+  both: List<Row> = [a(:under_contract), b(asked)]
+  expect standings([[a(:under_contract), b()], both, both]) == [:under_contract, asked, asked]
+  expect standings([[a(), b()], both, both])[1..] == [:under_contract, :under_contract]
+}
+
+test "a cut doesn't overrule a known listing's sale of the same day" {
+  expect standings([[a(), b()], [b()], [a(:sold(480)), b(:for_sale(450))], []])[3] == :sold(480)
+}
+
 test "a sold home stays sold while the second agent catches up" {
   found =
     standings([[a(), b()], [a(:sold(480)), b()], [b()], [b(:under_contract)], [b(:sold(none))], []])
