@@ -16,8 +16,7 @@
 - **What's suspiciously short?** Taken as leaving out more than a fifth of the open listings. Such
   an export withdraws nothing at all, not even a listing that it marks as withdrawn.
 - **How long may a second agent lag?** Taken as for ever. Their active listing stays ignored after a
-  sale until it changes, even if it's really the new owner's. And while another listing is pending,
-  its cuts aren't reported. Either could instead put the home back on sale.
+  sale until it changes, even if it's really the new owner's.
 - **Has a home "just entered" a budget if it comes back at a price that the buyer could already
   pay?** Taken as no, while its count continues. It's still among the day's changes. So a buyer who
   was added while it was pending or withdrawn isn't told when it returns.
@@ -63,7 +62,8 @@
 
 ## Several listings of one home
 - The lowest asking price is the home's.
-- If one listing is active and another pending, the later news wins, and pending wins a tie.
+- If one listing is active and another pending, the later news wins, and pending wins a tie. A
+  changed asking price is news, up or down, unless an older build imported it.
 - A sale through one listing sells the home. The others are then ignored, until one changes its
   asking price, goes back on sale, or goes from sold to pending. That's later news than the sale, so
   if it's then withdrawn, so is the home.

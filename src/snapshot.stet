@@ -16,7 +16,11 @@ pub data Listing {
   // Whether later news has left it out of date: a sale through another listing, or if it's sold
   // itself, another's new asking price, or an active listing in the export that first showed it.
   is_leftover: Bool = false,
+  // When it last went from one asking price to another.
+  repriced: Day? = none,
 }
+
+fn Listing.news_day(self) -> Day { max(@since, @repriced else @since) }
 
 pub fn Listing.is_live(self) -> Bool {
   claim result == (@standing is :for_sale(_) | :under_contract and not @is_leftover)
@@ -44,11 +48,11 @@ pub spec fn withdraws_nothing(before: Snapshot, after: Snapshot) -> Bool {
     }
 }
 
-// A live listing is pending, and none went on sale after it did.
+// A live listing is pending, and none went on sale or changed its price after it did.
 spec fn is_contract_latest(listings: [Listing]) -> Bool {
   any pending in listings {
     pending.is_live() and pending.standing is :under_contract and every other in listings {
-      if other.is_live() { other.since <= pending.since }
+      if other.is_live() { other.news_day() <= pending.news_day() }
     }
   }
 }
@@ -114,6 +118,7 @@ spec fn follows_rows(before: Listing, after: Listing, rows: [Row], is_complete: 
 
 spec fn is_new(listing: Listing, rows: [Row], day: Int) -> Bool {
   listing.since == day
+    and listing.repriced is none
     and rows.any(row => row.id == listing.id and row.standing == listing.standing)
 }
 
@@ -167,7 +172,9 @@ pub fn Snapshot.next(self, day: Day, rows: [Row], is_complete: Bool) -> Snapshot
     if has_new_price and before.standing is :sold(_) and after.standing is :sold(_) {
       after.is_leftover
     } else if after.standing == before.standing {
-      after.is_leftover == before.is_leftover and after.since == before.since
+      after.is_leftover == before.is_leftover
+        and after.since == before.since
+        and after.repriced == before.repriced
     } else {
       before.is_leftover or not after.is_leftover
     }
@@ -179,7 +186,7 @@ pub fn Snapshot.next(self, day: Day, rows: [Row], is_complete: Bool) -> Snapshot
     is_changed =
       (before.standing, after.standing) is (:for_sale(was), :for_sale(now)) and was != now
     if is_changed and not has_sale and result.standing is not :for_sale(_) {
-      result.listings.any(each => each.standing is :under_contract and each.since >= day)
+      result.listings.any(each => each.standing is :under_contract and each.news_day() >= day)
     }
   }
 
@@ -292,6 +299,7 @@ fn Listing.next(self, day: Day, listed: [Row], is_complete: Bool) -> Listing {
     standing: row.standing,
     since: if is_news { day } else { @since },
     is_leftover: @is_leftover and not is_revived,
+    repriced: if @is_repriced_by(row) { day } else { @repriced },
   }
 }
 
@@ -306,7 +314,7 @@ fn open_standing(listings: [Listing]) -> Standing? {
   }
 
   live = listings.filter(listing => listing.is_live())
-  latest = try live.max_by(listing => (listing.since, listing.standing is :under_contract))
+  latest = try live.max_by(listing => (listing.news_day(), listing.standing is :under_contract))
   :for_sale(latest_price) = latest.standing else return :under_contract
   var lowest = latest_price
   for listing in live {
