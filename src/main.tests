@@ -141,6 +141,19 @@ test "each buyer hears once of a home that enters their budget" with scenarios {
   })
 }
 
+test "a buyer who was added while a home was withdrawn hears of its return" with scenarios {
+  with_tool(() => {
+    _ = news_on("01-04", ["D1,active,290000"])
+    _ = news_on("02-04", ["D1,withdrawn,290000"])
+    _ = output_of("buyer set Kim 310,000")
+    expect news_on("02-08", ["D2,active,290000"]) == [
+      "3 Elm Rd, 1 relisted 32 290,000 290,000 D2",
+      "Newly within budget for Kim (310,000):",
+      "3 Elm Rd, 1 290,000 32 days D2",
+    ]
+  })
+}
+
 test "buyers are added, changed and removed by name" with scenarios {
   with_tool(() => {
     import_until(4)
