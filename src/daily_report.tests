@@ -1,9 +1,10 @@
+import random
 import ./buyer { Buyer }
 import ./drawn
 import ./helpers { row }
 import ./model { Town }
 import ./model_report { squeeze }
-import ./standing { Price }
+import ./standing { Price, Standing }
 
 // The budgets fall below, on and between the drawn prices.
 const buyers: List<(Text, Price)> = [("Pat", 399), ("Kim", 400), ("Lou", 499), ("Max", 500)]
@@ -26,15 +27,73 @@ test "the chosen gap decides whether a relisting is news to a buyer" {
 
 test "each day's report tells agents and buyers just what the model does" (seed: u64, gap: u8) {
   var market = market_with_buyers(gap % 8), town = Town {}, reports = List<Text>()
+  for (name, budget) in buyers { town.set_budget(name, budget) }
   for export in drawn.exports(seed, 20) {
     rows = export.rows()
     imported = market.add_export(export.day, rows, export.is_vouched_for)
     verdict = town.read(export)
     report = render(market, imported)
-    expect squeeze(report) == model_report.daily(town, verdict, rows.size, market.gap, buyers)
+    expect squeeze(report) == model_report.daily(town, verdict, rows.size, market.gap)
     reports.push(report)
   }
 
   // Later exports don't change what's reported for an earlier day.
   expect market.imports.map(imported => render(market, imported)) == reports
+}
+
+test "buyers who come late or change their budgets hear just what the model says" (seed: u64) {
+  var market = Market(), town = Town {}, rng = random.new(~seed)
+  for export in drawn.exports(seed, 20) {
+    for name in ["Kim", "Max"] {
+      if rng.below(2) == 0 { continue }
+      budget = buyers[rng.below(buyers.size)].1
+      market.put_buyer(Buyer { name, budget })
+      town.set_budget(name, budget)
+    }
+
+    // An import that's undone uses up nobody's news.
+    rows = export.rows()
+    before = copy market
+    _ = market.add_export(export.day, rows)
+    market.undo(export.day)
+    expect market == before
+
+    imported = market.add_export(export.day, rows, export.is_vouched_for)
+    report = render(market, imported)
+    verdict = town.read(export)
+    expect squeeze(report) == model_report.daily(town, verdict, rows.size, market.gap)
+  }
+}
+
+// Imports one home's listing, and returns whether any buyer is told of it.
+fn is_told(edit market: Market, day: Day, standing: Standing) -> Bool {
+  imported = market.add_export(day, [row("A", standing)])
+  render(market, imported).contains("Newly within budget")
+}
+
+test "a buyer awaits what wasn't for sale when they came, even if that import is replaced" {
+  seen = each(Standing.withdrawn, Standing.for_sale(500))
+  var market = Market()
+  _ = is_told(edit market, 1, :for_sale(500))
+  _ = is_told(edit market, 9000, seen)
+  market.put_buyer(Buyer { name: "Kim", budget: 500 })
+  market.undo(9000)
+  if each(true, false) { expect not is_told(edit market, 2, :withdrawn) }
+  expect is_told(edit market, 3, :for_sale(500)) == (seen is :withdrawn)
+  expect not is_told(edit market, 4, :withdrawn)
+  expect not is_told(edit market, 5, :for_sale(500))
+}
+
+test "a return is printed again under its own day, if it's within today's budget" {
+  var market = Market()
+  _ = is_told(edit market, 1, :for_sale(500))
+  _ = is_told(edit market, 2, :under_contract)
+  market.put_buyer(Buyer { name: "Kim", budget: 500 })
+  expect is_told(edit market, 3, :for_sale(500))
+  expect not is_told(edit market, 4, :under_contract)
+
+  budget: Price = each(499, 500, 501)
+  market.put_buyer(Buyer { name: "KIM", budget })
+  expect is_told(edit market, 5, :for_sale(500)) == (budget > 500)
+  expect render(market, market.imports[2]).contains("for KIM") == (budget >= 500)
 }

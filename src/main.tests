@@ -336,19 +336,22 @@ test "a data file whose address has been damaged is refused" with scenarios {
 test "the commands print what the model does, given drawn export files" (seed: u64, gaps: (u8, u8))
     with scenarios {
   with_tool(() => {
-    var town = Town {}, buyers: List<(Text, Price)> = [("Kim", 450), ("Max", 500)], gap = 0
-    _ = output_of("buyer set Kim 450")
-    _ = output_of("buyer set Max 500")
+    var town = Town {}, gap = 0
     for at, drawn_export in drawn.exports(seed, 12) {
-      // Halfway through, the agency changes its gap and a buyer's budget.
+      // Halfway through, the agency changes its gap and two budgets, and gains a buyer.
       if at is 0 | 6 {
         gap = (if at == 0 { gaps.0 } else { gaps.1 }) % 6
         _ = output_of("gap {gap}")
-      }
+        budgets: List<(Text, Price)> = if at == 0 {
+          [("Kim", 450), ("Max", 500), ("Pat", 400)]
+        } else {
+          [("Kim", 400), ("Pat", 500), ("Lou", 450)]
+        }
 
-      if at == 6 {
-        buyers[0].1 = 400
-        _ = output_of("buyer set Kim 400")
+        for (name, budget) in budgets {
+          town.set_budget(name, budget)
+          _ = output_of("buyer set {name} {budget}")
+        }
       }
 
       write_file("day.csv", drawn_export.csv())
@@ -356,7 +359,7 @@ test "the commands print what the model does, given drawn export files" (seed: u
       printed = output_of("import {Date.from_day_number(drawn_export.day)} day.csv{flag}")
       verdict = town.read(drawn_export)
       rows = drawn_export.rows().size
-      expect squeeze(printed) == model_report.daily(town, verdict, rows, gap, buyers)
+      expect squeeze(printed) == model_report.daily(town, verdict, rows, gap)
     }
 
     expect squeeze(output_of("homes --all")) == model_report.homes(town, gap, _ => true)

@@ -101,6 +101,9 @@ pub data House {
   // What was known before the latest export.
   before: Board = Board {},
   agents: Map<Text, Text> = Map(),
+  // The buyers who are to hear of it when they can next buy it, and those who can as of today.
+  awaited_by: Set<Text> = Set(),
+  back_for: Set<Text> = Set(),
 }
 
 // Returns the days of the current count.
@@ -144,6 +147,15 @@ pub data Town {
   today: Int = 0,
   // While exports are short, how many listings were open before they began to be.
   open_before_doubt: Int? = none,
+  budgets: Map<Text, Price> = Map(),
+}
+
+pub fn Town.set_budget(edit self, name: Str, budget: Price) {
+  is_more = if @budgets.get(name) is some(before) { budget > before } else { true }
+  @budgets[name] = budget
+  for _, edit house in @houses {
+    if is_more and house.board.standing is not :for_sale(_) { house.awaited_by.add(name) }
+  }
 }
 
 pub data Verdict { expected: Int, missing: Int, is_complete: Bool }
@@ -175,6 +187,12 @@ pub fn Town.read(edit self, export: Export) -> Verdict {
     house.before = house.board
     house.board.read(export.day, rows, verdict.is_complete)
     house.calendar.push(house.board.standing)
+
+    house.back_for = Set()
+    for name, budget in @budgets {
+      is_within = house.board.standing is :for_sale(price) and price <= budget
+      if is_within and house.awaited_by.swap_remove(name) { house.back_for.add(name) }
+    }
   }
 
   @today = export.day

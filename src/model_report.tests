@@ -8,13 +8,7 @@ pub fn squeeze(printed: Str) -> List<Text> {
   printed.lines().filter(line => not line.is_blank()).map(line => line.words().list().join(" "))
 }
 
-pub fn daily(
-  town: Town,
-  verdict: Verdict,
-  rows: Int,
-  gap: Int,
-  buyers: [(Text, Price)],
-) -> List<Text> {
+pub fn daily(town: Town, verdict: Verdict, rows: Int, gap: Int) -> List<Text> {
   var lines: List<Text> = ["{date(town.today)}: {counting(rows, "listing")}"]
   if not verdict.is_complete {
     lines.push(
@@ -34,8 +28,8 @@ pub fn daily(
     lines.push("{house.first_row.address} {news} {figures(house, gap)} {listings(house)}")
   }
 
-  for (name, budget) in buyers {
-    entered = houses.filter(house => has_entered(house, budget, gap))
+  for name, budget in town.budgets {
+    entered = houses.filter(house => has_entered(house, budget, gap) or house.back_for.has(name))
     if not entered.is_empty() {
       lines.push("Newly within budget for {name} ({money(budget)}):")
     }
