@@ -17,9 +17,6 @@
   an export withdraws nothing at all, not even a listing that it marks as withdrawn.
 - **How long may a second agent lag?** Taken as for ever. Their active listing stays ignored after a
   sale until it changes, even if it's really the new owner's.
-- **Has a home "just entered" a budget if it comes back at a price that the buyer could already
-  pay?** Taken as no, while its count continues. It's still among the day's changes. So a buyer who
-  was added while it was pending or withdrawn isn't told when it returns.
 
 ## Rules that must always hold
 1. Different apartments in one building are never merged.
@@ -29,6 +26,7 @@
 5. An import never changes what's remembered of earlier days, and one that fails changes nothing.
 6. A buyer is only told of homes that are for sale within their budget, and is told whenever a cut
    brings one into it.
+7. A buyer hears of a home's return once at most.
 
 ## Linking
 - A row can only join a home with the same tidied street, unit and postcode. So a listing whose
@@ -73,6 +71,17 @@
   and leaves it for sale. That sale never sells the home.
 - Any other sold row of a listing that wasn't open sells the home once it has no open listing,
   unless one has gone on sale, changed its price or gone under contract since.
+
+## Buyers
+- A home that comes back at a price that the buyer could already pay isn't newly within budget,
+  while its count continues. It's still among the day's changes.
+- But if it wasn't for sale when the buyer was added, or their budget was raised, they're told once,
+  by the next import that has it for sale within their budget. The home needn't change that day, as
+  when a second raise has brought the budget up to its price.
+- Setting the same budget or a lower one neither grants nor cancels that. Buyers that an older build
+  saved are owed nothing until their budget is raised.
+- What counts is how the home stood when the budget was set, even if that import is then undone.
+  Undoing the import that told them makes it news again.
 
 ## Exports
 - A listing that's missing from a complete export is withdrawn, even if it was pending. If the home

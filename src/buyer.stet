@@ -1,17 +1,66 @@
 // Buyers, and the homes that they should hear about.
+import bitset { BitSet }
 import unicode
 import ./changes
 import ./count { Gap, is_fresh_start, is_in_order }
-import ./snapshot { Snapshot }
+import ./snapshot { Day, Snapshot }
 import ./standing { Price, Standing }
 
 pub type Name = Text where not it.is_blank(), "can't be blank"
-pub data Buyer { name: Name, budget: Price }
+
+// A home is given by its position in the market, as it is in the `standings` below.
+pub data Buyer {
+  name: Name,
+  budget: Price,
+  // The homes that weren't for sale when the buyer was added or the budget raised, and that no
+  // import has since had for sale within it. That takes in every home that ever sold, so it's bits.
+  awaited: BitSet = BitSet(),
+  // The awaited homes that each day's import brought, for its report and its undo.
+  arrivals: Map<Day, List<Size>> = Map(),
+}
 
 pub fn Buyer.is_named(self, name: Str) -> Bool { unicode.name_key(@name) == unicode.name_key(name) }
 
 pub fn Buyer.can_buy(self, standing: Standing) -> Bool {
   standing is :for_sale(price) and price <= @budget
+}
+
+pub fn Buyer.await_unavailable(edit self, standings: [Standing]) {
+  claim @name == old @name and @budget == old @budget
+  claim every home, standing in standings {
+    @awaited.has(home) == ((old @awaited).has(home) or standing is not :for_sale(_))
+  }
+
+  for home, standing in standings {
+    if standing is not :for_sale(_) { @awaited.add(home) }
+  }
+}
+
+pub fn Buyer.arrivals_on(self, day: Day) -> [Size] { @arrivals.get(day) else [] }
+
+pub fn Buyer.record(edit self, day: Day, standings: [Standing]) {
+  claim @name == old @name and @budget == old @budget
+
+  // An awaited home arrives as soon as it's for sale within the budget, and can't arrive again.
+  claim every home, standing in standings {
+    is_due = (old @awaited).has(home) and standing is :for_sale(price) and price <= @budget
+    @awaited.has(home) == ((old @awaited).has(home) and not is_due)
+      and @arrivals_on(day).has(home) == (is_due or (old self).arrivals_on(day).has(home))
+  }
+
+  for home in @awaited.list() {
+    if not @can_buy(standings[home]) { continue }
+    @awaited.remove(home)
+    @arrivals.get_or_insert(day, []).push(home)
+  }
+}
+
+// Takes back the import of `day`, which leaves the market with just its first `homes`.
+pub fn Buyer.forget(edit self, day: Day, homes: Size) {
+  claim @name == old @name and @budget == old @budget
+
+  awaited = @awaited.list() + (@arrivals.swap_remove(day) else [])
+  @awaited = BitSet.of(awaited.filter(home => home < homes))
 }
 
 // Before its last snapshot, the home was last for sale within the budget, and in the same count.
@@ -24,7 +73,7 @@ spec fn was_within(history: [Snapshot], budget: Price, gap: Int) -> Bool {
 }
 
 // Whether the history's last snapshot brought the home into the budget. A relisting of a home that
-// the buyer could already afford doesn't.
+// the buyer could already afford doesn't, and is only news if it's among their arrivals.
 pub fn Buyer.should_hear_of(self, history: [Snapshot], gap: Gap) -> Bool {
   require not history.is_empty()
   spec last = history.size - 1

@@ -1,32 +1,38 @@
 // What agents read after each export.
+import bitset { BitSet }
 import printf
 import unicode
 import ./address { Place }
+import ./buyer { Buyer }
 import ./changes
 import ./market { Import, Market }
 import ./snapshot { Day, Snapshot }
 import ./summary { Summary }
 import ./wording { date, money, money_or_dash }
 
-// A home that the day's export changed, with its history up to that day.
-type Update { address: Str, place: Place, history: [Snapshot], summary: Summary }
+// A home that there's news of, with its history up to that day.
+type Update { position: Size, address: Str, place: Place, history: [Snapshot], summary: Summary }
+
+fn Update.new(market: Market, position: Size, day: Day) -> Update {
+  home = market.homes[position]
+  history = home.history_until(day)
+  summary = Summary(history, market.gap, day)
+  Update { position, address: home.address, place: home.place, history, summary }
+}
 
 pub fn render(market: Market, imported: Import) -> Text {
   updates = updates_on(market, imported.day)
   heading(imported)
     + change_table(market, updates)
-    + budget_news(market, updates)
+    + budget_news(market, updates, imported.day)
     + unlinked_homes(market, updates, imported.day)
 }
 
 // Puts the homes that have been for sale the longest first.
 fn updates_on(market: Market, day: Day) -> List<Update> {
   var updates = List<Update>()
-  for home in market.homes {
-    history = home.history_until(day)
-    if history.last()?.day != day { continue }
-    summary = Summary(history, market.gap, day)
-    updates.push(Update { address: home.address, place: home.place, history, summary })
+  for position, home in market.homes {
+    if home.history_until(day).last()?.day == day { updates.push(Update(market, position, day)) }
   }
 
   updates.sort_by_int(update => -update.summary.days)
@@ -66,10 +72,28 @@ fn change_table(market: Market, updates: [Update]) -> Text {
   "\n" + unicode.format_table(lines, [:left, :left, :right, :right, :right])
 }
 
-fn budget_news(market: Market, updates: [Update]) -> Text {
+// An awaited home may arrive with no change of its own, if the budget has risen to its price.
+fn news_for(buyer: Buyer, market: Market, updates: [Update], day: Day) -> List<Update> {
+  claim every update in result {
+    update.history.last()?.standing is some(:for_sale(price)) and price <= buyer.budget
+  }
+
+  var homes = BitSet.of(buyer.arrivals_on(day))
+  for update in updates {
+    if buyer.should_hear_of(update.history, market.gap) { homes.add(update.position) }
+  }
+
+  // When a report is printed again, the budget may have been lowered since.
+  var entered = homes.list().map(position => Update(market, position, day))
+  entered.retain(update => buyer.can_buy(update.history[update.history.size - 1].standing))
+  entered.sort_by_int(update => -update.summary.days)
+  entered
+}
+
+fn budget_news(market: Market, updates: [Update], day: Day) -> Text {
   var text = ""
   for buyer in market.buyers {
-    entered = updates.filter(update => buyer.should_hear_of(update.history, market.gap))
+    entered = news_for(buyer, market, updates, day)
     if entered.is_empty() { continue }
     name = printf.replace_control_chars(buyer.name)
     text += "\nNewly within budget for {name} ({money(buyer.budget)}):\n"

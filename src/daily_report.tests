@@ -1,5 +1,4 @@
 import random
-import ./buyer { Buyer }
 import ./drawn
 import ./helpers { row }
 import ./model { Town }
@@ -12,7 +11,7 @@ const buyers: List<(Text, Price)> = [("Pat", 399), ("Kim", 400), ("Lou", 499), (
 fn market_with_buyers(gap: Int) -> Market {
   var market = Market()
   market.gap = gap
-  for (name, budget) in buyers { market.put_buyer(Buyer { name, budget }) }
+  for (name, budget) in buyers { market.put_buyer(name, budget) }
   market
 }
 
@@ -47,7 +46,7 @@ test "buyers who come late or change their budgets hear just what the model says
     for name in ["Kim", "Max"] {
       if rng.below(2) == 0 { continue }
       budget = buyers[rng.below(buyers.size)].1
-      market.put_buyer(Buyer { name, budget })
+      market.put_buyer(name, budget)
       town.set_budget(name, budget)
     }
 
@@ -76,7 +75,7 @@ test "a buyer awaits what wasn't for sale when they came, even if that import is
   var market = Market()
   _ = is_told(edit market, 1, :for_sale(500))
   _ = is_told(edit market, 9000, seen)
-  market.put_buyer(Buyer { name: "Kim", budget: 500 })
+  market.put_buyer("Kim", 500)
   market.undo(9000)
   if each(true, false) { expect not is_told(edit market, 2, :withdrawn) }
   expect is_told(edit market, 3, :for_sale(500)) == (seen is :withdrawn)
@@ -88,12 +87,12 @@ test "a return is printed again under its own day, if it's within today's budget
   var market = Market()
   _ = is_told(edit market, 1, :for_sale(500))
   _ = is_told(edit market, 2, :under_contract)
-  market.put_buyer(Buyer { name: "Kim", budget: 500 })
+  market.put_buyer("Kim", 500)
   expect is_told(edit market, 3, :for_sale(500))
   expect not is_told(edit market, 4, :under_contract)
 
   budget: Price = each(499, 500, 501)
-  market.put_buyer(Buyer { name: "KIM", budget })
+  market.put_buyer("KIM", budget)
   expect is_told(edit market, 5, :for_sale(500)) == (budget > 500)
   expect render(market, market.imports[2]).contains("for KIM") == (budget >= 500)
 }

@@ -6,7 +6,7 @@ import system
 import time { Date }
 import unicode
 import ./amount
-import ./buyer { Buyer }
+import ./buyer
 import ./count { Gap }
 import ./daily_report
 import ./export
@@ -113,7 +113,7 @@ fn run_buyer(command: BuyerCommand, path: Path) -> Text {
     :set(name, written) => {
       budget = parse_price(written) else fail error.other("a budget is an amount, such as 450,000")
       storage.change(path, (edit market) => {
-        market.put_buyer(Buyer { name, budget })
+        market.put_buyer(name, budget)
         buyer_list(market)
       })
     }

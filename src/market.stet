@@ -1,12 +1,13 @@
 // Everything that's remembered, and the ways in which it may change.
 import bytes { Bytes }
-import ./buyer { Buyer }
+import ./buyer { Buyer, Name }
 import ./count { Gap }
 import ./coverage { Coverage, linking_hides_nothing, open_listings, surely_left_out }
 import ./export { Row }
 import ./home { Home, follows_from, is_without_day }
 import ./linking
 import ./snapshot { Day }
+import ./standing { Price, Standing }
 import ./wording { date }
 
 pub data Import {
@@ -19,6 +20,7 @@ pub data Import {
 
 pub type Market {
   pub gap: Gap = 90,
+  // Buyers know these by position, so homes are only added or removed at the end.
   pub readonly homes: List<Home> = [],
   pub readonly imports: List<Import> = [],
   pub readonly buyers: List<Buyer> = [],
@@ -51,6 +53,16 @@ pub UnknownBuyer is Shown {
 
 pub fn Market.new() -> Market { Market {} }
 
+spec fn keeps_budgets(before: [Buyer], after: [Buyer]) -> Bool {
+  after.size == before.size and every at, buyer in before {
+    after[at].name == buyer.name and after[at].budget == buyer.budget
+  }
+}
+
+fn Market.standings(self) -> List<Standing> {
+  @homes.map(home => home.history[home.history.size - 1].standing)
+}
+
 // `is_vouched_for` is the user's word that the export is complete, however short it looks.
 pub fn Market.add_export(
   edit self,
@@ -61,7 +73,7 @@ pub fn Market.add_export(
 ) -> Import {
   claim fails == ((old @imports).last() is some(latest) and day <= latest.day)
   claim if fails { identical(self, old self) }
-  claim @gap == old @gap and @buyers == old @buyers
+  claim @gap == old @gap and keeps_budgets(old @buyers, @buyers)
   claim if succeeds { result.day == day and @imports == old @imports + [result] }
   claim if succeeds {
     result.is_complete == (is_vouched_for or not is_suspicious(result.coverage, old @imports))
@@ -93,6 +105,9 @@ pub fn Market.add_export(
   is_complete = is_vouched_for or not is_suspicious(coverage, @imports)
   for link in take links { @homes.push(link.record(day, is_complete)) }
 
+  standings = @standings()
+  for edit buyer in @buyers { buyer.record(day, standings) }
+
   imported = Import { day, coverage, is_complete, is_ended }
   @imports.push(imported)
   imported
@@ -114,7 +129,7 @@ fn is_suspicious(coverage: Coverage, earlier: [Import]) -> Bool {
 pub fn Market.undo(edit self, day: Day) {
   claim fails == ((old @imports).last()?.day != day)
   claim if fails { identical(self, old self) }
-  claim @gap == old @gap and @buyers == old @buyers
+  claim @gap == old @gap and keeps_budgets(old @buyers, @buyers)
 
   // A home that was known before that day keeps all of its earlier history.
   claim if succeeds {
@@ -130,13 +145,19 @@ pub fn Market.undo(edit self, day: Day) {
   _ = @imports.pop()
   for edit home in @homes { home.forget(day) }
   @homes.retain(home => not home.history.is_empty())
+  for edit buyer in @buyers { buyer.forget(day, @homes.size) }
 }
 
-// Adds the buyer, in place of any with that name.
-pub fn Market.put_buyer(edit self, buyer: Buyer) {
-  if edit @buyers.first_where(each => each.is_named(buyer.name)) is some(known) {
-    known = buyer
+// Adds a buyer, or changes the one with that name.
+pub fn Market.put_buyer(edit self, name: Name, budget: Price) {
+  standings = @standings()
+  if edit @buyers.first_where(each => each.is_named(name)) is some(known) {
+    if budget > known.budget { known.await_unavailable(standings) }
+    known.name = name
+    known.budget = budget
   } else {
+    var buyer = Buyer { name, budget }
+    buyer.await_unavailable(standings)
     @buyers.push(buyer)
   }
 }
