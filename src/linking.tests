@@ -102,6 +102,12 @@ test "two flats stay apart if what passes for their unit isn't one" {
   expect two_offers("condo", street: "5 Ste. Marie St") == ["A", "B"]
 }
 
+test "two condos with unit 0 stay apart" { expect two_offers("condo", "0") == ["A", "B"] }
+
+test "two houses whose addresses are undisclosed stay apart" {
+  expect two_offers("house", street: "Undisclosed") == ["A", "B"]
+}
+
 test "no made-up word singles out an apartment, or keeps a house apart" (letters: [u8; 4]) {
   word = "Q" + letters.map(letter => "{Char('a' + letter % 26)}").join("")
   unit: Text = each("{word}", "{word} Garden City", "Apt {word}")
