@@ -86,11 +86,15 @@ test "an apartment with no unit is followed by its id alone" {
   expect groups([[listing("A", details: flat)], [], [listing("A", details: flat)]]) == ["A"]
 }
 
-// Groups two agents' listings of like homes at one address, as they're read from an export.
-fn two_offers(kind: Str, unit: Str = "", street: Str = "1 Elm Rd") -> List<Text> {
+// Returns two agents' listings of like homes at one address, as they're read from an export.
+fn offers(kind: Str, unit: Str, street: Str) -> List<Row> {
   home = "{street},{unit},{kind},62704,active,500"
   header = "id,agent,address,address 2,type,postcode,status,price"
-  together_or_apart(export.parse("{header}\nA,Ann,{home}\nB,Bo,{home}\n"))
+  export.parse("{header}\nA,Ann,{home}\nB,Bo,{home}\n")
+}
+
+fn two_offers(kind: Str, unit: Str = "", street: Str = "1 Elm Rd") -> List<Text> {
+  together_or_apart(offers(kind, unit, street))
 }
 
 test "two ground floor flats with no unit stay apart" {
@@ -113,6 +117,38 @@ test "no made-up word singles out an apartment, or keeps a house apart" (letters
   unit: Text = each("{word}", "{word} Garden City", "Apt {word}")
   expect two_offers("flat", unit) == ["A", "B"]
   expect two_offers(each("house", ""), unit) == ["A B"]
+}
+
+test "a unit of digits and letters singles out an apartment, unless it's only zeros" {
+  marker = each("", "#", "Apt ", "No. ")
+  for first in ["", "0", "00", "1", "A"] {
+    for between in ["", "-", ".", "/", " "] {
+      for last in ["0", "000", "01", "10"] {
+        unit = "{marker}{first}{between}{last}"
+        is_real = first is "1" | "A" or last.has('1')
+        expected: List<Text> = if is_real { ["A B"] } else { ["A", "B"] }
+        expect groups([offers("condo", unit, "1 Elm Rd")]) == expected
+        expect groups([offers("condo", "", "1 Elm Rd Unit {unit}")]) == expected
+        expect groups([offers("house", unit, "1 Elm Rd")]) == ["A B"]
+      }
+    }
+  }
+}
+
+test "a listing with a withheld address is followed by its id, whatever else it says" {
+  word = each("Undisclosed", "UNDISCLOSED", "withheld", "WithHeld")
+  for form in ["@", "Address @", "0 @ Rd", "[@]", "@/Private", "@-1", "1 Elm Rd Apt 4 (@)"] {
+    for (kind, unit) in [("house", ""), ("", ""), ("condo", "4B")] {
+      rows = offers(kind, unit, form.replace("@", word))
+      expect groups([rows, [], rows]) == ["A", "B"]
+      expect groups(rows.map(only => [only])) == ["A", "B"]
+    }
+  }
+}
+
+test "an address isn't withheld by part of a word, or by its unit's column" {
+  expect two_offers("house", street: each("1 Withhelden Rd", "1 Unwithheld Rd")) == ["A B"]
+  expect two_offers("house", "Withheld") == ["A B"]
 }
 
 test "an apartment is recognized by its number, its letter or its position" (number: u8) {
