@@ -5,8 +5,8 @@
   market on one day, with English addresses.
 - **How can apartments be told apart if an export gives neither their units nor their type?** If
   their details agree too, and nothing under "Linking" hints otherwise, they look just like one
-  house with two listings, and are linked as one. So are apartments whose unit is 0, which is taken
-  as a real one, and houses in one postcode whose address is just a street, or "Undisclosed".
+  house with two listings, and are linked as one. So are houses in one postcode whose address is
+  just a street.
 - **Should a person be able to join or split homes?** There's no command for it. A home loses its
   count if its address is corrected, or is relisted with an abbreviation that isn't known. So does a
   relisted apartment with no marked unit, as in "10 High St 4B" or "Garden Flat, 10 High St", and an
@@ -41,7 +41,10 @@
   type mentions one, as "Condo/Townhouse" does. With no known type, it is if its building has known
   units, or if one agent has two open listings at its address in that export. Any other is a house.
 - Only a number, a letter or two, or a position such as "Rear" singles out an apartment. With any
-  other unit, such as "TBC" or a district, it's followed by its id alone too.
+  other unit, such as "TBC", a district or only zeros ("0", "00", "0.0"), it's followed by its id
+  alone too. So a real Apt 0 loses its count when it's relisted.
+- A listing whose address column has the word "undisclosed" or "withheld", in any case, is followed
+  by its id alone, whatever its type or unit. Homes that are already merged stay so.
 - The day's report lists each new home that was kept apart from another at the same place.
 
 ## Counting

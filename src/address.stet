@@ -8,14 +8,17 @@ pub data Place { postcode: Text, street: Text, unit: Text }
 
 pub fn Place.building(self) -> Place { Place { ..self, unit: "" } }
 
-// Whether the unit singles out an apartment, by a number, a letter or two, or a position. Any other
-// text may be a placeholder or a district, which all of a building's apartments would share.
+// Whether the unit singles out an apartment, by a number, a letter or two, or a position. Zeros or
+// any other text may be a placeholder or a district, which a building's apartments would all share.
 pub fn Place.has_known_unit(self) -> Bool {
+  if @unit.bytes.all(byte => zero_or_punctuation.has(byte)) { return false }
   if @unit.bytes.any(byte => byte.is_digit()) { return true }
   if @unit.size <= 2 { return @unit.bytes.any(byte => byte.is_letter()) }
   named = @unit.split('-').filter(word => word.size > 1)
   not named.is_empty() and named.all(word => unit_names.words().has(word))
 }
+
+const zero_or_punctuation = ascii_set_where(c => c is not '1'..='9' | 'a'..='z')
 
 const unit_names = """
   one two three four five six seven eight nine ten first second third fourth floor level
@@ -77,6 +80,13 @@ pub fn tidy(address: Str, unit: Str, postcode: Str) -> Place {
     street: tidy_street(street_words),
     unit: if inside == beside { inside } else { join_unit([inside, beside]) },
   }
+}
+
+// Whether the address says that it isn't the real one, so that any number of homes may share it.
+pub fn is_withheld(address: Str) -> Bool {
+  unicode.split_where(address, char => not unicode.is_letter(char)).any(word => {
+    word.equals_no_case_ascii("undisclosed") or word.equals_no_case_ascii("withheld")
+  })
 }
 
 // An address that someone typed, which may or may not end with a comma and a postcode.

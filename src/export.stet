@@ -12,6 +12,7 @@ pub data Row {
   agent: Text,
   address: Text,
   place: Place,
+  is_address_withheld: Bool = false,
   details: Details,
   standing: Standing,
 }
@@ -142,6 +143,7 @@ fn parse_row(line: Line) -> Row {
       "{street}, {postcode}"
     },
     place,
+    is_address_withheld: address.is_withheld(street),
     details: Details {
       kind: kind_named(keyword(cell(line, :type))),
       beds: number(line, :beds),

@@ -9,6 +9,7 @@ pub type Home {
   pub readonly place: Place,
   // As its first listing wrote it.
   pub readonly address: Text,
+  pub readonly is_address_withheld: Bool = false,
   pub readonly history: List<Snapshot>,
 }
   // There's one snapshot for a day, however many agents list the home.
@@ -16,7 +17,10 @@ pub type Home {
 
 pub Home is Bytes
 
-pub fn Home.new(row: Row) -> Home { Home { place: row.place, address: row.address, history: [] } }
+pub fn Home.new(row: Row) -> Home {
+  Row { place, address, is_address_withheld, .. } = row
+  Home { place, address, is_address_withheld, history: [] }
+}
 
 // What any import owes a home: its place and its past are kept, and only a complete export
 // withdraws.

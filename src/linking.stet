@@ -21,8 +21,11 @@ fn Link.new(take home: Home) -> Link {
 }
 
 // A new listing never joins a home whose details differ, or an apartment whose unit isn't known.
-spec fn may_join(row: Row, known: Details) -> Bool {
+// Nor does it if either's address is withheld.
+spec fn may_join(row: Row, home: Home, known: Details) -> Bool {
   row.standing is not :withdrawn
+    and not row.is_address_withheld
+    and not home.is_address_withheld
     and known.agrees_with(row.details)
     and (row.place.has_known_unit()
       or (known.kind != :apartment and row.details.kind != :apartment))
@@ -30,7 +33,7 @@ spec fn may_join(row: Row, known: Details) -> Bool {
 
 fn Link.add(edit self, row: Row) {
   proved require row.place == @home.place
-  proved require @home.has_listing(row.id) or may_join(row, @details)
+  proved require @home.has_listing(row.id) or may_join(row, @home, @details)
 
   @details = row.details_after(@details)
   @rows.push(row)
@@ -155,7 +158,7 @@ fn find_by_id(links: [Link], candidates: [Size], row: Row) -> Size? {
 
 fn find_by_details(links: [Link], candidates: [Size], row: Row, is_divided: Bool) -> Size? {
   claim if result is some(at) { at < links.size and links[at].home.place == row.place }
-  claim if result is some(at) { may_join(row, links[at].details) }
+  claim if result is some(at) { may_join(row, links[at].home, links[at].details) }
 
   var agreeing = List<Size>()
   for at in candidates {
@@ -171,6 +174,7 @@ fn find_by_details(links: [Link], candidates: [Size], row: Row, is_divided: Bool
 fn Link.could_be(self, row: Row, is_divided: Bool) -> Bool {
   // The withdrawal of a listing that was never seen says nothing about the home's other listings.
   if row.standing is :withdrawn { return false }
+  if row.is_address_withheld or @home.is_address_withheld { return false }
   is_unit_unknown =
     not row.place.has_known_unit() and may_be_apartment(@details.kind, row.details.kind, is_divided)
   not is_unit_unknown and @details.agrees_with(row.details)

@@ -157,13 +157,13 @@ test "two apartments are counted as by someone who watched them" (
   var market = Market(), watchers = [Watcher {}, Watcher {}], day = 0, series = 0
   for export in exports {
     if export.has_new_ids { series += 1 }
-    rows = rows_for(0, export.first, series) + rows_for(1, export.second, series)
+    rows = rows_for(1, export.first, series) + rows_for(2, export.second, series)
     _ = market.add_export(day, rows, is_vouched_for: true)
     for _ in 0..export.days {
-      watchers[0].see(export.first, rows_for(0, export.first, series), gap)
-      watchers[1].see(export.second, rows_for(1, export.second, series), gap)
-      for unit, watcher in watchers {
-        found = market.homes.filter(home => home.place.unit == "{unit}")
+      watchers[0].see(export.first, rows_for(1, export.first, series), gap)
+      watchers[1].see(export.second, rows_for(2, export.second, series), gap)
+      for at, watcher in watchers {
+        found = market.homes.filter(home => home.place.unit == "{at + 1}")
         expect found.size <= 1
         expect found.sum(home => count.days_for_sale(home.history, gap, day)) == watcher.days
       }
@@ -184,7 +184,7 @@ test "undoing an import leaves no trace of it" (exports: List<Export>) {
   var market = Market()
   for day, export in exports {
     series = if export.has_new_ids { day } else { 0 }
-    rows = rows_for(0, export.first, series) + rows_for(1, export.second, series)
+    rows = rows_for(1, export.first, series) + rows_for(2, export.second, series)
     var undone = copy market
     _ = undone.add_export(day, rows)
     undone.undo(day)

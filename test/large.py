@@ -41,7 +41,7 @@ class Home:
         return self.row("Ann") + (self.row("Bo") if self.number % 10 == 0 else "")
 
     def row(self, agent):
-        building, unit = divmod(self.number, 40)
+        building, unit = self.number // 40, self.number % 40 + 1
         spellings = [f"{building} North Oak Street,{unit}", f"{building} N. OAK ST Apt {unit},"]
         address = spellings[self.listing % 2]
         return f"{agent}{self.number}-{self.listing},{address},62704,active,{self.price},2,900\n"
@@ -65,6 +65,6 @@ assert len(lines) == HOMES, len(lines)
 for line in lines:
     address, _, _, *figures, _ = re.split(r"  +", line)
     building, unit = map(int, re.match(r"(\d+) .*#(\d+),", address).groups())
-    home = homes[building * 40 + unit]
+    home = homes[building * 40 + unit - 1]
     expected = [home.days, home.price, home.first_price, home.cuts]
     assert [int(figure.replace(",", "")) for figure in figures] == expected, (line, expected)
