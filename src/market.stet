@@ -119,6 +119,15 @@ fn is_suspicious(coverage: Coverage, earlier: [Import]) -> Bool {
   claim if coverage.is_short() { result }
   claim if earlier.last()?.is_complete != false { result == coverage.is_short() }
 
+  // After short exports, a whole one is trusted again, and one that still lacks as much isn't.
+  claim every first, began in earlier {
+    is_start_of_doubt = (first == 0 or earlier[first - 1].is_complete)
+      and every at in first..earlier.size { not earlier[at].is_complete }
+    if is_start_of_doubt and not coverage.is_short() {
+      result == (coverage.missing >= 2 and coverage.missing * 5 > began.coverage.expected)
+    }
+  }
+
   last_complete: Int = earlier.find_last_where(each => each.is_complete) else -1
   first_short = earlier.get(last_complete + 1) else return coverage.is_short()
   expected = min(coverage.expected, first_short.coverage.expected)

@@ -80,6 +80,13 @@ test "a short export's own new listings don't make it look whole the next day" {
   expect market.withdrawn() == 0
 }
 
+test "after a short export, a whole one withdraws again" {
+  var market = market_of(houses(0, 12))
+  expect not market.add_export(2, houses(0, 2)).is_complete
+  expect market.add_export(3, houses(0, 10)).is_complete
+  expect market.withdrawn() == 2
+}
+
 test "exports that leave out the same listings are judged alike, whatever they add" (
   sizes: (u8, u8),
   growth: [u8; 4],
