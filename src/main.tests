@@ -1,4 +1,5 @@
 // These tests run the real main on a simulated machine.
+import codec
 import server/scenarios {
   CommandResult, check_all_or_nothing, check_concurrent, read_file_bytes, run_command, write_file,
 }
@@ -367,6 +368,210 @@ test "the commands print what the model does, given drawn export files" (seed: u
       == model_report.homes(town, gap, standing => standing is :for_sale(_) | :under_contract)
     expect squeeze(output_of("buyer homes Kim"))
       == model_report.homes(town, gap, standing => standing is :for_sale(price) and price <= 400)
+  })
+}
+
+const lookalikes = """
+  E1,9 Mill Rd,0,62704,active,400000,condo,Ann
+  E2,9 Mill Rd,0,62704,active,420000,condo,Bo
+  F1,Undisclosed,,62704,active,600000,house,Ann
+  F2,Undisclosed,,62704,active,700000,house,Bo
+  """
+
+const bay_drive = """
+  H1,4 Bay Dr,,62704,active,510000,house,Ann
+  J1,6 Bay Dr,,62704,active,520000,house,Ann
+  """
+
+fn town_report(day: Str, unchanged: [Str], rows: Str) -> Text {
+  lines = ["id,address,unit,postcode,status,price,type,agent", rows] + unchanged
+  write_file("day.csv", "{lines.join("\n")}\n")
+  output_of("import {day} day.csv")
+}
+
+test "a town is followed through failed sales, stale rows and a short export" with scenarios {
+  with_tool(() => {
+    var rows = """
+      A1,12 Oak St,,62704,active,450000,house,Ann
+      B1,3 Elm Rd,,62704,active,300000,house,Ann
+      C1,5 Ash Ln,,62704,active,330000,house,Ann
+      C2,5 Ash Ln,,62704,active,330000,house,Bo
+      D1,7 Fir Ave,,62704,active,290000,house,Ann
+      G1,2 Yew Ct,,62704,active,500000,house,Ann
+      """
+    expect town_report("2027-01-04", [lookalikes, bay_drive], rows) == """
+      2027-01-04: 12 listings
+
+      Address              Change  Days   Asking  At first  Listings
+      12 Oak St, 62704     new        1  450,000   450,000  A1 (Ann)
+      3 Elm Rd, 62704      new        1  300,000   300,000  B1 (Ann)
+      5 Ash Ln, 62704      new        1  330,000   330,000  C1 (Ann), C2 (Bo)
+      7 Fir Ave, 62704     new        1  290,000   290,000  D1 (Ann)
+      9 Mill Rd #0, 62704  new        1  400,000   400,000  E1 (Ann)
+      9 Mill Rd #0, 62704  new        1  420,000   420,000  E2 (Bo)
+      Undisclosed, 62704   new        1  600,000   600,000  F1 (Ann)
+      Undisclosed, 62704   new        1  700,000   700,000  F2 (Bo)
+      2 Yew Ct, 62704      new        1  500,000   500,000  G1 (Ann)
+      4 Bay Dr, 62704      new        1  510,000   510,000  H1 (Ann)
+      6 Bay Dr, 62704      new        1  520,000   520,000  J1 (Ann)
+
+      Kept apart from another home at the same address (other details, or no unit):
+        9 Mill Rd #0, 62704  E1 (Ann)
+        9 Mill Rd #0, 62704  E2 (Bo)
+        Undisclosed, 62704   F1 (Ann)
+        Undisclosed, 62704   F2 (Bo)
+      """
+
+    rows = """
+      A1,12 Oak St,,62704,sold,440000,house,Ann
+      B0,3 Elm Rd,,62704,sold,100000,house,Cy
+      B1,3 Elm Rd,,62704,active,300000,house,Ann
+      C1,5 Ash Ln,,62704,pending,330000,house,Ann
+      C2,5 Ash Ln,,62704,active,330000,house,Bo
+      D1,7 Fir Ave,,62704,withdrawn,290000,house,Ann
+      G1,2 Yew Ct,,62704,sold,490000,house,Ann
+      """
+    expect town_report("2027-02-04", [lookalikes, bay_drive], rows) == """
+      2027-02-04: 13 listings
+
+      Address           Change            Days   Asking  At first  Listings
+      12 Oak St, 62704  sold for 440,000    31  450,000   450,000  -
+      5 Ash Ln, 62704   under contract      31  330,000   330,000  C1 (Ann), C2 (Bo)
+      7 Fir Ave, 62704  withdrawn           31  290,000   290,000  -
+      2 Yew Ct, 62704   sold for 490,000    31  500,000   500,000  -
+      """
+
+    expect output_of("buyer set Kim 310,000") == "Kim  310,000"
+
+    rows = """
+      A1,12 Oak St,,62704,active,430000,house,Ann
+      B0,3 Elm Rd,,62704,sold,100000,house,Cy
+      C1,5 Ash Ln,,62704,pending,330000,house,Ann
+      C2,5 Ash Ln,,62704,active,305000,house,Bo
+      G2,2 Yew Ct,,62704,active,550000,house,Bo
+      """
+    expect town_report("2027-02-05", [lookalikes, bay_drive], rows) == """
+      2027-02-05: 11 listings
+
+      Address           Change                            Days   Asking  At first  Listings
+      12 Oak St, 62704  sale fell through, cut by 20,000    32  430,000   450,000  A1 (Ann)
+      3 Elm Rd, 62704   withdrawn                           32  300,000   300,000  -
+      5 Ash Ln, 62704   sale fell through, cut by 25,000    32  305,000   330,000  C1 (Ann), C2 (Bo)
+      2 Yew Ct, 62704   listed again, with a new count       1  550,000   550,000  G2 (Bo)
+
+      Newly within budget for Kim (310,000):
+        5 Ash Ln, 62704  305,000  32 days  C1 (Ann), C2 (Bo)
+      """
+
+    rows = """
+      A1,12 Oak St,,62704,active,430000,house,Ann
+      B0,3 Elm Rd,,62704,sold,100000,house,Cy
+      B2,3 Elm Rd,,62704,active,300000,house,Ann
+      C1,5 Ash Ln,,62704,pending,330000,house,Ann
+      C2,5 Ash Ln,,62704,active,305000,house,Bo
+      D2,7 Fir Ave,,62704,active,290000,house,Ann
+      G2,2 Yew Ct,,62704,active,550000,house,Bo
+      """
+    expect town_report("2027-02-08", [lookalikes, bay_drive], rows) == """
+      2027-02-08: 13 listings
+
+      Address           Change    Days   Asking  At first  Listings
+      3 Elm Rd, 62704   relisted    33  300,000   300,000  B2 (Ann)
+      7 Fir Ave, 62704  relisted    32  290,000   290,000  D2 (Ann)
+
+      Newly within budget for Kim (310,000):
+        7 Fir Ave, 62704  290,000  32 days  D2 (Ann)
+      """
+
+    rows = """
+      A1,12 Oak St,,62704,active,430000,house,Ann
+      B2,3 Elm Rd,,62704,active,300000,house,Ann
+      """
+    expect town_report("2027-02-09", [], rows) == """
+      2027-02-09: 2 listings
+      This export is suspiciously short, so nothing was withdrawn. Open listings left out: 10 of 12.
+      If they're really gone, undo this import and repeat it with --complete.
+
+      No changes.
+      """
+
+    rows = """
+      A1,12 Oak St,,62704,active,430000,house,Ann
+      B0,3 Elm Rd,,62704,sold,100000,house,Cy
+      B2,3 Elm Rd,,62704,active,300000,house,Ann
+      C1,5 Ash Ln,,62704,pending,330000,house,Ann
+      C2,5 Ash Ln,,62704,active,305000,house,Bo
+      D2,7 Fir Ave,,62704,active,290000,house,Ann
+      G2,2 Yew Ct,,62704,active,550000,house,Bo
+      """
+    expect town_report("2027-02-10", [lookalikes], rows) == """
+      2027-02-10: 11 listings
+
+      Address          Change     Days   Asking  At first  Listings
+      4 Bay Dr, 62704  withdrawn    37  510,000   510,000  -
+      6 Bay Dr, 62704  withdrawn    37  520,000   520,000  -
+      """
+
+    expect output_of("homes") == """
+      9 homes on 2027-02-10
+      Address              Status    Since       Days   Asking  At first  Cuts  Listings
+      9 Mill Rd #0, 62704  for sale  2027-01-04    38  400,000   400,000     0  E1 (Ann)
+      9 Mill Rd #0, 62704  for sale  2027-01-04    38  420,000   420,000     0  E2 (Bo)
+      Undisclosed, 62704   for sale  2027-01-04    38  600,000   600,000     0  F1 (Ann)
+      Undisclosed, 62704   for sale  2027-01-04    38  700,000   700,000     0  F2 (Bo)
+      12 Oak St, 62704     for sale  2027-01-04    37  430,000   450,000     1  A1 (Ann)
+      5 Ash Ln, 62704      for sale  2027-01-04    37  305,000   330,000     1  C1 (Ann), C2 (Bo)
+      3 Elm Rd, 62704      for sale  2027-01-04    35  300,000   300,000     0  B2 (Ann)
+      7 Fir Ave, 62704     for sale  2027-01-04    34  290,000   290,000     0  D2 (Ann)
+      2 Yew Ct, 62704      for sale  2027-02-05     6  550,000   550,000     0  G2 (Bo)
+      """
+  })
+}
+
+// An older build saved this. All were active on January 1, 2027. On the 2nd, A sold and D was
+// withdrawn. On the 3rd, A was active again, and then Kim was added with 5.
+const older_file = """
+  dGRvbY2/CnGE5BtNO9hpbbGjBOpBwk8ncrLFg6+Z8qnztAYAAAEBGVNRg6+Z8qnztAYGAAEBGVRRg6+Z8qnztAYEAAEBGVVR
+  pAM5Ba7LKvpIMSBFbG0sIDGjBE81wqqyxVDlweGBGfQBhFA7FI1Luq7n4ODg4BlTUaEFqxxPNdhdMXhBvhlTUcHhgRn0AUFB
+  AEDBfN0Z9AGEUDsUjUu6rufg4ODgGVRRoQWrHE812F0xeEG+GVRRwXzdGfQBQUEAQMHhgRn0AYRQOxSNS7qu5+Dg4OAZVVGh
+  BascTzXYXTF4Qb4ZVVHB4YEZ9AFBQQBAgxpVW3Ky8kExRTEgZWxtQEgyIEVsbSwgMaIETzXCqrLFUOXB4YEZ9AGEUDsUjUu6
+  rufg4ODgGVNRoQWrHE812F0xeEG+GVNRweGBGfQBQUQAQMCWYYRQOxSNS7qu5+Dg4OAZVFGhBascTzXYXTF4Qb4ZU1HAlmFB
+  RABAgxpVW3Ky8kExRTIgZWxtQEszIEVsbSAjMCwgMaEETzXCqrLFUOXB4YEZvAKEUDsUjUu6rufAU3/g4OAZU1GiBascTzXY
+  XTF4Qb4ZU1HB4YEZvAJCRTEAQBlTUcHhgRkgA0JFMgBAgxpVW3Ky8kExRTMgZWxtQTBLV2l0aGhlbGQsIDGhBE81wqqyxVDl
+  weGBGbwChFA7FI1Luq7n4ODg4BlTUaIFqxxPNdhdMXhBvhlTUcHhgRm8AkJGMQBAGVNRweGBGSADQkYyAECDGlVbcrLyQTFI
+  d2l0aGhlbGRAGFqhAt8wMplDS2ltGfQB
+  """
+
+test "an older file's failed sale is counted, and its merges and buyers stay" with scenarios {
+  with_tool(() => {
+    write_file(
+      "tdom.data",
+      codec.from_base64(older_file.replace("\n", "")) else panic("it's base64"),
+    )
+    write_file(
+      "day.csv",
+      """
+        id,address,zip,status,price,type
+        A,1 Elm,1,active,5,
+        D,2 Elm,1,active,5,
+        E1,3 Elm #0,1,active,7,flat
+        E2,3 Elm #0,1,active,8,flat
+        F1,Withheld,1,active,7,
+        F2,Withheld,1,active,8,
+        """,
+    )
+    expect output_of("import 2027-01-04 day.csv --complete") == """
+      2027-01-04: 6 listings
+
+      Address   Change    Days  Asking  At first  Listings
+      2 Elm, 1  relisted     2       5         5  D
+      """
+    expect squeeze(output_of("homes"))[2..] == [
+      "3 Elm #0, 1 for sale 2027-01-01 4 7 7 0 E1, E2",
+      "Withheld, 1 for sale 2027-01-01 4 7 7 0 F1, F2",
+      "1 Elm, 1 for sale 2027-01-01 3 5 5 0 A",
+      "2 Elm, 1 for sale 2027-01-01 2 5 5 0 D",
+    ]
   })
 }
 
