@@ -160,6 +160,7 @@ fn find_by_details(links: [Link], candidates: [Size], row: Row, is_divided: Bool
   claim if result is some(at) { at < links.size and links[at].home.place == row.place }
   claim if result is some(at) { may_join(row, links[at].home, links[at].details) }
 
+  if row.is_address_withheld { return none }
   var agreeing = List<Size>()
   for at in candidates {
     if links[at].home.place != row.place { panic("homes are indexed by their places") }
@@ -174,7 +175,7 @@ fn find_by_details(links: [Link], candidates: [Size], row: Row, is_divided: Bool
 fn Link.could_be(self, row: Row, is_divided: Bool) -> Bool {
   // The withdrawal of a listing that was never seen says nothing about the home's other listings.
   if row.standing is :withdrawn { return false }
-  if row.is_address_withheld or @home.is_address_withheld { return false }
+  if @home.is_address_withheld { return false }
   is_unit_unknown =
     not row.place.has_known_unit() and may_be_apartment(@details.kind, row.details.kind, is_divided)
   not is_unit_unknown and @details.agrees_with(row.details)
