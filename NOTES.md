@@ -1,22 +1,8 @@
 # Notes
 
 ## Open questions
-- **What does an export look like?** SPEC.md doesn't say. It's taken to be a CSV file of the whole
-  market on one day, with English addresses.
-- **How can apartments be told apart if an export gives neither their units nor their type?** If
-  their details agree too, and nothing under "Linking" hints otherwise, they look just like one
-  house with two listings, and are linked as one. So are houses in one postcode whose address is
-  just a street.
-- **Should a person be able to join or split homes?** There's no command for it. A home loses its
-  count if its address is corrected, or is relisted with an abbreviation that isn't known. So does a
-  relisted apartment with no marked unit, as in "10 High St 4B" or "Garden Flat, 10 High St", and an
-  untyped house whose agent's old and new listings overlap, then and at each later relisting.
-- **Do days under contract count as days for sale?** Taken as no. The count pauses, and goes on if
-  the sale falls through.
-- **What's suspiciously short?** Taken as leaving out more than a fifth of the open listings. Such
-  an export withdraws nothing at all, not even a listing that it marks as withdrawn.
-- **How long may a second agent lag?** Taken as for ever. Their active listing stays ignored after a
-  sale until it changes, even if it's really the new owner's.
+- **When a sale falls through, should the other agents' listings count again?** Taken as no. They
+  stay ignored until they change, so the home is withdrawn if the reopened listing then goes.
 
 ## Rules that must always hold
 1. Different apartments in one building are never merged.
@@ -51,6 +37,7 @@
 - The first day that a home is seen for sale counts, and so does the latest export's. The day on
   which it's found withdrawn, under contract or sold doesn't. Nothing is known of the time before
   the first export, and a day without an export is like the day before it.
+- Days under contract don't count. The count pauses, and goes on if the sale falls through.
 - The gap runs from the day of the withdrawal to that of the return, so Friday to Monday is 3 days.
 - A sale fell through if the home returns within the gap of being found sold, and that day one of
   its listings goes from sold to active or pending. The count goes on, without the days marked sold.
@@ -87,17 +74,18 @@
   Undoing the import that told them makes it news again.
 
 ## Exports
+- An export is a CSV file of the whole market on one day, with English addresses.
 - A listing that's missing from a complete export is withdrawn, even if it was pending. If the home
   is active again within the gap, its sale fell through.
 - An export is short if it leaves out more than a fifth of the open listings, and at least two, or
   if it's empty while any are open. A listing that's replaced by a new id at the same home isn't
-  left out. A short export's new listings, prices and sales still count.
+  left out. A short export withdraws nothing at all, not even a listing that it marks as withdrawn.
+  Its new listings, prices and sales still count.
 - Until the next complete export, listings that short ones add don't raise the number that may go.
 - A new id replaces one listing, even if it's marked sold. An id that the home had before replaces
   none. A listing that's ignored after a sale isn't counted as open.
 - A short export whose last line has no line ending is refused, since that line may be cut off.
-  So is any other export, without `--complete`, if the previous one's last line had one. With an
-  exporter that never ends its last line, a cut near the end can't be seen.
+  So is any other export, without `--complete`, if the previous one's last line had one.
 - A withdrawn row of a listing that was never seen is ignored. "Coming soon" counts as withdrawn.
 - Two headings for one column, such as `ID` and `MLS #`, refuse the export.
 - A repeated row counts once, and two different rows for one listing refuse the export.
