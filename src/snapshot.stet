@@ -20,7 +20,11 @@ pub data Listing {
   repriced: Day? = none,
 }
 
-fn Listing.news_day(self) -> Day { max(@since, @repriced else @since) }
+fn Listing.news_day(self) -> Day {
+  claim result == if @repriced is some(day) and day > @since { day } else { @since }
+
+  max(@since, @repriced else @since)
+}
 
 pub fn Listing.is_live(self) -> Bool {
   claim result == (@standing is :for_sale(_) | :under_contract and not @is_leftover)
