@@ -1,22 +1,27 @@
 # Notes
 
 ## Open questions
-- **When a sale falls through, should the other agents' listings count again?** Taken as no. They
-  stay ignored until they change, so the home is withdrawn if the reopened listing then goes.
+- **Should a split give back a history that older rules made?** Taken as no. Both parts are worked
+  out by today's rules, so they may differ from what an older build showed before the join.
+- **May `split` choose between two homes that have the names, if only one has another listing?**
+  Taken as no. It's refused, and the listings that are to stay can be named instead.
 
 ## Rules that must always hold
 1. Different apartments in one building are never merged.
-2. A day counts once, even when two agents list the same home.
+2. A day counts once, even when two agents list the same home, or joined listings overlap.
 3. A relisting within the chosen gap continues the old count, unless the home really sold.
 4. A suspiciously short export withdraws nothing.
 5. An import never changes what's remembered of earlier days, and one that fails changes nothing.
 6. A buyer is only told of homes that are for sale within their budget, and is told whenever a cut
    brings one into it.
 7. A buyer hears of a home's return once at most.
+8. A correction changes no other home and nothing that a listing said, so splitting what was joined
+   gives back both histories. One that's refused changes nothing.
 
 ## Linking
-- A row can only join a home with the same tidied street, unit and postcode. So a listing whose
-  address is corrected to another place starts a new home there, and leaves the old one.
+- A row can only join a home that has an address with the same tidied street, unit and postcode. So
+  a listing whose address is corrected to another place starts a new home there, and leaves the old
+  one, until they're joined by hand.
 - A word and its abbreviation are the same everywhere, so North Street is also N Street.
 - There, a known listing id decides. Otherwise the details have to agree: the same beds and baths
   with an area within 10%, or each off by at most one with an area within 2%. A blank agrees with
@@ -30,7 +35,7 @@
   other unit, such as "TBC", a district or only zeros ("0", "00", "0.0"), it's followed by its id
   alone too. So a real Apt 0 loses its count when it's relisted.
 - A listing whose address column has the word "undisclosed" or "withheld", in any case, is followed
-  by its id alone, whatever its type or unit. Homes that are already merged stay so.
+  by its id alone, whatever its type or unit. Homes that are already merged stay so until split.
 - The day's report lists each new home that was kept apart from another at the same place.
 
 ## Counting
@@ -55,12 +60,38 @@
 - A sale through one listing sells the home. The others are then ignored, until one changes its
   asking price, goes back on sale, or goes from sold to pending. That's later news than the sale, so
   if it's then withdrawn, so is the home.
+- When the listing that sold the home goes back to active or pending, the open listings that were
+  ignored for that sale count again. That isn't news of them. One that was already ignored for an
+  earlier sale, which still stands, waits for that sale to fall through.
 - Only that listing gives the sale price. If several sell on one day, it's the first by id.
 - A listing that first appears on the day of a sale starts its count with the next export.
 - A listing that's first seen as sold is an old sale if that export also lists the home as active
   and leaves it for sale. That sale never sells the home.
 - Any other sold row of a listing that wasn't open sells the home once it has no open listing,
   unless one has gone on sale, changed its price or gone under contract since.
+
+## Corrections
+- A corrected home's history is worked out again by today's rules, as if just its listings had
+  always been linked. That goes for reprinted reports too, and for its place among homes with as
+  many days. An export that was judged short or complete stays so.
+- A join is refused if the home would have two different units that each single out an apartment,
+  even in two buildings. A number's leading zeros don't matter, so 04 may join 4, and B04 may join B4.
+- A home has just the addresses that its listings came with, and `show` finds it by any. It's shown
+  under the one first seen latest (on one day, with the later id), but under a withheld one only if
+  it has no other. Spellings of one address are one address, and a split may keep the home's.
+- One id at two of a home's addresses is one listing. If an export has it at both, the row at the
+  address that the home had later counts, unless it's withdrawn.
+- A joined home's details are the last that an open listing gave. Each part of a split gets those
+  that its own listings gave, or the home's for days that an older build imported.
+- In `split`, an id names that listing at every address. An address with no unit names the listings
+  that came with no unit, or the whole building's if none did.
+- Later imports keep each known listing in its corrected home, at any of its addresses, unless
+  another home had that id at that address. They judge short exports by the corrected homes. A new
+  listing at any of a home's addresses may join it, by the usual rules for that address.
+- `undo` keeps corrections, but forgets any listing or address that was first seen in that import.
+- An older build didn't save which unchanged rows an export had. A correction takes a short export
+  to have had none, unless the home's history shows otherwise. It takes a sold row to have gone
+  after a day, or to have stayed for as long as its id stayed open at the other address of a join.
 
 ## Buyers
 - A home that comes back at a price that the buyer could already pay isn't newly within budget,
@@ -72,6 +103,10 @@
   saved are owed nothing until their budget is raised.
 - What counts is how the home stood when the budget was set, even if that import is then undone.
   Undoing the import that told them makes it news again.
+- A correction prints no alerts. If it leaves a home for sale within a budget, and no home that it
+  came from was, that buyer is told once, by the next import that has it so.
+- A buyer who awaited a home awaits what a correction makes of it. But if it's joined to one that
+  they could already buy, the wait is over, until a split or an undo shows that it wasn't back.
 
 ## Exports
 - An export is a CSV file of the whole market on one day, with English addresses.
