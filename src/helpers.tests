@@ -2,6 +2,7 @@
 import ./address
 import ./details { Details }
 import ./export { Row }
+import ./history { next_snapshot }
 import ./snapshot { Day, Snapshot }
 import ./standing { Standing }
 
@@ -17,9 +18,7 @@ pub fn row(
 // Returns the history that these exports give one home. Each is a day and the home's rows.
 pub fn history_of(exports: List<(Day, List<Row>)>) -> List<Snapshot> {
   var history = List<Snapshot>()
-  for (day, rows) in exports {
-    history.push((history.last() else Snapshot.unlisted(day)).next(day, rows, true))
-  }
+  for (day, rows) in exports { history.push(next_snapshot(history, day, rows, true)) }
 
   history
 }

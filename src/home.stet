@@ -3,6 +3,7 @@ import bytes { Bytes }
 import ./address { Place }
 import ./count { is_in_order }
 import ./export { Row }
+import ./history { next_snapshot }
 import ./snapshot { Day, Snapshot, withdraws_nothing }
 
 pub type Home {
@@ -41,14 +42,14 @@ pub fn Home.record(edit self, day: Day, rows: [Row], is_complete: Bool) {
   claim follows_from(old self, self, is_complete)
 
   // Leaving out a day on which nothing changed loses nothing.
-  spec due = ((old @history).last() else Snapshot.unlisted(day)).next(day, rows, is_complete)
+  spec due = next_snapshot(old @history, day, rows, is_complete)
   claim {
     kept = @history.last() else Snapshot.unlisted(day)
     kept.standing == due.standing and kept.listings == due.listings and kept.details == due.details
   }
 
   previous = @history.last() else Snapshot.unlisted(day)
-  next = previous.next(day, rows, is_complete)
+  next = next_snapshot(@history, day, rows, is_complete)
   if not next.says_the_same_as(previous) { @history.push(next) }
 }
 

@@ -10,6 +10,8 @@ pub data Board {
   news_days: Map<Text, Int> = Map(),
   price_change_days: Map<Text, Int> = Map(),
   ignored: Set<Text> = Set(),
+  // For those that are ignored because of a sale, the listing that sold the home.
+  sellers: Map<Text, Text> = Map(),
   standing: Standing = :withdrawn,
 }
 
@@ -43,10 +45,18 @@ pub fn Board.read(edit self, day: Int, rows: [Row], is_complete: Bool) {
     }
   }
 
+  reopened = listed.filter(row => @said_by(row.id) is :sold(_) and row.standing is not :sold(_))
   for row in listed { @hear(day, row.id, row.standing) }
+  for id in known {
+    is_sale_off = reopened.any(row => @sellers.get(id) == row.id)
+    if is_sale_off and @said_by(id) is :for_sale(_) | :under_contract { @ignored.swap_remove(id) }
+    if not @ignored.has(id) { _ = @sellers.swap_remove(id) }
+  }
 
   if listed.first_where(row => open.has(row.id) and row.standing is :sold(_)) is some(sale) {
     @ignored = Set.of(known.filter(id => id != sale.id))
+    @sellers.retain((_, seller) => @says.get(seller) is some(:sold(_)))
+    for id in @ignored { _ = @sellers.get_or_insert(id, sale.id) }
     @standing = sale.standing
   } else {
     @standing = @add_up()

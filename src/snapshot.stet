@@ -32,6 +32,13 @@ pub fn Listing.is_live(self) -> Bool {
   @standing.is_open() and not @is_leftover
 }
 
+// A leftover counts again once its agent does anything but catch up with the sale.
+pub fn Listing.is_revived_by(self, now: Standing) -> Bool {
+  @is_leftover
+    and ((now is :for_sale(_) and now != @standing)
+      or (now is :under_contract and @standing is :sold(_)))
+}
+
 pub type Snapshot {
   pub readonly day: Day,
   pub readonly details: Details,
@@ -120,6 +127,10 @@ spec fn follows_rows(before: Listing, after: Listing, rows: [Row], is_complete: 
     }
 }
 
+spec fn is_released(listing: Listing, released: [Text]) -> Bool {
+  listing.standing is :for_sale(_) | :under_contract and released.has(listing.id)
+}
+
 spec fn is_new(listing: Listing, rows: [Row], day: Int) -> Bool {
   listing.since == day
     and listing.repriced is none
@@ -132,7 +143,14 @@ pub fn Snapshot.unlisted(day: Day) -> Snapshot {
 }
 
 // Returns the snapshot that follows this one, given the home's rows in the export of `day`.
-pub fn Snapshot.next(self, day: Day, rows: [Row], is_complete: Bool) -> Snapshot {
+// `released` has the ids of the listings that were ignored for a sale that those rows take back.
+pub fn Snapshot.next(
+  self,
+  day: Day,
+  rows: [Row],
+  is_complete: Bool,
+  released: [Text] = [],
+) -> Snapshot {
   claim result.day == day
   claim if not is_complete { withdraws_nothing(self, result) }
 
@@ -176,7 +194,7 @@ pub fn Snapshot.next(self, day: Day, rows: [Row], is_complete: Bool) -> Snapshot
     if has_new_price and before.standing is :sold(_) and after.standing is :sold(_) {
       after.is_leftover
     } else if after.standing == before.standing {
-      after.is_leftover == before.is_leftover
+      after.is_leftover == (before.is_leftover and not is_released(after, released))
         and after.since == before.since
         and after.repriced == before.repriced
     } else {
@@ -201,9 +219,16 @@ pub fn Snapshot.next(self, day: Day, rows: [Row], is_complete: Bool) -> Snapshot
     }
   }
 
-  // A listing that comes back is that day's news, so no earlier sale can outlast it.
+  // A listing that comes back by itself is that day's news, so no earlier sale can outlast it.
   claim has_sale or every at, before in @listings {
-    if result.listings[at].is_live() and not before.is_live() { result.listings[at].since == day }
+    after = result.listings[at]
+    if is_released(after, released) {
+      after.is_live()
+    } else if after.is_live() and not before.is_live() {
+      after.since == day
+    } else {
+      true
+    }
   }
 
   listed = rows.filter(row => row.standing is not :withdrawn)
@@ -211,7 +236,9 @@ pub fn Snapshot.next(self, day: Day, rows: [Row], is_complete: Bool) -> Snapshot
   is_repriced = rows.any(row => @listings.any(listing => listing.is_repriced_by(row)))
   var listings = @listings.map(listing => {
     is_leftover = listing.is_leftover or (is_repriced and listing.standing is :sold(_))
-    Listing { ..listing, is_leftover }.next(day, listed, is_complete)
+    var after = Listing { ..listing, is_leftover }.next(day, listed, is_complete)
+    if after.standing.is_open() and released.has(after.id) { after.is_leftover = false }
+    after
   })
 
   if sale is some(sold) {
@@ -269,6 +296,10 @@ proof fn sales_change_no_offer(
 
 pub fn Snapshot.has_listing(self, id: Str) -> Bool { @listings.any(listing => listing.id == id) }
 
+pub fn Snapshot.has_sold_listing(self, id: Str) -> Bool {
+  @listings.any(listing => listing.id == id and listing.standing is :sold(_))
+}
+
 pub fn Snapshot.has_live_listing(self, id: Str) -> Bool {
   @listings.any(listing => listing.id == id and listing.is_live())
 }
@@ -290,12 +321,8 @@ fn Listing.next(self, day: Day, listed: [Row], is_complete: Bool) -> Listing {
     return if is_withdrawn { Listing { ..self, standing: :withdrawn } } else { self }
   }
 
-  // A leftover counts again once its agent does anything but catch up with the sale.
-  is_revived = @is_leftover
-    and ((row.standing is :for_sale(_) and row.standing != @standing)
-      or (row.standing is :under_contract and @standing is :sold(_)))
-
-  // Its revival has to be later news than that sale, or its withdrawal would sell the home again.
+  // A revival has to be later news than the sale, or its withdrawal would sell the home again.
+  is_revived = @is_revived_by(row.standing)
   is_news = is_revived or row.standing.status() != @standing.status()
   Listing {
     id: @id,

@@ -1,16 +1,13 @@
 import ./drawn { Says }
 import ./helpers { row }
+import ./history { next_snapshot }
 import ./model { Board }
 
 // Returns the home's standing after each export.
 fn standings(exports: List<List<Row>>, is_complete: Bool = true) -> List<Standing> {
-  var snapshot = Snapshot.unlisted(0), found = List<Standing>()
-  for day, rows in exports {
-    snapshot = snapshot.next(day, rows, is_complete)
-    found.push(snapshot.standing)
-  }
-
-  found
+  var history = List<Snapshot>()
+  for day, rows in exports { history.push(next_snapshot(history, day, rows, is_complete)) }
+  history.map(snapshot => snapshot.standing)
 }
 
 fn a(standing: Standing = :for_sale(500)) -> Row { row("A", standing) }
@@ -106,10 +103,11 @@ test "each detail is the last one that a listing gave" {
 }
 
 test "a home's listings add up as the model's do" (seed: u64) {
-  var snapshot = Snapshot.unlisted(0), board = Board {}
+  var history = List<Snapshot>(), board = Board {}
   for export in drawn.exports(seed, 30, properties: 1) {
     is_complete = export.is_vouched_for or not export.homes.is_empty()
-    snapshot = snapshot.next(export.day, export.rows(), is_complete)
+    snapshot = next_snapshot(history, export.day, export.rows(), is_complete)
+    history.push(snapshot)
     board.read(export.day, export.rows(), is_complete)
     expect snapshot.standing == board.standing
     expect snapshot.listings.filter(each => each.is_live()).map(each => each.id) == board.open_ids()
@@ -117,10 +115,10 @@ test "a home's listings add up as the model's do" (seed: u64) {
 }
 
 // A home, its model, and whether a listing has reported a sale that hasn't sold it yet.
-data World { snapshot: Snapshot, board: Board, has_unused_sale: Bool }
+data World { history: List<Snapshot>, board: Board, has_unused_sale: Bool }
 
 fn World.next(self, day: Day, rows: [Row]) -> World {
-  snapshot = @snapshot.next(day, rows, true)
+  snapshot = next_snapshot(@history, day, rows, true)
   var board = @board
   board.read(day, rows, true)
   expect snapshot.standing == board.standing
@@ -136,15 +134,13 @@ fn World.next(self, day: Day, rows: [Row]) -> World {
   has_sale = (@has_unused_sale and not is_repriced)
     or rows.any(row => row.standing is :sold(_) and @board.says.get(row.id) is not some(:sold(_)))
   is_sold = snapshot.standing is :sold(_)
-  if is_sold and @snapshot.standing is not :sold(_) { expect has_sale }
-  World { snapshot, board, has_unused_sale: has_sale and not is_sold }
+  if is_sold and @history.last()?.standing is not some(:sold(_)) { expect has_sale }
+  World { history: @history + [snapshot], board, has_unused_sale: has_sale and not is_sold }
 }
 
 test "whatever two agents say for five days, it adds up, and one sale sells the home once" {
   choices = [Says.dear, :cheap, :pending, :sold, :nothing].map(says => says.standing)
-  var worlds: List<World> = [
-    World { snapshot: Snapshot.unlisted(0), board: Board {}, has_unused_sale: false },
-  ]
+  var worlds: List<World> = [World { history: [], board: Board {}, has_unused_sale: false }]
   for day in 0..5 {
     var reached = Map<Text, World>()
     for first in choices {
@@ -152,7 +148,9 @@ test "whatever two agents say for five days, it adds up, and one sale sells the 
         rows = [first.map(a), second.map(b)].filter_map(row => row)
         for world in worlds {
           next = world.next(day, rows)
-          reached["{next.snapshot.listings} {next.snapshot.standing} {next.has_unused_sale}"] = next
+          now = next.history[day]
+          reached["{now.listings} {now.standing} {next.board.sellers} {next.has_unused_sale}"] =
+            next
         }
       }
     }
