@@ -4,7 +4,9 @@ import ./address { Place }
 import ./count { is_in_order }
 import ./export { Row }
 import ./history { next_snapshot }
+import ./origin { Origin }
 import ./snapshot { Day, Snapshot, withdraws_nothing }
+import ./statement { LogEntry, Statement }
 
 pub type Home {
   pub readonly place: Place,
@@ -12,6 +14,7 @@ pub type Home {
   pub readonly address: Text,
   pub readonly is_address_withheld: Bool = false,
   pub readonly history: List<Snapshot>,
+  log: List<LogEntry> = [],
 }
   // There's one snapshot for a day, however many agents list the home.
   claim is_in_order(@history)
@@ -50,7 +53,50 @@ pub fn Home.record(edit self, day: Day, rows: [Row], is_complete: Bool) {
 
   previous = @history.last() else Snapshot.unlisted(day)
   next = next_snapshot(@history, day, rows, is_complete)
+  statements = @statements_of(rows, next)
   if not next.says_the_same_as(previous) { @history.push(next) }
+  is_as_before = if @log.last() is some(entry) {
+    entry.statements == statements
+  } else {
+    statements is none
+  }
+
+  if not is_as_before { @log.push(LogEntry { day, statements }) }
+}
+
+// Returns what the log should say of the rows that gave this snapshot.
+fn Home.statements_of(self, rows: [Row], snapshot: Snapshot) -> List<Statement>? {
+  if statement.are_implied(rows, snapshot) { return none }
+  rows.filter_map(
+    row => Statement(row, try snapshot.listings.find_where(each => each.id == row.id))
+  )
+}
+
+// Returns the home's rows in the export of `day`.
+pub fn Home.rows_on(self, day: Day) -> List<Row> {
+  snapshot = @history_until(day).last() else return []
+  origins = @all_origins()
+  statements =
+    @log.last_where(entry => entry.day <= day)?.statements else statement.implied_by(snapshot)
+  statements.map(each => each.row(origins))
+}
+
+// Returns the origins of the home's listings, in the order in which they were first seen.
+pub fn Home.all_origins(self) -> List<Origin> {
+  var found = List<Origin>()
+  for snapshot in @history {
+    for listing in snapshot.listings[found.size..] {
+      found.push(Origin {
+        id: listing.id,
+        day: snapshot.day,
+        place: @place,
+        address: @address,
+        is_address_withheld: @is_address_withheld,
+      })
+    }
+  }
+
+  found
 }
 
 // The home is as it was, but for a last snapshot of that day.
@@ -63,6 +109,7 @@ pub fn Home.forget(edit self, day: Day) {
   claim is_without_day(old self, self, day)
 
   if @history.last()?.day == day { _ = @history.pop() }
+  if @log.last()?.day == day { _ = @log.pop() }
 }
 
 // Returns the history as it was after the export of `day`.
