@@ -18,6 +18,21 @@ pub fn Place.has_known_unit(self) -> Bool {
   not named.is_empty() and named.all(word => unit_names.words().has(word))
 }
 
+// Returns the unit if it singles out an apartment, without its numbers' leading zeros.
+pub fn Place.apartment(self) -> Text? {
+  if not @has_known_unit() { return none }
+  var unit = "", is_in_number = false
+  chars = @unit.char_list()
+  for at, char in chars {
+    is_before_digit = chars.get(at + 1) is some(next) and next.is_digit()
+    if char == '0' and is_before_digit and not is_in_number { continue }
+    unit.push_char(char)
+    is_in_number = char.is_digit() or char == '.'
+  }
+
+  unit
+}
+
 const zero_or_punctuation = ascii_set_where(c => c is not '1'..='9' | 'a'..='z')
 
 const unit_names = """

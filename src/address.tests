@@ -157,3 +157,20 @@ expect tidy_postcode("1000-001") != tidy_postcode("1000-002")
 test "spaces around any text make no difference" (address: Text, unit: Text, postcode: Text) {
   expect tidy(" {address} ", " {unit} ", " {postcode} ") == tidy(address, unit, postcode)
 }
+
+test "an apartment's unit is compared without its numbers' leading zeros" {
+  for (unit, expected) in [
+    ("004", "4"),
+    ("04B", "4b"),
+    ("B-04", "b4"),
+    ("2-01", "2-1"),
+    ("100", "100"),
+    ("1001", "1001"),
+    ("2.01", "2.01"),
+    ("0-1", "0-1"),
+  ] {
+    expect tidy("1 Elm Rd", unit, "1").apartment() == expected
+  }
+
+  expect tidy("1 Elm Rd", each("", "00", "TBC"), "1").apartment() is none
+}

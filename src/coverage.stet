@@ -21,21 +21,20 @@ pub spec fn open_listings(home: Home) -> Int {
 spec fn left_out(home: Home, rows: [Row]) -> Int {
   latest = home.history.last() else return 0
   absent = latest.listings.count(each => each.is_live() and not rows.any(row => row.id == each.id))
-  max(absent - rows.count(row => not latest.listings.any(each => each.id == row.id)), 0)
+  newcomers = rows.filter(row => not latest.listings.any(each => each.id == row.id))
+  max(absent - Set.of(newcomers.map(row => row.id)).size, 0)
 }
 
 // How many of them are missing from a whole export, however its rows are linked: their ids aren't
-// at the home's place, and nor is a new one.
+// at any of the home's places, and nor is a new one.
 pub spec fn surely_left_out(home: Home, rows: [Row]) -> Int {
   latest = home.history.last() else return 0
-  if rows.any(
-    row => row.place == home.place and not latest.listings.any(each => each.id == row.id)
-  ) {
+  if rows.any(row => home.is_at(row.place) and not latest.listings.any(each => each.id == row.id)) {
     return 0
   }
 
   latest.listings.count(each => {
-    each.is_live() and not rows.any(row => row.place == home.place and row.id == each.id)
+    each.is_live() and not rows.any(row => home.is_at(row.place) and row.id == each.id)
   })
 }
 
@@ -50,7 +49,8 @@ pub fn Coverage.new(links: [Link], rows: Int) -> Coverage {
     latest = link.home.history.last() else continue
     live = latest.listings.filter(listing => listing.is_live())
     absent = live.count(listing => not link.rows.any(row => row.id == listing.id))
-    replacements = link.rows.count(row => not latest.has_listing(row.id))
+    newcomers = link.rows.filter(row => not latest.has_listing(row.id))
+    replacements = Set.of(newcomers.map(row => row.id)).size
     expected += live.size
     missing += max(absent - replacements, 0)
   }

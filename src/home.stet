@@ -3,18 +3,21 @@ import bytes { Bytes }
 import ./address { Place }
 import ./count { is_in_order }
 import ./export { Row }
-import ./history { next_snapshot }
+import ./history
 import ./origin { Origin }
 import ./snapshot { Day, Snapshot, withdraws_nothing }
 import ./statement { LogEntry, Statement }
 
 pub type Home {
+  // The address that it's shown under.
   pub readonly place: Place,
-  // As its first listing wrote it.
+  // As its first listing there wrote it.
   pub readonly address: Text,
   pub readonly is_address_withheld: Bool = false,
   pub readonly history: List<Snapshot>,
   log: List<LogEntry> = [],
+  // Empty until the home is corrected, since until then all of its listings have its one address.
+  pub readonly origins: List<Origin> = [],
 }
   // There's one snapshot for a day, however many agents list the home.
   claim is_in_order(@history)
@@ -24,6 +27,37 @@ pub Home is Bytes
 pub fn Home.new(row: Row) -> Home {
   Row { place, address, is_address_withheld, .. } = row
   Home { place, address, is_address_withheld, history: [] }
+}
+
+// Returns a home with no history yet, for the listings that have these origins.
+pub fn Home.corrected(origins: [Origin]) -> Home {
+  Origin { place, address, is_address_withheld, .. } = origin.shown(origins)
+  Home { place, address, is_address_withheld, history: [], origins }
+}
+
+pub fn Home.is_corrected(self) -> Bool { not @origins.is_empty() }
+
+pub fn Home.is_at(self, place: Place) -> Bool {
+  @place == place or @origins.any(each => each.place == place)
+}
+
+// Returns the places of the home's addresses.
+pub fn Home.places(self) -> List<Place> {
+  if @is_corrected() { origin.addresses(@origins).map(first => first.place) } else { [@place] }
+}
+
+pub fn Home.is_withheld_at(self, place: Place) -> Bool {
+  if not @is_corrected() { return @is_address_withheld }
+  @origins.first_where(each => each.place == place)?.is_address_withheld == true
+}
+
+// Whether the home has had this row's id at this row's address.
+pub fn Home.came_with(self, row: Row) -> Bool {
+  if @is_corrected() {
+    @origins.any(each => each.is_of(row))
+  } else {
+    @place == row.place and @has_listing(row.id)
+  }
 }
 
 // What any import owes a home: its place and its past are kept, and only a complete export
@@ -40,19 +74,24 @@ pub spec fn follows_from(before: Home, after: Home, is_complete: Bool) -> Bool {
 
 pub fn Home.record(edit self, day: Day, rows: [Row], is_complete: Bool) {
   // Nothing about another apartment, or another building, gets into this home's history.
-  proved require every row in rows { row.place == @place }
+  proved require every row in rows { @is_at(row.place) }
   require if @history.last() is some(latest) { latest.day < day }
   claim follows_from(old self, self, is_complete)
 
   // Leaving out a day on which nothing changed loses nothing.
-  spec due = next_snapshot(old @history, day, rows, is_complete)
+  spec due = (old self).next_snapshot(day, rows, is_complete)
   claim {
     kept = @history.last() else Snapshot.unlisted(day)
     kept.standing == due.standing and kept.listings == due.listings and kept.details == due.details
   }
 
   previous = @history.last() else Snapshot.unlisted(day)
-  next = next_snapshot(@history, day, rows, is_complete)
+  next = @next_snapshot(day, rows, is_complete)
+  if @is_corrected() {
+    arrivals = rows.filter(row => row.standing is not :withdrawn and not @came_with(row))
+    @origins.append(arrivals.map(row => Origin(row, day)).sorted_by(each => each.arrival()))
+  }
+
   statements = @statements_of(rows, next)
   if not next.says_the_same_as(previous) { @history.push(next) }
   is_as_before = if @log.last() is some(entry) {
@@ -64,8 +103,31 @@ pub fn Home.record(edit self, day: Day, rows: [Row], is_complete: Bool) {
   if not is_as_before { @log.push(LogEntry { day, statements }) }
 }
 
+fn Home.next_snapshot(self, day: Day, rows: [Row], is_complete: Bool) -> Snapshot {
+  if @is_corrected() {
+    history.next_snapshot(@history, day, @counted(rows), is_complete)
+  } else {
+    history.next_snapshot(@history, day, rows, is_complete)
+  }
+}
+
+// Returns the row that counts for each listing of a corrected home. They're in the order in which
+// linking hands a home its rows, which is by id, with the known listings first.
+pub fn Home.counted(self, rows: [Row]) -> List<Row> {
+  heard = rows.filter(row => row.standing is not :withdrawn or @came_with(row))
+  heard
+    .filter(row => not origin.is_overruled(row, heard, @origins))
+    .sorted_by(row => (not @has_listing(row.id), row.id[..]))
+}
+
 // Returns what the log should say of the rows that gave this snapshot.
 fn Home.statements_of(self, rows: [Row], snapshot: Snapshot) -> List<Statement>? {
+  if @is_corrected() {
+    return rows
+      .filter_map(row => Statement(row, try @origins.find_where(each => each.is_of(row))))
+      .sorted_by(each => each.origin)
+  }
+
   if statement.are_implied(rows, snapshot) { return none }
   rows.filter_map(
     row => Statement(row, try snapshot.listings.find_where(each => each.id == row.id))
@@ -83,6 +145,7 @@ pub fn Home.rows_on(self, day: Day) -> List<Row> {
 
 // Returns the origins of the home's listings, in the order in which they were first seen.
 pub fn Home.all_origins(self) -> List<Origin> {
+  if @is_corrected() { return @origins }
   var found = List<Origin>()
   for snapshot in @history {
     for listing in snapshot.listings[found.size..] {
@@ -99,10 +162,12 @@ pub fn Home.all_origins(self) -> List<Origin> {
   found
 }
 
-// The home is as it was, but for a last snapshot of that day.
+// The home is as it was, but for a last snapshot of that day, and what was first seen then.
 pub spec fn is_without_day(before: Home, after: Home, day: Int) -> Bool {
   kept = before.history.size - if before.history.last()?.day == day { 1 } else { 0 }
-  after.place == before.place and after.history == before.history[..kept]
+  after.history == before.history[..kept]
+    and after.origins == before.origins.filter(each => each.day != day)
+    and (before.is_corrected() or after.place == before.place)
 }
 
 pub fn Home.forget(edit self, day: Day) {
@@ -110,6 +175,13 @@ pub fn Home.forget(edit self, day: Day) {
 
   if @history.last()?.day == day { _ = @history.pop() }
   if @log.last()?.day == day { _ = @log.pop() }
+  @origins.retain(each => each.day != day)
+  if @is_corrected() {
+    Origin { place, address, is_address_withheld, .. } = origin.shown(@origins)
+    @place = place
+    @address = address
+    @is_address_withheld = is_address_withheld
+  }
 }
 
 // Returns the history as it was after the export of `day`.

@@ -13,7 +13,7 @@ pub type Link {
   // What's known of the home, including from those rows.
   details: Details,
 }
-  claim every row in @rows { row.place == @home.place }
+  claim every row in @rows { @home.is_at(row.place) }
 
 fn Link.new(take home: Home) -> Link {
   details = home.history.last()?.details else Details {}
@@ -25,18 +25,24 @@ fn Link.new(take home: Home) -> Link {
 spec fn may_join(row: Row, home: Home, known: Details) -> Bool {
   row.standing is not :withdrawn
     and not row.is_address_withheld
-    and not home.is_address_withheld
+    and not home.is_withheld_at(row.place)
     and known.agrees_with(row.details)
     and (row.place.has_known_unit()
       or (known.kind != :apartment and row.details.kind != :apartment))
 }
 
 fn Link.add(edit self, row: Row) {
-  proved require row.place == @home.place
+  proved require @home.is_at(row.place)
   proved require @home.has_listing(row.id) or may_join(row, @home, @details)
 
-  @details = row.details_after(@details)
   @rows.push(row)
+  if @home.is_corrected() {
+    // This row may overrule an earlier one of its listing, or be overruled by it.
+    @details = @home.history.last()?.details else Details {}
+    for each in @home.counted(@rows) { @details = each.details_after(@details) }
+  } else {
+    @details = row.details_after(@details)
+  }
 }
 
 // Returns the home, with the day's rows added to its history.
@@ -79,11 +85,11 @@ pub fn link(take homes: List<Home>, rows: [Row]) -> List<Link> {
   // No listing that's on the market or sold is dropped.
   claim every row in rows { row.standing is :withdrawn or is_linked(row, result) }
 
-  divided = beside_other_units(homes.map(home => home.place) + rows.map(row => row.place))
+  divided = beside_other_units(homes.flat_map(home => home.places()) + rows.map(row => row.place))
     .union(listed_twice_by_one_agent(rows))
   var links = List<Link>(), positions = Map<Place, List<Size>>()
   for home in take homes {
-    positions.get_or_insert(home.place, []).push(links.size)
+    for place in home.places() { positions.get_or_insert(place, []).push(links.size) }
     links.push(Link(home))
   }
 
@@ -148,22 +154,27 @@ fn listed_twice_by_one_agent(rows: [Row]) -> Set<Place> {
 }
 
 fn find_by_id(links: [Link], candidates: [Size], row: Row) -> Size? {
-  claim if result is some(at) { at < links.size and links[at].home.place == row.place }
+  claim if result is some(at) { at < links.size and links[at].home.is_at(row.place) }
   claim if result is some(at) { links[at].home.has_listing(row.id) }
 
-  at = try candidates.first_where(each => links[each].home.has_listing(row.id))
-  if links[at].home.place != row.place { panic("homes are indexed by their places") }
+  // A joined home may have had the id at another of its addresses, but one that had it here wins.
+  first = try candidates.find_where(each => links[each].home.has_listing(row.id))
+  at = candidates[first..].first_where(each => {
+    links[each].home.has_listing(row.id) and links[each].home.came_with(row)
+  }) else candidates[first]
+
+  if not links[at].home.is_at(row.place) { panic("homes are indexed by their places") }
   at
 }
 
 fn find_by_details(links: [Link], candidates: [Size], row: Row, is_divided: Bool) -> Size? {
-  claim if result is some(at) { at < links.size and links[at].home.place == row.place }
+  claim if result is some(at) { at < links.size and links[at].home.is_at(row.place) }
   claim if result is some(at) { may_join(row, links[at].home, links[at].details) }
 
   if row.is_address_withheld { return none }
   var agreeing = List<Size>()
   for at in candidates {
-    if links[at].home.place != row.place { panic("homes are indexed by their places") }
+    if not links[at].home.is_at(row.place) { panic("homes are indexed by their places") }
     if links[at].could_be(row, is_divided) { agreeing.push(at) }
   }
 
@@ -175,7 +186,7 @@ fn find_by_details(links: [Link], candidates: [Size], row: Row, is_divided: Bool
 fn Link.could_be(self, row: Row, is_divided: Bool) -> Bool {
   // The withdrawal of a listing that was never seen says nothing about the home's other listings.
   if row.standing is :withdrawn { return false }
-  if @home.is_address_withheld { return false }
+  if @home.is_withheld_at(row.place) { return false }
   is_unit_unknown =
     not row.place.has_known_unit() and may_be_apartment(@details.kind, row.details.kind, is_divided)
   not is_unit_unknown and @details.agrees_with(row.details)

@@ -6,4 +6,44 @@ import ./snapshot { Day }
 // One id at one address, and the day on which it was first seen there.
 pub data Origin { id: Text, day: Day, place: Place, address: Text, is_address_withheld: Bool }
 
+pub fn Origin.new(row: Row, day: Day) -> Origin {
+  Row { id, place, address, is_address_withheld, .. } = row
+  Origin { id, day, place, address, is_address_withheld }
+}
+
+// Orders origins as the imports met them. The functions below take them in that order.
+pub fn Origin.arrival(self) -> (Day, Text, Text) { (@day, @id, @address) }
+
 pub fn Origin.is_of(self, row: Row) -> Bool { @id == row.id and @place == row.place }
+
+// Returns the first origin at each address.
+pub fn addresses(origins: [Origin]) -> List<Origin> {
+  var seen = Set<Place>(), firsts = List<Origin>()
+  for origin in origins {
+    if seen.add(origin.place) { firsts.push(origin) }
+  }
+
+  firsts
+}
+
+// A home is shown under its newest address, but under a withheld one only if it has no other.
+pub fn shown(origins: [Origin]) -> Origin {
+  require not origins.is_empty()
+
+  // The oldest data files don't mark the addresses that are withheld.
+  firsts = addresses(origins)
+  firsts.last_where(
+    each => not each.is_address_withheld and not address.is_withheld(each.place.street)
+  ) else firsts[firsts.size - 1]
+}
+
+// One id at two addresses is one listing. The newer address's row counts, unless it's withdrawn.
+pub fn is_overruled(row: Row, rows: [Row], origins: [Origin]) -> Bool {
+  rows.any(other => other.id == row.id and weight(other, origins) > weight(row, origins))
+}
+
+fn weight(row: Row, origins: [Origin]) -> (Bool, Size) {
+  rank = origins.find_where(origin => origin.place == row.place)
+    else panic("a home's rows are at its addresses")
+  (row.standing is not :withdrawn, rank)
+}

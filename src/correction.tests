@@ -1,0 +1,76 @@
+import ./count
+import ./details { Details }
+import ./export { Row }
+import ./helpers { row }
+import ./market { Market }
+import ./standing { Standing }
+
+fn oka(id: Str = "A", standing: Standing = :for_sale(500)) -> Row { row(id, standing, "12 Oka St") }
+fn oak(id: Str = "A", standing: Standing = :for_sale(450)) -> Row { row(id, standing, "12 Oak St") }
+
+// Imports the exports on days 0, 1 and so on, as complete ones.
+fn market_of(exports: List<List<Row>>) -> Market {
+  var market = Market()
+  for day, rows in exports { _ = market.add_export(day, rows, is_vouched_for: true) }
+  market
+}
+
+// Joins all the homes that these exports give.
+fn join_all(exports: List<List<Row>>) -> Home? {
+  market = market_of(exports)
+  var home = market.homes[0]
+  for other in market.homes[1..] { home = try joined(home, other, market.imports) }
+  home
+}
+
+fn home_of(exports: List<List<Row>>) -> Home { join_all(exports) else panic("they may be joined") }
+
+fn standings(exports: List<List<Row>>) -> List<Standing> {
+  home_of(exports).history.map(snapshot => snapshot.standing)
+}
+
+test "a listing's move is no withdrawal or relisting" {
+  expect standings([[oka()], [oak(standing: :for_sale(500))], [oka()]]) == [:for_sale(500)]
+}
+
+test "the newer address's row counts, unless it's withdrawn" {
+  dearer = oak(standing: :for_sale(600))
+  expect standings([[oka()], [dearer, oka()], [oak(standing: :withdrawn), oka()]])
+    == [:for_sale(500), :for_sale(600), :for_sale(500)]
+}
+
+test "a day counts once, however the joined listings overlap" {
+  home = home_of([[oka("A")], [oka("A"), oak("B")], [oak("B")], [], [oka("A"), oak("B")]])
+  expect count.days_for_sale(home.history, 90, 4) == 4
+}
+
+test "a home is shown under its newest address, but not if that's withheld" {
+  hidden = Row { ..row("H", :for_sale(500), "Withheld"), is_address_withheld: each(true, false) }
+  expect home_of([[oka("B")], [oak("A")], [oka("C")]]).address == "12 Oak St"
+  expect home_of([[oak("A"), oka("B")]]).address == "12 Oka St"
+  expect home_of([[oka()], [hidden]]).address == "12 Oka St"
+}
+
+test "a joined home's details are the last that an open listing gave" {
+  first = Row { ..oka("A"), details: Details { beds: 3, baths: 1 } }
+  second = Row { ..oak("B"), details: Details { beds: 4 } }
+  sold = Row { ..oak("B", :sold(none)), details: Details { beds: 5, area: 900 } }
+  expect home_of([[first], [second], [sold], [oka("C")]]).history.last()?.details
+    == Details { beds: 4, baths: 1, area: 900 }
+}
+
+fn may_join(units: [Str]) -> Bool {
+  join_all(units.map(unit => [row("A", :for_sale(500), "1 Elm Rd {unit}")])) is not none
+}
+
+test "different apartments aren't joined, even by way of a home with no unit" {
+  expect may_join(["#04", "", "#4", "#0", "#TBC"])
+  expect not may_join(["#4", "#40"])
+  expect not may_join(["#1", "", "#2"])
+}
+
+test "forgetting a day forgets the address that came then" {
+  var home = home_of([[oka()], [oak()]])
+  home.forget(1)
+  expect (home.address, home.places()) == ("12 Oka St", [oka().place])
+}
