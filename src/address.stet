@@ -104,13 +104,13 @@ pub fn is_withheld(address: Str) -> Bool {
   })
 }
 
-// An address that someone typed, which may or may not end with a comma and a postcode.
-pub type Search { readings: List<Place> }
+// A listing id or an address that someone typed. An address may end with a comma and a postcode.
+pub type Search { pub readonly query: Text, readings: List<Place> }
 
 pub fn Search.new(query: Str) -> Search {
   var readings: List<Place> = [tidy(query, "", "")]
   if query.cut_last(',') is (address, some(postcode)) { readings.push(tidy(address, "", postcode)) }
-  Search { readings }
+  Search { query, readings }
 }
 
 // With no unit it finds the whole building, and with no postcode it looks in every town.

@@ -3,6 +3,7 @@ import bitset { BitSet }
 import unicode
 import ./changes
 import ./count { Gap, is_fresh_start, is_in_order }
+import ./reshuffle { Reshuffle }
 import ./snapshot { Day, Snapshot }
 import ./standing { Price, Standing }
 
@@ -61,6 +62,26 @@ pub fn Buyer.forget(edit self, day: Day, homes: Size) {
 
   awaited = @awaited.list() + (@arrivals.swap_remove(day) else [])
   @awaited = BitSet.of(awaited.filter(home => home < homes))
+}
+
+// Hands on what the buyer was due, or was told, of a correction's sources to the homes it made.
+pub fn Buyer.follow(edit self, reshuffle: Reshuffle) {
+  claim @name == old @name and @budget == old @budget
+
+  awaited = reshuffle.sources.filter(source => @awaited.has(source.position))
+  is_known = reshuffle.sources.any(source => @can_buy(source.latest().standing))
+    and not awaited.any(source => @can_buy(source.latest().standing))
+  @awaited = BitSet.of(reshuffle.renumber(@awaited.list()))
+  for part in reshuffle.parts {
+    is_due = if @can_buy(part.latest().standing) { not is_known } else { not awaited.is_empty() }
+    if is_due { @awaited.add(part.position) }
+  }
+
+  for _, edit homes in @arrivals {
+    had_source = reshuffle.sources.any(source => homes.has(source.position))
+    homes = reshuffle.renumber(homes)
+    if had_source { homes.append(reshuffle.parts.map(part => part.position)) }
+  }
 }
 
 // Before its last snapshot, the home was last for sale within the budget, and in the same count.

@@ -5,19 +5,20 @@ import unicode
 import ./address { Place }
 import ./buyer { Buyer }
 import ./changes
+import ./home { Home }
 import ./market { Import, Market }
 import ./snapshot { Day, Snapshot }
 import ./summary { Summary }
 import ./wording { date, money, money_or_dash }
 
 // A home that there's news of, with its history up to that day.
-type Update { position: Size, address: Str, place: Place, history: [Snapshot], summary: Summary }
+type Update { position: Size, address: Str, history: [Snapshot], summary: Summary }
 
 fn Update.new(market: Market, position: Size, day: Day) -> Update {
   home = market.homes[position]
   history = home.history_until(day)
   summary = Summary(history, market.gap, day)
-  Update { position, address: home.address, place: home.place, history, summary }
+  Update { position, address: home.address, history, summary }
 }
 
 pub fn render(market: Market, imported: Import) -> Text {
@@ -113,10 +114,14 @@ fn budget_news(market: Market, updates: [Update], day: Day) -> Text {
 fn unlinked_homes(market: Market, updates: [Update], day: Day) -> Text {
   var homes_at = Map<Place, Int>()
   for home in market.homes {
-    if not home.history_until(day).is_empty() { homes_at.increment(home.place) }
+    for place in home.places_on(day) { homes_at.increment(place) }
   }
 
-  doubtful = updates.filter(update => update.history.size == 1 and homes_at.get(update.place) != 1)
+  doubtful = updates.filter(update => {
+    update.history.size == 1
+      and market.homes[update.position].places_on(day).any(place => homes_at.get(place) != 1)
+  })
+
   if doubtful.is_empty() { return "" }
   "\nKept apart from another home at the same address (other details, or no unit):\n"
     + unicode.format_table(doubtful.map(update => ["  {update.address}", update.listings()]), [])

@@ -1,6 +1,6 @@
 // A remembered property, with a snapshot for each day on which something about it changed.
 import bytes { Bytes }
-import ./address { Place }
+import ./address { Place, Search }
 import ./count { is_in_order }
 import ./export { Row }
 import ./history
@@ -44,6 +44,15 @@ pub fn Home.is_at(self, place: Place) -> Bool {
 // Returns the places of the home's addresses.
 pub fn Home.places(self) -> List<Place> {
   if @is_corrected() { origin.addresses(@origins).map(first => first.place) } else { [@place] }
+}
+
+// Returns those that had been seen by `day`.
+pub fn Home.places_on(self, day: Day) -> List<Place> {
+  if not @is_corrected() {
+    return if @history_until(day).is_empty() { [] } else { [@place] }
+  }
+
+  origin.addresses(@origins).filter(first => first.day <= day).map(first => first.place)
 }
 
 pub fn Home.is_withheld_at(self, place: Place) -> Bool {
@@ -191,4 +200,10 @@ pub fn Home.history_until(self, day: Day) -> [Snapshot] {
 
 pub fn Home.has_listing(self, id: Str) -> Bool {
   @history.last() is some(latest) and latest.has_listing(id)
+}
+
+pub fn Home.is_found_by(self, search: Search) -> Bool {
+  @has_listing(search.query)
+    or search.finds(@place)
+    or @origins.any(each => search.finds(each.place))
 }

@@ -52,11 +52,15 @@ pub NotFound is Shown {
 
 // Tells the story of each home that has this listing id or address.
 pub fn show(market: Market, query: Str) -> Text {
-  today = market.imports.last()?.day else fail NotFound {}
   search = address.Search(query)
-  found = market.homes.filter(home => home.has_listing(query) or search.finds(home.place))
+  found = market.homes.filter(home => home.is_found_by(search))
   if found.is_empty() { fail NotFound {} }
-  found.map(home => story(home, market.gap, today)).join("\n")
+  stories(market, found)
+}
+
+pub fn stories(market: Market, homes: [Home]) -> Text {
+  today = market.imports.last()?.day else panic("homes come from imports")
+  homes.map(home => story(home, market.gap, today)).join("\n")
 }
 
 fn story(home: Home, gap: Gap, today: Day) -> Text {

@@ -7,6 +7,7 @@ import time { Date }
 import unicode
 import ./amount
 import ./buyer
+import ./correction
 import ./count { Gap }
 import ./daily_report
 import ./export
@@ -31,6 +32,7 @@ type Command =
   | report(date: Date?)  // print a day's report again (default: the latest)
   | homes(HomesOptions)  // list the homes on the market, with their true days and cuts
   | show(home: Text)  // print the history of a home, given its address or a listing id
+  | join(name: Text, other: Text?)  // make two homes one, given their addresses or listing ids
   | gap(days: Gap?)  // show or set how long a home may be off the market and keep its count
   | buyer(BuyerCommand)  // keep the buyers and their budgets
 
@@ -62,6 +64,10 @@ fn run(command: Command, path: Path) -> Text {
     })
     :report(date) => report(storage.load(path), date)
     :show(query) => home_report.show(storage.load(path), query)
+    :join(name, other) => storage.change(path, (edit market) => {
+      home = market.join(if other is some(second) { [name, second] } else { [name] })
+      home_report.stories(market, [home])
+    })
     :gap(none) => describe_gap(storage.load(path))
     :gap(some(days)) => storage.change(path, (edit market) => {
       market.gap = days
@@ -148,6 +154,7 @@ fn main() -> u8 {
   reply = run(options.command, path) catch failure {
     return match failure {
       export.Invalid(invalid) => complain(invalid.problems + ["nothing was imported"])
+      correction.Refusal(refusal) => complain(refusal.lines)
       else => complain(["{failure}"])
     }
   }

@@ -528,6 +528,131 @@ test "a town is followed through failed sales, stale rows and a short export" wi
   })
 }
 
+fn import_rows(day: Str, rows: Str) -> Text {
+  write_file("day.csv", "id,address,unit,postcode,status,price,agent,beds\n{rows}\n")
+  output_of("import {day} day.csv")
+}
+
+const mill_road = """
+  C1,9 Mill Rd,1,62704,active,600000,Ann,2
+  C2,9 Mill Rd,2,62704,active,610000,Bo,2
+  """
+
+// Oak Street's address is corrected, Elm Road has two spellings, and Fir Lane is two houses.
+fn import_wrong_links() {
+  var rows = """
+    A1,12 Oka St,,62704,active,450000,Ann,3
+    B1,3 Elm,,62704,active,500000,Ann,4
+    {mill_road}
+    D1,Fir Lane,,62704,active,300000,Ann,2
+    D2,Fir Lane,,62704,active,340000,Bo,2
+    """
+  expect import_rows("2027-01-04", rows) == """
+    2027-01-04: 6 listings
+
+    Address              Change  Days   Asking  At first  Listings
+    12 Oka St, 62704     new        1  450,000   450,000  A1 (Ann)
+    3 Elm, 62704         new        1  500,000   500,000  B1 (Ann)
+    9 Mill Rd #1, 62704  new        1  600,000   600,000  C1 (Ann)
+    9 Mill Rd #2, 62704  new        1  610,000   610,000  C2 (Bo)
+    Fir Lane, 62704      new        1  300,000   300,000  D1 (Ann), D2 (Bo)
+    """
+
+  rows = """
+    A1,12 Oak St,,62704,active,430000,Ann,3
+    B1,3 Elm,,62704,active,500000,Ann,4
+    B2,3 Elm Rd,,62704,active,490000,Bo,4
+    {mill_road}
+    D1,Fir Lane,,62704,sold,295000,Ann,2
+    D2,Fir Lane,,62704,active,340000,Bo,2
+    """
+  expect import_rows("2027-02-04", rows) == """
+    2027-02-04: 7 listings
+
+    Address           Change            Days   Asking  At first  Listings
+    12 Oka St, 62704  withdrawn           31  450,000   450,000  -
+    Fir Lane, 62704   sold for 295,000    31  300,000   300,000  -
+    12 Oak St, 62704  new                  1  430,000   430,000  A1 (Ann)
+    3 Elm Rd, 62704   new                  1  490,000   490,000  B2 (Bo)
+    """
+}
+
+test "wrong links are put right by hand, and stay so" with scenarios {
+  with_tool(() => {
+    import_wrong_links()
+    expect output_of("buyer set Kim 440,000") == "Kim  440,000"
+    expect output_of("join A1") == """
+      12 Oak St, 62704 (beds 3)
+      32 days for sale and 1 cut from 2027-01-04 to 2027-02-04
+
+      Date        Status     Asking  Change         Listings
+      2027-01-04  for sale  450,000  new            A1 (Ann)
+      2027-02-04  for sale  430,000  cut by 20,000  A1 (Ann)
+      """
+    expect output_of("join B1 '3 Elm Road'") == """
+      3 Elm Rd, 62704 (beds 4)
+      32 days for sale and 1 cut from 2027-01-04 to 2027-02-04
+
+      Date        Status     Asking  Change                        Listings
+      2027-01-04  for sale  500,000  new                           B1 (Ann)
+      2027-02-04  for sale  490,000  extra listing, cut by 10,000  B1 (Ann), B2 (Bo)
+      """
+    expect run_command("join C1 C2").stderr.contains("apartments")
+
+    rows = """
+      A1,12 Oak St,,62704,active,430000,Ann,3
+      B3,3 Elm,,62704,active,475000,Cy,4
+      {mill_road}
+      D1,Fir Lane,,62704,sold,295000,Ann,2
+      D2,Fir Lane,,62704,active,340000,Bo,2
+      """
+    expect import_rows("2027-02-08", rows) == """
+      2027-02-08: 6 listings
+
+      Address          Change                   Days   Asking  At first  Listings
+      3 Elm Rd, 62704  relisted, cut by 15,000    36  475,000   500,000  B3 (Cy)
+      """
+  })
+}
+
+test "a correction that's refused says what it found, and changes nothing" with scenarios {
+  with_tool(() => {
+    import_wrong_links()
+    saved = read_file_bytes("tdom.data")
+    flats = "9 Mill Rd #1, 62704: C1\ntdom: 9 Mill Rd #2, 62704: C2"
+    fir_lane = "Fir Lane, 62704: D1, D2"
+    cases: List<(Text, Text)> = [
+      ("join Z9", "a join needs exactly two homes, but found 0"),
+      ("join D1 D2", "a join needs exactly two homes, but found 1\ntdom: {fir_lane}"),
+      (
+        "join D1 '9 Mill Rd'",
+        "a join needs exactly two homes, but found 3\ntdom: {flats}\ntdom: {fir_lane}",
+      ),
+      ("join C1 C2", "different apartments can't be joined\ntdom: {flats}"),
+    ]
+    for (command, message) in cases { expect run_command(command) == refusal(message) }
+    expect read_file_bytes("tdom.data") == saved
+  })
+}
+
+test "a joined home is found by either address, until the newer one's import is undone"
+    with scenarios {
+  with_tool(() => {
+    import_wrong_links()
+    printed = output_of("join A1")
+    for name in ["A1", "'12 Oka St'", "'12 Oak Street'"] {
+      expect output_of("show {name}") == printed
+    }
+
+    expect squeeze(output_of("report"))[2]
+      == "12 Oak St, 62704 cut by 20,000 32 430,000 450,000 A1 (Ann)"
+
+    _ = output_of("undo 2027-02-04")
+    expect output_of("show A1").starts_with("12 Oka St, 62704")
+    expect run_command("show '12 Oak St'").exit_code == 1
+  })
+}
+
 // An older build saved this. All were active on January 1, 2027. On the 2nd, A sold and D was
 // withdrawn. On the 3rd, A was active again, and then Kim was added with 5.
 const older_file = """
@@ -581,6 +706,7 @@ table Concurrent | arguments: Str {
   homes          | "homes"
   undo           | "undo 2027-01-04"
   buyer          | "buyer set Kim 430000"
+  join           | "join A1 A2"
 }
 
 test "two commands at once act as if one ran after the other" (
@@ -597,5 +723,12 @@ test "whatever fails, an import happens whole or not at all" with scenarios {
   with_tool(() => {
     import_until(4)
     check_all_or_nothing("import 2027-01-08 8.csv", reads: ["homes --all"])
+  })
+}
+
+test "whatever fails, a correction happens whole or not at all" with scenarios {
+  with_tool(() => {
+    import_until(4)
+    check_all_or_nothing("join A1 A2", reads: ["homes --all"])
   })
 }

@@ -1,11 +1,13 @@
 // Everything that's remembered, and the ways in which it may change.
 import bytes { Bytes }
 import ./buyer { Buyer, Name }
+import ./correction { Refusal }
 import ./count { Gap }
 import ./coverage { Coverage, linking_hides_nothing, open_listings, surely_left_out }
 import ./export { Row }
 import ./home { Home, follows_from, is_without_day }
 import ./linking
+import ./reshuffle { Placed, Reshuffle }
 import ./snapshot { Day }
 import ./standing { Price, Standing }
 import ./wording { date }
@@ -20,7 +22,8 @@ pub data Import {
 
 pub type Market {
   pub gap: Gap = 90,
-  // Buyers know these by position, so homes are only added or removed at the end.
+  // In the order in which they were first seen, so an import or its undo only changes the end.
+  // Buyers know them by position.
   pub readonly homes: List<Home> = [],
   pub readonly imports: List<Import> = [],
   pub readonly buyers: List<Buyer> = [],
@@ -155,6 +158,38 @@ pub fn Market.undo(edit self, day: Day) {
   for edit home in @homes { home.forget(day) }
   @homes.retain(home => not home.history.is_empty())
   for edit buyer in @buyers { buyer.forget(day, @homes.size) }
+}
+
+// Makes one home of the two that the names find, and returns it.
+pub fn Market.join(edit self, names: [Text]) -> Home {
+  (first, second) = correction.find_pair(@homes, names)
+  home = correction.joined(@homes[first], @homes[second], @imports)
+    else fail Refusal("different apartments can't be joined", @homes, [first, second])
+  @replace_homes([first, second], [home])
+  home
+}
+
+// Takes out the homes at these ascending positions, and puts each part where imports would have.
+fn Market.replace_homes(edit self, gone: [Size], parts: [Home]) {
+  size = @homes.size
+  var sources = List<Placed>(), placed = List<Placed>()
+  for position in reverse gone {
+    sources.push(Placed { position, history: @homes.remove(position).history })
+  }
+
+  for part in parts {
+    arrival = part.all_origins()[0].arrival()
+    position = @homes.partition_point(home => home.all_origins()[0].arrival() < arrival)
+    for edit earlier in placed {
+      if earlier.position >= position { earlier.position += 1 }
+    }
+
+    placed.push(Placed { position, history: part.history })
+    @homes.insert(position, part)
+  }
+
+  reshuffle = Reshuffle(sources, placed, size)
+  for edit buyer in @buyers { buyer.follow(reshuffle) }
 }
 
 // Adds a buyer, or changes the one with that name.
