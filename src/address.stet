@@ -115,11 +115,18 @@ pub fn Search.new(query: Str) -> Search {
 
 // With no unit it finds the whole building, and with no postcode it looks in every town.
 pub fn Search.finds(self, place: Place) -> Bool {
-  @readings.any(wanted => {
-    wanted.street == place.street
-      and (wanted.unit.is_empty() or wanted.unit == place.unit)
-      and (wanted.postcode.is_empty() or wanted.postcode == place.postcode)
-  })
+  @readings.any(wanted => is_reading_of(wanted, place))
+}
+
+// Whether it finds the place by its very unit, or lack of one.
+pub fn Search.finds_exactly(self, place: Place) -> Bool {
+  @readings.any(wanted => wanted.unit == place.unit and is_reading_of(wanted, place))
+}
+
+fn is_reading_of(wanted: Place, place: Place) -> Bool {
+  wanted.street == place.street
+    and (wanted.unit.is_empty() or wanted.unit == place.unit)
+    and (wanted.postcode.is_empty() or wanted.postcode == place.postcode)
 }
 
 // Returns a unit as it's shown after a street: "4B" is "#4B", and "Apt 4B" stays as it is.

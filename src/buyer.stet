@@ -77,10 +77,10 @@ pub fn Buyer.follow(edit self, reshuffle: Reshuffle) {
     if is_due { @awaited.add(part.position) }
   }
 
-  for _, edit homes in @arrivals {
+  for day, edit homes in @arrivals {
     had_source = reshuffle.sources.any(source => homes.has(source.position))
     homes = reshuffle.renumber(homes)
-    if had_source { homes.append(reshuffle.parts.map(part => part.position)) }
+    if had_source { homes.append(reshuffle.heirs_of_arrival(day)) }
   }
 }
 

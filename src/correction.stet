@@ -17,19 +17,67 @@ pub fn Refusal.new(reason: Str, homes: [Home], found: [Size]) -> Refusal {
   Refusal { lines }
 }
 
-// Returns the positions of the two homes that the names find between them.
-pub fn find_pair(homes: [Home], names: [Text]) -> (Size, Size) {
-  claim if succeeds { result.0 < result.1 < homes.size }
-
-  searches = names.map(name => Search(name))
+fn find(homes: [Home], searches: [Search]) -> List<Size> {
   var found = List<Size>()
   for at, home in homes {
     if searches.any(search => home.is_found_by(search)) { found.push(at) }
   }
 
+  found
+}
+
+// Returns the positions of the two homes that the names find between them.
+pub fn find_pair(homes: [Home], names: [Text]) -> (Size, Size) {
+  claim if succeeds { result.0 < result.1 < homes.size }
+
+  found = find(homes, names.map(name => Search(name)))
   [first, second] =
     found else fail Refusal("a join needs exactly two homes, but found {found.size}", homes, found)
   (first, second)
+}
+
+// What a name in a split stands for. An address with no unit only means a whole building if no
+// listing came with just that address, or its join to one of the apartments couldn't be taken back.
+type Selector { search: Search, is_exact: Bool }
+
+fn Selector.new(name: Str, homes: [Home], found: [Size]) -> Selector {
+  search = Search(name)
+  is_exact = found.any(at => homes[at].places().any(place => search.finds_exactly(place)))
+  Selector { search, is_exact }
+}
+
+fn Selector.selects(self, origin: Origin) -> Bool {
+  origin.id == @search.query
+    or if @is_exact { @search.finds_exactly(origin.place) } else { @search.finds(origin.place) }
+}
+
+// Returns the position of the one home that has all the named listings, and their origins.
+pub fn find_listings(homes: [Home], names: [Text]) -> (Size, List<Origin>) {
+  found = find(homes, names.map(name => Search(name)))
+  selectors = names.map(name => Selector(name, homes, found))
+  owners = found.filter(at => {
+    origins = homes[at].all_origins()
+    selectors.all(selector => origins.any(origin => selector.selects(origin)))
+  })
+
+  [owner] = owners else {
+    reason = "a split needs exactly one home with all of those listings, but found {owners.size}"
+    fail Refusal(reason, homes, found)
+  }
+
+  origins = homes[owner].all_origins()
+  named = origins.filter(origin => selectors.any(selector => selector.selects(origin)))
+  if named.size == origins.size {
+    fail Refusal("a split has to leave the home another listing", homes, [owner])
+  }
+
+  (owner, named)
+}
+
+// Returns the home that's left without the listings that have these origins, and then theirs.
+pub fn parted(home: Home, moving: [Origin], imports: [Import]) -> (Home, Home) {
+  staying = home.all_origins().filter(origin => not moving.has(origin))
+  (rebuild(staying, [home], imports), rebuild(moving, [home], imports))
 }
 
 // Returns the one home that these two make, or none if they're different apartments.

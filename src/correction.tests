@@ -74,3 +74,70 @@ test "forgetting a day forgets the address that came then" {
   home.forget(1)
   expect (home.address, home.places()) == ("12 Oka St", [oka().place])
 }
+
+// Returns the ids that each home has had.
+fn groups(market: Market) -> List<Text> {
+  market.homes.map(home => home.all_origins().map(origin => origin.id).join(" "))
+}
+
+test "an address with no unit can be split from the apartment that it was joined to" {
+  rows = [("A", ""), ("B", "#1"), ("C", "#2")].map(
+    ((id, unit)) => row(id, :for_sale(500), "1 Elm {unit}")
+  )
+  var market = market_of([rows])
+  _ = market.join(["A", "B"])
+  expect market.split(["1 Elm"]).map(home => home.address) == ["1 Elm #1", "1 Elm "]
+  expect groups(market) == ["A", "B", "C"]
+}
+
+test "listings that are split together stay together, and apart from the others" {
+  rows = ["A", "B", "C"].map(id => oak(id))
+  var market = market_of([rows])
+  _ = market.split(["A", "C"])
+  _ = market.add_export(1, rows)
+  expect groups(market) == ["A C", "B"]
+}
+
+test "a known listing may move to the home's other address, unless another home had it there" {
+  for (has_twin, expected) in [(false, 1), (true, 2)] {
+    twin = Row { ..oak("A"), details: Details { beds: 9 } }
+    first: List<Row> = [oka("A"), Row { ..oak("B"), details: Details { beds: 1 } }]
+    var market = market_of([first, first + if has_twin { [twin] } else { [] }])
+    _ = market.join(["12 Oka St", "B"])
+    _ = market.add_export(2, [twin], is_vouched_for: true)
+    expect market.homes.size == expected
+    expect market.homes.map(home => home.came_with(twin)).find(true) == expected - 1
+  }
+}
+
+test "a new listing joins at either address, unless that's withheld or an apartment's with no unit" {
+  hidden = Row { ..row("A", :for_sale(500), "Withheld"), is_address_withheld: true }
+  flat = Row { ..row("B", :for_sale(500), "1 Elm #1"), details: Details { kind: :apartment } }
+  no_unit = row("C", :for_sale(500), "1 Elm")
+  var market = market_of([[hidden, flat, no_unit]])
+  _ = market.join(["A", "B"])
+  _ = market.join(["A", "C"])
+  _ = market.add_export(1, [
+    Row { ..hidden, id: "D" },
+    Row { ..flat, id: "E" },
+    Row { ..no_unit, id: "F" },
+  ])
+  expect groups(market) == ["A B C E", "D", "F"]
+}
+
+test "a short export is judged by the corrected homes" {
+  var market = market_of([[oka("A"), oak("B"), oak("C")]])
+  _ = market.join(["A", "B"])
+  expect market.add_export(1, [oak("A"), oka("B"), oka("C")]).coverage.missing == 0
+
+  // A new id at both addresses replaces one listing.
+  expect market.add_export(2, [oak("D"), oka("D")]).coverage.missing == 2
+}
+
+test "undoing an import keeps a split, but forgets a listing that came then" {
+  var market = market_of([[oak("A"), oak("B")], [oak("A"), oak("B"), oak("C")]])
+  _ = market.split(["B"])
+  _ = market.split([each("A", "C")])
+  market.undo(1)
+  expect groups(market) == ["A", "B"]
+}

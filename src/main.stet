@@ -33,8 +33,11 @@ type Command =
   | homes(HomesOptions)  // list the homes on the market, with their true days and cuts
   | show(home: Text)  // print the history of a home, given its address or a listing id
   | join(name: Text, other: Text?)  // make two homes one, given their addresses or listing ids
+  | split(names: Names)  // move listings into a home of their own, given their ids or addresses
   | gap(days: Gap?)  // show or set how long a home may be off the market and keep its count
   | buyer(BuyerCommand)  // keep the buyers and their budgets
+
+type Names = List<Text> where it.size > 0
 
 type BuyerCommand =
   | set(name: buyer.Name, budget: Text)  // add a buyer, or change their budget
@@ -67,6 +70,10 @@ fn run(command: Command, path: Path) -> Text {
     :join(name, other) => storage.change(path, (edit market) => {
       home = market.join(if other is some(second) { [name, second] } else { [name] })
       home_report.stories(market, [home])
+    })
+    :split(names) => storage.change(path, (edit market) => {
+      parts = market.split(names)
+      home_report.stories(market, parts)
     })
     :gap(none) => describe_gap(storage.load(path))
     :gap(some(days)) => storage.change(path, (edit market) => {

@@ -598,6 +598,20 @@ test "wrong links are put right by hand, and stay so" with scenarios {
       2027-02-04  for sale  490,000  extra listing, cut by 10,000  B1 (Ann), B2 (Bo)
       """
     expect run_command("join C1 C2").stderr.contains("apartments")
+    expect output_of("split D2") == """
+      Fir Lane, 62704 (beds 2)
+      31 days for sale and 0 cuts from 2027-01-04 to 2027-02-04
+
+      Date        Status     Asking  Change            Listings
+      2027-01-04  for sale  300,000  new               D1 (Ann)
+      2027-02-04  sold            -  sold for 295,000  -
+
+      Fir Lane, 62704 (beds 2)
+      32 days for sale and 0 cuts from 2027-01-04 to 2027-02-04
+
+      Date        Status     Asking  Change  Listings
+      2027-01-04  for sale  340,000  new     D2 (Bo)
+      """
 
     rows = """
       A1,12 Oak St,,62704,active,430000,Ann,3
@@ -611,6 +625,9 @@ test "wrong links are put right by hand, and stay so" with scenarios {
 
       Address          Change                   Days   Asking  At first  Listings
       3 Elm Rd, 62704  relisted, cut by 15,000    36  475,000   500,000  B3 (Cy)
+
+      Newly within budget for Kim (440,000):
+        Fir Lane, 62704  340,000  36 days  D2 (Bo)
       """
   })
 }
@@ -621,7 +638,14 @@ test "a correction that's refused says what it found, and changes nothing" with 
     saved = read_file_bytes("tdom.data")
     flats = "9 Mill Rd #1, 62704: C1\ntdom: 9 Mill Rd #2, 62704: C2"
     fir_lane = "Fir Lane, 62704: D1, D2"
+    oak_street = "12 Oka St, 62704: A1\ntdom: 12 Oak St, 62704: A1"
+    no_owner = "a split needs exactly one home with all of those listings, but found"
     cases: List<(Text, Text)> = [
+      ("split D1 Z9", "{no_owner} 0\ntdom: {fir_lane}"),
+      ("split C1 C2", "{no_owner} 0\ntdom: {flats}"),
+      ("split A1", "{no_owner} 2\ntdom: {oak_street}"),
+      ("split D1 D2", "a split has to leave the home another listing\ntdom: {fir_lane}"),
+      ("split 'Fir Ln'", "a split has to leave the home another listing\ntdom: {fir_lane}"),
       ("join Z9", "a join needs exactly two homes, but found 0"),
       ("join D1 D2", "a join needs exactly two homes, but found 1\ntdom: {fir_lane}"),
       (
@@ -650,6 +674,23 @@ test "a joined home is found by either address, until the newer one's import is 
     _ = output_of("undo 2027-02-04")
     expect output_of("show A1").starts_with("12 Oka St, 62704")
     expect run_command("show '12 Oak St'").exit_code == 1
+  })
+}
+
+test "a split by address takes back a join" with scenarios {
+  with_tool(() => {
+    import_wrong_links()
+    reads = ["homes --all", "show A1", "show B1", "report 2027-01-04", "report"]
+    before = reads.map(command => output_of(command))
+    (names, address) = each(
+      ("A1", "12 Oka St"),
+      ("A1", "12 Oak Street, 62704"),
+      ("B1 C1", "3 Elm"),
+      ("B1 C1", "9 Mill Rd #1"),
+    )
+    _ = output_of("join {names}")
+    _ = output_of("split '{address}'")
+    expect reads.map(command => output_of(command)) == before
   })
 }
 
@@ -707,6 +748,7 @@ table Concurrent | arguments: Str {
   undo           | "undo 2027-01-04"
   buyer          | "buyer set Kim 430000"
   join           | "join A1 A2"
+  split          | "split B1"
 }
 
 test "two commands at once act as if one ran after the other" (
@@ -729,6 +771,6 @@ test "whatever fails, an import happens whole or not at all" with scenarios {
 test "whatever fails, a correction happens whole or not at all" with scenarios {
   with_tool(() => {
     import_until(4)
-    check_all_or_nothing("join A1 A2", reads: ["homes --all"])
+    check_all_or_nothing(each("join A1 A2", "split B1"), reads: ["homes --all"])
   })
 }

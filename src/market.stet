@@ -169,6 +169,14 @@ pub fn Market.join(edit self, names: [Text]) -> Home {
   home
 }
 
+// Moves the named listings into a home of their own. Returns the home that's left, and then theirs.
+pub fn Market.split(edit self, names: [Text]) -> List<Home> {
+  (owner, moving) = correction.find_listings(@homes, names)
+  (left, moved) = correction.parted(@homes[owner], moving, @imports)
+  @replace_homes([owner], [left, moved])
+  [left, moved]
+}
+
 // Takes out the homes at these ascending positions, and puts each part where imports would have.
 fn Market.replace_homes(edit self, gone: [Size], parts: [Home]) {
   size = @homes.size
