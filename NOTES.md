@@ -105,8 +105,9 @@
   Undoing the import that told them makes it news again.
 - A correction prints no alerts. If it leaves a home for sale within a budget, and no home that it
   came from was, that buyer is told once, by the next import that has it so.
-- A buyer who awaited a home awaits what a correction makes of it. But if it's joined to one that
-  they could already buy, the wait is over, until a split or an undo shows that it wasn't back.
+- A buyer who awaited a home awaits what a correction makes of it. But the wait is over if a join
+  has it for sale at a price that they could already pay, or shows that it was for sale when they
+  came. It goes on if a split or an undo then shows that it wasn't back.
 
 ## Exports
 - An export is a CSV file of the whole market on one day, with English addresses.

@@ -3,6 +3,8 @@ import bitset { BitSet }
 import unicode
 import ./changes
 import ./count { Gap, is_fresh_start, is_in_order }
+import ./history { was_away_on, was_for_sale_on }
+import ./home { Home }
 import ./reshuffle { Reshuffle }
 import ./snapshot { Day, Snapshot }
 import ./standing { Price, Standing }
@@ -15,9 +17,15 @@ pub data Buyer {
   budget: Price,
   // The homes that weren't for sale when the buyer was added or the budget raised, and that no
   // import has since had for sale within it. That takes in every home that ever sold, so it's bits.
+  // A home that a correction has brought into the budget is awaited too.
   awaited: BitSet = BitSet(),
   // The awaited homes that each day's import brought, for its report and its undo.
   arrivals: Map<Day, List<Size>> = Map(),
+  // The latest import's day, each time that the buyer was added or the budget raised.
+  raised_on: List<Day> = [],
+  // The homes whose wait a join ended, since it had them for sale as of the given day. If a split
+  // or an undo shows that one wasn't back after all, it's awaited again.
+  settled: Map<Size, Day> = Map(),
 }
 
 pub fn Buyer.is_named(self, name: Str) -> Bool { unicode.name_key(@name) == unicode.name_key(name) }
@@ -26,12 +34,13 @@ pub fn Buyer.can_buy(self, standing: Standing) -> Bool {
   standing is :for_sale(price) and price <= @budget
 }
 
-pub fn Buyer.await_unavailable(edit self, standings: [Standing]) {
+pub fn Buyer.await_unavailable(edit self, standings: [Standing], today: Day?) {
   claim @name == old @name and @budget == old @budget
   claim every home, standing in standings {
     @awaited.has(home) == ((old @awaited).has(home) or standing is not :for_sale(_))
   }
 
+  if today is some(day) { _ = @raised_on.push_unique(day) }
   for home, standing in standings {
     if standing is not :for_sale(_) { @awaited.add(home) }
   }
@@ -56,12 +65,27 @@ pub fn Buyer.record(edit self, day: Day, standings: [Standing]) {
   }
 }
 
-// Takes back the import of `day`, which leaves the market with just its first `homes`.
-pub fn Buyer.forget(edit self, day: Day, homes: Size) {
+// Takes back the import of `day`, which leaves the market with these `homes`.
+pub fn Buyer.forget(edit self, day: Day, homes: [Home]) {
   claim @name == old @name and @budget == old @budget
 
   awaited = @awaited.list() + (@arrivals.swap_remove(day) else [])
-  @awaited = BitSet.of(awaited.filter(home => home < homes))
+  @awaited = BitSet.of(awaited.filter(home => home < homes.size))
+  for home, since in replace(edit @settled, Map()) {
+    history = homes.get(home)?.history else continue
+    if since == day and @may_await(history) {
+      @awaited.add(home)
+    } else {
+      @settled[home] = min(since, history[history.size - 1].day)
+    }
+  }
+}
+
+// Whether a wait can go on for a corrected home: it's away, or it's come back but is too dear. An
+// older build didn't save when its buyers came, so they may have missed any home.
+fn Buyer.may_await(self, history: [Snapshot]) -> Bool {
+  :for_sale(price) = history[history.size - 1].standing else return true
+  price > @budget and (@raised_on.is_empty() or @raised_on.any(day => was_away_on(history, day)))
 }
 
 // Hands on what the buyer was due, or was told, of a correction's sources to the homes it made.
@@ -69,12 +93,23 @@ pub fn Buyer.follow(edit self, reshuffle: Reshuffle) {
   claim @name == old @name and @budget == old @budget
 
   awaited = reshuffle.sources.filter(source => @awaited.has(source.position))
+  settled_on = reshuffle.sources.filter_map(source => @settled.get(source.position)).max()
   is_known = reshuffle.sources.any(source => @can_buy(source.latest().standing))
     and not awaited.any(source => @can_buy(source.latest().standing))
   @awaited = BitSet.of(reshuffle.renumber(@awaited.list()))
+  @settled = Map.of_pairs(@settled.filter_map((home, day) => (try reshuffle.moved(home), day)))
+
   for part in reshuffle.parts {
-    is_due = if @can_buy(part.latest().standing) { not is_known } else { not awaited.is_empty() }
-    if is_due { @awaited.add(part.position) }
+    is_news = @can_buy(part.latest().standing) and not is_known
+    is_waiting =
+      not awaited.is_empty() or (settled_on is some(day) and was_away_on(part.history, day))
+    if is_news or (is_waiting and @may_await(part.history)) {
+      @awaited.add(part.position)
+    } else if is_waiting {
+      @settled[part.position] = part.latest().day
+    } else if settled_on is some(day) and was_for_sale_on(part.history, day) {
+      @settled[part.position] = day
+    }
   }
 
   for day, edit homes in @arrivals {

@@ -1,7 +1,15 @@
-// Continues a home's history. A snapshot doesn't say which sale a listing is ignored for, so that's
-// found in the earlier ones, which works for older data files too.
+// Looks back over a home's history, and continues it.
 import ./export { Row }
 import ./snapshot { Day, Snapshot }
+
+pub fn was_for_sale_on(history: [Snapshot], day: Int) -> Bool {
+  history.last_where(snapshot => snapshot.day <= day)?.standing is some(:for_sale(_))
+}
+
+// Whether the home was known by that day, but wasn't for sale.
+pub fn was_away_on(history: [Snapshot], day: Int) -> Bool {
+  history[0].day <= day and not was_for_sale_on(history, day)
+}
 
 // Returns the snapshot that follows the history, given the home's rows in the export of `day`.
 pub fn next_snapshot(history: [Snapshot], day: Day, rows: [Row], is_complete: Bool) -> Snapshot {
@@ -27,7 +35,8 @@ fn released_by(rows: [Row], history: [Snapshot]) -> List<Text> {
   })
 }
 
-// Maps each listing that's ignored for a sale to the listing that sold the home.
+// Maps each listing that's ignored for a sale to the listing that sold the home. Snapshots don't
+// save that, and working it out serves older data files too.
 fn sellers(history: [Snapshot]) -> Map<Text, Text> {
   var found = Map<Text, Text>()
   for at in 1..history.size {

@@ -157,7 +157,7 @@ pub fn Market.undo(edit self, day: Day) {
   _ = @imports.pop()
   for edit home in @homes { home.forget(day) }
   @homes.retain(home => not home.history.is_empty())
-  for edit buyer in @buyers { buyer.forget(day, @homes.size) }
+  for edit buyer in @buyers { buyer.forget(day, @homes) }
 }
 
 // Makes one home of the two that the names find, and returns it.
@@ -203,13 +203,14 @@ fn Market.replace_homes(edit self, gone: [Size], parts: [Home]) {
 // Adds a buyer, or changes the one with that name.
 pub fn Market.put_buyer(edit self, name: Name, budget: Price) {
   standings = @standings()
+  today = @imports.last()?.day
   if edit @buyers.first_where(each => each.is_named(name)) is some(known) {
-    if budget > known.budget { known.await_unavailable(standings) }
+    if budget > known.budget { known.await_unavailable(standings, today) }
     known.name = name
     known.budget = budget
   } else {
     var buyer = Buyer { name, budget }
-    buyer.await_unavailable(standings)
+    buyer.await_unavailable(standings, today)
     @buyers.push(buyer)
   }
 }

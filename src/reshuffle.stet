@@ -1,17 +1,10 @@
 // How a correction changed the market's list of homes, which buyers know by their positions.
+import ./history { was_for_sale_on }
 import ./snapshot { Day, Snapshot }
-import ./standing { Standing }
 
 pub data Placed { position: Size, history: List<Snapshot> }
 
 pub fn Placed.latest(self) -> Snapshot { @history[@history.size - 1] }
-
-// Returns none if the home hadn't been seen by then.
-pub fn Placed.standing_on(self, day: Int) -> Standing? {
-  @history.last_where(snapshot => snapshot.day <= day)?.standing
-}
-
-pub fn Placed.is_for_sale_on(self, day: Int) -> Bool { @standing_on(day) is some(:for_sale(_)) }
 
 pub type Reshuffle {
   // The homes that went, at their old positions, and those that were made of them.
@@ -41,6 +34,8 @@ pub fn Reshuffle.new(
   Reshuffle { sources, parts, moves }
 }
 
+pub fn Reshuffle.moved(self, home: Size) -> Size? { @moves[home] }
+
 // Returns the new positions of these homes, leaving out the sources.
 pub fn Reshuffle.renumber(self, homes: [Size]) -> List<Size> {
   homes.filter_map(home => @moves[home])
@@ -49,9 +44,12 @@ pub fn Reshuffle.renumber(self, homes: [Size]) -> List<Size> {
 // Returns the positions of the parts that take over a source's arrival on `day`. A part that was
 // for sale all along doesn't, if it was the other that came back.
 pub fn Reshuffle.heirs_of_arrival(self, day: Day) -> List<Size> {
-  is_any_back = @parts.any(part => part.is_for_sale_on(day) and not part.is_for_sale_on(day - 1))
+  is_any_back = @parts.any(part => {
+    was_for_sale_on(part.history, day) and not was_for_sale_on(part.history, day - 1)
+  })
+
   @parts.filter_map(part => {
-    has_stayed = part.is_for_sale_on(day) and part.is_for_sale_on(day - 1)
-    if part.standing_on(day) is none or (has_stayed and is_any_back) { none } else { part.position }
+    has_stayed = was_for_sale_on(part.history, day) and was_for_sale_on(part.history, day - 1)
+    if part.history[0].day > day or (has_stayed and is_any_back) { none } else { part.position }
   })
 }
