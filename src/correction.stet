@@ -2,6 +2,7 @@
 import ./address { Search }
 import ./home { Home }
 import ./market { Import }
+import ./older_import
 import ./origin { Origin }
 
 // Why a correction can't be made, and then a line for each home that it found.
@@ -96,7 +97,11 @@ fn has_two_apartments(origins: [Origin]) -> Bool {
 fn rebuild(origins: [Origin], sources: [Home], imports: [Import]) -> Home {
   var home = Home.corrected(origins)
   for imported in imports {
-    said = sources.flat_map(source => source.rows_on(imported.day))
+    said = sources.flat_map(source => {
+      if imported.is_logged or source.is_corrected() { return source.rows_on(imported.day) }
+      older_import.likely_rows(source, sources, imported.day, imported.is_complete)
+    })
+
     rows = said.filter(row => origins.any(origin => origin.is_of(row)))
     home.record(imported.day, rows, imported.is_complete)
   }

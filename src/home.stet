@@ -143,7 +143,7 @@ fn Home.statements_of(self, rows: [Row], snapshot: Snapshot) -> List<Statement>?
   )
 }
 
-// Returns the home's rows in the export of `day`.
+// Returns the home's rows in the export of `day`, provided that they were logged.
 pub fn Home.rows_on(self, day: Day) -> List<Row> {
   snapshot = @history_until(day).last() else return []
   origins = @all_origins()

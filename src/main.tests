@@ -741,6 +741,23 @@ test "an older file's failed sale is counted, and its merges and buyers stay" wi
   })
 }
 
+test "an older file's homes can be split and joined" with scenarios {
+  with_tool(() => {
+    write_file(
+      "tdom.data",
+      codec.from_base64(older_file.replace("\n", "")) else panic("it's base64"),
+    )
+    for command in ["split E2", "split F1", "join F1 D"] { _ = output_of(command) }
+    expect squeeze(output_of("homes"))[2..] == [
+      "2 Elm, 1 for sale 2027-01-01 3 7 5 0 F1",
+      "3 Elm #0, 1 for sale 2027-01-01 3 7 7 0 E1",
+      "3 Elm #0, 1 for sale 2027-01-01 3 8 8 0 E2",
+      "Withheld, 1 for sale 2027-01-01 3 8 8 0 F2",
+      "1 Elm, 1 for sale 2027-01-01 2 5 5 0 A",
+    ]
+  })
+}
+
 table Concurrent | arguments: Str {
   friday         | "import 2027-01-08 8.csv"
   monday         | "import 2027-01-11 11.csv"

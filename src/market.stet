@@ -18,6 +18,8 @@ pub data Import {
   is_complete: Bool,
   // Whether the file's last line had a line ending.
   is_ended: Bool = false,
+  // Whether the homes logged their rows, which an older build's didn't.
+  is_logged: Bool = false,
 }
 
 pub type Market {
@@ -111,7 +113,7 @@ pub fn Market.add_export(
   standings = @standings()
   for edit buyer in @buyers { buyer.record(day, standings) }
 
-  imported = Import { day, coverage, is_complete, is_ended }
+  imported = Import { day, coverage, is_complete, is_ended, is_logged: true }
   @imports.push(imported)
   imported
 }
