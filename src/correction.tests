@@ -1,5 +1,6 @@
 import ./count
 import ./details { Details }
+import ./drawn
 import ./export { Row }
 import ./helpers { row }
 import ./market { Market }
@@ -140,4 +141,26 @@ test "undoing an import keeps a split, but forgets a listing that came then" {
   _ = market.split([each("A", "C")])
   market.undo(1)
   expect groups(market) == ["A", "B"]
+}
+
+test "splitting what was joined gives back both homes, and changes no other" (seed: u64) {
+  var market = Market()
+  for export in drawn.exports(seed, 20) {
+    _ = market.add_export(export.day, export.rows(), export.is_vouched_for)
+  }
+
+  expected = market.homes.map(home => (home.address, home.history))
+  ids = market.homes.map(home => home.all_origins().map(origin => origin.id))
+  for at, second in ids {
+    for first in ids[..at] {
+      var corrected = copy market
+      _ = corrected.join([first[0], second[0]]) catch refusal {
+        expect refusal.lines[0].contains("apartments") and corrected == market
+        continue
+      }
+
+      _ = corrected.split(second)
+      expect corrected.homes.map(home => (home.address, home.history)) == expected
+    }
+  }
 }

@@ -172,6 +172,18 @@ pub data Verdict { expected: Int, missing: Int, is_complete: Bool }
 
 pub fn Town.read(edit self, export: Export) -> Verdict {
   verdict = @judge(export)
+  @record(export, verdict.is_complete)
+  @open_before_doubt = if verdict.is_complete {
+    none
+  } else {
+    @open_before_doubt else verdict.expected
+  }
+
+  verdict
+}
+
+// Reads an export that has already been judged.
+pub fn Town.record(edit self, export: Export, is_complete: Bool) {
   for property, rows in export.homes {
     first_row = rows.first_where(row => row.standing is not :withdrawn) else continue
     _ = @houses.get_or_insert(property, House { first_row })
@@ -195,7 +207,7 @@ pub fn Town.read(edit self, export: Export) -> Verdict {
     }
 
     house.before = house.board
-    house.board.read(export.day, rows, verdict.is_complete)
+    house.board.read(export.day, rows, is_complete)
     house.calendar.push(house.board.standing)
 
     house.back_for = Set()
@@ -206,13 +218,6 @@ pub fn Town.read(edit self, export: Export) -> Verdict {
   }
 
   @today = export.day
-  @open_before_doubt = if verdict.is_complete {
-    none
-  } else {
-    @open_before_doubt else verdict.expected
-  }
-
-  verdict
 }
 
 // Goes through the open listings, and lets each new listing stand in for one of its own home's.
