@@ -60,6 +60,12 @@ test "a joined home's details are the last that an open listing gave" {
     == Details { beds: 4, baths: 1, area: 900 }
 }
 
+test "of one day's details, a new listing's are the last, as they are in an import" {
+  known = Row { ..oka("B"), details: Details { beds: 3 } }
+  newcomer = Row { ..oak("A"), details: Details { beds: 4 } }
+  expect home_of([[known], [newcomer, known]]).history.last()?.details == newcomer.details
+}
+
 fn may_join(units: [Str]) -> Bool {
   join_all(units.map(unit => [row("A", :for_sale(500), "1 Elm Rd {unit}")])) is not none
 }

@@ -1,6 +1,7 @@
 #!/usr/bin/env python3
 """Follows a city's homes through the built program, and checks each one's figures.
 
+Then it splits one home and joins it again, which should change no figure.
 For a longer run, give the number of homes and of days as arguments.
 """
 import datetime
@@ -59,6 +60,11 @@ for day in range(DAYS):
         export.write("id,address,unit,postcode,status,price,beds,sqft\n")
         export.writelines(home.pass_day(day == 0) for home in homes)
     tdom("import", str(datetime.date(2027, 1, 1) + datetime.timedelta(day)), "export.csv")
+
+# Every tenth home has two agents, and always has the same price from both.
+tdom("split", *(f"Bo0-{listing}" for listing in range(homes[0].listing + 1)))
+assert tdom("homes", "--all").startswith(f"{HOMES + 1:,} homes")
+tdom("join", "Ann0-0", "Bo0-0")
 
 lines = tdom("homes", "--all").splitlines()[2:]
 assert len(lines) == HOMES, len(lines)
