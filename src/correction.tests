@@ -170,3 +170,12 @@ test "splitting what was joined gives back both homes, and changes no other" (se
     }
   }
 }
+
+test "a new listing is compared with the row that counts, of a listing at both addresses" {
+  older = Row { ..oka("A"), details: Details { beds: 2 } }
+  newer = Row { ..oak("A"), details: Details { beds: 3 } }
+  var market = market_of([[older], [newer]])
+  _ = market.join(["A"])
+  _ = market.add_export(2, [newer, older, Row { ..newer, id: "B" }])
+  expect groups(market) == ["A A B"]
+}

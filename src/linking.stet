@@ -35,9 +35,10 @@ fn Link.add(edit self, row: Row) {
   proved require @home.is_at(row.place)
   proved require @home.has_listing(row.id) or may_join(row, @home, @details)
 
+  is_second_row = @home.is_corrected() and @rows.any(each => each.id == row.id)
   @rows.push(row)
-  if @home.is_corrected() {
-    // This row may overrule an earlier one of its listing, or be overruled by it.
+  if is_second_row {
+    // Only one of a listing's rows counts.
     @details = @home.history.last()?.details else Details {}
     for each in @home.counted(@rows) { @details = each.details_after(@details) }
   } else {
