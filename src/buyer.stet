@@ -92,6 +92,18 @@ fn Buyer.may_await(self, history: [Snapshot]) -> Bool {
 pub fn Buyer.follow(edit self, reshuffle: Reshuffle) {
   claim @name == old @name and @budget == old @budget
 
+  // A home that's newly within the budget is owed, and so is one that's away if a source was.
+  spec was_affordable =
+    reshuffle.sources.any(source => (old self).can_buy(source.latest().standing))
+  spec was_awaited = reshuffle.sources.any(source => (old @awaited).has(source.position))
+  claim every part in reshuffle.parts {
+    standing = part.latest().standing
+    if (@can_buy(standing) and not was_affordable)
+        or (standing is not :for_sale(_) and was_awaited) {
+      @awaited.has(part.position)
+    }
+  }
+
   awaited = reshuffle.sources.filter(source => @awaited.has(source.position))
   settled_on = reshuffle.sources.filter_map(source => @settled.get(source.position)).max()
   is_known = reshuffle.sources.any(source => @can_buy(source.latest().standing))

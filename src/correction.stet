@@ -77,24 +77,47 @@ pub fn find_listings(homes: [Home], names: [Text]) -> (Size, List<Origin>) {
 
 // Returns the home that's left without the listings that have these origins, and then theirs.
 pub fn parted(home: Home, moving: [Origin], imports: [Import]) -> (Home, Home) {
+  claim result.1.origins == moving
+  claim every origin in home.all_origins() { result.0.origins.has(origin) != moving.has(origin) }
+  claim every origin in result.0.origins { home.all_origins().has(origin) }
+
   staying = home.all_origins().filter(origin => not moving.has(origin))
   (rebuild(staying, [home], imports), rebuild(moving, [home], imports))
 }
 
+// No two of the addresses have different units that each single out an apartment.
+pub spec fn is_one_apartment(origins: [Origin]) -> Bool {
+  every a in origins {
+    every b in origins {
+      if a.place.apartment() is some(one) and b.place.apartment() is some(other) { one == other }
+    }
+  }
+}
+
 // Returns the one home that these two make, or none if they're different apartments.
 pub fn joined(first: Home, second: Home, imports: [Import]) -> Home? {
+  spec all = first.all_origins() + second.all_origins()
+  claim (result is not none) == is_one_apartment(all)
+  claim if result is some(home) {
+    is_permutation(home.origins, all) and is_one_apartment(home.origins)
+  }
+
   origins = (first.all_origins() + second.all_origins()).sorted_by(origin => origin.arrival())
   if has_two_apartments(origins) { return none }
   rebuild(origins, [first, second], imports)
 }
 
 fn has_two_apartments(origins: [Origin]) -> Bool {
+  claim result == not is_one_apartment(origins)
+
   units = origins.filter_map(origin => origin.place.apartment())
   units.any(unit => unit != units[0])
 }
 
 // Imports again just those rows of the `sources` that have these origins.
 fn rebuild(origins: [Origin], sources: [Home], imports: [Import]) -> Home {
+  claim result.origins == origins
+
   var home = Home.corrected(origins)
   for imported in imports {
     said = sources.flat_map(source => {

@@ -21,8 +21,12 @@ pub spec fn open_listings(home: Home) -> Int {
 spec fn left_out(home: Home, rows: [Row]) -> Int {
   latest = home.history.last() else return 0
   absent = latest.listings.count(each => each.is_live() and not rows.any(row => row.id == each.id))
-  newcomers = rows.filter(row => not latest.listings.any(each => each.id == row.id))
-  max(absent - Set.of(newcomers.map(row => row.id)).size, 0)
+  new_ids = rows.count(row => {
+    not latest.listings.any(each => each.id == row.id)
+      and rows.first_where(each => each.id == row.id)?.place == row.place
+  })
+
+  max(absent - new_ids, 0)
 }
 
 // How many of them are missing from a whole export, however its rows are linked: their ids aren't
@@ -49,8 +53,13 @@ pub fn Coverage.new(links: [Link], rows: Int) -> Coverage {
     latest = link.home.history.last() else continue
     live = latest.listings.filter(listing => listing.is_live())
     absent = live.count(listing => not link.rows.any(row => row.id == listing.id))
-    newcomers = link.rows.filter(row => not latest.has_listing(row.id))
-    replacements = Set.of(newcomers.map(row => row.id)).size
+
+    // A new id at two of a joined home's addresses is one listing.
+    replacements = link.rows.count(row => {
+      not latest.has_listing(row.id)
+        and link.rows.first_where(each => each.id == row.id)?.place == row.place
+    })
+
     expected += live.size
     missing += max(absent - replacements, 0)
   }

@@ -69,11 +69,13 @@ pub fn Home.came_with(self, row: Row) -> Bool {
   }
 }
 
-// What any import owes a home: its place and its past are kept, and only a complete export
+// What any import owes a home: its addresses and its past are kept, and only a complete export
 // withdraws.
 pub spec fn follows_from(before: Home, after: Home, is_complete: Bool) -> Bool {
   known = before.history.size
   after.place == before.place
+    and after.origins.size >= before.origins.size
+    and after.origins[..before.origins.size] == before.origins
     and after.history.size >= known
     and after.history[..known] == before.history
     and (is_complete
@@ -86,6 +88,10 @@ pub fn Home.record(edit self, day: Day, rows: [Row], is_complete: Bool) {
   proved require every row in rows { @is_at(row.place) }
   require if @history.last() is some(latest) { latest.day < day }
   claim follows_from(old self, self, is_complete)
+
+  // An import gives a home no address that it didn't have.
+  claim every each in @origins { (old self).is_at(each.place) }
+  claim if rows.all(row => (old self).came_with(row)) { @origins == old @origins }
 
   // Leaving out a day on which nothing changed loses nothing.
   spec due = (old self).next_snapshot(day, rows, is_complete)

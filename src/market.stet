@@ -1,13 +1,13 @@
 // Everything that's remembered, and the ways in which it may change.
 import bytes { Bytes }
 import ./buyer { Buyer, Name }
-import ./correction { Refusal }
+import ./correction { Refusal, is_one_apartment }
 import ./count { Gap }
 import ./coverage { Coverage, linking_hides_nothing, open_listings, surely_left_out }
 import ./export { Row }
 import ./home { Home, follows_from, is_without_day }
 import ./linking
-import ./reshuffle { Placed, Reshuffle }
+import ./reshuffle { Reshuffle, is_ascending }
 import ./snapshot { Day }
 import ./standing { Price, Standing }
 import ./wording { date }
@@ -162,8 +162,25 @@ pub fn Market.undo(edit self, day: Day) {
   for edit buyer in @buyers { buyer.forget(day, @homes) }
 }
 
+// A correction takes out the homes at these positions and adds its parts. It changes no other home.
+spec fn is_correction(before: Market, after: Market, gone: [Size], parts: [Home]) -> Bool {
+  after.gap == before.gap
+    and after.imports == before.imports
+    and keeps_budgets(before.buyers, after.buyers)
+    and after.homes.size == before.homes.size - gone.size + parts.size
+    and (every part in parts { after.homes.has(part) })
+    and every at, home in before.homes { gone.has(at) or after.homes.has(home) }
+}
+
 // Makes one home of the two that the names find, and returns it.
 pub fn Market.join(edit self, names: [Text]) -> Home {
+  claim if fails { identical(self, old self) }
+  claim if succeeds { is_one_apartment(result.origins) }
+  claim if succeeds {
+    pair = correction.find_pair(old @homes, names)
+    is_correction(old self, self, [pair.0, pair.1], [result])
+  }
+
   (first, second) = correction.find_pair(@homes, names)
   home = correction.joined(@homes[first], @homes[second], @imports)
     else fail Refusal("different apartments can't be joined", @homes, [first, second])
@@ -173,33 +190,25 @@ pub fn Market.join(edit self, names: [Text]) -> Home {
 
 // Moves the named listings into a home of their own. Returns the home that's left, and then theirs.
 pub fn Market.split(edit self, names: [Text]) -> List<Home> {
+  claim if fails { identical(self, old self) }
+  claim if succeeds {
+    is_correction(old self, self, [correction.find_listings(old @homes, names).0], result)
+  }
+
   (owner, moving) = correction.find_listings(@homes, names)
   (left, moved) = correction.parted(@homes[owner], moving, @imports)
   @replace_homes([owner], [left, moved])
   [left, moved]
 }
 
-// Takes out the homes at these ascending positions, and puts each part where imports would have.
 fn Market.replace_homes(edit self, gone: [Size], parts: [Home]) {
+  proved require is_ascending(gone, @homes.size)
+  claim is_correction(old self, self, gone, parts)
+
   size = @homes.size
-  var sources = List<Placed>(), placed = List<Placed>()
-  for position in reverse gone {
-    sources.push(Placed { position, history: @homes.remove(position).history })
-  }
-
-  for part in parts {
-    arrival = part.all_origins()[0].arrival()
-    position = @homes.partition_point(home => home.all_origins()[0].arrival() < arrival)
-    for edit earlier in placed {
-      if earlier.position >= position { earlier.position += 1 }
-    }
-
-    placed.push(Placed { position, history: part.history })
-    @homes.insert(position, part)
-  }
-
-  reshuffle = Reshuffle(sources, placed, size)
-  for edit buyer in @buyers { buyer.follow(reshuffle) }
+  sources = reshuffle.take_out(edit @homes, gone)
+  shuffled = Reshuffle(sources, reshuffle.put_in(edit @homes, parts), size)
+  for edit buyer in @buyers { buyer.follow(shuffled) }
 }
 
 // Adds a buyer, or changes the one with that name.

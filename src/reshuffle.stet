@@ -1,10 +1,64 @@
 // How a correction changed the market's list of homes, which buyers know by their positions.
 import ./history { was_for_sale_on }
+import ./home { Home }
 import ./snapshot { Day, Snapshot }
 
 pub data Placed { position: Size, history: List<Snapshot> }
 
 pub fn Placed.latest(self) -> Snapshot { @history[@history.size - 1] }
+
+pub spec fn is_ascending(positions: [Size], size: Int) -> Bool {
+  every at, position in positions {
+    position < size and (at == 0 or positions[at - 1] < position)
+  }
+}
+
+// Removes the homes at these positions, and returns them.
+pub fn take_out(edit homes: List<Home>, gone: [Size]) -> List<Placed> {
+  proved require is_ascending(gone, homes.size)
+  claim homes.size == (old homes).size - gone.size
+  claim every at, home in old homes { gone.has(at) or homes.has(home) }
+
+  var sources = List<Placed>()
+  for done, position in reverse gone {
+    spec untouched = if done < gone.size { gone[done] } else { (old homes).size }
+
+    invariant homes.size == (old homes).size - (gone.size - done)
+    invariant untouched <= homes.size and homes[..untouched] == (old homes)[..untouched]
+    invariant every at, home in old homes {
+      gone.has(at) or at < untouched or homes[untouched..].has(home)
+    }
+
+    sources.push(Placed { position, history: homes.remove(position).history })
+  }
+
+  sources
+}
+
+// Inserts each part where imports would have put it, and returns where they end up.
+pub fn put_in(edit homes: List<Home>, parts: [Home]) -> List<Placed> {
+  claim homes.size == (old homes).size + parts.size
+  claim every home in old homes { homes.has(home) }
+  claim every part in parts { homes.has(part) }
+
+  var placed = List<Placed>()
+  for done, part in parts {
+    invariant homes.size == (old homes).size + done
+    invariant every home in old homes { homes.has(home) }
+    invariant every each in parts[..done] { homes.has(each) }
+
+    arrival = part.all_origins()[0].arrival()
+    position = homes.partition_point(home => home.all_origins()[0].arrival() < arrival)
+    for edit earlier in placed {
+      if earlier.position >= position { earlier.position += 1 }
+    }
+
+    placed.push(Placed { position, history: part.history })
+    homes.insert(position, part)
+  }
+
+  placed
+}
 
 pub type Reshuffle {
   // The homes that went, at their old positions, and those that were made of them.
