@@ -179,3 +179,41 @@ test "a new listing is compared with the row that counts, of a listing at both a
   _ = market.add_export(2, [newer, older, Row { ..newer, id: "B" }])
   expect groups(market) == ["A A B"]
 }
+
+// Says what a buyer is due and was told of each home, apart from those with these listings.
+fn news_of_others(market: Market, ids: [Text]) -> List<Text> {
+  buyer = market.buyers[0]
+  var lines = List<Text>()
+  for at, home in market.homes {
+    if ids.any(id => home.has_listing(id)) { continue }
+    told_on = buyer.arrivals.keys().filter(day => buyer.arrivals_on(day).has(at))
+    lines.push("{home.all_origins()[0].id} {buyer.awaited.has(at)} {told_on}")
+  }
+
+  lines
+}
+
+test "a correction changes nothing that a buyer is due or was told of other homes" (seed: u64) {
+  var market = Market()
+  for at, export in drawn.exports(seed, 20) {
+    _ = market.add_export(export.day, export.rows(), export.is_vouched_for)
+    if at % 4 == 0 {
+      market.put_buyer("Kim", if at % 8 == 0 { 400 } else { 450 })
+    }
+  }
+
+  ids = market.homes.flat_map(home => home.all_origins().map(origin => origin.id))
+  for first in ids {
+    for second in ids {
+      var corrected = copy market
+      if first == second {
+        parts = corrected.split([first]) catch _ { continue }
+        named = parts.map(home => home.all_origins()[0].id)
+        expect news_of_others(corrected, named) == news_of_others(market, named)
+      } else {
+        _ = corrected.join([first, second]) catch _ { continue }
+        expect news_of_others(corrected, [first]) == news_of_others(market, [first, second])
+      }
+    }
+  }
+}
