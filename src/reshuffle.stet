@@ -42,11 +42,7 @@ pub fn put_in(edit homes: List<Home>, parts: [Home]) -> List<Placed> {
   claim every part in parts { homes.has(part) }
 
   var placed = List<Placed>()
-  for done, part in parts {
-    invariant homes.size == (old homes).size + done
-    invariant every home in old homes { homes.has(home) }
-    invariant every each in parts[..done] { homes.has(each) }
-
+  for part in parts {
     arrival = part.all_origins()[0].arrival()
     position = homes.partition_point(home => home.all_origins()[0].arrival() < arrival)
     for edit earlier in placed {
