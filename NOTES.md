@@ -75,7 +75,7 @@
   always been linked. That goes for reprinted reports too, and for its place among homes with as
   many days. An export that was judged short or complete stays so.
 - A join is refused if the home would have two different units that each single out an apartment,
-  even in two buildings. A number's leading zeros don't matter, so 04 may join 4, and B04 may join B4.
+  even in two buildings. No number's leading zeros matter, so 04 may join 4, as B04 may B4.
 - A home has just the addresses that its listings came with, and `show` finds it by any. It's shown
   under the one first seen latest (on one day, with the later id), but under a withheld one only if
   it has no other. Spellings of one address are one address, and a split may keep the home's.
@@ -118,6 +118,7 @@
   left out. A short export withdraws nothing at all, not even a listing that it marks as withdrawn.
   Its new listings, prices and sales still count.
 - Until the next complete export, listings that short ones add don't raise the number that may go.
+  Nor do those that a correction makes count again.
 - A new id replaces one listing, even if it's marked sold. An id that the home had before replaces
   none. A listing that's ignored after a sale isn't counted as open.
 - A short export whose last line has no line ending is refused, since that line may be cut off.
