@@ -195,7 +195,10 @@ pub fn Town.record(edit self, export: Export, is_complete: Bool) {
     }
 
     rows = export.homes.get(property) else []
-    for row in rows { house.agents[row.id] = row.agent }
+    for row in rows {
+      if row.standing is not :withdrawn { house.agents[row.id] = row.agent }
+    }
+
     if rows.any(row => row.standing is not :withdrawn and not house.board.says.has(row.id)) {
       house.debuts.add(house.calendar.size)
     }
