@@ -1,10 +1,11 @@
 # Notes
 
 ## Open questions
-- **Should a split give back a history that older rules made?** Taken as no. Both parts are worked
-  out by today's rules, so they may differ from what an older build showed before the join.
-- **May `split` choose between two homes that have the names, if only one has another listing?**
-  Taken as no. It's refused, and the listings that are to stay can be named instead.
+- **Does a list date count days that the exports had otherwise?** Taken as yes, since the ticket
+  sets no bound. It may reach back over days withdrawn, under contract or sold, and to before the
+  count restarted. So a new owner's listing that carries the old owner's date shows those days.
+- **When a join finds one id at two addresses, whose list date counts?** Taken as that of the id's
+  first row, since the other is a later row of one listing. So a join can lower a home's days.
 
 ## Rules that must always hold
 1. Different apartments in one building are never merged.
@@ -17,6 +18,8 @@
 7. A buyer hears of a home's return once at most.
 8. A correction changes no other home and nothing that a listing said, so splitting what was joined
    gives back both histories. One that's refused changes nothing.
+9. Exports with no list dates give the same answers as they did before list dates were read.
+10. A list date never changes a price, a cut, or which homes a buyer is told of.
 
 ## Linking
 - A row can only join a home that has an address with the same tidied street, unit and postcode. So
@@ -40,9 +43,16 @@
 
 ## Counting
 - The first day that a home is seen for sale counts, and so does the latest export's. The day on
-  which it's found withdrawn, under contract or sold doesn't. Nothing is known of the time before
-  the first export, and a day without an export is like the day before it.
+  which it's found withdrawn, under contract or sold doesn't. A day without an export is like the
+  day before it.
 - Days under contract don't count. The count pauses, and goes on if the sale falls through.
+- If a listing is active when it's first seen, every day from its list date to the day before that
+  export counts too, whatever the home's history has. The export's own day goes by the rules above.
+- Those days belong to the count in which the listing was first seen, so a restart drops them. They
+  are in every figure of days, and "Since" and "from" go back to the earliest of them. A history's
+  lines, the names of changes, the gap and restarts go by the exports' dates alone.
+- Dates in a listing's later rows are ignored, as are those of listings that an older build saw. But
+  an id at an address that its home doesn't have is a new listing there, with that row's date.
 - The gap runs from the day of the withdrawal to that of the return, so Friday to Monday is 3 days.
 - A sale fell through if the home returns within the gap of being found sold, and that day one of
   its listings goes from sold to active or pending. The count goes on, without the days marked sold.
@@ -64,7 +74,8 @@
   ignored for that sale count again. That isn't news of them. One that was already ignored for an
   earlier sale, which still stands, waits for that sale to fall through.
 - Only that listing gives the sale price. If several sell on one day, it's the first by id.
-- A listing that first appears on the day of a sale starts its count with the next export.
+- A listing that first appears on the day of a sale starts its count with the next export. The days
+  from its list date are in the count that the sale ends, and in the next too if it's still open.
 - A listing that's first seen as sold is an old sale if that export also lists the home as active
   and leaves it for sale. That sale never sells the home.
 - Any other sold row of a listing that wasn't open sells the home once it has no open listing,
@@ -74,6 +85,7 @@
 - A corrected home's history is worked out again by today's rules, as if just its listings had
   always been linked. That goes for reprinted reports too, and for its place among homes with as
   many days. An export that was judged short or complete stays so.
+- So a split may not give back a history that an older build's rules made.
 - A join is refused if the home would have two different units that each single out an apartment,
   even in two buildings. No number's leading zeros matter, so 04 may join 4, as B04 may B4.
 - A home has just the addresses that its listings came with, and `show` finds it by any. It's shown
@@ -81,10 +93,13 @@
   it has no other. Spellings of one address are one address, and a split may keep the home's.
 - One id at two of a home's addresses is one listing. If an export has it at both, the row at the
   address that the home had later counts, unless it's withdrawn.
+- Listings keep their list dates. One id at two addresses has the date of the row that counted when
+  it was first seen, and a split gives each address its own again.
 - A joined home's details are the last that an open listing gave. Each part of a split gets those
   that its own listings gave, or the home's for days that an older build imported.
 - In `split`, an id names that listing at every address. An address with no unit names the listings
   that came with no unit, or the whole building's if none did.
+- `split` is refused if two homes have the names, even if only one of them has another listing.
 - Later imports keep each known listing in its corrected home, at any of its addresses, unless
   another home had that id at that address. They judge short exports by the corrected homes. A new
   listing at any of a home's addresses may join it, by the usual rules for that address.
@@ -124,7 +139,12 @@
 - A short export whose last line has no line ending is refused, since that line may be cut off.
   So is any other export, without `--complete`, if the previous one's last line had one.
 - A withdrawn row of a listing that was never seen is ignored. "Coming soon" counts as withdrawn.
+  So if that listing is later active, it's first seen then, and its list date counts.
 - Two headings for one column, such as `ID` and `MLS #`, refuse the export.
-- A repeated row counts once, and two different rows for one listing refuse the export.
+- A repeated row counts once, and two different rows for one listing refuse the export. Rows that
+  differ only in their list dates are repeats, and the earliest usable date is taken.
+- A list date is taken as blank if it isn't written as YYYY-MM-DD, is after the import's date, or is
+  over 3,650 days before it. Once the import is saved, one line on standard error says how many rows
+  had such a date, whatever their status, and whether or not their listings were known.
 - A sold row's price is the sale price, unless it's headed as a list or an asking price.
 - A price or an area of 0 is taken as blank.
