@@ -1,9 +1,11 @@
 // Reads a day's export, which is a CSV file with a row for each listing.
 import csv
+import time { Date }
 import unicode
 import ./address { Place }
 import ./amount { Amount }
 import ./details { Area, Details, Kind, Rooms }
+import ./snapshot { Day }
 import ./standing { Price, Standing }
 
 // `address` is for people to read, and `place` is for matching.
@@ -15,7 +17,11 @@ pub data Row {
   is_address_withheld: Bool = false,
   details: Details,
   standing: Standing,
+  list_date: Day? = none,
 }
+
+// `bad_dates` is how many of the rows had a list date that was taken as blank.
+pub data Parsed { rows: List<Row>, bad_dates: Size }
 
 // Returns what's known of a home once this row is read. A sold or withdrawn row only fills in
 // blanks, since it may linger in the exports long after the home has changed.
@@ -39,15 +45,17 @@ table Column | is_required: Bool | other_names: Str {
   beds       | false             | "bedrooms"
   baths      | false             | "bathrooms"
   sqft       | false             | "square feet, sqm, floor area, living area"
+  list_date  | false             | "listed, listing date, date listed"
 }
 
 type Header { size: Size, positions: Map<Column, Size>, has_sale_prices: Bool }
 type Line { header: read Header, cells: [Text] }
 type BadRow { problem: Text }
 
-// Returns the rows in the order of their ids, so that the export's own order decides nothing.
-pub fn parse(text: Str) -> List<Row> {
-  var rows = Map<(Text, Place), Row>(), problems = List<Text>()
+// Reads the export of `day`. Its rows are put in the order of their ids, so that the export's own
+// order decides nothing.
+pub fn parse(text: Str, day: Day) -> Parsed {
+  var rows = Map<(Text, Place), Row>(), badly_dated = Set<(Text, Place)>(), problems = List<Text>()
   {
     var reader = csv.reader(text, csv.guess_separator(text))
     if not reader.next() { fail Invalid { problems: ["the export is empty"] } }
@@ -58,7 +66,15 @@ pub fn parse(text: Str) -> List<Row> {
       }
 
       if reader.row.all(cell => cell.is_blank()) { continue }
-      add_row(edit rows, parse_row(Line { header, cells: reader.row })) catch bad {
+      {
+        line = Line { header, cells: reader.row }
+        row = parse_row(line, day)
+        if row.list_date is none and not cell(line, :list_date).is_empty() {
+          badly_dated.add((row.id, row.place))
+        }
+
+        add_row(edit rows, row)
+      } catch bad {
         problems.push("line {reader.line}: {bad.problem}")
       }
     }
@@ -67,7 +83,10 @@ pub fn parse(text: Str) -> List<Row> {
   }
 
   if not problems.is_empty() { fail Invalid { problems } }
-  rows.values().sorted_by(row => (row.id[..], row.address[..]))
+  Parsed {
+    rows: rows.values().sorted_by(row => (row.id[..], row.address[..])),
+    bad_dates: badly_dated.size,
+  }
 }
 
 fn Header.new(headings: [Text]) -> Header {
@@ -122,12 +141,17 @@ fn keyword(text: Str) -> Text {
 }
 
 fn add_row(edit rows: Map<(Text, Place), Row>, row: Row) {
-  if rows.get_or_insert((row.id, row.place), row) != row {
+  edit kept = rows.get_or_insert((row.id, row.place), row)
+  if kept == row { return }
+
+  // A list date never refuses an export, so rows that differ only in that are repeats.
+  kept.list_date = [kept.list_date, row.list_date].filter_map(date => date).min()
+  if kept != (Row { ..row, list_date: kept.list_date }) {
     fail BadRow { problem: "listing {row.id} differs from an earlier row of the same listing" }
   }
 }
 
-fn parse_row(line: Line) -> Row {
+fn parse_row(line: Line, day: Day) -> Row {
   id = filled_cell(line, :listing_id)
   street = filled_cell(line, :address)
   unit = cell(line, :unit)
@@ -151,7 +175,21 @@ fn parse_row(line: Line) -> Row {
       area: positive_number(line, :sqft),
     },
     standing: parse_standing(line),
+    list_date: usable_date(cell(line, :list_date), day),
   }
+}
+
+const max_days_listed = 3650
+
+// Returns the list date that's written, if an import of `day` may use it.
+fn usable_date(written: Str, day: Day) -> Day? {
+  claim match Date.parse(written)?.day_number() {
+    some(date) if day - 3650 <= date <= day => result == date
+    else => result is none
+  }
+
+  date = (try Date.parse(written)).day_number()
+  if 0 <= day - date <= max_days_listed { date } else { none }
 }
 
 const apartment_words =

@@ -1,7 +1,12 @@
 const header = "id,address,postcode,status,price\n"
 
+// The exports are read on 2027-01-04.
+const today: Day = 20_822
+
+fn rows_of(text: Str) -> List<Row> { parse(text, today).rows }
+
 fn problems_of(text: Str) -> List<Text> {
-  _ = parse(text) catch invalid { return invalid.problems }
+  _ = rows_of(text) catch invalid { return invalid.problems }
   []
 }
 
@@ -9,7 +14,7 @@ test "columns are found by their usual names, and others are ignored" {
   text = "\u{feff}MLS #,Street Address,Apt,ZIP,Status,List Price,"
     + "Agent,Type,Bedrooms,Baths,Sq Ft,Pool\r\n"
     + "A1, 10 High Street ,4B,62704,For Sale,\"$250,000\",Ann,Condo,2,1.5,\"1,020\",no\r\n"
-  expect parse(text) == [
+  expect rows_of(text) == [
     Row {
       id: "A1",
       agent: "Ann",
@@ -23,23 +28,23 @@ test "columns are found by their usual names, and others are ignored" {
 
 test "the unit's column is found under many headings" {
   heading = each("Unit #", "UnitNumber", "Flat No.", "Apt/Suite", "Address Line 2")
-  rows = parse("{heading},Units,Number,{header}4B,20,1,A,10 High St,1,active,5")
+  rows = rows_of("{heading},Units,Number,{header}4B,20,1,A,10 High St,1,active,5")
   expect rows[0].place.unit == "4b"
 }
 
 test "only a listing that's for sale needs a price" {
-  rows = parse(header + "1,a,1,Sold STC,\n2,a,1,closed,0\n3,a,1,sold,9\n4,a,1,Expired,\n")
+  rows = rows_of(header + "1,a,1,Sold STC,\n2,a,1,closed,0\n3,a,1,sold,9\n4,a,1,Expired,\n")
   expect rows.map(row => row.standing) == [:under_contract, :sold(none), :sold(9), :withdrawn]
 }
 
 test "a sold row's list price isn't what the home sold for" {
-  rows = parse("id,address,zip,status,List Price,Close Price\nA,1 Oak St,1,sold,500,430")
+  rows = rows_of("id,address,zip,status,List Price,Close Price\nA,1 Oak St,1,sold,500,430")
   expect rows[0].standing == :sold(none)
 }
 
 test "only a plain heading gives a sale price, though each gives an asking price" {
   for heading in ["price"[..]] + Column.price.other_names.split(',').list() {
-    rows = parse("id,address,zip,status,{heading}\nA,a,1,active,5\nB,b,1,sold,6")
+    rows = rows_of("id,address,zip,status,{heading}\nA,a,1,active,5\nB,b,1,sold,6")
     paid: Price? = if heading == "price" { 6 } else { none }
     expect rows.map(row => row.standing) == [:for_sale(5), :sold(paid)]
   }
@@ -54,7 +59,7 @@ test "each status has its meaning" {
     ("Withdrawn,Expired,Canceled,Cancelled,Off Market,Hold,Coming Soon", Standing.withdrawn),
   )
   for status in statuses.split(',') {
-    expect parse("{header}A,1 Oak St,1,{status},5")[0].standing == standing
+    expect rows_of("{header}A,1 Oak St,1,{status},5")[0].standing == standing
   }
 }
 
@@ -70,7 +75,7 @@ test "each type has its meaning, and one that could be either has none" {
     ("Residential,Townhouse,Duplex,", none),
   ] {
     for name in names.split(',') {
-      expect parse("type,{header}{name},A,1 Oak St,1,active,5")[0].details.kind == kind
+      expect rows_of("type,{header}{name},A,1 Oak St,1,active,5")[0].details.kind == kind
     }
   }
 }
@@ -79,7 +84,7 @@ test "a type that mentions an apartment is one, whatever else it says" (before: 
   names = "Apartment Apt Flat Condo Co-op Studio Maisonette Penthouse Loft High-Rise"
   for name in names.words() {
     kind = "{before}{name}{after}".replace("\"", "\"\"")
-    expect parse("type,{header}\"{kind}\",A,1 Oak St,1,active,5")[0].details.kind == :apartment
+    expect rows_of("type,{header}\"{kind}\",A,1 Oak St,1,active,5")[0].details.kind == :apartment
   }
 }
 
@@ -99,7 +104,7 @@ test "each column is found under each of its headings" {
   ].map(names => names.split(',').list())
   found = List.filled_by(7, choice => {
     chosen = headings.map(names => names[choice % names.size])
-    parse("{chosen.join(",")}\nA,1 Oak St,4,62704,active,5,Ann,flat,2,1,900")
+    rows_of("{chosen.join(",")}\nA,1 Oak St,4,62704,active,5,Ann,flat,2,1,900")
   })
 
   expect found.all(rows => rows == found[0])
@@ -108,7 +113,7 @@ test "each column is found under each of its headings" {
 }
 
 test "a price per square foot isn't an area" {
-  expect parse("$/SqFt,{header}250,A,1 Oak St,1,active,500000")[0].details.area is none
+  expect rows_of("$/SqFt,{header}250,A,1 Oak St,1,active,500000")[0].details.area is none
 }
 
 test "columns that are ignored may have the same heading, or none" {
@@ -118,30 +123,31 @@ test "columns that are ignored may have the same heading, or none" {
 test "no choice of other columns changes what's read" (choices: List<(u8, Bool)>) {
   others = ",Phone,Notes,$/SqFt,£ / sq m,$/SQUARE FEET,Listing $,Price %,Agent %".split(',').list()
   var headings = "id,address,zip,status,price,sqft", cells = "A,1 Oak St,1,active,5,900"
-  expected = parse("{headings}\n{cells}")
+  expected = rows_of("{headings}\n{cells}")
   for (choice, is_first) in choices {
     other = others[Int(choice) % others.size]
     headings = if is_first { "{other},{headings}" } else { "{headings},{other}" }
     cells = if is_first { "7,{cells}" } else { "{cells},7" }
   }
 
-  expect parse("{headings}\n{cells}") == expected
+  expect rows_of("{headings}\n{cells}") == expected
 }
 
 test "a unit that's given twice is shown once" {
-  expect parse("unit,{header}2,A,1 Elm Rd Apt 2,1,active,5")[0].address == "1 Elm Rd Apt 2, 1"
+  expect rows_of("unit,{header}2,A,1 Elm Rd Apt 2,1,active,5")[0].address == "1 Elm Rd Apt 2, 1"
 }
 
 test "apartments that share an id are each kept" {
-  rows = parse(header + "A,1 Elm Rd #2,1,active,5\nA,1 Elm Rd #1,1,active,6\n")
+  rows = rows_of(header + "A,1 Elm Rd #2,1,active,5\nA,1 Elm Rd #1,1,active,6\n")
   expect rows.map(row => row.place.unit) == ["1", "2"]
 }
 
-expect parse(header).is_empty()
-expect parse("id;address;zip;status;price\nA;1 Oak St;1;active;1,000\n").size == 1
+expect rows_of(header).is_empty()
+expect rows_of("id;address;zip;status;price\nA;1 Oak St;1;active;1,000\n").size == 1
 
 test "repeated and blank rows are dropped, and the rest are sorted" {
-  rows = parse(header + "B,1 Oak St,1,active,5\n,,,,\nA,2 Oak St,1,active,5\nB,1 Oak St,1,active,5")
+  rows =
+    rows_of(header + "B,1 Oak St,1,active,5\n,,,,\nA,2 Oak St,1,active,5\nB,1 Oak St,1,active,5")
   expect rows.map(row => row.id) == ["A", "B"]
 }
 
@@ -167,14 +173,45 @@ expect problems_of("id,address,status,price\n") == ["there's no postcode column"
 
 expect problems_of("MLS #,{header}") == [`"MLS #" and "id" are both the listing_id column`]
 expect problems_of("id,address,zip,status,Price ($)\n").is_empty()
-expect parse(header + "A,1 Oak St,1,active,450,000") fails Invalid { .. }
+expect rows_of(header + "A,1 Oak St,1,active,450,000") fails Invalid { .. }
 
 test "a file that's empty, cut off in a row or ambiguous is refused" {
-  expect parse(each("", header + "A,1 Oak", "zip,{header}")) fails Invalid { .. }
+  expect rows_of(each("", header + "A,1 Oak", "zip,{header}")) fails Invalid { .. }
 }
 
 test "a damaged export is read or refused, and its row is never skipped" (at: u8, damage: Text) {
   var row = "A,Flat 2 1 Oak St,62704,active,\"1,000.50\""
   row.insert(Int(at) % row.size, damage)
-  expect not problems_of(header + row).is_empty() or not parse(header + row).is_empty()
+  expect not problems_of(header + row).is_empty() or not rows_of(header + row).is_empty()
+}
+
+test "the list date is found under each of its headings" {
+  heading = each("listed", "List Date", "LISTING_DATE", "Date Listed")
+  expect rows_of("{heading},{header} 2027-01-02 ,A,1 Oak St,1,active,5")[0].list_date == today - 2
+}
+
+// Reads a row of one listing for each of the dates. Returns its list date, and the bad ones' count.
+fn dated(dates: [Str]) -> (Day?, Size) {
+  lines = dates.map(date => "{date},A,1 Oak St,1,active,5\n")
+  parsed = parse("listed,{header}{lines.join("")}", today)
+  expect parsed.rows.size == 1
+  (parsed.rows[0].list_date, parsed.bad_dates)
+}
+
+test "a list date may be blank, the import's date, or up to 3,650 days before it" {
+  expect dated([each("", " ")]) == (none, 0)
+  expect dated(["2027-01-04"]) == (today, 0)
+  expect dated(["2017-01-06"]) == (today - 3650, 0)
+}
+
+test "any other list date is taken as blank, and counted" {
+  written = each("2027-01-05", "2017-01-05", "0000-01-01", "2026-02-30", "1/2/2027", "last week")
+  expect dated([written]) == (none, 1)
+}
+
+test "rows that differ only in their list dates are repeats, and the earliest is taken" {
+  expect dated(["2027-01-03", "2027-01-01", "", "2027-01-02"]) == (today - 3, 0)
+  expect dated(["1900-01-01", "2027-01-03", "soon"]) == (today - 1, 1)
+  expect problems_of("listed,{header}2027-01-02,A,a,1,active,5\n2027-01-01,A,a,1,active,6")
+    == ["line 3: listing A differs from an earlier row of the same listing"]
 }

@@ -87,9 +87,9 @@ fn run(command: Command, path: Path) -> Text {
 }
 
 fn import_export(date: Date, text: Str, options: ImportOptions, path: Path) -> Text {
-  rows = export.parse(text)
+  export.Parsed { rows, bad_dates } = export.parse(text, date.day_number())
   is_ended = text.ends_with("\n")
-  storage.change(path, (edit market) => {
+  reply = storage.change(path, (edit market) => {
     was_ended = market.imports.last()?.is_ended else false
     imported = market.add_export(date.day_number(), rows, options.complete, is_ended)
 
@@ -109,6 +109,15 @@ fn import_export(date: Date, text: Str, options: ImportOptions, path: Path) -> T
 
     daily_report.render(market, imported)
   })
+
+  if bad_dates > 0 {
+    warn(
+      "the list date in {bad_dates.with_noun("row", "rows")} was taken as blank, "
+        + "since it isn't YYYY-MM-DD, is after the import's date or is too long before it"
+    )
+  }
+
+  reply
 }
 
 fn report(market: Market, date: Date?) -> Text {
@@ -150,8 +159,10 @@ fn buyer_list(market: Market) -> Text {
   unicode.format_table(market.buyers.map(each => [each.name, money(each.budget)]), [:left, :right])
 }
 
+fn warn(problem: Str) { Log.line("tdom: {system.unquoted_line(problem)}") }
+
 fn complain(problems: [Text]) -> u8 {
-  for problem in problems { Log.line("tdom: {system.unquoted_line(problem)}") }
+  for problem in problems { warn(problem) }
   1
 }
 

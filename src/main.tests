@@ -694,6 +694,25 @@ test "a split by address takes back a join" with scenarios {
   })
 }
 
+fn bad_dates_in(rows: Str) -> Text {
+  "tdom: the list date in {rows} was taken as blank, "
+    + "since it isn't YYYY-MM-DD, is after the import's date or is too long before it\n"
+}
+
+test "bad list dates are counted in any row, but only if the import goes ahead" with scenarios {
+  with_tool(() => {
+    write_file("day.csv", "id,address,zip,status,price,listed\nA,1 Elm,1,sold,5,soon\n")
+    for day in ["04", "05"] {
+      ran = run_command("import 2027-01-{day} day.csv")
+      expect (ran.exit_code, ran.stderr) == (0, bad_dates_in("1 row"))
+      expect run_command("report") == CommandResult { stdout: ran.stdout }
+    }
+
+    expect run_command("import 2027-01-05 day.csv")
+      == refusal("2027-01-05 is already imported, so give a later date or undo it")
+  })
+}
+
 // An older build saved this. All were active on January 1, 2027. On the 2nd, A sold and D was
 // withdrawn. On the 3rd, A was active again, and then Kim was added with 5.
 const older_file = """
