@@ -1,6 +1,7 @@
 // Counts a home's days for sale. A history is its snapshots, oldest first, and each holds until the
 // next one's day.
 import ./snapshot { Day, Snapshot }
+import ./stretch { Stretch }
 
 // The most days that a home may be off the market and still continue its count.
 pub type Gap = Int where it >= 0
@@ -107,59 +108,79 @@ pub spec fn is_for_sale_on(history: [Snapshot], day: Int) -> Bool {
   }
 }
 
+// Whether `day` is between a listing's list date and the export that first had it, in the count
+// that began at `history[first]`. One that came on the day of a sale goes on into the next count.
+spec fn is_listed_on(history: [Snapshot], first: Int, day: Int) -> Bool {
+  any at in max(first - 1, 0)..history.size {
+    any position, listing in history[at].listings {
+      (at == 0 or position >= history[at - 1].listings.size)
+        and (at >= first or history[first].has_live_listing(listing.id))
+        and listing.list_date is some(date)
+        and date <= day < history[at].day
+    }
+  }
+}
+
+spec fn is_counted(history: [Snapshot], first: Int, day: Int) -> Bool {
+  (history[first].day <= day and is_for_sale_on(history, day)) or is_listed_on(history, first, day)
+}
+
 // Goes through the calendar a day at a time.
-pub spec fn calendar_count(history: [Snapshot], from: Int, until: Int) -> Int {
+spec fn calendar_count(history: [Snapshot], first: Int, from: Int, until: Int) -> Int {
   decreases max(until - from, 0)
 
   if until <= from { return 0 }
-  calendar_count(history, from, until - 1) + if is_for_sale_on(history, until - 1) { 1 } else { 0 }
+  calendar_count(history, first, from, until - 1)
+    + if is_counted(history, first, until - 1) { 1 } else { 0 }
+}
+
+// Returns the days that list dates add to the count that began at `history[first]`.
+fn listed_stretches(history: [Snapshot], first: Size) -> List<Stretch> {
+  var found = List<Stretch>()
+  for at in max(first - 1, 0)..history.size {
+    known = if at == 0 { 0 } else { history[at - 1].listings.size }
+    for listing in history[at].listings[known..] {
+      from = listing.list_date else continue
+      is_in_count = at >= first or history[first].has_live_listing(listing.id)
+      if is_in_count and from < history[at].day {
+        found.push(Stretch { from, until: history[at].day })
+      }
+    }
+  }
+
+  found
+}
+
+// Returns the day on which the current count began, or the earliest that a list date adds to it.
+pub fn first_day(history: [Snapshot], gap: Gap) -> Day {
+  require not history.is_empty()
+
+  first = start(history, gap)
+  var earliest = history[first].day
+  for listed in listed_stretches(history, first) { earliest = min(earliest, listed.from) }
+  earliest
 }
 
 // Returns the days for sale in the current count, up to and including `today`.
 pub fn days_for_sale(history: [Snapshot], gap: Gap, today: Day) -> Int {
   require not history.is_empty() and history[history.size - 1].day <= today
   claim if is_in_order(history) {
-    result == calendar_count(history, history[start(history, gap)].day, today + 1)
+    result == calendar_count(history, start(history, gap), first_day(history, gap), today + 1)
   }
 
   // However many agents list a home, it's never for sale on more days than have passed.
-  claim if is_in_order(history) { 0 <= result <= today - history[0].day + 1 }
+  claim if is_in_order(history) { 0 <= result <= today - first_day(history, gap) + 1 }
 
   first = start(history, gap)
-  var days = 0
+  var stretches = listed_stretches(history, first)
   for at in first..history.size {
-    invariant if is_in_order(history) {
-      days == calendar_count(history, history[first].day, history.get(at)?.day else (today + 1))
-    }
-
     until = if history.get(at + 1) is some(next) { next.day } else { today + 1 }
-    proof counts_stretch(history, at, history[first].day, until)
-    if history[at].standing is :for_sale(_) { days += until - history[at].day }
+    if history[at].standing is :for_sale(_) {
+      stretches.push(Stretch { from: history[at].day, until })
+    }
   }
 
-  days
-}
-
-// Until the next snapshot, either every day counts or none does.
-proof fn counts_stretch(history: [Snapshot], at: Int, from: Int, until: Int) {
-  require 0 <= at < history.size
-
-  spec began = history[at].day
-
-  decreases max(until - began, 0)
-
-  claim if is_in_order(history)
-      and from <= began <= until
-      and (at + 1 == history.size or until <= history[at + 1].day) {
-    calendar_count(history, from, until)
-      == calendar_count(history, from, began)
-        + if history[at].standing is :for_sale(_) { until - began } else { 0 }
-  }
-
-  if until > began {
-    counts_stretch(history, at, from, until - 1)
-    holds_until_next(history, at, until - 1)
-  }
+  stretch.count_days(stretches)
 }
 
 proof fn holds_until_next(history: [Snapshot], at: Int, day: Int) {

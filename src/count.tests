@@ -1,3 +1,4 @@
+import ./export { Row }
 import ./helpers { history_of, row }
 import ./standing { Standing }
 
@@ -52,4 +53,65 @@ test "a sale that closes later than the gap keeps its selling time" {
 test "a sale through a new listing, later than the gap, doesn't take the old one's days" {
   history = history_of([(1, [row("A", listed)]), (11, []), (80, [row("B", :sold(none))])])
   expect days_for_sale(history, 30, 80) == 0
+}
+
+fn dated(id: Str, list_date: Day, standing: Standing = listed) -> Row {
+  Row { ..row(id, standing), list_date }
+}
+
+// Returns the count's first day and its days, as of the last export and with a gap of 30 days.
+fn figures(exports: List<(Day, List<Row>)>) -> (Day, Int) {
+  history = history_of(exports)
+  (first_day(history, 30), days_for_sale(history, 30, exports[exports.size - 1].0))
+}
+
+test "a listing that's first seen active counts from its list date" {
+  expect figures([(4, [dated("A", 2)])]) == (2, 3)
+  expect figures([(4, [dated("A", 4)])]) == (4, 1)
+  expect figures([(4, [dated("A", 2)]), (9, [row("A", :sold(none))])]) == (2, 7)
+}
+
+test "a listing that's first seen with another status gains nothing, even once it's active" {
+  first = dated("A", 1, each(Standing.under_contract, Standing.sold(none)))
+  expect figures([(4, [first])]) == (4, 0)
+  expect figures([(4, [first]), (6, [dated("A", 1)])]) == (4, 1)
+}
+
+test "dates in a listing's later rows are ignored" {
+  later = dated("A", each(1, 9))
+  expect figures([(4, [dated("A", 3)]), (9, [later])]) == (3, 7)
+  expect figures([(4, [row("A", listed)]), (6, []), (9, [later])]) == (4, 3)
+}
+
+test "a day counts once, however many listings' dates reach it" {
+  expect figures([(10, [dated("A", 7), dated("B", 5)])]) == (5, 6)
+  expect figures([(10, [dated("A", 7)]), (20, [dated("A", 7), dated("B", 1)])]) == (1, 20)
+}
+
+test "a relisting's date fills in just the days since it" {
+  pause = row("A", each(Standing.withdrawn, Standing.under_contract))
+  expect figures([(1, [row("A", listed)]), (11, [pause]), (20, [dated("B", 18)])]) == (1, 13)
+  expect figures([(1, [row("A", listed)]), (11, [pause]), (20, [dated("B", 5)])]) == (1, 20)
+}
+
+test "the exports' dates decide a restart, which drops the earlier listings' days" {
+  away: List<(Day, List<Row>)> = [(5, [dated("A", 1)]), (11, [])]
+  expect figures(away + [(41, [dated("B", 40)])]) == (1, 12)
+  expect figures(away + [(42, [dated("B", 40)])]) == (40, 3)
+  expect figures(away + [(42, [dated("B", 9)])]) == (9, 34)
+  expect figures(away + [(42, [dated("A", 1)])]) == (42, 1)
+}
+
+test "the export's own day doesn't count if it has the home under contract" {
+  expect figures([(4, [dated("A", 2), row("B", :under_contract)])]) == (2, 2)
+}
+
+test "a listing that comes on the day of a sale takes its days into the count that it starts" {
+  sold: List<(Day, List<Row>)> = [
+    (5, [row("A", listed)]),
+    (11, [row("A", :sold(none)), dated("B", 3)]),
+  ]
+  expect figures(sold) == (3, 8)
+  expect figures(sold + [(12, [dated("B", 3)])]) == (3, 9)
+  expect figures(sold + [(12, [row("C", listed)])]) == (12, 1)
 }

@@ -699,6 +699,88 @@ fn bad_dates_in(rows: Str) -> Text {
     + "since it isn't YYYY-MM-DD, is after the import's date or is too long before it\n"
 }
 
+fn import_dated(day: Str, rows: Str) -> CommandResult {
+  write_file("day.csv", "id,address,postcode,status,price,agent,beds,List Date\n{rows}\n")
+  run_command("import {day} day.csv")
+}
+
+test "days are counted from each new listing's list date" with scenarios {
+  with_tool(() => {
+    var rows = """
+      A1,3 Elm Rd,62704,active,500000,Ann,4,
+      B1,12 Oak St,62704,active,450000,Ann,3,2026-10-01
+      C1,9 Mill Rd,62704,active,600000,Bo,2,2027-01-02
+      D1,5 Ash St,62704,pending,520000,Cy,3,2026-11-15
+      """
+    first = """
+      2027-01-04: 4 listings
+
+      Address           Change          Days   Asking  At first  Listings
+      12 Oak St, 62704  new               96  450,000   450,000  B1 (Ann)
+      9 Mill Rd, 62704  new                3  600,000   600,000  C1 (Bo)
+      3 Elm Rd, 62704   new                1  500,000   500,000  A1 (Ann)
+      5 Ash St, 62704   under contract     0        -         -  D1 (Cy)
+      """
+    expect import_dated("2027-01-04", rows) == CommandResult { stdout: "{first}\n" }
+    expect output_of("buyer set Kim 440,000") == "Kim  440,000"
+
+    rows = """
+      A1,3 Elm Rd,62704,active,500000,Ann,4,2026-12-01
+      B1,12 Oak St,62704,active,430000,Ann,3,2027-01-11
+      D1,5 Ash St,62704,pending,520000,Cy,3,2026-11-15
+      E1,7 Fir Ln,62704,active,400000,Bo,2,2027-01-09
+      """
+    second = """
+      2027-01-11: 4 listings
+
+      Address           Change         Days   Asking  At first  Listings
+      12 Oak St, 62704  cut by 20,000   103  430,000   450,000  B1 (Ann)
+      9 Mill Rd, 62704  withdrawn         9  600,000   600,000  -
+      7 Fir Ln, 62704   new               3  400,000   400,000  E1 (Bo)
+
+      Newly within budget for Kim (440,000):
+        12 Oak St, 62704  430,000  103 days  B1 (Ann)
+        7 Fir Ln, 62704   400,000    3 days  E1 (Bo)
+      """
+    expect import_dated("2027-01-11", rows) == CommandResult { stdout: "{second}\n" }
+    expect output_of("homes") == """
+      4 homes on 2027-01-11
+      Address           Status          Since       Days   Asking  At first  Cuts  Listings
+      12 Oak St, 62704  for sale        2026-10-01   103  430,000   450,000     1  B1 (Ann)
+      3 Elm Rd, 62704   for sale        2027-01-04     8  500,000   500,000     0  A1 (Ann)
+      7 Fir Ln, 62704   for sale        2027-01-09     3  400,000   400,000     0  E1 (Bo)
+      5 Ash St, 62704   under contract  2027-01-04     0        -         -     0  D1 (Cy)
+      """
+    expect output_of("show B1") == """
+      12 Oak St, 62704 (beds 3)
+      103 days for sale and 1 cut from 2026-10-01 to 2027-01-11
+
+      Date        Status     Asking  Change         Listings
+      2027-01-04  for sale  450,000  new            B1 (Ann)
+      2027-01-11  for sale  430,000  cut by 20,000  B1 (Ann)
+      """
+    expect output_of("report 2027-01-04") == first
+
+    newcomers = """
+      F1,2 Yew Ct,62704,active,700000,Cy,3,last week
+      G1,4 Yew Ct,62704,active,710000,Cy,3,2027-01-13
+      H1,6 Yew Ct,62704,active,720000,Cy,3,1900-01-01
+      J1,8 Yew Ct,62704,active,730000,Cy,3,2027-01-12
+      """
+    third = """
+      2027-01-12: 8 listings
+
+      Address          Change  Days   Asking  At first  Listings
+      2 Yew Ct, 62704  new        1  700,000   700,000  F1 (Cy)
+      4 Yew Ct, 62704  new        1  710,000   710,000  G1 (Cy)
+      6 Yew Ct, 62704  new        1  720,000   720,000  H1 (Cy)
+      8 Yew Ct, 62704  new        1  730,000   730,000  J1 (Cy)
+      """
+    expect import_dated("2027-01-12", "{rows}\n{newcomers}")
+      == CommandResult { stdout: "{third}\n", stderr: bad_dates_in("3 rows") }
+  })
+}
+
 test "bad list dates are counted in any row, but only if the import goes ahead" with scenarios {
   with_tool(() => {
     write_file("day.csv", "id,address,zip,status,price,listed\nA,1 Elm,1,sold,5,soon\n")
@@ -754,6 +836,23 @@ test "an older file's failed sale is counted, and its merges and buyers stay" wi
     expect squeeze(output_of("homes"))[2..] == [
       "3 Elm #0, 1 for sale 2027-01-01 4 7 7 0 E1, E2",
       "Withheld, 1 for sale 2027-01-01 4 7 7 0 F1, F2",
+      "1 Elm, 1 for sale 2027-01-01 3 5 5 0 A",
+      "2 Elm, 1 for sale 2027-01-01 2 5 5 0 D",
+    ]
+  })
+}
+
+test "an older file's listings gain nothing from list dates, but a new one does" with scenarios {
+  with_tool(() => {
+    write_file(
+      "tdom.data",
+      codec.from_base64(older_file.replace("\n", "")) else panic("it's base64"),
+    )
+    rows = ["A,1 Elm", "D,2 Elm", "G,4 Elm"].map(start => "{start},1,active,5,2026-12-26\n")
+    write_file("day.csv", "id,address,zip,status,price,listed\n{rows.join("")}")
+    _ = output_of("import 2027-01-04 day.csv --complete")
+    expect squeeze(output_of("homes"))[2..] == [
+      "4 Elm, 1 for sale 2026-12-26 10 5 5 0 G",
       "1 Elm, 1 for sale 2027-01-01 3 5 5 0 A",
       "2 Elm, 1 for sale 2027-01-01 2 5 5 0 D",
     ]

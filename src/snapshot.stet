@@ -18,6 +18,13 @@ pub data Listing {
   is_leftover: Bool = false,
   // When it last went from one asking price to another.
   repriced: Day? = none,
+  // What its first row gave, if that was active.
+  list_date: Day? = none,
+}
+
+fn Listing.new(row: Row, day: Day) -> Listing {
+  list_date = if row.standing is :for_sale(_) { row.list_date } else { none }
+  Listing { id: row.id, agent: row.agent, standing: row.standing, since: day, list_date }
 }
 
 fn Listing.news_day(self) -> Day {
@@ -256,9 +263,7 @@ pub fn Snapshot.next(
     invariant every each in listed[..done] { listings.any(listing => listing.id == each.id) }
     invariant every at in known.size..listings.size { is_new(listings[at], rows, day) }
 
-    if not @has_listing(row.id) {
-      listings.push(Listing { id: row.id, agent: row.agent, standing: row.standing, since: day })
-    }
+    if not @has_listing(row.id) { listings.push(Listing(row, day)) }
   }
 
   prove if sale is some(sold) { is_sold_through(sold.id, @listings, listings) }
@@ -331,6 +336,7 @@ fn Listing.next(self, day: Day, listed: [Row], is_complete: Bool) -> Listing {
     since: if is_news { day } else { @since },
     is_leftover: @is_leftover and not is_revived,
     repriced: if @is_repriced_by(row) { day } else { @repriced },
+    list_date: @list_date,
   }
 }
 

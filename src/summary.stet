@@ -14,7 +14,7 @@ pub fn Summary.new(history: [Snapshot], gap: Gap, today: Day) -> Summary {
   }
 
   Summary {
-    began: counted[0].day,
+    began: count.first_day(history, gap),
     days: count.days_for_sale(history, gap, today),
     first_price: prices.first(),
     last_price: prices.last(),
