@@ -4,6 +4,7 @@ import ./drawn
 import ./export { Row }
 import ./helpers { row }
 import ./market { Market }
+import ./snapshot { Day }
 import ./standing { Standing }
 
 fn oka(id: Str = "A", standing: Standing = :for_sale(500)) -> Row { row(id, standing, "12 Oka St") }
@@ -178,6 +179,39 @@ test "a new listing is compared with the row that counts, of a listing at both a
   _ = market.join(["A"])
   _ = market.add_export(2, [newer, older, Row { ..newer, id: "B" }])
   expect groups(market) == ["A A B"]
+}
+
+fn dated(list_date: Day, said: Row) -> Row { Row { ..said, list_date } }
+
+// Returns each home's days as of the latest import.
+fn days(market: Market) -> List<Int> {
+  market.homes.map(home => count.days_for_sale(home.history, 90, market.imports.size - 1))
+}
+
+test "listings keep their list dates through a join and a split" {
+  var market = market_of([[dated(-5, oka("A")), dated(-9, oak("B"))], [oka("A"), oak("B")]])
+  _ = market.join(["A", "B"])
+  expect days(market) == [11]
+  _ = market.add_export(2, [oka("A"), oak("B"), dated(-20, oka("C"))])
+  expect days(market) == [23]
+  for id in ["C", "B"] { _ = market.split([id]) }
+  expect days(market) == [8, 12, 23]
+}
+
+test "an id at two addresses has its first row's date, and a split gives each its own again" {
+  var market = market_of([[dated(-5, oka())], [dated(-9, oak())]])
+  expect days(market) == [6, 11]
+  _ = market.join(["A"])
+  expect days(market) == [7]
+  _ = market.split(["12 Oak St"])
+  expect days(market) == [6, 11]
+}
+
+test "a listing that moves to its home's other address gains nothing there" {
+  var market = market_of([[oka("A"), oak("B")]])
+  _ = market.join(["A", "B"])
+  _ = market.add_export(1, [dated(-9, oak("A")), oak("B")])
+  expect days(market) == [2]
 }
 
 // Says what a buyer is due and was told of each home, apart from those with these listings.

@@ -149,7 +149,8 @@ fn Home.statements_of(self, rows: [Row], snapshot: Snapshot) -> List<Statement>?
   )
 }
 
-// Returns the home's rows in the export of `day`, provided that they were logged.
+// Returns the home's rows in the export of `day`, provided that they were logged. Each has its
+// origin's list date.
 pub fn Home.rows_on(self, day: Day) -> List<Row> {
   snapshot = @history_until(day).last() else return []
   origins = @all_origins()
@@ -170,6 +171,7 @@ pub fn Home.all_origins(self) -> List<Origin> {
         place: @place,
         address: @address,
         is_address_withheld: @is_address_withheld,
+        list_date: listing.list_date,
       })
     }
   }

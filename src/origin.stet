@@ -4,11 +4,19 @@ import ./export { Row }
 import ./snapshot { Day }
 
 // One id at one address, and the day on which it was first seen there.
-pub data Origin { id: Text, day: Day, place: Place, address: Text, is_address_withheld: Bool }
+pub data Origin {
+  id: Text,
+  day: Day,
+  place: Place,
+  address: Text,
+  is_address_withheld: Bool,
+  // What that day's row gave. The log leaves dates out, since those of later rows are ignored.
+  list_date: Day? = none,
+}
 
 pub fn Origin.new(row: Row, day: Day) -> Origin {
-  Row { id, place, address, is_address_withheld, .. } = row
-  Origin { id, day, place, address, is_address_withheld }
+  Row { id, place, address, is_address_withheld, list_date, .. } = row
+  Origin { id, day, place, address, is_address_withheld, list_date }
 }
 
 // Orders origins as the imports met them. The functions below take them in that order.

@@ -17,7 +17,7 @@ pub fn Statement.new(row: Row, origin: Size) -> Statement {
 }
 
 pub fn Statement.row(self, origins: [Origin]) -> Row {
-  Origin { id, place, address, is_address_withheld, .. } = origins[@origin]
+  Origin { id, place, address, is_address_withheld, list_date, .. } = origins[@origin]
   Row {
     id,
     agent: @agent,
@@ -26,6 +26,7 @@ pub fn Statement.row(self, origins: [Origin]) -> Row {
     is_address_withheld,
     details: @details,
     standing: @standing,
+    list_date,
   }
 }
 
