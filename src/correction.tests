@@ -152,7 +152,7 @@ test "undoing an import keeps a split, but forgets a listing that came then" {
 
 test "splitting what was joined gives back both homes, and changes no other" (seed: u64) {
   var market = Market()
-  for export in drawn.exports(seed, 20) {
+  for export in drawn.dated_exports(seed, 20) {
     _ = market.add_export(export.day, export.rows(), export.is_vouched_for)
   }
 
@@ -229,7 +229,7 @@ fn news_of_others(market: Market, ids: [Text]) -> List<Text> {
 
 test "a correction changes nothing that a buyer is due or was told of other homes" (seed: u64) {
   var market = Market()
-  for at, export in drawn.exports(seed, 20) {
+  for at, export in drawn.dated_exports(seed, 20) {
     _ = market.add_export(export.day, export.rows(), export.is_vouched_for)
     if at % 4 == 0 {
       market.put_buyer("Kim", if at % 8 == 0 { 400 } else { 450 })

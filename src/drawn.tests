@@ -1,6 +1,7 @@
 // Draws a run of daily exports. A row stays as it is until a draw changes it, so agents lag behind
 // one another, and old sales linger.
 import random
+import time { Date }
 import ./address { Place }
 import ./amount { Amount }
 import ./details { Details }
@@ -41,7 +42,7 @@ pub data Export { day: Day, homes: List<List<Row>>, is_vouched_for: Bool }
 pub fn Export.rows(self) -> List<Row> { @homes.flat_map(rows => rows) }
 
 pub fn Export.csv(self) -> Text {
-  var text = "id,agent,address,postcode,type,beds,baths,sqft,status,price\n"
+  var text = "id,agent,address,postcode,type,beds,baths,sqft,status,price,listed\n"
   for row in @rows() {
     Details { kind, beds, baths, area } = row.details
     details = "{kind?.name else ""},{cell(beds)},{cell(baths)},{cell(area)}"
@@ -52,7 +53,8 @@ pub fn Export.csv(self) -> Text {
       :withdrawn => "withdrawn,1"
     }
 
-    text += "{row.id},{row.agent},{row.address},{details},{standing}\n"
+    listed = row.list_date.map(day => "{Date.from_day_number(day)}") else ""
+    text += "{row.id},{row.agent},{row.address},{details},{standing},{listed}\n"
   }
 
   text
@@ -86,6 +88,28 @@ pub fn exports(seed: u64, size: Size, properties: Size = Property.all.size) -> L
   }
 
   found
+}
+
+// Returns the same exports as `exports` does, but in three runs of four they have list dates.
+pub fn dated_exports(seed: u64, size: Size) -> List<Export> {
+  var rng = random.new(seed ^ 1), found = exports(seed, size)
+  if rng.below(4) == 0 { return found }
+  for edit export in found {
+    for edit rows in export.homes {
+      for edit row in rows { row.list_date = list_date(edit rng, export.day) }
+    }
+  }
+
+  found
+}
+
+// Agents reset their dates all the time. Most are recent, and some are older than every export.
+pub fn list_date(edit rng: random.Rng, day: Day) -> Day? {
+  match rng.below(4) {
+    0 => none
+    1 => day - rng.below(60)
+    else => day - rng.below(6)
+  }
 }
 
 fn row_of(property: Property, slot: Slot, says: Says) -> Row? {

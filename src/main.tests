@@ -338,7 +338,7 @@ test "the commands print what the model does, given drawn export files" (seed: u
     with scenarios {
   with_tool(() => {
     var town = Town {}, gap = 0
-    for at, drawn_export in drawn.exports(seed, 12) {
+    for at, drawn_export in drawn.dated_exports(seed, 12) {
       // Halfway through, the agency changes its gap and two budgets, and gains a buyer.
       if at is 0 | 6 {
         gap = (if at == 0 { gaps.0 } else { gaps.1 }) % 6

@@ -202,7 +202,7 @@ test "undoing an import leaves no trace of it" (exports: List<Export>) {
 
 test "drawn exports are judged, linked and counted as the model does" (seed: u64, gap: u8) {
   var market = Market(), town = Town {}
-  for export in drawn.exports(seed, 25) {
+  for export in drawn.dated_exports(seed, 25) {
     imported = market.add_export(export.day, export.rows(), export.is_vouched_for)
     Coverage { expected, missing, .. } = imported.coverage
     expect Verdict { expected, missing, is_complete: imported.is_complete } == town.read(export)
@@ -221,8 +221,8 @@ fn expect_same(home: Home, house: model.House, gap: Gap, today: Day) {
 
   prices = house.prices(gap)
   expect Summary(home.history, gap, today) == Summary {
-    began: today + 1 - house.counted(gap).size,
-    days: prices.size,
+    began: house.since(gap, today),
+    days: house.days(gap),
     first_price: prices.first(),
     last_price: prices.last(),
     cuts: house.cuts(gap),
@@ -231,7 +231,7 @@ fn expect_same(home: Home, house: model.House, gap: Gap, today: Day) {
 
 test "undoing a drawn export, short or not, leaves no trace of it" (seed: u64) {
   var market = Market()
-  for export in drawn.exports(seed, 12) {
+  for export in drawn.dated_exports(seed, 12) {
     var undone = copy market
     _ = undone.add_export(export.day, export.rows(), not export.is_vouched_for)
     undone.undo(export.day)

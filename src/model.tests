@@ -108,6 +108,10 @@ pub data House {
   debuts: Set<Int> = Set(),
   // Those on which a listing went from sold to active or pending.
   reopenings: Set<Int> = Set(),
+  // The positions of the days that list dates add, by the position of the export that brought them.
+  backdated: Map<Int, Set<Int>> = Map(),
+  // Those of each listing that the latest export first had, if it found the home sold.
+  held_over: Map<Text, List<Int>> = Map(),
   // What was known before the latest export.
   before: Board = Board {},
   agents: Map<Text, Text> = Map(),
@@ -136,7 +140,44 @@ pub fn House.counted(self, gap: Int) -> [Standing] {
   @calendar[start..]
 }
 
-// Returns the asking price on each day for sale in the current count.
+// Returns the positions of the current count's days for sale. Those before the calendar are
+// below 0.
+fn House.marked_days(self, gap: Int) -> List<Int> {
+  start = @calendar.size - @counted(gap).size
+  var marked = Set<Int>()
+  for at in start..@calendar.size {
+    if @calendar[at] is :for_sale(_) { marked.add(at) }
+    if @backdated.get(at) is some(days) { marked.add_all(days) }
+  }
+
+  marked.keys()
+}
+
+pub fn House.days(self, gap: Int) -> Int { @marked_days(gap).size }
+
+pub fn House.since(self, gap: Int, today: Int) -> Int {
+  var earliest = @calendar.size - @counted(gap).size
+  for at in @marked_days(gap) { earliest = min(earliest, at) }
+  today - (@calendar.size - 1 - earliest)
+}
+
+// Notes the list dates of the export that has just been read.
+fn House.backdate(edit self, day: Int, rows: [Row]) {
+  now = @calendar.size - 1
+  var days = Set<Int>()
+  for id in @board.open_ids() { days.extend(@held_over.get(id) else []) }
+  @held_over = Map()
+  for row in rows {
+    if @before.says.has(row.id) or row.standing is not :for_sale(_) { continue }
+    earlier = List.filled_by(day - (row.list_date else day), back => now - 1 - back)
+    days.extend(earlier)
+    if @board.standing is :sold(_) { @held_over[row.id] = earlier }
+  }
+
+  @backdated[now] = days
+}
+
+// Returns the asking price on each day that the exports had it for sale in the current count.
 pub fn House.prices(self, gap: Int) -> List<Price> {
   @counted(gap).filter_map(standing => if standing is :for_sale(price) { price } else { none })
 }
@@ -212,6 +253,7 @@ pub fn Town.record(edit self, export: Export, is_complete: Bool) {
     house.before = house.board
     house.board.read(export.day, rows, is_complete)
     house.calendar.push(house.board.standing)
+    house.backdate(export.day, rows)
 
     house.back_for = Set()
     for name, budget in @budgets {

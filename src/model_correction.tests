@@ -186,7 +186,8 @@ test "after any imports, corrections and undos, each home is as if always linked
       }
       else => {
         whole = draw_export(edit rng, edit feed)
-        rows = whole.first_items(if rng.below(3) == 0 { rng.below(3) } else { whole.size })
+        kept = whole.first_items(if rng.below(3) == 0 { rng.below(3) } else { whole.size })
+        rows = kept.map(said => Row { ..said, list_date: drawn.list_date(edit rng, day) })
         imported = market.add_export(day, rows)
         archive.add(rows, imported.is_complete, market)
       }

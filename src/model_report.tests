@@ -36,7 +36,7 @@ pub fn daily(town: Town, verdict: Verdict, rows: Int, gap: Int) -> List<Text> {
 
     for house in entered {
       prices = house.prices(gap)
-      days = counting(prices.size, "day")
+      days = counting(house.days(gap), "day")
       lines.push("{house.first_row.address} {money(prices.last())} {days} {listings(house)}")
     }
   }
@@ -68,7 +68,7 @@ pub fn homes(town: Town, gap: Int, is_wanted: fn(Standing) -> Bool) -> List<Text
       :withdrawn => "withdrawn"
     }
 
-    began = date(town.today + 1 - house.counted(gap).size)
+    began = date(house.since(gap, town.today))
     numbers = "{figures(house, gap)} {house.cuts(gap)}"
     lines.push("{house.first_row.address} {status} {began} {numbers} {listings(house)}")
   }
@@ -128,12 +128,12 @@ fn changes_for_sale(house: House, earlier: [Standing], prices: [Price]) -> List<
 }
 
 fn longest_first(town: Town, gap: Int) -> List<House> {
-  town.houses.values().sorted_by(house => -house.prices(gap).size)
+  town.houses.values().sorted_by(house => -house.days(gap))
 }
 
 fn figures(house: House, gap: Int) -> Text {
   prices = house.prices(gap)
-  "{prices.size} {money(prices.last())} {money(prices.first())}"
+  "{house.days(gap)} {money(prices.last())} {money(prices.first())}"
 }
 
 fn listings(house: House) -> Text {

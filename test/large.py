@@ -24,9 +24,9 @@ class Home:
         self.listing = self.days = self.days_away = self.cuts = 0
         self.price = self.first_price = rng.randrange(500, 900) * 1000
 
-    def pass_day(self, is_first):
+    def pass_day(self, day):
         """Returns the home's rows in the day's export."""
-        if not is_first:
+        if day > 0:
             if rng.random() < (0.6 if self.days_away else 0.02):
                 self.days_away += 1
                 return ""
@@ -37,15 +37,25 @@ class Home:
             self.listing += 1
         if self.days_away > GAP:
             self.days, self.cuts, self.first_price = 0, 0, self.price
+        # A new listing may be a few days old, and the first ones years. Later rows' dates are wrong.
+        age = rng.randrange(3651 if day == 0 or not self.days_away else self.days_away + 1)
+        if day == 0 or self.days_away:
+            self.days += age
         self.days_away = 0
         self.days += 1
-        return self.row("Ann") + (self.row("Bo") if self.number % 10 == 0 else "")
+        listed = date(day - age)
+        return self.row("Ann", listed) + (self.row("Bo", "") if self.number % 10 == 0 else "")
 
-    def row(self, agent):
+    def row(self, agent, listed):
         building, unit = self.number // 40, self.number % 40 + 1
         spellings = [f"{building} North Oak Street,{unit}", f"{building} N. OAK ST Apt {unit},"]
         address = spellings[self.listing % 2]
-        return f"{agent}{self.number}-{self.listing},{address},62704,active,{self.price},2,900\n"
+        name = f"{agent}{self.number}-{self.listing}"
+        return f"{name},{address},62704,active,{self.price},2,900,{listed}\n"
+
+
+def date(day):
+    return str(datetime.date(2027, 1, 1) + datetime.timedelta(day))
 
 
 def tdom(*arguments):
@@ -57,9 +67,9 @@ tdom("gap", str(GAP))
 tdom("buyer", "set", "Kim", "600000")
 for day in range(DAYS):
     with open("export.csv", "w") as export:
-        export.write("id,address,unit,postcode,status,price,beds,sqft\n")
-        export.writelines(home.pass_day(day == 0) for home in homes)
-    tdom("import", str(datetime.date(2027, 1, 1) + datetime.timedelta(day)), "export.csv")
+        export.write("id,address,unit,postcode,status,price,beds,sqft,listed\n")
+        export.writelines(home.pass_day(day) for home in homes)
+    tdom("import", date(day), "export.csv")
 
 # Every tenth home has two agents, and always has the same price from both.
 tdom("split", *(f"Bo0-{listing}" for listing in range(homes[0].listing + 1)))
