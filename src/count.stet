@@ -1,7 +1,7 @@
 // Counts a home's days for sale. A history is its snapshots, oldest first, and each holds until the
 // next one's day.
 import ./snapshot { Day, Snapshot }
-import ./stretch { Stretch }
+import ./stretch { Stretch, count_days, covers, days_covered }
 
 // The most days that a home may be off the market and still continue its count.
 pub type Gap = Int where it >= 0
@@ -111,13 +111,15 @@ pub spec fn is_for_sale_on(history: [Snapshot], day: Int) -> Bool {
 // Whether `day` is between a listing's list date and the export that first had it, in the count
 // that began at `history[first]`. One that came on the day of a sale goes on into the next count.
 spec fn is_listed_on(history: [Snapshot], first: Int, day: Int) -> Bool {
-  any at in max(first - 1, 0)..history.size {
-    any position, listing in history[at].listings {
-      (at == 0 or position >= history[at - 1].listings.size)
-        and (at >= first or history[first].has_live_listing(listing.id))
-        and listing.list_date is some(date)
-        and date <= day < history[at].day
-    }
+  any at in max(first - 1, 0)..history.size { is_listed_by(history, first, at, day) }
+}
+
+spec fn is_listed_by(history: [Snapshot], first: Int, at: Int, day: Int) -> Bool {
+  any position, listing in history[at].listings {
+    (at == 0 or position >= history[at - 1].listings.size)
+      and (at >= first or history[first].has_live_listing(listing.id))
+      and listing.list_date is some(date)
+      and date <= day < history[at].day
   }
 }
 
@@ -127,6 +129,7 @@ spec fn is_counted(history: [Snapshot], first: Int, day: Int) -> Bool {
 
 // Goes through the calendar a day at a time.
 spec fn calendar_count(history: [Snapshot], first: Int, from: Int, until: Int) -> Int {
+  require 0 <= first < history.size
   decreases max(until - from, 0)
 
   if until <= from { return 0 }
@@ -136,29 +139,54 @@ spec fn calendar_count(history: [Snapshot], first: Int, from: Int, until: Int) -
 
 // Returns the days that list dates add to the count that began at `history[first]`.
 fn listed_stretches(history: [Snapshot], first: Size) -> List<Stretch> {
+  require first < history.size
+  claim every day: Int { covers(result, day) == is_listed_on(history, first, day) }
+  claim every each in result { each.from < each.until }
+
   var found = List<Stretch>()
   for at in max(first - 1, 0)..history.size {
-    known = if at == 0 { 0 } else { history[at - 1].listings.size }
-    for listing in history[at].listings[known..] {
-      from = listing.list_date else continue
-      is_in_count = at >= first or history[first].has_live_listing(listing.id)
-      if is_in_count and from < history[at].day {
-        found.push(Stretch { from, until: history[at].day })
-      }
+    invariant every day: Int {
+      covers(found, day)
+        == any done in max(first - 1, 0)..at { is_listed_by(history, first, done, day) }
     }
+
+    found.append(stretches_listed_by(history, first, at))
   }
 
   found
 }
 
+fn stretches_listed_by(history: [Snapshot], first: Size, at: Size) -> List<Stretch> {
+  require first < history.size and at < history.size
+  claim every day: Int { covers(result, day) == is_listed_by(history, first, at, day) }
+  claim every each in result { each.from < each.until }
+
+  known = if at == 0 { 0 } else { history[at - 1].listings.size }
+  until = history[at].day
+  history[at].listings[known..].filter_map(listing => {
+    from = try listing.list_date
+    is_in_count = at >= first or history[first].has_live_listing(listing.id)
+    if is_in_count and from < until { Stretch { from, until } } else { none }
+  })
+}
+
 // Returns the day on which the current count began, or the earliest that a list date adds to it.
 pub fn first_day(history: [Snapshot], gap: Gap) -> Day {
   require not history.is_empty()
+  spec began = start(history, gap)
+  claim result == history[began].day or is_listed_on(history, began, result)
+  claim result <= history[began].day and every day: Int {
+    if is_counted(history, began, day) { result <= day }
+  }
+
+  // With no list dates, a count goes by the exports alone.
+  claim if history.all(each => each.listings.all(listing => listing.list_date is none)) {
+    result == history[began].day and every day: Int { not is_listed_on(history, began, day) }
+  }
 
   first = start(history, gap)
-  var earliest = history[first].day
-  for listed in listed_stretches(history, first) { earliest = min(earliest, listed.from) }
-  earliest
+  earliest = listed_stretches(history, first).min_by(each => each.from)?.from
+  min(history[first].day, earliest else history[first].day)
 }
 
 // Returns the days for sale in the current count, up to and including `today`.
@@ -174,13 +202,48 @@ pub fn days_for_sale(history: [Snapshot], gap: Gap, today: Day) -> Int {
   first = start(history, gap)
   var stretches = listed_stretches(history, first)
   for at in first..history.size {
+    invariant if is_in_order(history) {
+      every day: Int {
+        covers(stretches, day)
+          == (is_listed_on(history, first, day)
+            or (history[first].day <= day < (history.get(at)?.day else (today + 1))
+              and is_for_sale_on(history, day)))
+      }
+    }
+
     until = if history.get(at + 1) is some(next) { next.day } else { today + 1 }
+    prove every day in history[at].day..until {
+      if is_in_order(history) {
+        is_for_sale_on(history, day) == (history[at].standing is :for_sale(_))
+      }
+    } by {
+      holds_until_next(history, at, day)
+    }
+
     if history[at].standing is :for_sale(_) {
       stretches.push(Stretch { from: history[at].day, until })
     }
   }
 
-  stretch.count_days(stretches)
+  within = Stretch { from: first_day(history, gap), until: today + 1 }
+  proof counts_the_same(history, first, stretches, within.from, within.until)
+  count_days(stretches, within)
+}
+
+proof fn counts_the_same(
+  history: [Snapshot],
+  first: Int,
+  stretches: [Stretch],
+  from: Int,
+  until: Int,
+) {
+  require 0 <= first < history.size
+  decreases max(until - from, 0)
+  claim if every day in from..until { covers(stretches, day) == is_counted(history, first, day) } {
+    days_covered(stretches, from, until) == calendar_count(history, first, from, until)
+  }
+
+  if until > from { counts_the_same(history, first, stretches, from, until - 1) }
 }
 
 proof fn holds_until_next(history: [Snapshot], at: Int, day: Int) {

@@ -139,9 +139,11 @@ spec fn is_released(listing: Listing, released: [Text]) -> Bool {
 }
 
 spec fn is_new(listing: Listing, rows: [Row], day: Int) -> Bool {
-  listing.since == day
-    and listing.repriced is none
-    and rows.any(row => row.id == listing.id and row.standing == listing.standing)
+  listing.since == day and listing.repriced is none and any row in rows {
+    row.id == listing.id
+      and row.standing == listing.standing
+      and listing.list_date == if row.standing is :for_sale(_) { row.list_date } else { none }
+  }
 }
 
 // What's known of a home before its first listing.
@@ -168,6 +170,9 @@ pub fn Snapshot.next(
 
   claim every row in rows { row.standing is :withdrawn or result.has_listing(row.id) }
   claim every at in @listings.size..result.listings.size { is_new(result.listings[at], rows, day) }
+
+  // No later row changes a list date, or gives one to a listing that had none.
+  claim every at, before in @listings { result.listings[at].list_date == before.list_date }
 
   // Every new listing counts, but for a sale that the same export contradicts.
   spec is_offered =
