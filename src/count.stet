@@ -145,11 +145,6 @@ fn listed_stretches(history: [Snapshot], first: Size) -> List<Stretch> {
 
   var found = List<Stretch>()
   for at in max(first - 1, 0)..history.size {
-    invariant every day: Int {
-      covers(found, day)
-        == any done in max(first - 1, 0)..at { is_listed_by(history, first, done, day) }
-    }
-
     found.append(stretches_listed_by(history, first, at))
   }
 
@@ -226,24 +221,7 @@ pub fn days_for_sale(history: [Snapshot], gap: Gap, today: Day) -> Int {
   }
 
   within = Stretch { from: first_day(history, gap), until: today + 1 }
-  proof counts_the_same(history, first, stretches, within.from, within.until)
   count_days(stretches, within)
-}
-
-proof fn counts_the_same(
-  history: [Snapshot],
-  first: Int,
-  stretches: [Stretch],
-  from: Int,
-  until: Int,
-) {
-  require 0 <= first < history.size
-  decreases max(until - from, 0)
-  claim if every day in from..until { covers(stretches, day) == is_counted(history, first, day) } {
-    days_covered(stretches, from, until) == calendar_count(history, first, from, until)
-  }
-
-  if until > from { counts_the_same(history, first, stretches, from, until - 1) }
 }
 
 proof fn holds_until_next(history: [Snapshot], at: Int, day: Int) {

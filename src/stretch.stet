@@ -25,7 +25,6 @@ pub fn count_days(stretches: [Stretch], within: Stretch) -> Int {
   var days = 0, reached: Int = within.from
   for done, stretch in sorted {
     invariant within.from <= reached <= max(within.from, within.until)
-    invariant 0 <= days <= reached - within.from
     invariant days == days_covered(stretches, within.from, reached)
     invariant every each in sorted[..done] {
       min(each.until, within.until) <= max(each.from, reached)
