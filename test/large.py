@@ -37,7 +37,7 @@ class Home:
             self.listing += 1
         if self.days_away > GAP:
             self.days, self.cuts, self.first_price = 0, 0, self.price
-        # A new listing may be a few days old, and the first ones years. Later rows' dates are wrong.
+        # A new listing may be days old, and the first ones years. Later rows' dates are wrong.
         age = rng.randrange(3651 if day == 0 or not self.days_away else self.days_away + 1)
         if day == 0 or self.days_away:
             self.days += age
