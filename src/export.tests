@@ -215,3 +215,8 @@ test "rows that differ only in their list dates are repeats, and the earliest is
   expect problems_of("listed,{header}2027-01-02,A,a,1,active,5\n2027-01-01,A,a,1,active,6")
     == ["line 3: listing A differs from an earlier row of the same listing"]
 }
+
+test "a yes-or-no Listed column beside List Date is ignored" {
+  parsed = parse("Listed,List Date,{header}Yes,2027-01-02,A,1 Oak St,1,active,5", today)
+  expect (parsed.rows[0].list_date, parsed.bad_dates) == (today - 2, 0)
+}
