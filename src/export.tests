@@ -220,3 +220,18 @@ test "a yes-or-no Listed column beside List Date is ignored" {
   parsed = parse("Listed,List Date,{header}Yes,2027-01-02,A,1 Oak St,1,active,5", today)
   expect (parsed.rows[0].list_date, parsed.bad_dates) == (today - 2, 0)
 }
+
+test "of any headings for the list date, exactly one is read, and Listed only if there's no other" (
+  choices: [u8; 4],
+) {
+  names = ["Listed", "LISTED?", " listed", "List Date", "listing_date", "Date Listed"]
+  chosen = choices.first_items(each(1..5)).map(choice => Int(choice) % names.size)
+  headings = chosen.map(choice => names[choice]).join(",")
+  cells = chosen.map(choice => "{Date.from_day_number(today - choice)}").join(",")
+  text = "{headings},{header}{cells},A,1 Oak St,1,active,5"
+  plain = chosen.filter(choice => choice >= 3)
+  match if plain.is_empty() { chosen } else { plain } {
+    [only] => expect rows_of(text)[0].list_date == today - only
+    else => expect problems_of(text)[0].ends_with("are both the list_date column")
+  }
+}
