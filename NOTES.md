@@ -140,7 +140,8 @@
   So is any other export, without `--complete`, if the previous one's last line had one.
 - A withdrawn row of a listing that was never seen is ignored. "Coming soon" counts as withdrawn.
   So if that listing is later active, it's first seen then, and its list date counts.
-- Two headings for one column, such as `ID` and `MLS #`, refuse the export.
+- Two headings for one column, such as `ID` and `MLS #`, refuse the export. But `Listed` is ignored
+  if another heading gives the list date.
 - A repeated row counts once, and two different rows for one listing refuse the export. Rows that
   differ only in their list dates are repeats, and the earliest usable date is taken.
 - A list date is taken as blank if it isn't written as YYYY-MM-DD, is after the import's date, or is

@@ -90,8 +90,12 @@ pub fn parse(text: Str, day: Day) -> Parsed {
 }
 
 fn Header.new(headings: [Text]) -> Header {
+  // Beside a "List Date", "Listed" is likely to be a yes or a no.
+  is_listed_ignored =
+    headings.any(heading => column_named(heading) == :list_date and keyword(heading) != "listed")
   var positions = Map<Column, Size>(), problems = List<Text>()
   for at, heading in headings {
+    if is_listed_ignored and keyword(heading) == "listed" { continue }
     column = column_named(heading) else continue
     first = positions.get_or_insert(column, at)
     if first != at {
