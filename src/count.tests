@@ -115,3 +115,10 @@ test "a listing that comes on the day of a sale takes its days into the count th
   expect figures(sold + [(12, [dated("B", 3)])]) == (3, 9)
   expect figures(sold + [(12, [row("C", listed)])]) == (12, 1)
 }
+
+test "a list date from before a sale or a contract adds nothing" {
+  sold: List<(Day, List<Row>)> = [(4, [dated("A", -91)]), (10, [row("A", :sold(none))])]
+  expect figures(sold + [(161, [dated("B", -91)])]) == (161, 1)
+  pending: List<(Day, List<Row>)> = [(4, [row("A", listed)]), (10, [row("A", :under_contract)])]
+  expect figures(pending + [(41, [dated("B", 4)])]) == (4, 7)
+}
