@@ -108,8 +108,19 @@ pub spec fn is_for_sale_on(history: [Snapshot], day: Int) -> Bool {
   }
 }
 
+// Whether the home became sold, under contract or withdrawn at `history[at]`, or was first seen so.
+spec fn is_stop(history: [Snapshot], at: Int) -> Bool {
+  match history[at].standing {
+    :for_sale(_) => false
+    :sold(_) => at == 0 or history[at - 1].standing is not :sold(_)
+    :under_contract => at == 0 or history[at - 1].standing is not :under_contract
+    :withdrawn => at == 0 or history[at - 1].standing is not :withdrawn
+  }
+}
+
 // Whether `day` is between a listing's list date and the export that first had it, in the count
 // that began at `history[first]`. One that came on the day of a sale goes on into the next count.
+// A date adds nothing if it's from before a stop that an earlier export had.
 spec fn is_listed_on(history: [Snapshot], first: Int, day: Int) -> Bool {
   any at in max(first - 1, 0)..history.size { is_listed_by(history, first, at, day) }
 }
@@ -120,6 +131,9 @@ spec fn is_listed_by(history: [Snapshot], first: Int, at: Int, day: Int) -> Bool
       and (at >= first or history[first].has_live_listing(listing.id))
       and listing.list_date is some(date)
       and date <= day < history[at].day
+      and every earlier in 0..at {
+        if is_stop(history, earlier) { history[earlier].day <= date }
+      }
   }
 }
 

@@ -161,6 +161,14 @@ pub fn House.since(self, gap: Int, today: Int) -> Int {
   today - (@calendar.size - 1 - earliest)
 }
 
+// Whether the home became sold, under contract or withdrawn on that day, or was first seen so.
+fn House.has_stopped_on(self, at: Int) -> Bool {
+  match (@calendar.get(at - 1), @calendar.get(at)) {
+    (_, some(:for_sale(_))) | (some(:sold(_)), some(:sold(_))) => false
+    (before, now) => before != now
+  }
+}
+
 // Notes the list dates of the export that has just been read.
 fn House.backdate(edit self, day: Int, rows: [Row]) {
   now = @calendar.size - 1
@@ -170,6 +178,7 @@ fn House.backdate(edit self, day: Int, rows: [Row]) {
   for row in rows {
     if @before.says.has(row.id) or row.standing is not :for_sale(_) { continue }
     earlier = List.filled_by(day - (row.list_date else day), back => now - 1 - back)
+    if earlier.any(at => at + 1 < now and @has_stopped_on(at + 1)) { continue }
     days.extend(earlier)
     if @board.standing is :sold(_) { @held_over[row.id] = earlier }
   }
