@@ -1,11 +1,7 @@
 # Notes
 
 ## Open questions
-- **Does a list date count days that the exports had otherwise?** Taken as yes, since the ticket
-  sets no bound. It may reach back over days withdrawn, under contract or sold, and to before the
-  count restarted. So a new owner's listing that carries the old owner's date shows those days.
-- **When a join finds one id at two addresses, whose list date counts?** Taken as that of the id's
-  first row, since the other is a later row of one listing. So a join can lower a home's days.
+None.
 
 ## Rules that must always hold
 1. Different apartments in one building are never merged.
@@ -47,7 +43,10 @@
   day before it.
 - Days under contract don't count. The count pauses, and goes on if the sale falls through.
 - If a listing is active when it's first seen, every day from its list date to the day before that
-  export counts too, whatever the home's history has. The export's own day goes by the rules above.
+  export counts too. The export's own day goes by the rules above.
+- But a list date adds nothing, with no warning, if it's before an earlier export at which the home
+  became sold, under contract or withdrawn, or was first seen so. Going from one of those to another
+  counts, but a late sale price doesn't. It goes by the history as it stands, corrections and all.
 - Those days belong to the count in which the listing was first seen, so a restart drops them. They
   are in every figure of days, and "Since" and "from" go back to the earliest of them. A history's
   lines, the names of changes, the gap and restarts go by the exports' dates alone.
@@ -94,7 +93,7 @@
 - One id at two of a home's addresses is one listing. If an export has it at both, the row at the
   address that the home had later counts, unless it's withdrawn.
 - Listings keep their list dates. One id at two addresses has the date of the row that counted when
-  it was first seen, and a split gives each address its own again.
+  it was first seen, and a split gives each address its own again. So a join can lower the days.
 - A joined home's details are the last that an open listing gave. Each part of a split gets those
   that its own listings gave, or the home's for days that an older build imported.
 - In `split`, an id names that listing at every address. An address with no unit names the listings

@@ -207,6 +207,14 @@ test "an id at two addresses has its first row's date, and a split gives each it
   expect days(market) == [6, 11]
 }
 
+test "a list date that a join cancels counts again after a split" {
+  var market = market_of([[oka("A")], [], [dated(-9, oak("B"))]])
+  _ = market.join(["A", "B"])
+  expect days(market) == [2]
+  _ = market.split(["B"])
+  expect days(market) == [1, 12]
+}
+
 test "a listing that moves to its home's other address gains nothing there" {
   var market = market_of([[oka("A"), oak("B")]])
   _ = market.join(["A", "B"])

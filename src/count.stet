@@ -175,8 +175,24 @@ fn stretches_listed_by(history: [Snapshot], first: Size, at: Size) -> List<Stret
   history[at].listings[known..].filter_map(listing => {
     from = try listing.list_date
     is_in_count = at >= first or history[first].has_live_listing(listing.id)
-    if is_in_count and from < until { Stretch { from, until } } else { none }
+    is_believed = is_in_count and from < until and not has_stopped_since(history, at, from)
+    if is_believed { Stretch { from, until } } else { none }
   })
+}
+
+// Whether an export after `day`, but before `history[at]`, newly had the home sold, under contract
+// or withdrawn.
+fn has_stopped_since(history: [Snapshot], at: Size, day: Day) -> Bool {
+  require at < history.size
+  claim result == any earlier in 0..at { is_stop(history, earlier) and day < history[earlier].day }
+
+  for earlier, snapshot in history[..at] {
+    status = snapshot.standing.status()
+    is_changed = earlier == 0 or history[earlier - 1].standing.status() != status
+    if day < snapshot.day and is_changed and status is not :for_sale { return true }
+  }
+
+  false
 }
 
 // Returns the day on which the current count began, or the earliest that a list date adds to it.

@@ -91,14 +91,18 @@ test "a day counts once, however many listings' dates reach it" {
 test "a relisting's date fills in just the days since it" {
   pause = row("A", each(Standing.withdrawn, Standing.under_contract))
   expect figures([(1, [row("A", listed)]), (11, [pause]), (20, [dated("B", 18)])]) == (1, 13)
-  expect figures([(1, [row("A", listed)]), (11, [pause]), (20, [dated("B", 5)])]) == (1, 20)
+  expect figures([(1, [row("A", listed)]), (11, [pause]), (20, [dated("B", 11)])]) == (1, 20)
+  for early in [5, 10] {
+    expect figures([(1, [row("A", listed)]), (11, [pause]), (20, [dated("B", early)])]) == (1, 11)
+  }
 }
 
 test "the exports' dates decide a restart, which drops the earlier listings' days" {
   away: List<(Day, List<Row>)> = [(5, [dated("A", 1)]), (11, [])]
   expect figures(away + [(41, [dated("B", 40)])]) == (1, 12)
   expect figures(away + [(42, [dated("B", 40)])]) == (40, 3)
-  expect figures(away + [(42, [dated("B", 9)])]) == (9, 34)
+  expect figures(away + [(42, [dated("B", 11)])]) == (11, 32)
+  expect figures(away + [(42, [dated("B", 9)])]) == (42, 1)
   expect figures(away + [(42, [dated("A", 1)])]) == (42, 1)
 }
 
@@ -121,4 +125,15 @@ test "a list date from before a sale or a contract adds nothing" {
   expect figures(sold + [(161, [dated("B", -91)])]) == (161, 1)
   pending: List<(Day, List<Row>)> = [(4, [row("A", listed)]), (10, [row("A", :under_contract)])]
   expect figures(pending + [(41, [dated("B", 4)])]) == (4, 7)
+}
+
+test "only a change of status bounds a list date, and the latest does" {
+  sold: List<(Day, List<Row>)> = [(5, [row("A", :sold(none))]), (9, [row("A", :sold(480))])]
+  expect figures(sold + [(12, [dated("B", 4)])]) == (12, 1)
+  expect figures(sold + [(12, [dated("B", 5)])]) == (5, 8)
+
+  gone: List<(Day, List<Row>)> = [(5, [row("A", :under_contract)]), (9, [])]
+  expect figures(gone + [(12, [dated("B", 8)])]) == (5, 1)
+  expect figures(gone + [(12, [dated("B", 9)])]) == (5, 4)
+  expect figures(gone + [(11, [row("A", listed)]), (12, [dated("B", 8)])]) == (5, 2)
 }
