@@ -694,6 +694,15 @@ test "a split by address takes back a join" with scenarios {
   })
 }
 
+test "a flat is shown by the address that's printed for it" with scenarios {
+  with_tool(() => {
+    unit = each("Garden Flat", "Flat One", "Flat GF", "Bldg 2 Apt 4")
+    printed = "10 High St {unit}, 62704"
+    expect import_rows("2027-01-04", "A1,10 High St,{unit},62704,active,5,Ann,2").contains(printed)
+    expect output_of("show '{printed}'") == output_of("show A1")
+  })
+}
+
 fn bad_dates_in(rows: Str) -> Text {
   "tdom: the list date in {rows} was taken as blank, "
     + "since it isn't YYYY-MM-DD, is after the import's date or is too long before it\n"
