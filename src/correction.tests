@@ -3,6 +3,7 @@ import ./details { Details }
 import ./drawn
 import ./export { Row }
 import ./helpers { row }
+import ./home_report
 import ./market { Market }
 import ./snapshot { Day }
 import ./standing { Standing }
@@ -258,4 +259,30 @@ test "a correction changes nothing that a buyer is due or was told of other home
       }
     }
   }
+}
+
+test "any address as printed names its home in show, join and split" (choices: [u8; 3], odd: Char) {
+  streets = "10 High St|Flat 4, Rose Court|100 Highway #7|3 Oak Flat|10 High\nSt|1\u{200e}0 Elm"
+  units = "|4|#4|0|N/A|Rear|Garden Flat|Flat One|Bldg 2 Apt 4|4, West|Dublin 4|Apt-4|No. 4|4{odd}"
+  cells = List.filled_by(3, at => {
+    options = [streets, units, "62704|SW1A 1AA|IL, 62704|0"][at].split('|').list()
+    "\"{options[Int(choices[at]) % options.size].replace("\"", "\"\"")}\""
+  })
+
+  text = """
+    id,address,unit,postcode,status,price
+    A,{cells.join(",")},active,5
+    B,{cells[0]},777,{cells[2]},active,5
+    C,1 Ash Ln,,1,active,5
+    """
+  var market = market_of([export.parse(text, 0).rows])
+  story = home_report.show(market, "A")
+  in_story = story.cut_text(" (no details)").0
+  in_table = home_report.list(market, _ => true).lines()[2].cut_text("  for sale").0.trim()
+  printed: Text = each(in_story, in_table)
+  expect home_report.show(market, printed).contains(story)
+  _ = market.join([printed, "C"])
+  expect groups(market) == ["A C", "B"]
+  _ = market.split([printed])
+  expect groups(market) == ["A", "B", "C"]
 }
