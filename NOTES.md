@@ -98,6 +98,8 @@ None.
   that its own listings gave, or the home's for days that an older build imported.
 - In `split`, an id names that listing at every address. An address with no unit names the listings
   that came with no unit, or the whole building's if none did.
+- An address with no unit finds its whole building. But if that gives `join` more than two homes,
+  one that's given exactly as it's printed finds just the homes at that very address.
 - `split` is refused if two homes have the names, even if only one of them has another listing.
 - Later imports keep each known listing in its corrected home, at any of its addresses, unless
   another home had that id at that address. They judge short exports by the corrected homes. A new

@@ -1,5 +1,6 @@
 // Tidies addresses, so that two spellings of one place compare equal. Where tidying could make two
 // places look alike, the difference is kept: a missed link is better than a wrong one.
+import printf
 import text_search
 import unicode
 
@@ -104,17 +105,48 @@ pub fn is_withheld(address: Str) -> Bool {
   })
 }
 
-// A listing id or an address that someone typed. An address may end with a comma and a postcode.
-pub type Search { pub readonly query: Text, readings: List<Place> }
+// An address as an export's cells give it.
+pub data Written { address: Str, unit: Str, postcode: Str }
+
+pub fn Written.place(self) -> Place { tidy(@address, @unit, @postcode) }
+
+// Returns the ways to take a printed address apart again. The postcode may be left off.
+pub fn readings(printed: Str) -> List<Written> {
+  var whole: List<Written> = [Written { address: printed, unit: "", postcode: "" }]
+  for at, byte in printed.bytes {
+    if byte != ',' { continue }
+    whole.push(Written { address: printed[..at], unit: "", postcode: printed[at + 1..] })
+  }
+
+  var divided = List<Written>()
+  for reading in whole {
+    for at, byte in reading.address.bytes {
+      if byte != ' ' { continue }
+      unit = reading.address[at + 1..]
+      if label_unit(unit) == unit {
+        divided.push(Written { ..reading, address: reading.address[..at], unit })
+      }
+    }
+  }
+
+  whole + divided
+}
+
+// A listing id or an address that someone typed.
+pub type Search { pub readonly query: Text, readings: List<Place>, is_narrowed: Bool = false }
 
 pub fn Search.new(query: Str) -> Search {
-  var readings: List<Place> = [tidy(query, "", "")]
-  if query.cut_last(',') is (address, some(postcode)) { readings.push(tidy(address, "", postcode)) }
-  Search { query, readings }
+  Search { query, readings: readings(query).map(reading => reading.place()) }
+}
+
+// Returns a search that finds just these places, besides the id.
+pub fn Search.narrowed_to(self, places: [Place]) -> Search {
+  Search { query: @query, readings: places, is_narrowed: true }
 }
 
 // With no unit it finds the whole building, and with no postcode it looks in every town.
 pub fn Search.finds(self, place: Place) -> Bool {
+  if @is_narrowed { return @readings.has(place) }
   @readings.any(wanted => is_reading_of(wanted, place))
 }
 
@@ -122,6 +154,15 @@ pub fn Search.finds(self, place: Place) -> Bool {
 pub fn Search.finds_exactly(self, place: Place) -> Bool {
   @readings.any(wanted => wanted.unit == place.unit and is_reading_of(wanted, place))
 }
+
+// Whether the query is this address as it's printed.
+pub fn Search.quotes(self, address: Str) -> Bool {
+  if @query.is_ascii() and address.is_ascii() { return @query == address }
+  visible(@query) == visible(address)
+}
+
+// Printing drops some characters, and replaces others with U+FFFD.
+fn visible(text: Str) -> Text { printf.replace_control_chars(text).replace("\u{fffd}", "") }
 
 fn is_reading_of(wanted: Place, place: Place) -> Bool {
   wanted.street == place.street

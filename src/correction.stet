@@ -1,5 +1,5 @@
 // Works out the homes that a correction makes, from what their listings said.
-import ./address { Search }
+import ./address { Place, Search }
 import ./home { Home }
 import ./market { Import }
 import ./older_import
@@ -27,38 +27,53 @@ fn find(homes: [Home], searches: [Search]) -> List<Size> {
   found
 }
 
+// Returns the places of the `found` homes' addresses that are wanted.
+fn places_where(homes: [Home], found: [Size], is_wanted: fn(Origin) -> Bool) -> List<Place> {
+  wanted = found.flat_map(at => homes[at].all_origins()).filter(origin => is_wanted(origin))
+  Set.of(wanted.map(origin => origin.place)).keys()
+}
+
+// An address as it's printed stands for just that address, and not for its whole building.
+fn as_printed(search: Search, homes: [Home], found: [Size]) -> Search? {
+  places = places_where(homes, found, origin => search.quotes(origin.address))
+  if places.is_empty() { none } else { search.narrowed_to(places) }
+}
+
 // Returns the positions of the two homes that the names find between them.
 pub fn find_pair(homes: [Home], names: [Text]) -> (Size, Size) {
   claim if succeeds { result.0 < result.1 < homes.size }
 
-  found = find(homes, names.map(name => Search(name)))
+  searches = names.map(name => Search(name))
+  found = find(homes, searches)
+  meant = find(homes, searches.map(search => {
+    if found.size > 2 and as_printed(search, homes, found) is some(exact) { exact } else { search }
+  }))
+
   [first, second] =
-    found else fail Refusal("a join needs exactly two homes, but found {found.size}", homes, found)
+    meant else fail Refusal("a join needs exactly two homes, but found {found.size}", homes, found)
   (first, second)
 }
 
 // What a name in a split stands for. An address with no unit only means a whole building if no
 // listing came with just that address, or its join to one of the apartments couldn't be taken back.
-type Selector { search: Search, is_exact: Bool }
-
-fn Selector.new(name: Str, homes: [Home], found: [Size]) -> Selector {
+fn selector_for(name: Str, homes: [Home], found: [Size]) -> Search {
   search = Search(name)
-  is_exact = found.any(at => homes[at].places().any(place => search.finds_exactly(place)))
-  Selector { search, is_exact }
+  if as_printed(search, homes, found) is some(narrowed) { return narrowed }
+  exact = places_where(homes, found, origin => search.finds_exactly(origin.place))
+  if exact.is_empty() { search } else { search.narrowed_to(exact) }
 }
 
-fn Selector.selects(self, origin: Origin) -> Bool {
-  origin.id == @search.query
-    or if @is_exact { @search.finds_exactly(origin.place) } else { @search.finds(origin.place) }
+fn selects(selector: Search, origin: Origin) -> Bool {
+  origin.id == selector.query or selector.finds(origin.place)
 }
 
 // Returns the position of the one home that has all the named listings, and their origins.
 pub fn find_listings(homes: [Home], names: [Text]) -> (Size, List<Origin>) {
   found = find(homes, names.map(name => Search(name)))
-  selectors = names.map(name => Selector(name, homes, found))
+  selectors = names.map(name => selector_for(name, homes, found))
   owners = found.filter(at => {
     origins = homes[at].all_origins()
-    selectors.all(selector => origins.any(origin => selector.selects(origin)))
+    selectors.all(selector => origins.any(origin => selects(selector, origin)))
   })
 
   [owner] = owners else {
@@ -67,7 +82,7 @@ pub fn find_listings(homes: [Home], names: [Text]) -> (Size, List<Origin>) {
   }
 
   origins = homes[owner].all_origins()
-  named = origins.filter(origin => selectors.any(selector => selector.selects(origin)))
+  named = origins.filter(origin => selectors.any(selector => selects(selector, origin)))
   if named.size == origins.size {
     fail Refusal("a split has to leave the home another listing", homes, [owner])
   }

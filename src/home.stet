@@ -213,5 +213,6 @@ pub fn Home.has_listing(self, id: Str) -> Bool {
 pub fn Home.is_found_by(self, search: Search) -> Bool {
   @has_listing(search.query)
     or search.finds(@place)
-    or @origins.any(each => search.finds(each.place))
+    or search.quotes(@address)
+    or @origins.any(each => search.finds(each.place) or search.quotes(each.address))
 }
