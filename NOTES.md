@@ -35,6 +35,9 @@ None.
   alone too. So a real Apt 0 loses its count when it's relisted.
 - A listing whose address column has the word "undisclosed" or "withheld", in any case, is followed
   by its id alone, whatever its type or unit. Homes that are already merged stay so until split.
+- An older build's addresses are read again by today's rules, but its homes stay as they were. Two
+  spellings that it kept apart are still two addresses, and a new listing goes to the one that it's
+  spelled like. A known listing keeps its home under any spelling that that build took for the same.
 - The day's report lists each new home that was kept apart from another at the same place.
 
 ## Counting

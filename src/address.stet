@@ -5,9 +5,15 @@ import text_search
 import unicode
 
 // A tidied address. `unit` is empty if none was given.
-pub data Place { postcode: Text, street: Text, unit: Text }
+pub data Place {
+  postcode: Text,
+  street: Text,
+  unit: Text,
+  // What an older build made of the address, if that differs. It keeps that build's places apart.
+  older_key: Text? = none,
+}
 
-pub fn Place.building(self) -> Place { Place { ..self, unit: "" } }
+pub fn Place.building(self) -> Place { Place { ..self, unit: "", older_key: none } }
 
 // Whether the unit singles out an apartment, by a number, a letter or two, or a position. Zeros or
 // any other text may be a placeholder or a district, which a building's apartments would all share.
@@ -175,7 +181,7 @@ pub fn label_unit(unit: Str) -> Text {
   if words(unit).any(word => is_unit_marker(word)) { unit } else { "#{unit}" }
 }
 
-fn tidy_street(street_words: [Text]) -> Text {
+pub fn tidy_street(street_words: [Text]) -> Text {
   var street = List<Text>()
   for word in street_words {
     short = abbreviations.get(word) else word
@@ -190,7 +196,7 @@ fn tidy_street(street_words: [Text]) -> Text {
 }
 
 // Drops the last four digits of a ZIP+4, and the leading zeros that a spreadsheet would lose.
-fn tidy_postcode(postcode: Str) -> Text {
+pub fn tidy_postcode(postcode: Str) -> Text {
   code = words(postcode).join("").replace("-", "")
   if not code.bytes.all(byte => byte.is_digit()) { return code }
   zip = if code.size == 9 { code.first_bytes(5) } else { code[..] }
@@ -198,7 +204,7 @@ fn tidy_postcode(postcode: Str) -> Text {
 }
 
 // Returns the words in lower case, without accents or the punctuation that means nothing.
-fn words(text: Str) -> List<Text> {
+pub fn words(text: Str) -> List<Text> {
   chars = " {text_search.fold(text)} ".char_list()
   var spaced = ""
   for at in 1..chars.size - 1 {
@@ -251,11 +257,13 @@ fn find_unit(phrase: [Text]) -> Size? {
   none
 }
 
-fn is_unit_marker(word: Str) -> Bool {
+pub fn is_unit_marker(word: Str) -> Bool {
   word is "#" | "apartment" | "apt" | "flat" | "ste" | "suite" | "unit"
 }
 
-fn is_unit_number(word: Str) -> Bool { word.size == 1 or word.bytes.any(byte => byte.is_digit()) }
+pub fn is_unit_number(word: Str) -> Bool {
+  word.size == 1 or word.bytes.any(byte => byte.is_digit())
+}
 
 fn tidy_unit(unit_words: [Text]) -> Text {
   unit = join_unit(unit_words.filter(word => not is_unit_marker(word) and word != "no"))
@@ -263,7 +271,7 @@ fn tidy_unit(unit_words: [Text]) -> Text {
 }
 
 // "4 B" is 4b, but "1 12" is 1-12.
-fn join_unit(pieces: [Text]) -> Text {
+pub fn join_unit(pieces: [Text]) -> Text {
   var unit = ""
   for piece in pieces {
     first = piece.bytes.first() else continue

@@ -2,9 +2,11 @@
 import csv
 import time { Date }
 import unicode
-import ./address { Place }
+import ./address { Place, Written }
 import ./amount { Amount }
 import ./details { Area, Details, Kind, Rooms }
+import ./home { Home }
+import ./older_address { Directory }
 import ./snapshot { Day }
 import ./standing { Price, Standing }
 
@@ -53,8 +55,9 @@ type Line { header: read Header, cells: [Text] }
 type BadRow { problem: Text }
 
 // Reads the export of `day`. Its rows are put in the order of their ids, so that the export's own
-// order decides nothing.
-pub fn parse(text: Str, day: Day) -> Parsed {
+// order decides nothing. A row at the address of one of the `homes` gets that home's place.
+pub fn parse(text: Str, day: Day, homes: [Home] = []) -> Parsed {
+  directory = Directory(homes)
   var rows = Map<(Text, Place), Row>(), badly_dated = Set<(Text, Place)>(), problems = List<Text>()
   {
     var reader = csv.reader(text, csv.guess_separator(text))
@@ -68,7 +71,7 @@ pub fn parse(text: Str, day: Day) -> Parsed {
       if reader.row.all(cell => cell.is_blank()) { continue }
       {
         line = Line { header, cells: reader.row }
-        row = parse_row(line, day)
+        row = parse_row(line, day, directory)
         if row.list_date is none and not cell(line, :list_date).is_empty() {
           badly_dated.add((row.id, row.place))
         }
@@ -155,7 +158,7 @@ fn add_row(edit rows: Map<(Text, Place), Row>, row: Row) {
   }
 }
 
-fn parse_row(line: Line, day: Day) -> Row {
+fn parse_row(line: Line, day: Day, directory: Directory) -> Row {
   id = filled_cell(line, :listing_id)
   street = filled_cell(line, :address)
   unit = cell(line, :unit)
@@ -170,7 +173,7 @@ fn parse_row(line: Line, day: Day) -> Row {
     } else {
       "{street}, {postcode}"
     },
-    place,
+    place: directory.locate(id, Written { address: street, unit, postcode }, place),
     is_address_withheld: address.is_withheld(street),
     details: Details {
       kind: kind_named(keyword(cell(line, :type))),

@@ -4,6 +4,7 @@ import ./address { Place, Search }
 import ./count { is_in_order }
 import ./export { Row }
 import ./history
+import ./older_address
 import ./origin { Origin }
 import ./snapshot { Day, Snapshot, withdraws_nothing }
 import ./statement { LogEntry, Statement }
@@ -61,12 +62,22 @@ pub fn Home.is_withheld_at(self, place: Place) -> Bool {
 }
 
 // Whether the home has had this row's id at this row's address.
-pub fn Home.came_with(self, row: Row) -> Bool {
+pub fn Home.came_with(self, row: Row) -> Bool { @has_had(row.id, row.place) }
+
+pub fn Home.has_had(self, id: Str, place: Place) -> Bool {
   if @is_corrected() {
-    @origins.any(each => each.is_of(row))
+    @origins.any(each => each.id == id and each.place == place)
   } else {
-    @place == row.place and @has_listing(row.id)
+    @place == place and @has_listing(id)
   }
+}
+
+// Replaces the places that an older build saved with today's.
+pub fn Home.retidy(edit self) {
+  claim @address == old @address and @history == old @history
+
+  @place = older_address.retidy(@place, @address)
+  for edit each in @origins { each.place = older_address.retidy(each.place, each.address) }
 }
 
 // What any import owes a home: its addresses and its past are kept, and only a complete export

@@ -87,11 +87,11 @@ fn run(command: Command, path: Path) -> Text {
 }
 
 fn import_export(date: Date, text: Str, options: ImportOptions, path: Path) -> Text {
-  export.Parsed { rows, bad_dates } = export.parse(text, date.day_number())
   is_ended = text.ends_with("\n")
-  reply = storage.change(path, (edit market) => {
+  (reply, bad_dates) = storage.change(path, (edit market) => {
+    parsed = export.parse(text, date.day_number(), market.homes)
     was_ended = market.imports.last()?.is_ended else false
-    imported = market.add_export(date.day_number(), rows, options.complete, is_ended)
+    imported = market.add_export(date.day_number(), parsed.rows, options.complete, is_ended)
 
     // A download that stops inside a last cell still parses, with 450000 as 45 or unit 12 as 1.
     if not imported.is_complete and not is_ended {
@@ -107,7 +107,7 @@ fn import_export(date: Date, text: Str, options: ImportOptions, path: Path) -> T
       }
     }
 
-    daily_report.render(market, imported)
+    (daily_report.render(market, imported), parsed.bad_dates)
   })
 
   if bad_dates > 0 {

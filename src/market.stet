@@ -29,6 +29,8 @@ pub type Market {
   pub readonly homes: List<Home> = [],
   pub readonly imports: List<Import> = [],
   pub readonly buyers: List<Buyer> = [],
+  // Whether the homes' places are still those of an older build.
+  has_older_places: Bool = true,
 }
 
 pub Market is Bytes { is_saved = true }
@@ -56,7 +58,14 @@ pub UnknownBuyer is Shown {
   fn text(self) -> Text { "there's no buyer named {@name}" }
 }
 
-pub fn Market.new() -> Market { Market {} }
+pub fn Market.new() -> Market { Market { has_older_places: false } }
+
+// Brings a market that has just been read up to date.
+pub fn Market.retidy(edit self) {
+  if not @has_older_places { return }
+  for edit home in @homes { home.retidy() }
+  @has_older_places = false
+}
 
 spec fn keeps_budgets(before: [Buyer], after: [Buyer]) -> Bool {
   after.size == before.size and every at, buyer in before {

@@ -11,15 +11,15 @@ const mark = "tdom"
 pub fn load(path: Path) -> Market { decode(io.read(path)) }
 
 // Saves what `apply` makes of the market, unless it fails. Other runs wait their turn.
-pub fn change<E>(path: Path, apply: pure fn(edit Market) -> Text fails E) -> Text {
-  var reply = ""
+pub fn change<T, E>(path: Path, apply: pure fn(edit Market) -> T fails E) -> T {
+  var reply: T? = none
   io.update(path, contents => {
     var market = if contents is some(saved) { decode(saved) } else { Market() }
     reply = apply(edit market)
     encode(market)
   })
 
-  reply
+  reply else panic("an update that succeeds has run its closure")
 }
 
 fn encode(market: Market) -> List<u8> {
@@ -28,7 +28,10 @@ fn encode(market: Market) -> List<u8> {
 }
 
 fn decode(saved: [u8]) -> Market {
-  try_decode(saved) else fail error.other("the data file is damaged, or isn't one of tdom's")
+  var market =
+    try_decode(saved) else fail error.other("the data file is damaged, or isn't one of tdom's")
+  market.retidy()
+  market
 }
 
 fn try_decode(saved: [u8]) -> Market? {
