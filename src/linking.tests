@@ -106,6 +106,17 @@ test "two flats stay apart if what passes for their unit isn't one" {
   expect two_offers("condo", street: "5 Ste. Marie St") == ["A", "B"]
 }
 
+test "two flats stay apart if their number is a district's, a building's or a street's" {
+  for unit in ["Dublin 4", "Building 3", `\N`] { expect two_offers("flat", unit) == ["A", "B"] }
+  for street in ["100 Highway #7", "#10 High St", "Apartment at 10 High St"] {
+    expect two_offers("flat", street: street) == ["A", "B"]
+  }
+}
+
+test "a # beside a whole street address is an apartment's" {
+  expect two_offers("flat", street: each("12 Coast Highway #7", `"#4, 10 High St"`)) == ["A B"]
+}
+
 test "two condos with unit 0 stay apart" { expect two_offers("condo", "0") == ["A", "B"] }
 
 test "two houses whose addresses are undisclosed stay apart" {
