@@ -130,6 +130,50 @@ test "no made-up word singles out an apartment, or keeps a house apart" (letters
   expect two_offers(each("house", ""), unit) == ["A B"]
 }
 
+// Whether two agents' flats at this address are taken for one.
+fn is_singled_out(street: Str, unit: Str = "") -> Bool {
+  groups([offers("flat", "\"{unit}\"", "\"{street}\"")]) == ["A B"]
+}
+
+test "a number after a word singles out a flat only with a marker or a position" (
+  letters: [u8; 2],
+  digits: u8,
+) {
+  made_up = "Q" + letters.map(letter => "{Char('a' + letter % 26)}").join("")
+  number = "{Int(digits) + 1}{each("", "W", "-6")}"
+  between = each(" ", "", "-", ". ", " No. ")
+  for word in "{made_up},South {made_up},Co. {made_up},Upper {made_up},Bldg,Court".split(',') {
+    common = "{word}{between}{number}"
+    expect not is_singled_out("1 Elm Rd", common)
+    for own in ["Apt 4", "#4", "Apt B", "Floor 2", "Garden Flat"] {
+      expect is_singled_out("1 Elm Rd", "{common} {own}")
+    }
+
+    for own in ["Apt 4", "Apt B"] { expect is_singled_out("1 Elm Rd {own}", common) }
+  }
+
+  for word in "Apt,Flat,Suite,Unit Number,Floor,Level,Rear,PH,B,AT".split(',') {
+    expect is_singled_out("1 Elm Rd", "{word}{between}{number}")
+  }
+}
+
+test "an address that a whole building shares singles out a flat only once it has a unit" (n: u8) {
+  forms = """
+    100 Highway #@|100 N Hwy #@ East|5 State Route #@|5 County Road #@|Lot #@ Oak St|#@ High St
+    #@ 5th Ave|#@, High St|Rose Court, #@ High St|1 Elm Rd Building #@|Apartment at @ High St
+    Unit in @ High St|Large Apartment at @ High St|Apartment on High St
+    """
+  for form in forms.replace("\n", "|").split('|') {
+    street = form.replace("@", "{Int(n) + 1}")
+    for blank in ["", `\N`, "London SW1A 1AA", "5th Avenue", "Building #3"] {
+      expect not is_singled_out(street, blank)
+    }
+
+    expect is_singled_out(street, "4") and is_singled_out("{street}, Apt 4")
+    expect is_singled_out("{street} #4") and is_singled_out("Flat 4, {street}")
+  }
+}
+
 test "a unit of digits and letters singles out an apartment, unless it's only zeros" {
   marker = each("", "#", "Apt ", "No. ")
   for first in ["", "0", "00", "1", "A"] {
