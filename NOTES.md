@@ -32,7 +32,8 @@ None.
   units, or if one agent has two open listings at its address in that export. Any other is a house.
 - Only a number, a letter or two, or a position such as "Rear" singles out an apartment. With any
   other unit, such as "TBC", a district or only zeros ("0", "00", "0.0"), it's followed by its id
-  alone too. So a real Apt 0 loses its count when it's relisted.
+  alone too. So a real Apt 0 loses its count when it's relisted. README.md says which numbers are
+  an apartment's, and which spellings are the same.
 - A listing whose address column has the word "undisclosed" or "withheld", in any case, is followed
   by its id alone, whatever its type or unit. Homes that are already merged stay so until split.
 - An older build's addresses are read again by today's rules, but its homes stay as they were. Two

@@ -3,33 +3,28 @@
 import printf
 import text_search
 import unicode
+import ./unit_phrase { is_name, is_number, is_ordinal, number_words, phrases, spelling }
 
 // A tidied address. `unit` is empty if none was given.
 pub data Place {
   postcode: Text,
   street: Text,
   unit: Text,
+  // What a join compares, if the unit singles out an apartment.
+  apartment: Text? = none,
   // What an older build made of the address, if that differs. It keeps that build's places apart.
   older_key: Text? = none,
 }
 
-pub fn Place.building(self) -> Place { Place { ..self, unit: "", older_key: none } }
-
-// Whether the unit singles out an apartment, by a number, a letter or two, or a position. Zeros or
-// any other text may be a placeholder or a district, which a building's apartments would all share.
-pub fn Place.has_known_unit(self) -> Bool {
-  if @unit.bytes.all(byte => zero_or_punctuation.has(byte)) { return false }
-  if @unit.bytes.any(byte => byte.is_digit()) { return true }
-  if @unit.size <= 2 { return @unit.bytes.any(byte => byte.is_letter()) }
-  named = @unit.split('-').filter(word => word.size > 1)
-  not named.is_empty() and named.all(word => unit_names.words().has(word))
+pub fn Place.building(self) -> Place {
+  Place { ..self, unit: "", apartment: none, older_key: none }
 }
 
-// Returns the unit if it singles out an apartment, without its numbers' leading zeros.
-pub fn Place.apartment(self) -> Text? {
-  if not @has_known_unit() { return none }
+pub fn Place.has_known_unit(self) -> Bool { @apartment is not none }
+
+fn without_leading_zeros(spelled: Str) -> Text {
   var unit = "", is_in_number = false
-  chars = @unit.char_list()
+  chars = spelled.char_list()
   for at, char in chars {
     is_before_digit = chars.get(at + 1) is some(next) and next.is_digit()
     if char == '0' and is_before_digit and not is_in_number { continue }
@@ -39,13 +34,6 @@ pub fn Place.apartment(self) -> Text? {
 
   unit
 }
-
-const zero_or_punctuation = ascii_set_where(c => c is not '1'..='9' | 'a'..='z')
-
-const unit_names = """
-  one two three four five six seven eight nine ten first second third fourth floor level
-  basement garden ground lower middle upper top penthouse ph front rear back left right
-  """
 
 const abbreviations: Map<Text, Text> = Map.of_pairs([
   ("alley", "aly"),
@@ -92,15 +80,25 @@ const abbreviations: Map<Text, Text> = Map.of_pairs([
   ("tenth", "10th"),
 ])
 
+pub fn is_direction(word: Str) -> Bool { word is "n" | "s" | "e" | "w" | "ne" | "nw" | "se" | "sw" }
+
+// Whether it's short for a word such as Street or Court.
+pub fn is_street_word(word: Str) -> Bool {
+  not is_direction(word) and abbreviations.any((_, short) => short == word)
+}
+
 // The unit may be in the address, in `unit` or in both. If they differ, both are kept.
 pub fn tidy(address: Str, unit: Str, postcode: Str) -> Place {
   (street_words, unit_words) = split_off_unit(address)
-  inside = tidy_unit(unit_words)
-  beside = tidy_unit(words(unit))
+  var given = phrases(unit_words)
+  beside = phrases(without_false_markers(words(unit)))
+  if spelling(beside) != spelling(given) { given.append(beside) }
+  is_known = given.any(phrase => phrase.singles_out())
   Place {
     postcode: tidy_postcode(postcode),
     street: tidy_street(street_words),
-    unit: if inside == beside { inside } else { join_unit([inside, beside]) },
+    unit: spelling(given),
+    apartment: if is_known { without_leading_zeros(spelling(given)) } else { none },
   }
 }
 
@@ -232,11 +230,20 @@ fn tidy_char(before: Char, char: Char, after: Char) -> Text {
 // Returns the words of the street, and those of the unit, which runs from its marker to a comma.
 fn split_off_unit(address: Str) -> (List<Text>, List<Text>) {
   var street = List<Text>(), unit = List<Text>()
-  for phrase in address.split(',') {
-    found = words(phrase)
-    start = find_unit(found) else found.size
-    street.extend(found[..start])
-    unit.extend(found[start..])
+  parts = address.split(',').map(part => without_false_markers(words(part)))
+  for at, part in parts {
+    var rest = part[..]
+    while find_unit(rest) is some(start) {
+      street.extend(rest[..start])
+      if is_house_sign(rest[start..], street, parts[at + 1..]) {
+        rest = rest[start + 1..]
+      } else {
+        unit.extend(rest[start..])
+        rest = rest[..0]
+      }
+    }
+
+    street.extend(rest)
   }
 
   // In "Flat 2 10 High Street", no comma ends the unit.
@@ -244,14 +251,65 @@ fn split_off_unit(address: Str) -> (List<Text>, List<Text>) {
     street = unit.split_off(number + 1)
   }
 
+  if street.find(unnamed_unit) is some(at) {
+    unnamed = street.remove(at)
+    if unit.is_empty() { unit.push(unnamed) }
+  }
+
   (street, unit)
+}
+
+// Stands for "Apartment at" and the like, as one word that's no marker.
+const unnamed_unit = "apartment at"
+
+// Takes out the markers that no unit follows, as in "Highway #7" and "Apartment at 10 High St".
+fn without_false_markers(take found: List<Text>) -> List<Text> {
+  for at in reverse 1..found.size {
+    is_preposition = found[at] is "at" | "by" | "in" | "of" | "on" | "to" and at + 1 < found.size
+    if is_preposition and is_unit_marker(found[at - 1]) {
+      found[at - 1] = unnamed_unit
+      _ = found.remove(at)
+    } else if found[at] == "#" and needs_number(found[..at]) {
+      _ = found.remove(at)
+    }
+  }
+
+  found
+}
+
+// Whether these words end with a lot, a building, or a road that has only a number for its name.
+fn needs_number(before: [Text]) -> Bool {
+  short: List<Text> = before.map(word => abbreviations.get(word) else word)
+  owner = short[..short.size - 1].last_where(word => not is_direction(word))
+  match short[short.size - 1] {
+    "bldg" | "block" | "box" | "lot" | "phase" | "plot" | "tower" => true
+    "rd" => owner is some("county" | "state")
+    "hwy" | "rte" => owner is not some(name)
+      or name is "county" | "interstate" | "old" | "provincial" | "rural" | "state" | "us"
+      or is_house_number(name)
+    else => false
+  }
+}
+
+// Whether these words begin with a "#" that's the house number's, as in "#10 High St". It's an
+// apartment's if the street so far or a later part has another, as in "#4, 10 High St".
+fn is_house_sign(marked: [Text], street: [Text], later: [List<Text>]) -> Bool {
+  ["#", number, ..] = marked else return false
+  starts = marked[2..].first_items(1) + later.flat_map(part => part.first_items(1))
+  is_number(number)
+    and not (street + starts).any(word => is_house_number(word))
+    and (street.is_empty() or is_name(marked[marked.size - 1]))
+}
+
+fn is_house_number(word: Str) -> Bool {
+  (is_number(word) and not is_ordinal(word)) or number_words.has(word)
 }
 
 fn find_unit(phrase: [Text]) -> Size? {
   for at, word in phrase {
     // "Flat" is also in the names of streets, such as Flat Rock Road.
-    is_name = word == "flat" and phrase.get(at + 1) is some(next) and not is_unit_number(next)
-    if is_unit_marker(word) and not is_name { return at }
+    is_in_name = word == "flat" and phrase.get(at + 1) is some(next) and not is_unit_number(next)
+    if is_unit_marker(word) and not is_in_name { return at }
   }
 
   none
@@ -261,14 +319,7 @@ pub fn is_unit_marker(word: Str) -> Bool {
   word is "#" | "apartment" | "apt" | "flat" | "ste" | "suite" | "unit"
 }
 
-pub fn is_unit_number(word: Str) -> Bool {
-  word.size == 1 or word.bytes.any(byte => byte.is_digit())
-}
-
-fn tidy_unit(unit_words: [Text]) -> Text {
-  unit = join_unit(unit_words.filter(word => not is_unit_marker(word) and word != "no"))
-  if unit is "n/a" | "na" | "none" | "null" | "tba" | "tbd" | "unknown" | "?" { "" } else { unit }
-}
+pub fn is_unit_number(word: Str) -> Bool { word.size == 1 or is_number(word) }
 
 // "4 B" is 4b, but "1 12" is 1-12.
 pub fn join_unit(pieces: [Text]) -> Text {

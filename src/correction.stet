@@ -104,7 +104,7 @@ pub fn parted(home: Home, moving: [Origin], imports: [Import]) -> (Home, Home) {
 pub spec fn is_one_apartment(origins: [Origin]) -> Bool {
   every a in origins {
     every b in origins {
-      if a.place.apartment() is some(one) and b.place.apartment() is some(other) { one == other }
+      if a.place.apartment is some(one) and b.place.apartment is some(other) { one == other }
     }
   }
 }
@@ -125,7 +125,7 @@ pub fn joined(first: Home, second: Home, imports: [Import]) -> Home? {
 fn has_two_apartments(origins: [Origin]) -> Bool {
   claim result == not is_one_apartment(origins)
 
-  units = origins.filter_map(origin => origin.place.apartment())
+  units = origins.filter_map(origin => origin.place.apartment)
   units.any(unit => unit != units[0])
 }
 

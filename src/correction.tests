@@ -74,6 +74,7 @@ fn may_join(units: [Str]) -> Bool {
 
 test "different apartments aren't joined, even by way of a home with no unit" {
   expect may_join(["#04", "", "#4", "#0", "#TBC"])
+  expect may_join(["#Building 3 Apt 4", "#Building 3"])
   expect not may_join(["#4", "#40"])
   expect not may_join(["#1", "", "#2"])
 }

@@ -125,7 +125,12 @@ fn row_of(property: Property, slot: Slot, says: Says) -> Row? {
     id: "L{Int(property)}{Int(slot)}",
     agent: slot.agent,
     address: "{address}, 62704",
-    place: Place { postcode: "62704", street: property.street, unit: property.unit },
+    place: Place {
+      postcode: "62704",
+      street: property.street,
+      unit: property.unit,
+      apartment: if property.unit.is_empty() { none } else { property.unit },
+    },
     details: match slot {
       :first => exact
       :second => Details {

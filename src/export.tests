@@ -19,7 +19,7 @@ test "columns are found by their usual names, and others are ignored" {
       id: "A1",
       agent: "Ann",
       address: "10 High Street #4B, 62704",
-      place: Place { postcode: "62704", street: "10 high st", unit: "4b" },
+      place: Place { postcode: "62704", street: "10 high st", unit: "4b", apartment: "4b" },
       details: Details { kind: :apartment, beds: 2, baths: 1.5, area: 1020 },
       standing: :for_sale(250_000),
     },

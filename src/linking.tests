@@ -161,7 +161,7 @@ test "an address that a whole building shares singles out a flat only once it ha
   forms = """
     100 Highway #@|100 N Hwy #@ East|5 State Route #@|5 County Road #@|Lot #@ Oak St|#@ High St
     #@ 5th Ave|#@, High St|Rose Court, #@ High St|1 Elm Rd Building #@|Apartment at @ High St
-    Unit in @ High St|Large Apartment at @ High St|Apartment on High St
+    Unit in @ High St|Large Apartment at @ High St|Apartment on High St|Flat at #@ High St
     """
   for form in forms.replace("\n", "|").split('|') {
     street = form.replace("@", "{Int(n) + 1}")
@@ -307,7 +307,7 @@ fn draw_rows(edit rng: random.Rng, units: [Str]) -> List<Row> {
       id,
       agent: ["", "Ann", "Bo"][rng.below(3)],
       address: "",
-      place: Place { postcode: "1", street: "1 elm rd", unit: units[rng.below(units.size)] },
+      place: address.tidy("1 Elm Rd", units[rng.below(units.size)], "1"),
       details,
       standing,
     })

@@ -95,7 +95,7 @@ pub fn Directory.locate(self, id: Str, written: Written, take place: Place) -> P
     is_known = site.homes.any(at => @homes[at].has_had(id, site.place))
     was_same = (site.place.older_key else key(site.place)) == former
     is_same = Place { ..site.place, older_key: none } == place
-    is_same_apartment = place.has_known_unit() and site.place.apartment() == place.apartment()
+    is_same_apartment = place.has_known_unit() and site.place.apartment == place.apartment
     is_fit = is_same or (was_same and (is_known or is_same_apartment))
     if is_fit { ((is_known, was_same, is_same), site.place) } else { none }
   })

@@ -109,3 +109,9 @@ test "a relisting joins the older file's home that was spelled like it" {
   expect home_for("10 Elm Apt 4,") == "10 Elm #4, 1"
   expect home_for("Lot #5 Oak Street,", "house") == "Lot 5 Oak St, 1"
 }
+
+test "an older file's flat takes no new listing, if its number was never an apartment's" {
+  for cells in ["1 Elm,Dublin 4", "2 Highway #7,", "#3 Elm,", `4 Elm,\N`] {
+    expect home_for(cells) is none
+  }
+}
