@@ -117,6 +117,21 @@ test "a # beside a whole street address is an apartment's" {
   expect two_offers("flat", street: each("12 Coast Highway #7", `"#4, 10 High St"`)) == ["A B"]
 }
 
+test "a flat that's relisted with another spelling is the same home" {
+  for (first, second) in [
+    ("Flat 4, Rose Court, High St", "Flat 4 Rose Court, High St"),
+    ("10 High St Apt 4, Bldg 2", "10 High St Apt 4 Bldg 2"),
+    ("Lot #5 Oak Street", "Lot #5 Oak St"),
+  ] {
+    expect groups([[listing("A", first)], [listing("B", second)]]) == ["A B"]
+  }
+
+  for pair in "4=Apt4,4=Apt-4,4=4.0,4 West=4 W,First Floor=1st Floor".split(',') {
+    rows = pair.split('=').map(unit => offers("flat", unit, "1 Elm Rd"))
+    expect groups([[rows[0][0]], [rows[1][1]]]) == ["A B"]
+  }
+}
+
 test "two condos with unit 0 stay apart" { expect two_offers("condo", "0") == ["A", "B"] }
 
 test "two houses whose addresses are undisclosed stay apart" {
