@@ -105,6 +105,69 @@ test "however two addresses are written, they're one place only if every part is
   }
 }
 
+test "in a unit or after a # too, each word's spellings are one place, and no two words are" {
+  (address, unit) = each(
+    ("10 High St", "4 @"),
+    ("10 High St", "@ Floor"),
+    ("10 High St", "Apt 4, Rose @"),
+    ("10 High St Apt 4 @", ""),
+    ("Flat 4 Rose @, High St", ""),
+    ("Lot #5 Oak @", ""),
+    ("100 Highway #7 @", ""),
+    ("100 Ste Genevieve @", ""),
+  )
+  var seen = Set.of([at(address.replace("@", ""), unit.replace("@", ""))])
+  for word in vocabulary {
+    places = word.words().map(way => at(address.replace("@", way), unit.replace("@", way)))
+    expect Set.of(places).size == 1
+    expect seen.add(places[0])
+  }
+}
+
+// A flat is a number, a side, a block and the name of its building.
+const flat_parts: List<List<Text>> = [
+  ["4 4.0", "40 40.0", "4.1", "4B 4-b", "1-2"],
+  [".", "West W", "East E", "Rear"],
+  [".", "Building_2 Bldg_2 Bldg._#2 Bldg2", "Bldg_3", "Block_B"],
+  [".", "Rose_Court Rose_Ct", "Rose_House", "Saint_James_Place St_James_Pl"],
+]
+
+fn written_flat(choices: [u8], styles: [u8; 8]) -> Place {
+  chosen = List.filled_by(flat_parts.size, part => {
+    options = flat_parts[part]
+    spell(options[Int(choices[part]) % options.size], styles[part]).replace("_", " ")
+  })
+
+  [number, side, block, name] = chosen else panic("a flat has four parts")
+  unit =
+    "{spell(unit_markers, styles[4])}{if styles[5] % 2 == 0 { " " } else { "" }}{number} {side}"
+  comma = if styles[6] % 2 == 0 { "," } else { "" }
+  match styles[7] % 6 {
+    0 => at("{name}, 10 High St{comma} {unit}{comma} {block}")
+    1 => at("{unit}{comma} {block}, {name}, 10 High St")
+    2 if side == "." => at("{unit}{comma} {name}{comma} 10 High St, {block}")
+    3 => at("{block}, {name}, 10 High St", unit)
+    4 => at("{name}, 10 High St", "{block}{comma} {unit}")
+    else => at("10 High St {block}", "{unit}{comma} {name}")
+  }
+}
+
+test "however two flats are written, they're one place only if every part is the same" (
+  choices: [u8; 4],
+  first_styles: [u8; 8],
+  second_styles: [u8; 8],
+  replacement: u8,
+) {
+  first = written_flat(choices, first_styles)
+  expect first.has_known_unit() and written_flat(choices, second_styles) == first
+  for part, options in flat_parts {
+    var changed = copy choices
+    changed[part] = replacement
+    is_same = Int(replacement) % options.size == Int(choices[part]) % options.size
+    expect (written_flat(changed, second_styles) == first) == is_same
+  }
+}
+
 test "a unit is found wherever it's written" {
   (address, unit) = each(
     ("10 High St", "4B"),
