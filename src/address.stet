@@ -3,7 +3,8 @@
 import printf
 import text_search
 import unicode
-import ./unit_phrase { is_name, is_number, is_ordinal, number_words, phrases, spelling }
+import ./street { is_block_word, is_house_number, shorter_forms, take_blocks }
+import ./unit_phrase { is_name, is_number, phrases, spelling, take_name }
 
 // A tidied address. `unit` is empty if none was given.
 pub data Place {
@@ -18,6 +19,16 @@ pub data Place {
 
 pub fn Place.building(self) -> Place {
   Place { ..self, unit: "", apartment: none, older_key: none }
+}
+
+// An apartment at "Rose Court, 10 High St, Bldg 2" is also in the building "10 High St".
+pub fn Place.buildings(self) -> List<Place> {
+  var found: List<Place> = [@building()]
+  if @has_known_unit() {
+    for shorter in shorter_forms(@street) { found.push(Place { ..@building(), street: shorter }) }
+  }
+
+  found
 }
 
 pub fn Place.has_known_unit(self) -> Bool { @apartment is not none }
@@ -80,6 +91,11 @@ const abbreviations: Map<Text, Text> = Map.of_pairs([
   ("tenth", "10th"),
 ])
 
+pub fn abbreviate(word: Str) -> Str {
+  short = abbreviations.get(word) else return word
+  short
+}
+
 pub fn is_direction(word: Str) -> Bool { word is "n" | "s" | "e" | "w" | "ne" | "nw" | "se" | "sw" }
 
 // Whether it's short for a word such as Street or Court.
@@ -87,19 +103,39 @@ pub fn is_street_word(word: Str) -> Bool {
   not is_direction(word) and abbreviations.any((_, short) => short == word)
 }
 
-// The unit may be in the address, in `unit` or in both. If they differ, both are kept.
+// The unit may be in the address, in `unit` or in both. If they differ, both are kept. Wherever an
+// apartment's building is written, its name goes before the street, and its block after.
 pub fn tidy(address: Str, unit: Str, postcode: Str) -> Place {
   (street_words, unit_words) = split_off_unit(address)
-  var given = phrases(unit_words)
-  beside = phrases(without_false_markers(words(unit)))
-  if spelling(beside) != spelling(given) { given.append(beside) }
-  is_known = given.any(phrase => phrase.singles_out())
+  var street = abbreviated(street_words), blocks = take_blocks(edit street)
+  var given = phrases(unit_words), beside = phrases(marked_words(unit))
+  is_known = given.any(phrase => phrase.singles_out()) or beside.any(phrase => phrase.singles_out())
+  if is_known {
+    for edit phrase in given { blocks.append(take_blocks(edit phrase.words)) }
+    for edit phrase in beside { blocks.append(take_blocks(edit phrase.words)) }
+    add_name(edit street, take_name(edit beside))
+  }
+
+  if not unit_phrase.repeats(beside, given) { given.append(beside) }
+  if is_known { add_name(edit street, take_name(edit given)) }
+  blocks.sort()
+  blocks.dedup()
+  block = blocks.flat_map(each => each)
+  street.extend(block)
   Place {
     postcode: tidy_postcode(postcode),
-    street: tidy_street(street_words),
+    street: street.join(" "),
     unit: spelling(given),
-    apartment: if is_known { without_leading_zeros(spelling(given)) } else { none },
+    apartment: if is_known {
+      without_leading_zeros(join_unit(block + [spelling(given)]))
+    } else {
+      none
+    },
   }
+}
+
+fn add_name(edit street: List<Text>, name: [Text]) {
+  if street.first_items(name.size) != name { street = name + street }
 }
 
 // Whether the address says that it isn't the real one, so that any number of homes may share it.
@@ -169,9 +205,13 @@ pub fn Search.quotes(self, address: Str) -> Bool {
 fn visible(text: Str) -> Text { printf.replace_control_chars(text).replace("\u{fffd}", "") }
 
 fn is_reading_of(wanted: Place, place: Place) -> Bool {
-  wanted.street == place.street
-    and (wanted.unit.is_empty() or wanted.unit == place.unit)
-    and (wanted.postcode.is_empty() or wanted.postcode == place.postcode)
+  if not wanted.postcode.is_empty() and wanted.postcode != place.postcode { return false }
+  if not wanted.unit.is_empty() {
+    return wanted.street == place.street and wanted.unit == place.unit
+  }
+
+  place.street.contains(wanted.street)
+    and place.buildings().any(building => building.street == wanted.street)
 }
 
 // Returns a unit as it's shown after a street: "4B" is "#4B", and "Apt 4B" stays as it is.
@@ -179,18 +219,18 @@ pub fn label_unit(unit: Str) -> Text {
   if words(unit).any(word => is_unit_marker(word)) { unit } else { "#{unit}" }
 }
 
-pub fn tidy_street(street_words: [Text]) -> Text {
-  var street = List<Text>()
-  for word in street_words {
-    short = abbreviations.get(word) else word
-    if short is "e" | "w" and edit street.last() is some(last) and last is "n" | "s" {
+pub fn abbreviated(written: [Text]) -> List<Text> {
+  var found = List<Text>()
+  for word in written {
+    short = abbreviate(word)
+    if short is "e" | "w" and edit found.last() is some(last) and last is "n" | "s" {
       last.add(short)  // N.W. is NW.
     } else {
-      street.push(short)
+      found.push(short)
     }
   }
 
-  street.join(" ")
+  found
 }
 
 // Drops the last four digits of a ZIP+4, and the leading zeros that a spreadsheet would lose.
@@ -227,26 +267,35 @@ fn tidy_char(before: Char, char: Char, after: Char) -> Text {
   }
 }
 
-// Returns the words of the street, and those of the unit, which runs from its marker to a comma.
+// Returns the words of the street, and those of the unit, which mostly runs from its marker to a
+// comma.
 fn split_off_unit(address: Str) -> (List<Text>, List<Text>) {
-  var street = List<Text>(), unit = List<Text>()
-  parts = address.split(',').map(part => without_false_markers(words(part)))
+  var street = List<Text>(), unit = List<Text>(), is_after_unit = false
+  parts = address.split(',').map(part => marked_words(part))
   for at, part in parts {
-    var rest = part[..]
-    while find_unit(rest) is some(start) {
-      street.extend(rest[..start])
-      if is_house_sign(rest[start..], street, parts[at + 1..]) {
-        rest = rest[start + 1..]
-      } else {
-        unit.extend(rest[start..])
-        rest = rest[..0]
-      }
+    later = parts[at + 1..]
+    has_other_street = not street.is_empty() or not later.is_empty()
+    if is_after_unit and has_other_street and unit_phrase.continues_unit(part) {
+      unit.extend(part)
+      continue
     }
 
-    street.extend(rest)
+    var rest = part[..]
+    while find_unit(rest) is some(start) and is_house_sign(rest, start, street, later) {
+      street.extend(rest[..start])
+      rest = rest[start + 1..]
+    }
+
+    start = find_unit(rest) else rest.size
+    street.extend(rest[..start])
+    marked = rest[start..]
+    size = if street.is_empty() { unit_phrase.size_before_street(marked) } else { marked.size }
+    unit.extend(marked[..size])
+    street.extend(marked[size..])
+    is_after_unit = 0 < size and size == marked.size
   }
 
-  // In "Flat 2 10 High Street", no comma ends the unit.
+  // With nothing else for a street, it's whatever follows the unit's first word.
   if street.is_empty() and unit.find_where(word => not is_unit_marker(word)) is some(number) {
     street = unit.split_off(number + 1)
   }
@@ -262,8 +311,19 @@ fn split_off_unit(address: Str) -> (List<Text>, List<Text>) {
 // Stands for "Apartment at" and the like, as one word that's no marker.
 const unnamed_unit = "apartment at"
 
-// Takes out the markers that no unit follows, as in "Highway #7" and "Apartment at 10 High St".
-fn without_false_markers(take found: List<Text>) -> List<Text> {
+// Returns the words, with the marker of "Apt4" as one of them, but without the markers that no unit
+// follows, as in "Highway #7" and "Apartment at 10 High St".
+fn marked_words(text: Str) -> List<Text> {
+  var found = List<Text>()
+  for word in take words(text) {
+    if unit_phrase.cut_before_number(word) is some((name, number))
+        and (is_unit_marker(name) or is_block_word(name)) {
+      found.extend([name, number])
+    } else {
+      found.push(word)
+    }
+  }
+
   for at in reverse 1..found.size {
     is_preposition = found[at] is "at" | "by" | "in" | "of" | "on" | "to" and at + 1 < found.size
     if is_preposition and is_unit_marker(found[at - 1]) {
@@ -279,30 +339,27 @@ fn without_false_markers(take found: List<Text>) -> List<Text> {
 
 // Whether these words end with a lot, a building, or a road that has only a number for its name.
 fn needs_number(before: [Text]) -> Bool {
-  short: List<Text> = before.map(word => abbreviations.get(word) else word)
+  short = abbreviated(before)
   owner = short[..short.size - 1].last_where(word => not is_direction(word))
   match short[short.size - 1] {
-    "bldg" | "block" | "box" | "lot" | "phase" | "plot" | "tower" => true
+    "box" | "lot" | "plot" => true
     "rd" => owner is some("county" | "state")
     "hwy" | "rte" => owner is not some(name)
       or name is "county" | "interstate" | "old" | "provincial" | "rural" | "state" | "us"
       or is_house_number(name)
-    else => false
+    other => is_block_word(other)
   }
 }
 
-// Whether these words begin with a "#" that's the house number's, as in "#10 High St". It's an
-// apartment's if the street so far or a later part has another, as in "#4, 10 High St".
-fn is_house_sign(marked: [Text], street: [Text], later: [List<Text>]) -> Bool {
-  ["#", number, ..] = marked else return false
-  starts = marked[2..].first_items(1) + later.flat_map(part => part.first_items(1))
+// Whether `part[at]` is a "#" that's the house number's, as in "#10 High St". It's an apartment's
+// if the street so far or a later part has another, as in "#4, 10 High St".
+fn is_house_sign(part: [Text], at: Size, street: [Text], later: [List<Text>]) -> Bool {
+  ["#", number, ..] = part[at..] else return false
+  before = street + part[..at]
+  starts = part[at + 2..].first_items(1) + later.flat_map(each => each.first_items(1))
   is_number(number)
-    and not (street + starts).any(word => is_house_number(word))
-    and (street.is_empty() or is_name(marked[marked.size - 1]))
-}
-
-fn is_house_number(word: Str) -> Bool {
-  (is_number(word) and not is_ordinal(word)) or number_words.has(word)
+    and not (before + starts).any(word => is_house_number(word))
+    and (before.is_empty() or part[at + 2..].any(word => is_name(word) and not is_block_word(word)))
 }
 
 fn find_unit(phrase: [Text]) -> Size? {

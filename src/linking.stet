@@ -133,7 +133,8 @@ pub fn link(take homes: List<Home>, rows: [Row]) -> List<Link> {
 fn beside_other_units(places: [Place]) -> Set<Place> {
   var units = Map<Place, Set<Text>>()
   for place in places {
-    if not place.unit.is_empty() { units.get_or_insert(place.building(), Set()).add(place.unit) }
+    if place.unit.is_empty() { continue }
+    for building in take place.buildings() { units.get_or_insert(building, Set()).add(place.unit) }
   }
 
   Set.of(places.filter(place => {

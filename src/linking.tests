@@ -175,7 +175,7 @@ test "a number after a word singles out a flat only with a marker or a position"
 test "an address that a whole building shares singles out a flat only once it has a unit" (n: u8) {
   forms = """
     100 Highway #@|100 N Hwy #@ East|5 State Route #@|5 County Road #@|Lot #@ Oak St|#@ High St
-    #@ 5th Ave|#@, High St|Rose Court, #@ High St|1 Elm Rd Building #@|Apartment at @ High St
+    #@ 5th Ave|#@, High St|Rose Court, #@ High St W|1 Elm Rd Building #@|Apartment at @ High St
     Unit in @ High St|Large Apartment at @ High St|Apartment on High St|Flat at #@ High St
     """
   for form in forms.replace("\n", "|").split('|') {
@@ -243,6 +243,17 @@ test "one agent's two listings at an address are two homes, unless it's known to
 test "an agent is the same however their name is capitalized" {
   rows = [Row { ..listing("A"), agent: "Zoë Lee" }, Row { ..listing("B"), agent: "ZOË LEE" }]
   expect groups([rows]) == ["A", "B"]
+}
+
+test "a word doesn't single out a flat by having a short abbreviation" {
+  expect not is_singled_out("1 Elm Rd", each("Court", "North", "South East", "Fifth Avenue"))
+  expect is_singled_out("1 Elm Rd", each("CT", "N", "SE", "AT", "AV"))
+}
+
+test "a flat shows that its building has units, however its name or its block is written" {
+  flat = listing("U", each("12 Oak St #9 Rose Court", "12 Oak St #9 Bldg 2"))
+  expect together_or_apart([flat, listing("A"), listing("B")]) == ["U", "A", "B"]
+  expect address.Search("12 Oak St").finds(flat.place)
 }
 
 test "a house with an annex is still recognized" {

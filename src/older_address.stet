@@ -22,7 +22,7 @@ fn older_key(written: Written) -> Text {
   beside = tidy_unit(words(written.unit))
   key(Place {
     postcode: address.tidy_postcode(written.postcode),
-    street: address.tidy_street(street),
+    street: address.abbreviated(street).join(" "),
     unit: if inside == beside { inside } else { join_unit([inside, beside]) },
   })
 }

@@ -115,3 +115,10 @@ test "an older file's flat takes no new listing, if its number was never an apar
     expect home_for(cells) is none
   }
 }
+
+test "a relisting joins an older file's home under a spelling that's only now the same" {
+  expect home_for(`"Flat 4, Rose Ct, Elm",`) == "Flat 4 Rose Court, Elm, 1"
+  expect home_for("8 Elm,1st Floor") == "8 Elm #First Floor, 1"
+  expect home_for(`"9 Elm Apt 4, Bldg 3",`) == "9 Elm Building 3 Apt 4, 1"
+  expect home_for("10 Elm,4.0") == "10 Elm #4, 1"
+}

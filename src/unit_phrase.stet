@@ -1,9 +1,17 @@
 // Reads a unit's words, and judges whether they single out an apartment.
 import unicode
-import ./address { is_street_word, is_unit_marker, is_unit_number, join_unit }
+import ./address {
+  abbreviate, abbreviated, is_direction, is_street_word, is_unit_marker, is_unit_number, join_unit,
+}
+import ./street { is_block_word, is_house_number }
 
-// A run of a unit's words, without markers. "Building 3 Apt 4" has "building 3" and "4".
-pub data Phrase { words: List<Text>, is_marked: Bool }
+// A run of a unit's abbreviated words, without markers. "Building 3 Apt 4" has "bldg 3" and "4".
+pub data Phrase {
+  words: List<Text>,
+  is_marked: Bool,
+  // Whether it was written as just a letter or two, as "W" and "CT" are, but not "West" or "Court".
+  is_letters: Bool = false,
+}
 
 // Returns the phrases of a unit that's given in one place, which are none for a placeholder.
 pub fn phrases(unit_words: [Text]) -> List<Phrase> {
@@ -23,24 +31,81 @@ pub fn phrases(unit_words: [Text]) -> List<Phrase> {
     return []
   }
 
+  for edit phrase in found {
+    phrase.is_letters = phrase.words is [only] and is_letters(only)
+    if not phrase.is_letters { phrase.words = abbreviated(phrase.words) }
+  }
+
   found
 }
 
 pub fn spelling(unit: [Phrase]) -> Text { join_unit(unit.flat_map(phrase => phrase.words)) }
 
-// Parts a word from the number that it runs into, as in "Dublin4".
+// Parts "Dublin4" and "4West" into two words, and takes a spreadsheet's "4.0" for 4.
 fn pieces(word: Str) -> List<Text> {
+  if cut_before_number(word) is some((name, number)) { return [name] + pieces(number) }
+  (digits, ending) = unicode.split_prefix_where(word, char => char.is_digit())
+  if digits.is_empty() or ending.is_empty() { return [word] }
+  if ending is ".0" | ".00" { return [digits] }
+  if ending.size > 2 and (is_position(ending) or abbreviate(ending) != ending) {
+    return [digits, ending]
+  }
+
+  [word]
+}
+
+// Returns the word and the number that are run together in one such as "Apt4".
+pub fn cut_before_number(word: Str) -> (Text, Text)? {
   (start, number) = unicode.split_prefix_where(word, char => not char.is_digit())
+  if start.is_empty() or number.is_empty() { return none }
   name = unicode.split_where(start, char => not unicode.is_letter(char)).join("")
-  if number.is_empty() or name.char_count() < 3 { [word] } else { [name, number] }
+  if name.char_count() >= 3 or name == "no" { (name, "{number}") } else { none }
+}
+
+// Whether the unit's column only says again what the address has, or how that begins.
+pub fn repeats(column: [Phrase], in_address: [Phrase]) -> Bool {
+  said = spelling(column)
+  said == spelling(in_address)
+    or (in_address.first() is some(phrase) and phrase.words.first() == said)
+}
+
+// Removes the name that ends a unit, as in "Apt 4 Rose Court". One word after a position stays,
+// since the two go together, as in "4 West Wing".
+pub fn take_name(edit unit: List<Phrase>) -> List<Text> {
+  edit last = unit.last() else return []
+  start: Int = (last.words.find_last_where(word => not is_name(word)) else -1) + 1
+  is_after_side = last.words is [.., word, _] and is_side(word)
+  if last.is_letters or is_after_side { [] } else { last.words.split_off(start) }
+}
+
+// Whether the words after a comma are more of the unit, as in "Apt 4, 2nd Floor".
+pub fn continues_unit(words: [Text]) -> Bool {
+  words.any(word => is_side(word))
+    and not words.any(word => is_name(word))
+    and not is_house_number(words[0])
+}
+
+// Returns how many of an address's first words are its unit's, which is 2 in "Flat 4 Rose Court".
+pub fn size_before_street(words: [Text]) -> Size {
+  at = words.find_where(word => not is_unit_marker(word)) else return words.size
+  rest = abbreviated(words[at + 1..])
+  next = rest.first() else return words.size
+  is_whole_unit = (is_house_number(words[at]) or words[at].size == 1)
+    and (next.size > 1 or is_number(next) or is_direction(next))
+    and not rest.any(word => is_unit_marker(word))
+
+  // A name that has a number after it, as in "Flat 4 Room 2", is more of the unit.
+  last_name = rest.find_last_where(word => is_name(word)) else return words.size
+  is_numbered =
+    rest.get(last_name + 1) is some(word) and is_unit_number(word) and not is_direction(word)
+  if is_whole_unit and not is_numbered { at + 1 } else { words.size }
 }
 
 // A number, a letter or two, or a position singles out an apartment. Zeros may be a placeholder,
 // and a name and its number may be a district or a building, which many apartments share.
 pub fn Phrase.singles_out(self) -> Bool {
   if @is_zero() { return false }
-  if @has_own_number() { return true }
-  if @words is [only] and is_letters(only) { return true }
+  if @is_letters or @has_own_number() { return true }
 
   // These are "Apt B Building 3" and "Building 3 Rear".
   if @is_marked and @words is [own, name, number, ..] and is_name(name) and is_unit_number(number) {
@@ -91,15 +156,17 @@ pub const number_words: List<Text> = [
 ]
 
 const positions: List<Text> = [
-  "first", "second", "third", "fourth", "floor", "flr", "level", "basement", "garden", "ground",
+  "floor", "flr", "level", "basement", "garden", "ground",
   "lower", "middle", "upper", "top", "penthouse", "ph", "front", "rear", "back", "left", "right",
 ]
 
 fn is_position(word: Str) -> Bool { positions.has(word) or number_words.has(word) }
 
-// A name is any word of three letters or more that isn't known to be about an apartment.
+fn is_side(word: Str) -> Bool { is_position(word) or is_direction(abbreviate(word)) }
+
+// A name is a word of three letters or more, or its abbreviation, that isn't about an apartment.
 pub fn is_name(word: Str) -> Bool {
-  not is_number(word)
+  not is_number(abbreviate(word))
     and (word.char_list().count(char => unicode.is_letter(char)) >= 3 or is_street_word(word))
-    and not (is_position(word) or is_unit_marker(word) or word is "number" | "num")
+    and not (is_side(word) or is_unit_marker(word) or word is "number" | "num")
 }

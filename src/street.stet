@@ -1,0 +1,43 @@
+// A street address's words, once the unit is out of them: a building's name, a house number and a
+// street, and a block such as "Bldg 2".
+import ./address { abbreviate, is_unit_number }
+import ./unit_phrase { is_number, is_ordinal, number_words }
+
+pub fn is_house_number(word: Str) -> Bool {
+  (is_number(word) and not is_ordinal(word)) or number_words.has(word)
+}
+
+pub fn is_block_word(word: Str) -> Bool { abbreviate(word) is "bldg" | "block" | "phase" | "tower" }
+
+// Removes the blocks from both ends of these words, and returns each one's two words.
+pub fn take_blocks(edit words: List<Text>) -> List<List<Text>> {
+  var blocks = List<List<Text>>()
+  while is_block(words.first_items(2)) {
+    blocks.push(words[..2])
+    words.remove_range(0, 2)
+  }
+
+  while is_block(words.last_items(2)) { blocks.push(words.split_off(words.size - 2)) }
+  blocks
+}
+
+fn is_block(words: [Text]) -> Bool {
+  words is [kind, number] and is_block_word(kind) and is_unit_number(number)
+}
+
+// Returns the shorter ways to give a tidied street, without its block or its building's name.
+pub fn shorter_forms(street: Str) -> List<Text> {
+  if is_house_number(street.cut(' ').0) and not street.split(' ').any(word => is_block_word(word)) {
+    return []
+  }
+
+  whole = street.split(' ').map(word => "{word}")
+  var bare = copy whole, forms = List<Text>()
+  _ = take_blocks(edit bare)
+  for start, word in bare {
+    for form in [whole[start..], bare[start..]] { forms.push_unique(form.join(" ")) }
+    if is_house_number(word) { break }
+  }
+
+  forms.filter(form => form != street)
+}
