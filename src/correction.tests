@@ -79,6 +79,19 @@ test "different apartments aren't joined, even by way of a home with no unit" {
   expect not may_join(["#1", "", "#2"])
 }
 
+// Whether two flats may be joined, given the address and the unit in each one's row.
+fn may_join_cells(first: Str, second: Str) -> Bool {
+  text = "id,address,unit,zip,status,price\nA,{first},1,active,5\nB,{second},2,active,5"
+  join_all([export.parse(text, 0).rows]) is not none
+}
+
+test "a spelling that linking misses can be joined" {
+  other = each("1 Elm,Unit Number 4", "1 Elm Apt 4,Rose Court", "1 Elm Apt 4,0")
+  expect may_join_cells("1 Elm,4", other)
+  expect not may_join_cells("1 Elm,4", "1 Elm,4B")
+  expect not may_join_cells("1 Elm,4 West", "1 Elm,4 East")
+}
+
 test "forgetting a day forgets the address that came then" {
   var home = home_of([[oka()], [oak()]])
   home.forget(1)
