@@ -3,8 +3,9 @@
 import printf
 import text_search
 import unicode
+import ./apartment { Apartment }
 import ./street { is_block_word, is_house_number, shorter_forms, take_blocks }
-import ./unit_phrase { is_name, is_number, phrases, spelling, take_name }
+import ./unit_phrase { Phrase, is_name, is_number, phrases, spelling, take_name }
 
 // A tidied address. `unit` is empty if none was given.
 pub data Place {
@@ -12,7 +13,7 @@ pub data Place {
   street: Text,
   unit: Text,
   // What a join compares, if the unit singles out an apartment.
-  apartment: Text? = none,
+  apartment: Apartment? = none,
   // What an older build made of the address, if that differs. It keeps that build's places apart.
   older_key: Text? = none,
 }
@@ -32,19 +33,6 @@ pub fn Place.buildings(self) -> List<Place> {
 }
 
 pub fn Place.has_known_unit(self) -> Bool { @apartment is not none }
-
-fn without_leading_zeros(spelled: Str) -> Text {
-  var unit = "", is_in_number = false
-  chars = spelled.char_list()
-  for at, char in chars {
-    is_before_digit = chars.get(at + 1) is some(next) and next.is_digit()
-    if char == '0' and is_before_digit and not is_in_number { continue }
-    unit.push_char(char)
-    is_in_number = char.is_digit() or char == '.'
-  }
-
-  unit
-}
 
 const abbreviations: Map<Text, Text> = Map.of_pairs([
   ("alley", "aly"),
@@ -122,15 +110,13 @@ pub fn tidy(address: Str, unit: Str, postcode: Str) -> Place {
   blocks.dedup()
   block = blocks.flat_map(each => each)
   street.extend(block)
+  spelled = spelling(given)
+  if not block.is_empty() { given.insert(0, Phrase { words: block, is_marked: false }) }
   Place {
     postcode: tidy_postcode(postcode),
     street: street.join(" "),
-    unit: spelling(given),
-    apartment: if is_known {
-      without_leading_zeros(join_unit(block + [spelling(given)]))
-    } else {
-      none
-    },
+    unit: spelled,
+    apartment: if is_known { Apartment(given) } else { none },
   }
 }
 

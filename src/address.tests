@@ -181,8 +181,12 @@ test "a unit is found wherever it's written" {
     ("Flat 4B, 10 High Street", ""),
     ("Flat 4B 10 High Street", ""),
   )
-  expect at(address, unit)
-    == Place { postcode: "62704", street: "10 high st", unit: "4b", apartment: "4b" }
+  expect at(address, unit) == Place {
+    postcode: "62704",
+    street: "10 high st",
+    unit: "4b",
+    apartment: Apartment { marks: "4b", own_marks: "4b" },
+  }
 }
 
 test "a placeholder isn't a unit" {
@@ -233,7 +237,7 @@ test "an apartment's unit is compared without its numbers' leading zeros" {
     ("2.01", "2.01"),
     ("0-1", "0-1"),
   ] {
-    expect tidy("1 Elm Rd", unit, "1").apartment == expected
+    expect tidy("1 Elm Rd", unit, "1").apartment?.marks == expected
   }
 
   expect tidy("1 Elm Rd", each("", "00", "TBC"), "1").apartment is none

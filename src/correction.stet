@@ -100,11 +100,13 @@ pub fn parted(home: Home, moving: [Origin], imports: [Import]) -> (Home, Home) {
   (rebuild(staying, [home], imports), rebuild(moving, [home], imports))
 }
 
-// No two of the addresses have different units that each single out an apartment.
+// No two of the addresses have units that each single out an apartment, and disagree.
 pub spec fn is_one_apartment(origins: [Origin]) -> Bool {
   every a in origins {
     every b in origins {
-      if a.place.apartment is some(one) and b.place.apartment is some(other) { one == other }
+      if a.place.apartment is some(one) and b.place.apartment is some(other) {
+        one.agrees_with(other)
+      }
     }
   }
 }
@@ -126,7 +128,7 @@ fn has_two_apartments(origins: [Origin]) -> Bool {
   claim result == not is_one_apartment(origins)
 
   units = origins.filter_map(origin => origin.place.apartment)
-  units.any(unit => unit != units[0])
+  units.any(one => units.any(other => not one.agrees_with(other)))
 }
 
 // Imports again just those rows of the `sources` that have these origins.

@@ -4,6 +4,7 @@ import random
 import time { Date }
 import ./address { Place }
 import ./amount { Amount }
+import ./apartment { Apartment }
 import ./details { Details }
 import ./export { Row }
 import ./snapshot { Day }
@@ -129,7 +130,11 @@ fn row_of(property: Property, slot: Slot, says: Says) -> Row? {
       postcode: "62704",
       street: property.street,
       unit: property.unit,
-      apartment: if property.unit.is_empty() { none } else { property.unit },
+      apartment: if property.unit.is_empty() {
+        none
+      } else {
+        Apartment { marks: property.unit, own_marks: property.unit }
+      },
     },
     details: match slot {
       :first => exact

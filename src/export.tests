@@ -1,3 +1,5 @@
+import ./apartment { Apartment }
+
 const header = "id,address,postcode,status,price\n"
 
 // The exports are read on 2027-01-04.
@@ -19,7 +21,12 @@ test "columns are found by their usual names, and others are ignored" {
       id: "A1",
       agent: "Ann",
       address: "10 High Street #4B, 62704",
-      place: Place { postcode: "62704", street: "10 high st", unit: "4b", apartment: "4b" },
+      place: Place {
+        postcode: "62704",
+        street: "10 high st",
+        unit: "4b",
+        apartment: Apartment { marks: "4b", own_marks: "4b" },
+      },
       details: Details { kind: :apartment, beds: 2, baths: 1.5, area: 1020 },
       standing: :for_sale(250_000),
     },

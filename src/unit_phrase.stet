@@ -121,7 +121,7 @@ pub fn Phrase.singles_out(self) -> Bool {
 
 const zero_or_punctuation = ascii_set_where(c => c is not '1'..='9' | 'a'..='z')
 
-fn Phrase.is_zero(self) -> Bool {
+pub fn Phrase.is_zero(self) -> Bool {
   @words.all(word => word.bytes.all(byte => zero_or_punctuation.has(byte)))
 }
 
@@ -160,7 +160,7 @@ const positions: List<Text> = [
   "lower", "middle", "upper", "top", "penthouse", "ph", "front", "rear", "back", "left", "right",
 ]
 
-fn is_position(word: Str) -> Bool { positions.has(word) or number_words.has(word) }
+pub fn is_position(word: Str) -> Bool { positions.has(word) or number_words.has(word) }
 
 fn is_side(word: Str) -> Bool { is_position(word) or is_direction(abbreviate(word)) }
 
