@@ -278,7 +278,7 @@ fn split_off_unit(address: Str) -> (List<Text>, List<Text>) {
     size = if street.is_empty() { unit_phrase.size_before_street(marked) } else { marked.size }
     unit.extend(marked[..size])
     street.extend(marked[size..])
-    is_after_unit = 0 < size and size == marked.size
+    is_after_unit = size == marked.size and marked.any(word => not is_unit_marker(word))
   }
 
   // With nothing else for a street, it's whatever follows the unit's first word.

@@ -250,6 +250,11 @@ test "a word doesn't single out a flat by having a short abbreviation" {
   expect is_singled_out("1 Elm Rd", each("CT", "N", "SE", "AT", "AV"))
 }
 
+test "a letter before a block singles out a flat, but a floor after a bare marker doesn't" {
+  expect is_singled_out("1 Elm Rd", "B Bldg 2")
+  expect not is_singled_out("Apartment, 2nd Floor, 1 Elm Rd")
+}
+
 test "a flat shows that its building has units, however its name or its block is written" {
   flat = listing("U", each("12 Oak St #9 Rose Court", "12 Oak St #9 Bldg 2"))
   expect together_or_apart([flat, listing("A"), listing("B")]) == ["U", "A", "B"]

@@ -108,8 +108,9 @@ pub fn Phrase.singles_out(self) -> Bool {
   if @is_letters or @has_own_number() { return true }
 
   // These are "Apt B Building 3" and "Building 3 Rear".
-  if @is_marked and @words is [own, name, number, ..] and is_name(name) and is_unit_number(number) {
-    if is_letters(own) or is_position(own) { return true }
+  if @words is [own, name, number, ..] and is_name(name) and is_unit_number(number) {
+    is_one_letter = own.size == 1 and is_letters(own) and not is_direction(own)
+    if is_one_letter or (@is_marked and (is_letters(own) or is_position(own))) { return true }
   }
 
   if @words.find_last_where(word => is_number(word)) is some(last) {
