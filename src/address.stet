@@ -229,17 +229,24 @@ pub fn tidy_postcode(postcode: Str) -> Text {
 
 // Returns the words in lower case, without accents or the punctuation that means nothing.
 pub fn words(text: Str) -> List<Text> {
+  if text.bytes.all(byte => byte.is_letter() or byte.is_digit() or byte == ' ') {
+    return text.words().map(word => word.lower_ascii())
+  }
+
   chars = " {text_search.fold(text)} ".char_list()
   var spaced = ""
   for at in 1..chars.size - 1 {
-    spaced.add(tidy_char(chars[at - 1], chars[at], chars[at + 1]))
+    match replacement(chars[at - 1], chars[at], chars[at + 1]) {
+      some(tidied) => spaced.add(tidied)
+      none => spaced.push_char(chars[at])
+    }
   }
 
   unicode.words(spaced).map(word => "{word}")
 }
 
 // 4-B is 4B, but 1-12 isn't 112, 1.2 isn't 12, and the basement's -1 isn't 1.
-fn tidy_char(before: Char, char: Char, after: Char) -> Text {
+fn replacement(before: Char, char: Char, after: Char) -> Str? {
   match char {
     '#' => " # "
     ',' | '(' | ')' | ':' => " "
@@ -249,7 +256,7 @@ fn tidy_char(before: Char, char: Char, after: Char) -> Text {
     '-' | '–' if after.is_digit() and not unicode.is_letter(before) => "-"
     '-' | '–' if before.is_digit() or after.is_digit() => ""
     '-' | '–' => " "
-    else => "{char}"
+    else => none
   }
 }
 

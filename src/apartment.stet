@@ -28,7 +28,8 @@ pub fn Apartment.new(unit: [Phrase]) -> Apartment {
     }
   }
 
-  Apartment { marks: arranged(all), own_marks: arranged(own) }
+  marks = arranged(all)
+  Apartment { marks, own_marks: if own.size == all.size { marks } else { arranged(own) } }
 }
 
 // A building's number only tells two apartments apart if both give one.

@@ -133,8 +133,14 @@ pub fn link(take homes: List<Home>, rows: [Row]) -> List<Link> {
 fn beside_other_units(places: [Place]) -> Set<Place> {
   var units = Map<Place, Set<Text>>()
   for place in places {
+    if not place.has_known_unit() { units[place.building()] = Set() }
+  }
+
+  for place in places {
     if place.unit.is_empty() { continue }
-    for building in take place.buildings() { units.get_or_insert(building, Set()).add(place.unit) }
+    for building in place.buildings() {
+      if edit units.get(building) is some(given) { given.add(place.unit) }
+    }
   }
 
   Set.of(places.filter(place => {

@@ -45,6 +45,7 @@ fn tidy_unit(unit_words: [Text]) -> Text {
 pub fn retidy(saved: Place, printed: Str) -> Place {
   saved_key = key(saved)
   places = address.readings(printed).filter_map(reading => {
+    if address.tidy_postcode(reading.postcode) != saved.postcode { return none }
     if older_key(reading) == saved_key { reading.place() } else { none }
   })
 
@@ -89,8 +90,10 @@ fn Directory.add(edit self, place: read Place, home: Size) {
 pub fn Directory.locate(self, id: Str, written: Written, take place: Place) -> Place {
   if @sites.is_empty() { return place }
   former = older_key(written)
-  sites = [key(place), former].flat_map(name => @sites.get(name) else [])
-  if sites.all(site => site.place == place) { return place }
+  current = key(place)
+  nearby: [Site] = @sites.get(current) else []
+  if current == former and nearby.all(site => site.place == place) { return place }
+  sites = nearby + (@sites.get(former) else [])
   ranked = sites.filter_map(site => {
     is_known = site.homes.any(at => @homes[at].has_had(id, site.place))
     was_same = (site.place.older_key else key(site.place)) == former
