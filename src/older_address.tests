@@ -1,8 +1,10 @@
 import codec
 import io
+import random
 import system { FakeDisk }
-import ./export
+import ./export { Row }
 import ./home_report
+import ./linking
 import ./market { Market }
 import ./storage
 
@@ -121,4 +123,34 @@ test "a relisting joins an older file's home under a spelling that's only now th
   expect home_for("8 Elm,1st Floor") == "8 Elm #First Floor, 1"
   expect home_for(`"9 Elm Apt 4, Bldg 3",`) == "9 Elm Building 3 Apt 4, 1"
   expect home_for("10 Elm,4.0") == "10 Elm #4, 1"
+}
+
+fn draw_words(edit rng: random.Rng) -> Text {
+  all = `# # , Apt Flat 4 4 0 B at Highway West W Bldg Rose Court Floor Apt4 \N`.words().list()
+  List.filled_by(rng.below(4), _ => all[rng.below(all.size)]).join(" ")
+}
+
+test "however listings were spelled for an older build, each finds its own home again" (seed: u64) {
+  var rng = random.new(seed), lines = List<Text>(), rows = List<Row>()
+  for _ in 0..60 {
+    id = "L{rng.below(4)}"
+    street = "{if rng.below(3) == 0 { draw_words(edit rng) } else { "" }} 1 {draw_words(edit rng)}"
+    unit = draw_words(edit rng)
+    saved = older_key(Written { address: street, unit, postcode: "1" })
+    [postcode, saved_street, saved_unit] = saved.split('\n').list() else panic("a key has three")
+    place = Place { postcode, street: saved_street, unit: saved_unit }
+    if rows.any(row => row.id == id and row.place == place) { continue }
+    line = "{id},\"{street}\",\"{unit}\",1,active,5,house"
+    rows.push(Row { ..export.parse("{header}\n{line}", 0).rows[0], place })
+    lines.push(line)
+  }
+
+  before = linking.link([], rows).map(link => link.record(0, true))
+  var homes = copy before
+  for edit home in homes { home.retidy() }
+  expect export.parse("{header}\n{lines.join("\n")}", 1, homes).rows.size == rows.size
+  for at, line in lines {
+    again = export.parse("{header}\n{line}", 1, homes).rows[0]
+    expect homes.map(home => home.came_with(again)) == before.map(home => home.came_with(rows[at]))
+  }
 }
