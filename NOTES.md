@@ -1,7 +1,10 @@
 # Notes
 
 ## Open questions
-None.
+- **May `Building 3 Apt 4` join a plain `4`?** Taken as yes, like an Apt 4 with `Rose Court` or
+  `Dublin 4` beside it, since that 3 singles out no apartment. It may not join `Building 2 Apt 4`.
+- **Are the whole units `West` and `W` the same?** Taken as no, though a word and its abbreviation
+  are the same anywhere else. `West` may be a district, so rule 1 comes first. They can be joined.
 
 ## Rules that must always hold
 1. Different apartments in one building are never merged.
@@ -21,7 +24,8 @@ None.
 - A row can only join a home that has an address with the same tidied street, unit and postcode. So
   a listing whose address is corrected to another place starts a new home there, and leaves the old
   one, until they're joined by hand.
-- A word and its abbreviation are the same everywhere, so North Street is also N Street.
+- A word and its abbreviation are the same, so North Street is also N Street. But a unit of just a
+  letter or two isn't taken for an abbreviation.
 - There, a known listing id decides. Otherwise the details have to agree: the same beds and baths
   with an area within 10%, or each off by at most one with an area within 2%. A blank agrees with
   anything. A row that fits several homes joins the one that it fits exactly, or starts a new one.
@@ -89,8 +93,9 @@ None.
   always been linked. That goes for reprinted reports too, and for its place among homes with as
   many days. An export that was judged short or complete stays so.
 - So a split may not give back a history that an older build's rules made.
-- A join is refused if the home would have two different units that each single out an apartment,
-  even in two buildings. No number's leading zeros matter, so 04 may join 4, as B04 may B4.
+- A join is refused if the home would have two units that each single out an apartment, and differ
+  in their numbers, letters or positions, even in two buildings. No number's leading zeros matter,
+  so B04 may join B4. The order of numbers and letters does, but not that of positions.
 - A home has just the addresses that its listings came with, and `show` finds it by any. It's shown
   under the one first seen latest (on one day, with the later id), but under a withheld one only if
   it has no other. Spellings of one address are one address, and a split may keep the home's.
@@ -148,7 +153,8 @@ None.
 - Two headings for one column, such as `ID` and `MLS #`, refuse the export. But `Listed` is ignored
   if another heading gives the list date.
 - A repeated row counts once, and two different rows for one listing refuse the export. Rows that
-  differ only in their list dates are repeats, and the earliest usable date is taken.
+  differ only in their list dates are repeats, and the earliest usable date is taken. One id under
+  two spellings of one address, such as `4 West` and `4 W`, is two different rows.
 - A list date is taken as blank if it isn't written as YYYY-MM-DD, is after the import's date, or is
   over 3,650 days before it. Once the import is saved, one line on standard error says how many rows
   had such a date, whatever their status, and whether or not their listings were known.
