@@ -5,7 +5,7 @@ import text_search
 import unicode
 import ./apartment { Apartment }
 import ./street { is_block_word, is_house_number, shorter_forms, take_blocks }
-import ./unit_phrase { Phrase, is_name, is_number, phrases, spelling, take_name }
+import ./unit_phrase { Phrase, is_name, is_number, is_ordinal, phrases, spelling, take_name }
 
 // A tidied address. `unit` is empty if none was given.
 pub data Place {
@@ -330,17 +330,20 @@ fn marked_words(text: Str) -> List<Text> {
   found
 }
 
-// Whether these words end with a lot, a building, or a road that has only a number for its name.
+// Whether these words end with a lot, or with a building or a road that has only a number for its
+// name.
 fn needs_number(before: [Text]) -> Bool {
   short = abbreviated(before)
   owner = short[..short.size - 1].last_where(word => not is_direction(word))
   match short[short.size - 1] {
-    "box" | "lot" | "plot" => true
+    "block" | "box" | "lot" | "phase" | "plot" => true
+    "bldg" | "tower" => owner is not some(name)
+      or (not is_ordinal(name) and (is_street_word(name) or name == "way" or not is_name(name)))
     "rd" => owner is some("county" | "state")
     "hwy" | "rte" => owner is not some(name)
       or name is "county" | "interstate" | "old" | "provincial" | "rural" | "state" | "us"
       or is_house_number(name)
-    other => is_block_word(other)
+    else => false
   }
 }
 
@@ -349,7 +352,11 @@ fn needs_number(before: [Text]) -> Bool {
 fn is_house_sign(part: [Text], at: Size, street: [Text], later: [List<Text>]) -> Bool {
   ["#", number, ..] = part[at..] else return false
   before = street + part[..at]
-  starts = part[at + 2..].first_items(1) + later.flat_map(each => each.first_items(1))
+  var starts = part[at + 2..].first_items(1) + later.flat_map(each => each.first_items(1))
+  for next in at + 3..part.size {
+    if is_name(part[next]) and not is_unit_marker(part[next - 2]) { starts.push(part[next - 1]) }
+  }
+
   is_number(number)
     and not (before + starts).any(word => is_house_number(word))
     and (before.is_empty() or part[at + 2..].any(word => is_name(word) and not is_block_word(word)))

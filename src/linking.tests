@@ -115,6 +115,9 @@ test "two flats stay apart if their number is a district's, a building's or a st
 
 test "a # beside a whole street address is an apartment's" {
   expect two_offers("flat", street: each("12 Coast Highway #7", `"#4, 10 High St"`)) == ["A B"]
+  for street in ["1 N 1st Building #1", "Rose Tower #45", "#4 Rose Court 10 High St"] {
+    expect is_singled_out(street)
+  }
 }
 
 test "a flat that's relisted with another spelling is the same home" {
