@@ -1,4 +1,5 @@
 // What several modules' tests share.
+import codec
 import ./address
 import ./details { Details }
 import ./export { Row }
@@ -21,4 +22,9 @@ pub fn history_of(exports: List<(Day, List<Row>)>) -> List<Snapshot> {
   for (day, rows) in exports { history.push(next_snapshot(history, day, rows, true)) }
 
   history
+}
+
+// Returns the bytes of a saved file that a test has written out, on one line or several.
+pub fn from_base64(lines: Str) -> List<u8> {
+  codec.from_base64(lines.replace("\n", "")) else panic("it's base64")
 }

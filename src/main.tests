@@ -1,9 +1,9 @@
 // These tests run the real main on a simulated machine.
-import codec
 import server/scenarios {
   CommandResult, check_all_or_nothing, check_concurrent, read_file_bytes, run_command, write_file,
 }
 import ./drawn
+import ./helpers { from_base64 }
 import ./model { Town }
 import ./model_report { squeeze }
 
@@ -37,11 +37,33 @@ fn with_tool(scene: fn()) {
   )
 }
 
-fn output_of(command: Str) -> Text {
-  ran = run_command(command)
+// Returns what a command printed, which has to have succeeded with no warning.
+fn printed_by(ran: CommandResult) -> Text {
   expect (ran.exit_code, ran.stderr) == (0, "")
   ran.stdout.trim_suffix("\n")
 }
+
+fn output_of(command: Str) -> Text { printed_by(run_command(command)) }
+
+// Writes an export, and imports it.
+fn run_import(day: Str, headings: Str, rows: Str, options: Str = "") -> CommandResult {
+  write_file("day.csv", "{headings}\n{rows}\n")
+  run_command("import {day} day.csv {options}")
+}
+
+fn report_of(day: Str, headings: Str, rows: Str, options: Str = "") -> Text {
+  printed_by(run_import(day, headings, rows, options))
+}
+
+// Imports one house's listings, each as "id,status,price", and returns the report below its
+// heading.
+fn news_on(day: Str, listings: [Str]) -> List<Text> {
+  rows = listings.map(listing => "{listing},3 Elm Rd,1").join("\n")
+  report = squeeze(report_of("2027-{day}", "id,status,price,address,postcode", rows, "--complete"))
+  copy report[2..]
+}
+
+const typed_headings = "id,address,unit,postcode,status,price,type,agent"
 
 fn refusal(message: Str) -> CommandResult {
   CommandResult { exit_code: 1, stderr: "tdom: {message}\n" }
@@ -66,15 +88,6 @@ test "the daily report sees through a relisting" with scenarios {
       """
     expect output_of("import 2027-01-12 11.csv") == "2027-01-12: 3 listings\n\nNo changes."
   })
-}
-
-// Imports one house's listings, each as "id,status,price", and returns the report below its
-// heading.
-fn news_on(day: Str, listings: [Str]) -> List<Text> {
-  lines = listings.map(listing => "{listing},3 Elm Rd,1\n")
-  write_file("day.csv", "id,status,price,address,postcode\n{lines.join("")}")
-  report = squeeze(output_of("import 2027-{day} day.csv --complete"))
-  copy report[2..]
 }
 
 test "a sale that falls through after it's marked sold keeps the count" with scenarios {
@@ -383,14 +396,9 @@ const bay_drive = """
   J1,6 Bay Dr,,62704,active,520000,house,Ann
   """
 
-fn town_report(day: Str, unchanged: [Str], rows: Str) -> Text {
-  lines = ["id,address,unit,postcode,status,price,type,agent", rows] + unchanged
-  write_file("day.csv", "{lines.join("\n")}\n")
-  output_of("import {day} day.csv")
-}
-
 test "a town is followed through failed sales, stale rows and a short export" with scenarios {
   with_tool(() => {
+    unchanged = "{lookalikes}\n{bay_drive}"
     var rows = """
       A1,12 Oak St,,62704,active,450000,house,Ann
       B1,3 Elm Rd,,62704,active,300000,house,Ann
@@ -399,7 +407,7 @@ test "a town is followed through failed sales, stale rows and a short export" wi
       D1,7 Fir Ave,,62704,active,290000,house,Ann
       G1,2 Yew Ct,,62704,active,500000,house,Ann
       """
-    expect town_report("2027-01-04", [lookalikes, bay_drive], rows) == """
+    expect report_of("2027-01-04", typed_headings, "{rows}\n{unchanged}") == """
       2027-01-04: 12 listings
 
       Address              Change  Days   Asking  At first  Listings
@@ -431,7 +439,7 @@ test "a town is followed through failed sales, stale rows and a short export" wi
       D1,7 Fir Ave,,62704,withdrawn,290000,house,Ann
       G1,2 Yew Ct,,62704,sold,490000,house,Ann
       """
-    expect town_report("2027-02-04", [lookalikes, bay_drive], rows) == """
+    expect report_of("2027-02-04", typed_headings, "{rows}\n{unchanged}") == """
       2027-02-04: 13 listings
 
       Address           Change            Days   Asking  At first  Listings
@@ -450,7 +458,7 @@ test "a town is followed through failed sales, stale rows and a short export" wi
       C2,5 Ash Ln,,62704,active,305000,house,Bo
       G2,2 Yew Ct,,62704,active,550000,house,Bo
       """
-    expect town_report("2027-02-05", [lookalikes, bay_drive], rows) == """
+    expect report_of("2027-02-05", typed_headings, "{rows}\n{unchanged}") == """
       2027-02-05: 11 listings
 
       Address           Change                            Days   Asking  At first  Listings
@@ -472,7 +480,7 @@ test "a town is followed through failed sales, stale rows and a short export" wi
       D2,7 Fir Ave,,62704,active,290000,house,Ann
       G2,2 Yew Ct,,62704,active,550000,house,Bo
       """
-    expect town_report("2027-02-08", [lookalikes, bay_drive], rows) == """
+    expect report_of("2027-02-08", typed_headings, "{rows}\n{unchanged}") == """
       2027-02-08: 13 listings
 
       Address           Change    Days   Asking  At first  Listings
@@ -487,7 +495,7 @@ test "a town is followed through failed sales, stale rows and a short export" wi
       A1,12 Oak St,,62704,active,430000,house,Ann
       B2,3 Elm Rd,,62704,active,300000,house,Ann
       """
-    expect town_report("2027-02-09", [], rows) == """
+    expect report_of("2027-02-09", typed_headings, rows) == """
       2027-02-09: 2 listings
       This export is suspiciously short, so nothing was withdrawn. Open listings left out: 10 of 12.
       If they're really gone, undo this import and repeat it with --complete.
@@ -504,7 +512,7 @@ test "a town is followed through failed sales, stale rows and a short export" wi
       D2,7 Fir Ave,,62704,active,290000,house,Ann
       G2,2 Yew Ct,,62704,active,550000,house,Bo
       """
-    expect town_report("2027-02-10", [lookalikes], rows) == """
+    expect report_of("2027-02-10", typed_headings, "{rows}\n{lookalikes}") == """
       2027-02-10: 11 listings
 
       Address          Change     Days   Asking  At first  Listings
@@ -528,10 +536,7 @@ test "a town is followed through failed sales, stale rows and a short export" wi
   })
 }
 
-fn import_rows(day: Str, rows: Str) -> Text {
-  write_file("day.csv", "id,address,unit,postcode,status,price,agent,beds\n{rows}\n")
-  output_of("import {day} day.csv")
-}
+const link_headings = "id,address,unit,postcode,status,price,agent,beds"
 
 const mill_road = """
   C1,9 Mill Rd,1,62704,active,600000,Ann,2
@@ -547,7 +552,7 @@ fn import_wrong_links() {
     D1,Fir Lane,,62704,active,300000,Ann,2
     D2,Fir Lane,,62704,active,340000,Bo,2
     """
-  expect import_rows("2027-01-04", rows) == """
+  expect report_of("2027-01-04", link_headings, rows) == """
     2027-01-04: 6 listings
 
     Address              Change  Days   Asking  At first  Listings
@@ -566,7 +571,7 @@ fn import_wrong_links() {
     D1,Fir Lane,,62704,sold,295000,Ann,2
     D2,Fir Lane,,62704,active,340000,Bo,2
     """
-  expect import_rows("2027-02-04", rows) == """
+  expect report_of("2027-02-04", link_headings, rows) == """
     2027-02-04: 7 listings
 
     Address           Change            Days   Asking  At first  Listings
@@ -620,7 +625,7 @@ test "wrong links are put right by hand, and stay so" with scenarios {
       D1,Fir Lane,,62704,sold,295000,Ann,2
       D2,Fir Lane,,62704,active,340000,Bo,2
       """
-    expect import_rows("2027-02-08", rows) == """
+    expect report_of("2027-02-08", link_headings, rows) == """
       2027-02-08: 6 listings
 
       Address          Change                   Days   Asking  At first  Listings
@@ -698,7 +703,9 @@ test "a flat is shown by the address that's printed for it" with scenarios {
   with_tool(() => {
     unit = each("Garden Flat", "Flat One", "Flat GF", "Bldg 2 Apt 4")
     printed = "10 High St {unit}, 62704"
-    expect import_rows("2027-01-04", "A1,10 High St,{unit},62704,active,5,Ann,2").contains(printed)
+    headings = "id,address,unit,postcode,status,price,agent,beds"
+    report = report_of("2027-01-04", headings, "A1,10 High St,{unit},62704,active,5,Ann,2")
+    expect report.contains(printed)
     expect output_of("show '{printed}'") == output_of("show A1")
   })
 }
@@ -708,13 +715,9 @@ fn bad_dates_in(rows: Str) -> Text {
     + "since it isn't YYYY-MM-DD, is after the import's date or is too long before it\n"
 }
 
-fn import_dated(day: Str, rows: Str) -> CommandResult {
-  write_file("day.csv", "id,address,postcode,status,price,agent,beds,List Date\n{rows}\n")
-  run_command("import {day} day.csv")
-}
-
 test "days are counted from each new listing's list date" with scenarios {
   with_tool(() => {
+    headings = "id,address,postcode,status,price,agent,beds,List Date"
     var rows = """
       A1,3 Elm Rd,62704,active,500000,Ann,4,
       B1,12 Oak St,62704,active,450000,Ann,3,2026-10-01
@@ -730,7 +733,7 @@ test "days are counted from each new listing's list date" with scenarios {
       3 Elm Rd, 62704   new                1  500,000   500,000  A1 (Ann)
       5 Ash St, 62704   under contract     0        -         -  D1 (Cy)
       """
-    expect import_dated("2027-01-04", rows) == CommandResult { stdout: "{first}\n" }
+    expect run_import("2027-01-04", headings, rows) == CommandResult { stdout: "{first}\n" }
     expect output_of("buyer set Kim 440,000") == "Kim  440,000"
 
     rows = """
@@ -751,7 +754,7 @@ test "days are counted from each new listing's list date" with scenarios {
         12 Oak St, 62704  430,000  103 days  B1 (Ann)
         7 Fir Ln, 62704   400,000    3 days  E1 (Bo)
       """
-    expect import_dated("2027-01-11", rows) == CommandResult { stdout: "{second}\n" }
+    expect run_import("2027-01-11", headings, rows) == CommandResult { stdout: "{second}\n" }
     expect output_of("homes") == """
       4 homes on 2027-01-11
       Address           Status          Since       Days   Asking  At first  Cuts  Listings
@@ -785,7 +788,7 @@ test "days are counted from each new listing's list date" with scenarios {
       6 Yew Ct, 62704  new        1  720,000   720,000  H1 (Cy)
       8 Yew Ct, 62704  new        1  730,000   730,000  J1 (Cy)
       """
-    expect import_dated("2027-01-12", "{rows}\n{newcomers}")
+    expect run_import("2027-01-12", headings, "{rows}\n{newcomers}")
       == CommandResult { stdout: "{third}\n", stderr: bad_dates_in("3 rows") }
   })
 }
@@ -804,15 +807,9 @@ test "bad list dates are counted in any row, but only if the import goes ahead" 
   })
 }
 
-fn import_text(day: Str, text: Str) -> Text {
-  write_file("day.csv", "{text}\n")
-  output_of("import {day} day.csv")
-}
-
 test "flats that share only a district, a building or a street are kept apart" with scenarios {
   with_tool(() => {
     first = """
-      id,address,unit,postcode,status,price,type,agent
       A1,10 High St,Dublin 4,62704,active,450000,flat,Ann
       A2,10 High St,Dublin 4,62704,active,400000,flat,Bo
       B1,100 Highway #7,,62704,active,350000,condo,Ann
@@ -824,7 +821,7 @@ test "flats that share only a district, a building or a street are kept apart" w
       E1,72 Coast Highway #7,,62704,active,650000,condo,Ann
       E2,72 Coast Highway #7,,62704,active,600000,condo,Bo
       """
-    expect import_text("2027-01-04", first) == """
+    expect report_of("2027-01-04", typed_headings, first) == """
       2027-01-04: 10 listings
 
       Address                      Change  Days   Asking  At first  Listings
@@ -854,14 +851,13 @@ test "flats that share only a district, a building or a street are kept apart" w
 test "respelled flats are relisted with their cuts, and a printed address is found" with scenarios {
   with_tool(() => {
     first = """
-      id,address,unit,postcode,status,price,type,agent
       A1,10 High St,Garden Flat,62704,active,500000,flat,Ann
       B1,3 Elm Rd,4 East,62704,active,360000,flat,Ann
       C1,3 Elm Rd,4 West,62704,active,350000,flat,Ann
       D1,5 Ash Ln,4,62704,active,250000,flat,Ann
       E1,"Flat 4, Rose Court, High St",,62704,active,450000,flat,Ann
       """
-    expect import_text("2027-01-04", first) == """
+    expect report_of("2027-01-04", typed_headings, first) == """
       2027-01-04: 5 listings
 
       Address                             Change  Days   Asking  At first  Listings
@@ -873,14 +869,13 @@ test "respelled flats are relisted with their cuts, and a printed address is fou
       """
 
     second = """
-      id,address,unit,postcode,status,price,type,agent
       A1,10 High St,Garden Flat,62704,active,500000,flat,Ann
       B1,3 Elm Rd,4 East,62704,active,360000,flat,Ann
       C2,3 Elm Rd,4 W,62704,active,340000,flat,Bo
       D2,5 Ash Ln,Apt-4,62704,active,245000,flat,Bo
       E2,"Flat 4 Rose Court, High St",,62704,active,425000,flat,Bo
       """
-    expect import_text("2027-01-05", second) == """
+    expect report_of("2027-01-05", typed_headings, second) == """
       2027-01-05: 5 listings
 
       Address                             Change                   Days   Asking  At first  Listings
@@ -901,15 +896,15 @@ test "respelled flats are relisted with their cuts, and a printed address is fou
 
 test "list dates go back only to the latest sale, contract or withdrawal" with scenarios {
   with_tool(() => {
+    headings = "id,address,postcode,status,price,agent,Listed,List Date"
     first = """
-      id,address,postcode,status,price,agent,Listed,List Date
       A1,12 Oak St,62704,active,450000,Ann,Yes,2026-10-01
       B1,3 Elm Rd,62704,active,350000,Ann,Yes,
       C1,5 Ash Ln,62704,active,250000,Ann,Yes,
       D1,7 Fir Ave,62704,active,550000,Ann,Yes,
       E1,9 Mill Rd,62704,active,650000,Ann,Yes,
       """
-    expect import_text("2027-01-04", first) == """
+    expect report_of("2027-01-04", headings, first) == """
       2027-01-04: 5 listings
 
       Address           Change  Days   Asking  At first  Listings
@@ -921,14 +916,13 @@ test "list dates go back only to the latest sale, contract or withdrawal" with s
       """
 
     second = """
-      id,address,postcode,status,price,agent,Listed,List Date
       A1,12 Oak St,62704,sold,440000,Ann,No,2026-10-01
       B1,3 Elm Rd,62704,pending,350000,Ann,Yes,
       C1,5 Ash Ln,62704,withdrawn,250000,Ann,No,
       D1,7 Fir Ave,62704,withdrawn,550000,Ann,No,
       E1,9 Mill Rd,62704,sold,640000,Ann,No,
       """
-    expect import_text("2027-01-10", second) == """
+    expect report_of("2027-01-10", headings, second) == """
       2027-01-10: 5 listings
 
       Address           Change            Days   Asking  At first  Listings
@@ -940,14 +934,13 @@ test "list dates go back only to the latest sale, contract or withdrawal" with s
       """
 
     third = """
-      id,address,postcode,status,price,agent,Listed,List Date
       A2,12 Oak St,62704,active,480000,Bo,Yes,2026-10-01
       B2,3 Elm Rd,62704,active,350000,Bo,Yes,2027-01-04
       C2,5 Ash Ln,62704,active,250000,Bo,Yes,2027-01-09
       D2,7 Fir Ave,62704,active,550000,Bo,Yes,2027-01-10
       E2,9 Mill Rd,62704,active,700000,Bo,Yes,2027-02-08
       """
-    expect import_text("2027-02-10", third) == """
+    expect report_of("2027-02-10", headings, third) == """
       2027-02-10: 5 listings
 
       Address           Change                          Days   Asking  At first  Listings
@@ -984,12 +977,15 @@ const older_file = """
   d2l0aGhlbGRAGFqhAt8wMplDS2ltGfQB
   """
 
-test "an older file's failed sale is counted, and its merges and buyers stay" with scenarios {
+fn with_older_file(scene: fn()) {
   with_tool(() => {
-    write_file(
-      "tdom.data",
-      codec.from_base64(older_file.replace("\n", "")) else panic("it's base64"),
-    )
+    write_file("tdom.data", from_base64(older_file))
+    scene()
+  })
+}
+
+test "an older file's failed sale is counted, and its merges and buyers stay" with scenarios {
+  with_older_file(() => {
     write_file(
       "day.csv",
       """
@@ -1018,14 +1014,9 @@ test "an older file's failed sale is counted, and its merges and buyers stay" wi
 }
 
 test "an older file's listings gain nothing from list dates, but a new one does" with scenarios {
-  with_tool(() => {
-    write_file(
-      "tdom.data",
-      codec.from_base64(older_file.replace("\n", "")) else panic("it's base64"),
-    )
-    rows = ["A,1 Elm", "D,2 Elm", "G,4 Elm"].map(start => "{start},1,active,5,2026-12-26\n")
-    write_file("day.csv", "id,address,zip,status,price,listed\n{rows.join("")}")
-    _ = output_of("import 2027-01-04 day.csv --complete")
+  with_older_file(() => {
+    rows = ["A,1 Elm", "D,2 Elm", "G,4 Elm"].map(start => "{start},1,active,5,2026-12-26")
+    _ = report_of("2027-01-04", "id,address,zip,status,price,listed", rows.join("\n"), "--complete")
     expect squeeze(output_of("homes"))[2..] == [
       "4 Elm, 1 for sale 2026-12-26 10 5 5 0 G",
       "1 Elm, 1 for sale 2027-01-01 3 5 5 0 A",
@@ -1035,11 +1026,7 @@ test "an older file's listings gain nothing from list dates, but a new one does"
 }
 
 test "an older file's homes can be split and joined" with scenarios {
-  with_tool(() => {
-    write_file(
-      "tdom.data",
-      codec.from_base64(older_file.replace("\n", "")) else panic("it's base64"),
-    )
+  with_older_file(() => {
     for command in ["split E2", "split F1", "join F1 D"] { _ = output_of(command) }
     expect squeeze(output_of("homes"))[2..] == [
       "2 Elm, 1 for sale 2027-01-01 3 7 5 0 F1",

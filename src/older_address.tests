@@ -1,8 +1,8 @@
-import codec
 import io
 import random
 import system { FakeDisk }
 import ./export { Row }
+import ./helpers { from_base64 }
 import ./home_report
 import ./linking
 import ./market { Market }
@@ -61,7 +61,7 @@ const older_file = """
   """
 
 fn older_market() -> Market {
-  io.save("tdom.data", codec.from_base64(older_file.replace("\n", "")) else panic("it's base64"))
+  io.save("tdom.data", from_base64(older_file))
   if each(false, true) { _ = storage.change("tdom.data", (edit _market) => "") }
   storage.load("tdom.data")
 }

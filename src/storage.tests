@@ -1,6 +1,5 @@
-import codec
 import system { FakeDisk }
-import ./helpers { row }
+import ./helpers { from_base64, row }
 
 with Fs, Disk, FileInfo, FileControl = FakeDisk.new()
 
@@ -24,10 +23,10 @@ test "a saved market is read back, but not with any bit changed" {
 }
 
 test "a file from before there were checksums is still read" {
-  saved = codec.from_base64(
+  saved = from_base64(
     "hOQbTTvYaW2xoQPqQSdyssWDr5nyqfO0AQAAARlTUaEDOQWuyyr6SDEgRWxtLCAxoQRPNcKqssVQ5cHhgRn0AYRQ"
       + "OxSNS7qu5+Dg4OAZU1GhBascTzXYXTF4Qb4ZU1HB4YEZ9AFBQQBAgxpVW3Ky8kExRTEgZWxtQBhaYA=="
-  ) else panic("it's base64")
+  )
   market = decode(saved)
   expect market.homes.map(home => home.address) == ["1 Elm, 1"]
   expect market.homes[0].history[0].standing == :for_sale(5)
