@@ -123,6 +123,73 @@ test "a stale pending listing doesn't hide another's cut" with scenarios {
   })
 }
 
+test "a week is followed under an exporter's own headings and statuses" with scenarios {
+  with_tool(() => {
+    headings = "MLS #,Street Address,ZIP,Standard Status,List Price,Listing Agent"
+    var rows = """
+      A1,12 Oak Street,62704,For Sale,"$450,000.00",Ann
+      B1,3 Elm Rd,62704,Active,300000,Bo
+      C1,5 Ash Ln,62704,Under Offer,,Cy
+      D1,7 Fir Ave,62704,Coming Soon,500000,Cy
+      """
+    expect report_of("2027-01-04", headings, rows) == """
+      2027-01-04: 4 listings
+
+      Address               Change          Days   Asking  At first  Listings
+      12 Oak Street, 62704  new                1  450,000   450,000  A1 (Ann)
+      3 Elm Rd, 62704       new                1  300,000   300,000  B1 (Bo)
+      5 Ash Ln, 62704       under contract     0        -         -  C1 (Cy)
+      """
+
+    sale = "C1,5 Ash Ln,62704,Closed,250000,Cy"
+    expect run_import("2027-01-08", headings, "{sale}\nD1,7 Fir Ave,62704,Active,,Cy")
+      == refusal("line 3: a listing that's for sale needs a price\ntdom: nothing was imported")
+
+    rows = "{sale}\nD1,7 Fir Ave,62704,Active,500000,Cy"
+    expect report_of("2027-01-08", headings, rows, "--complete") == """
+      2027-01-08: 2 listings
+
+      Address               Change     Days   Asking  At first  Listings
+      12 Oak Street, 62704  withdrawn     4  450,000   450,000  -
+      3 Elm Rd, 62704       withdrawn     4  300,000   300,000  -
+      7 Fir Ave, 62704      new           1  500,000   500,000  D1 (Cy)
+      5 Ash Ln, 62704       sold          0        -         -  -
+      """
+
+    rows = """
+      A2,12 OAK ST.,62704-1234,Back on Market,425000,Bo
+      D1,7 Fir Ave,62704,Active,510000,Cy
+      """
+    expect report_of("2027-01-11", headings, rows) == """
+      2027-01-11: 2 listings
+
+      Address               Change                   Days   Asking  At first  Listings
+      12 Oak Street, 62704  relisted, cut by 25,000     5  425,000   450,000  A2 (Bo)
+      7 Fir Ave, 62704      raised by 10,000            4  510,000   500,000  D1 (Cy)
+      """
+
+    expect output_of("gap 2") == "A relisting within 2 days continues the old count."
+    expect output_of("homes --all") == """
+      4 homes on 2027-01-11
+      Address               Status     Since       Days   Asking  At first  Cuts  Listings
+      3 Elm Rd, 62704       withdrawn  2027-01-04     4  300,000   300,000     0  -
+      7 Fir Ave, 62704      for sale   2027-01-08     4  510,000   500,000     0  D1 (Cy)
+      12 Oak Street, 62704  for sale   2027-01-11     1  425,000   425,000     0  A2 (Bo)
+      5 Ash Ln, 62704       sold       2027-01-04     0        -         -     0  -
+      """
+
+    expect output_of("undo 2027-01-11") == "The import of 2027-01-11 is undone."
+    expect output_of("show '12 oak st'") == """
+      12 Oak Street, 62704 (no details)
+      4 days for sale and 0 cuts from 2027-01-04 to 2027-01-08
+
+      Date        Status      Asking  Change     Listings
+      2027-01-04  for sale   450,000  new        A1 (Ann)
+      2027-01-08  withdrawn        -  withdrawn  -
+      """
+  })
+}
+
 test "an earlier day's report is printed as it was" with scenarios {
   with_tool(() => {
     first = output_of("import 2027-01-04 4.csv")
