@@ -1,9 +1,5 @@
 import ./export { Row }
-import ./helpers { history_of, row }
-import ./standing { Standing }
-
-fn a(standing: Standing = :for_sale(500)) -> Row { row("A", standing) }
-fn b(standing: Standing = :for_sale(500)) -> Row { row("B", standing) }
+import ./helpers { a, b, history_of }
 
 // Returns the last day's changes, given an export for each day and a gap of two days.
 fn news(exports: List<List<Row>>) -> List<Change> {
@@ -12,11 +8,11 @@ fn news(exports: List<List<Row>>) -> List<Change> {
 
 test "only a home that's never been seen is new" {
   expect news([[a()]]) == [:new]
-  expect news([[a()], [b()]]) == [:relisted]
+  expect news([[a()], [b(:for_sale(500))]]) == [:relisted]
   expect news([[a()], [], [a()]]) == [:relisted]
-  expect news([[a()], [a(), b()]]) == [:also_listed]
+  expect news([[a()], [a(), b(:for_sale(500))]]) == [:also_listed]
   expect news([[a()], [], [], [], [b(:for_sale(450))]]) == [:new_count]
-  expect news([[a(:sold(none))], [b()]]) == [:new_count]
+  expect news([[a(:sold(none))], [b(:for_sale(500))]]) == [:new_count]
 }
 
 test "prices are compared across listings" {
@@ -35,7 +31,7 @@ test "a sold listing that reopens is neither a relisting nor an extra listing" {
   sold: List<List<Row>> = [[a()], [a(:sold(480))]]
   expect news(sold + [[a()]]) == [:fell_through]
   expect news(sold + [[a(:under_contract)]]) == [:under_contract]
-  expect news(sold + [[a(), b()]]) == [:fell_through, :also_listed]
+  expect news(sold + [[a(), b(:for_sale(500))]]) == [:fell_through, :also_listed]
 }
 
 test "a sale or a withdrawal is news once" {
@@ -47,6 +43,6 @@ test "a sale or a withdrawal is news once" {
 }
 
 test "it's no news that one of two agents has left, or that the agent has changed" {
-  expect news([[a(), b()], [b()]]).is_empty()
+  expect news([[a(), b(:for_sale(500))], [b(:for_sale(500))]]).is_empty()
   expect news([[a()], [Row { ..a(), agent: "Bo" }]]).is_empty()
 }

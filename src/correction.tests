@@ -2,21 +2,10 @@ import ./count
 import ./details { Details }
 import ./drawn
 import ./export { Row }
-import ./helpers { row }
+import ./helpers { dated, market_of, oak, oka, row }
 import ./home_report
 import ./market { Market }
-import ./snapshot { Day }
 import ./standing { Standing }
-
-fn oka(id: Str = "A", standing: Standing = :for_sale(500)) -> Row { row(id, standing, "12 Oka St") }
-fn oak(id: Str = "A", standing: Standing = :for_sale(450)) -> Row { row(id, standing, "12 Oak St") }
-
-// Imports the exports on days 0, 1 and so on, as complete ones.
-fn market_of(exports: List<List<Row>>) -> Market {
-  var market = Market()
-  for day, rows in exports { _ = market.add_export(day, rows, is_vouched_for: true) }
-  market
-}
 
 // Joins all the homes that these exports give.
 fn join_all(exports: List<List<Row>>) -> Home? {
@@ -249,8 +238,6 @@ test "a new listing is compared with the row that counts, of a listing at both a
   _ = market.add_export(2, [newer, older, Row { ..newer, id: "B" }])
   expect groups(market) == ["A A B"]
 }
-
-fn dated(list_date: Day, said: Row) -> Row { Row { ..said, list_date } }
 
 // Returns each home's days as of the latest import.
 fn days(market: Market) -> List<Int> {

@@ -198,7 +198,7 @@ test "the list date is found under each of its headings" {
 }
 
 // Reads a row of one listing for each of the dates. Returns its list date, and the bad ones' count.
-fn dated(dates: [Str]) -> (Day?, Size) {
+fn read_dates(dates: [Str]) -> (Day?, Size) {
   lines = dates.map(date => "{date},A,1 Oak St,1,active,5\n")
   parsed = parse("listed,{header}{lines.join("")}", today)
   expect parsed.rows.size == 1
@@ -206,19 +206,19 @@ fn dated(dates: [Str]) -> (Day?, Size) {
 }
 
 test "a list date may be blank, the import's date, or up to 3,650 days before it" {
-  expect dated([each("", " ")]) == (none, 0)
-  expect dated(["2027-01-04"]) == (today, 0)
-  expect dated(["2017-01-06"]) == (today - 3650, 0)
+  expect read_dates([each("", " ")]) == (none, 0)
+  expect read_dates(["2027-01-04"]) == (today, 0)
+  expect read_dates(["2017-01-06"]) == (today - 3650, 0)
 }
 
 test "any other list date is taken as blank, and counted" {
   written = each("2027-01-05", "2017-01-05", "0000-01-01", "2026-02-30", "1/2/2027", "last week")
-  expect dated([written]) == (none, 1)
+  expect read_dates([written]) == (none, 1)
 }
 
 test "rows that differ only in their list dates are repeats, and the earliest is taken" {
-  expect dated(["2027-01-03", "2027-01-01", "", "2027-01-02"]) == (today - 3, 0)
-  expect dated(["1900-01-01", "2027-01-03", "soon"]) == (today - 1, 1)
+  expect read_dates(["2027-01-03", "2027-01-01", "", "2027-01-02"]) == (today - 3, 0)
+  expect read_dates(["1900-01-01", "2027-01-03", "soon"]) == (today - 1, 1)
   expect problems_of("listed,{header}2027-01-02,A,a,1,active,5\n2027-01-01,A,a,1,active,6")
     == ["line 3: listing A differs from an earlier row of the same listing"]
 }

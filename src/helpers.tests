@@ -4,6 +4,7 @@ import ./address
 import ./details { Details }
 import ./export { Row }
 import ./history { next_snapshot }
+import ./market { Market }
 import ./snapshot { Day, Snapshot }
 import ./standing { Standing }
 
@@ -14,6 +15,28 @@ pub fn row(
   details: Details = Details {},
 ) -> Row {
   Row { id, agent: "", address: at, place: address.tidy(at, "", "62704"), details, standing }
+}
+
+// Two listings of one home.
+pub fn a(standing: Standing = :for_sale(500)) -> Row { row("A", standing) }
+pub fn b(standing: Standing = :for_sale(490)) -> Row { row("B", standing) }
+
+// A listing at a mistyped address, and one at the right address.
+pub fn oka(id: Str = "A", standing: Standing = :for_sale(500)) -> Row {
+  row(id, standing, "12 Oka St")
+}
+
+pub fn oak(id: Str = "A", standing: Standing = :for_sale(450)) -> Row {
+  row(id, standing, "12 Oak St")
+}
+
+pub fn dated(list_date: Day, said: Row) -> Row { Row { ..said, list_date } }
+
+// Imports the exports on days 0, 1 and so on, as complete ones.
+pub fn market_of(exports: List<List<Row>>) -> Market {
+  var market = Market()
+  for day, rows in exports { _ = market.add_export(day, rows, is_vouched_for: true) }
+  market
 }
 
 // Returns the history that these exports give one home. Each is a day and the home's rows.

@@ -1,6 +1,6 @@
 import ./count
 import ./drawn
-import ./helpers { row }
+import ./helpers { market_of, row }
 import ./model { Town, Verdict }
 import ./standing { Standing }
 import ./summary { Summary }
@@ -14,18 +14,12 @@ fn houses(
   List.filled_by(until - from, at => row("{prefix}{from + at}", standing, "{from + at} Oak St"))
 }
 
-fn market_of(rows: [Row]) -> Market {
-  var market = Market()
-  _ = market.add_export(1, rows)
-  market
-}
-
 fn Market.withdrawn(self) -> Int {
   @homes.count(home => home.history.last()?.standing == :withdrawn)
 }
 
 fn withdrawn_by(first: [Row], second: [Row]) -> Int {
-  var market = market_of(first)
+  var market = market_of([first])
   _ = market.add_export(2, second)
   market.withdrawn()
 }
@@ -66,7 +60,7 @@ test "listings that are renumbered or marked withdrawn aren't missing" {
 }
 
 test "a short export is trusted only when the user vouches for it, however often it comes" {
-  var market = market_of(houses(0, 10))
+  var market = market_of([houses(0, 10)])
   short = houses(0, 4) + houses(4, 5, standing: :withdrawn)
   for day in 2..9 { expect not market.add_export(day, short).is_complete }
   expect market.withdrawn() == 0
@@ -75,13 +69,13 @@ test "a short export is trusted only when the user vouches for it, however often
 }
 
 test "a short export's own new listings don't make it look whole the next day" {
-  var market = market_of(houses(0, 10))
+  var market = market_of([houses(0, 10)])
   for day in 2..5 { _ = market.add_export(day, houses(3, 15)) }
   expect market.withdrawn() == 0
 }
 
 test "after a short export, a whole one withdraws again" {
-  var market = market_of(houses(0, 12))
+  var market = market_of([houses(0, 12)])
   expect not market.add_export(2, houses(0, 2)).is_complete
   expect market.add_export(3, houses(0, 10)).is_complete
   expect market.withdrawn() == 2
@@ -93,7 +87,7 @@ test "exports that leave out the same listings are judged alike, whatever they a
 ) {
   missing = Int(sizes.0 % 8)
   var until = missing + 1 + Int(sizes.1 % 20)
-  var market = market_of(houses(0, until)), verdicts = Set<Bool>()
+  var market = market_of([houses(0, until)]), verdicts = Set<Bool>()
   for at, added in growth {
     until += Int(added % 30)
     verdicts.add(market.add_export(2 + at, houses(missing, until)).is_complete)
@@ -107,8 +101,8 @@ test "exports that leave out the same listings are judged alike, whatever they a
 }
 
 test "days have to come in order" {
-  var market = market_of(houses(0, 1))
-  expect market.add_export(each(0, 1), []) fails OutOfOrder { latest: 1 }
+  var market = market_of([houses(0, 1)])
+  expect market.add_export(each(-1, 0), []) fails OutOfOrder { latest: 0 }
 }
 
 type Days = Int where 1 <= it <= 5
@@ -181,10 +175,10 @@ test "two apartments are counted as by someone who watched them" (
 }
 
 test "two agents' listings that close later than the gap keep the home's count" {
-  var market = market_of(rows_for(1, :with_both, 0))
-  _ = market.add_export(2, [], is_vouched_for: true)
-  _ = market.add_export(4, rows_for(1, :sold, 0))
-  expect count.days_for_sale(market.homes[0].history, 1, 4) == 1
+  var market = market_of([rows_for(1, :with_both, 0)])
+  _ = market.add_export(1, [], is_vouched_for: true)
+  _ = market.add_export(3, rows_for(1, :sold, 0))
+  expect count.days_for_sale(market.homes[0].history, 1, 3) == 1
 }
 
 test "undoing an import leaves no trace of it" (exports: List<Export>) {

@@ -1,6 +1,6 @@
 import ./correction
 import ./drawn
-import ./helpers { row }
+import ./helpers { oak, oka, row }
 import ./market { Import, Market }
 
 fn as_older(imports: [Import]) -> List<Import> {
@@ -23,29 +23,29 @@ fn joined_standings(exports: List<(Bool, List<Row>)>) -> List<Standing> {
   home.history.map(snapshot => snapshot.standing)
 }
 
-fn oka(standing: Standing) -> Row { row("A", standing, "12 Oka St") }
-fn oak(standing: Standing) -> Row { row("A", standing, "12 Oak St") }
-
 const asks = Standing.for_sale(500)
 const sold = Standing.sold(480)
 
 test "the copy that short exports leave at a listing's old address doesn't count" {
   expect joined_standings([
-    (true, [oka(asks)]),
-    (false, [oak(:for_sale(450))]),
-    (false, [oak(sold)]),
+    (true, [oka("A", asks)]),
+    (false, [oak("A", :for_sale(450))]),
+    (false, [oak("A", sold)]),
     (false, []),
   ]) == [asks, :for_sale(450), sold]
 }
 
 test "a sale doesn't fall through because its id stays open at the old address" {
-  both: List<Row> = [oak(sold), oka(asks)]
-  expect joined_standings([(true, [oka(asks)]), (true, both), (true, both)]) == [asks, sold]
+  both: List<Row> = [oak("A", sold), oka("A", asks)]
+  expect joined_standings([(true, [oka("A", asks)]), (true, both), (true, both)]) == [asks, sold]
 }
 
 test "a sale that fell through at the other address doesn't sell the home again" {
-  expect joined_standings([(true, [oka(sold)]), (true, [oak(asks)]), (true, [oak(:withdrawn)])])
-    == [sold, asks, :withdrawn]
+  expect joined_standings([
+    (true, [oka("A", sold)]),
+    (true, [oak("A", asks)]),
+    (true, [oak("A", :withdrawn)]),
+  ]) == [sold, asks, :withdrawn]
 }
 
 test "splitting what was joined gives back both histories, with no log to go by" (seed: u64) {

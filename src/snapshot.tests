@@ -1,5 +1,5 @@
 import ./drawn { Says }
-import ./helpers { row }
+import ./helpers { a, b, row }
 import ./history { next_snapshot }
 import ./model { Board }
 
@@ -9,9 +9,6 @@ fn standings(exports: List<List<Row>>, is_complete: Bool = true) -> List<Standin
   for day, rows in exports { history.push(next_snapshot(history, day, rows, is_complete)) }
   history.map(snapshot => snapshot.standing)
 }
-
-fn a(standing: Standing = :for_sale(500)) -> Row { row("A", standing) }
-fn b(standing: Standing = :for_sale(490)) -> Row { row("B", standing) }
 
 test "a home is for sale at the lowest price until its last listing goes" {
   expect standings([[a()], [a(), b()], [a()], [a(:withdrawn)]])
