@@ -278,44 +278,6 @@ test "a listing that moves to its home's other address gains nothing there" {
   expect days(market) == [2]
 }
 
-// Says what a buyer is due and was told of each home, apart from those with these listings.
-fn news_of_others(market: Market, ids: [Text]) -> List<Text> {
-  buyer = market.buyers[0]
-  var lines = List<Text>()
-  for at, home in market.homes {
-    if ids.any(id => home.has_listing(id)) { continue }
-    told_on = buyer.arrivals.keys().filter(day => buyer.arrivals_on(day).has(at))
-    lines.push("{home.all_origins()[0].id} {buyer.awaited.has(at)} {told_on}")
-  }
-
-  lines
-}
-
-test "a correction changes nothing that a buyer is due or was told of other homes" (seed: u64) {
-  var market = Market()
-  for at, export in drawn.dated_exports(seed, 20) {
-    _ = market.add_export(export.day, export.rows(), export.is_vouched_for)
-    if at % 4 == 0 {
-      market.put_buyer("Kim", if at % 8 == 0 { 400 } else { 450 })
-    }
-  }
-
-  ids = market.homes.flat_map(home => home.all_origins().map(origin => origin.id))
-  for first in ids {
-    for second in ids {
-      var corrected = copy market
-      if first == second {
-        parts = corrected.split([first]) catch _ { continue }
-        named = parts.map(home => home.all_origins()[0].id)
-        expect news_of_others(corrected, named) == news_of_others(market, named)
-      } else {
-        _ = corrected.join([first, second]) catch _ { continue }
-        expect news_of_others(corrected, [first]) == news_of_others(market, [first, second])
-      }
-    }
-  }
-}
-
 test "any address as printed names its home in show, join and split" (choices: [u8; 3], odd: Char) {
   streets = "10 High St|Flat 4, Rose Court|100 Highway #7|3 Oak Flat|10 High\nSt|1\u{200e}0 Elm"
   units = "|4|#4|0|N/A|Rear|Garden Flat|Flat One|Bldg 2 Apt 4|4, West|Dublin 4|Apt-4|No. 4|4{odd}"

@@ -166,7 +166,7 @@ fn complain(problems: [Text]) -> u8 {
   1
 }
 
-fn main() -> u8 {
+pub fn main() -> u8 {
   options = cli.read<Options>("tdom") catch e { return cli.report(e) }
   path: Path = if options.data is some(file) { file.path() } else { "tdom.data" }
   reply = run(options.command, path) catch failure {

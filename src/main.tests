@@ -2,78 +2,14 @@
 import server/scenarios {
   CommandResult, check_all_or_nothing, check_concurrent, read_file_bytes, run_command, write_file,
 }
+import ./commands {
+  import_until, monday, news_on, next_monday, output_of, refusal, report_of, run_import,
+  typed_headings, with_tool,
+}
 import ./drawn
 import ./helpers { from_base64 }
 import ./model { Town }
 import ./model_report { squeeze }
-
-const header = "id,address,unit,postcode,status,price,beds,sqft,agent\n"
-
-const monday = header + """
-  A1,12 Oak Street,,62704,active,450000,3,1800,Ann
-  B1,12 OAK ST,,62704,active,450000,3,1820,Bo
-  A2,1 Elm Road,1,62704,active,250000,2,900,Ann
-  A3,1 Elm Road,2,62704,active,260000,2,900,Ann
-  """
-
-const friday = header + """
-  A1,12 Oak Street,,62704,withdrawn,,3,1800,Ann
-  A2,1 Elm Road,1,62704,pending,250000,2,900,Ann
-  A3,1 Elm Road,2,62704,active,260000,2,900,Ann
-  """
-
-const next_monday = header + """
-  C7,12 Oak St.,,62704,active,425000,3,1850,Cy
-  A2,1 Elm Road,1,62704,active,250000,2,900,Ann
-  A3,1 Elm Rd #2,,62704,sold,255000,2,900,Ann
-  """
-
-fn with_tool(scene: fn()) {
-  scenarios.run(
-    main,
-    autostart: false,
-    files: [("4.csv", monday), ("8.csv", friday), ("11.csv", next_monday), ("empty.csv", header)],
-    scene,
-  )
-}
-
-// Returns what a command printed, which has to have succeeded with no warning.
-fn printed_by(ran: CommandResult) -> Text {
-  expect (ran.exit_code, ran.stderr) == (0, "")
-  ran.stdout.trim_suffix("\n")
-}
-
-fn output_of(command: Str) -> Text { printed_by(run_command(command)) }
-
-// Writes an export, and imports it.
-fn run_import(day: Str, headings: Str, rows: Str, options: Str = "") -> CommandResult {
-  write_file("day.csv", "{headings}\n{rows}\n")
-  run_command("import {day} day.csv {options}")
-}
-
-fn report_of(day: Str, headings: Str, rows: Str, options: Str = "") -> Text {
-  printed_by(run_import(day, headings, rows, options))
-}
-
-// Imports one house's listings, each as "id,status,price", and returns the report below its
-// heading.
-fn news_on(day: Str, listings: [Str]) -> List<Text> {
-  rows = listings.map(listing => "{listing},3 Elm Rd,1").join("\n")
-  report = squeeze(report_of("2027-{day}", "id,status,price,address,postcode", rows, "--complete"))
-  copy report[2..]
-}
-
-const typed_headings = "id,address,unit,postcode,status,price,type,agent"
-
-fn refusal(message: Str) -> CommandResult {
-  CommandResult { exit_code: 1, stderr: "tdom: {message}\n" }
-}
-
-fn import_until(last: Int) {
-  for day in [4, 8, 11] {
-    if day <= last { _ = output_of("import 2027-01-{day.zero_pad(2)} {day}.csv") }
-  }
-}
 
 test "the daily report sees through a relisting" with scenarios {
   with_tool(() => {
@@ -206,46 +142,6 @@ test "a listing that's kept apart from a home at its address is pointed out" wit
     write_file("5.csv", "{monday}\nD1,12 Oak St,,62704,active,900000,6,4000,\n")
     expect output_of("import 2027-01-05 5.csv").ends_with("or no unit):\n  12 Oak St, 62704  D1")
     expect not output_of("report 2027-01-04").contains("Kept apart")
-  })
-}
-
-test "each buyer hears once of a home that enters their budget" with scenarios {
-  with_tool(() => {
-    for buyer in ["'Kim Lee' 430,000", "Max 500000", "Pat 100000"] {
-      _ = output_of("buyer set {buyer}")
-    }
-
-    import_until(8)
-    (_, news) = output_of("import 2027-01-11 11.csv").cut_text("Newly within budget for ")
-    expect news == "Kim Lee (430,000):\n  12 Oak Street, 62704  425,000  5 days  C7 (Cy)"
-    expect not output_of("import 2027-01-12 11.csv").contains("budget")
-  })
-}
-
-test "a buyer who was added while a home was withdrawn hears of its return" with scenarios {
-  with_tool(() => {
-    _ = news_on("01-04", ["D1,active,290000"])
-    _ = news_on("02-04", ["D1,withdrawn,290000"])
-    _ = output_of("buyer set Kim 310,000")
-    expect news_on("02-08", ["D2,active,290000"]) == [
-      "3 Elm Rd, 1 relisted 32 290,000 290,000 D2",
-      "Newly within budget for Kim (310,000):",
-      "3 Elm Rd, 1 290,000 32 days D2",
-    ]
-  })
-}
-
-test "buyers are added, changed and removed by name" with scenarios {
-  with_tool(() => {
-    import_until(4)
-    expect output_of("buyer set kim 250000") == "kim  250,000"
-    expect output_of("buyer homes Kim").starts_with("1 home on")
-    _ = output_of("buyer set Kim 260000")
-    expect output_of("buyer homes Kim").starts_with("2 homes on")
-    expect run_command("buyer set Kim 0") == refusal("a budget is an amount, such as 450,000")
-    expect output_of("buyer list") == "Kim  260,000"
-    expect output_of("buyer remove KIM") == "There are no buyers."
-    expect run_command("buyer remove Kim") == refusal("there's no buyer named Kim")
   })
 }
 
