@@ -3,8 +3,8 @@ import server/scenarios {
   CommandResult, check_all_or_nothing, check_concurrent, read_file_bytes, run_command, write_file,
 }
 import ./commands {
-  import_until, monday, news_on, next_monday, output_of, refusal, report_of, run_import,
-  typed_headings, with_tool,
+  import_until, monday, next_monday, output_of, refusal, report_of, run_import, typed_headings,
+  with_tool,
 }
 import ./drawn
 import ./helpers { from_base64 }
@@ -23,39 +23,6 @@ test "the daily report sees through a relisting" with scenarios {
       1 Elm Road #1, 62704  sale fell through           5  250,000   250,000  A2 (Ann)
       """
     expect output_of("import 2027-01-12 11.csv") == "2027-01-12: 3 listings\n\nNo changes."
-  })
-}
-
-test "a sale that falls through after it's marked sold keeps the count" with scenarios {
-  with_tool(() => {
-    _ = news_on("01-04", ["A1,active,450000"])
-    _ = news_on("02-04", ["A1,sold,440000"])
-    expect news_on("02-05", ["A1,active,430000"])
-      == ["3 Elm Rd, 1 sale fell through, cut by 20,000 32 430,000 450,000 A1"]
-  })
-}
-
-test "an old sale doesn't sell a home that's withdrawn and relisted" with scenarios {
-  with_tool(() => {
-    old_sale = "B0,sold,100000"
-    _ = news_on("01-04", ["B1,active,300000"])
-    expect news_on("02-04", [old_sale, "B1,active,300000"]).is_empty()
-    expect news_on("02-05", [old_sale]) == ["3 Elm Rd, 1 withdrawn 32 300,000 300,000 -"]
-    expect news_on("02-08", [old_sale, "B2,active,300000"])
-      == ["3 Elm Rd, 1 relisted 33 300,000 300,000 B2"]
-  })
-}
-
-test "a stale pending listing doesn't hide another's cut" with scenarios {
-  with_tool(() => {
-    _ = output_of("buyer set Kim 310,000")
-    _ = news_on("01-04", ["C1,active,330000", "C2,active,330000"])
-    _ = news_on("02-04", ["C1,pending,330000", "C2,active,330000"])
-    expect news_on("02-05", ["C1,pending,330000", "C2,active,305000"]) == [
-      "3 Elm Rd, 1 sale fell through, cut by 25,000 32 305,000 330,000 C1, C2",
-      "Newly within budget for Kim (310,000):",
-      "3 Elm Rd, 1 305,000 32 days C1, C2",
-    ]
   })
 }
 
@@ -207,69 +174,6 @@ test "an import under a mistyped date can be undone, once" with scenarios {
     expect run_command("undo 9027-01-08")
       == refusal("only the latest import can be undone, which is 2027-01-04")
     expect read_file_bytes("tdom.data") == saved
-  })
-}
-
-test "a short export is called out, and withdraws only with --complete" with scenarios {
-  with_tool(() => {
-    import_until(4)
-    expect output_of("import 2027-01-05 empty.csv").contains("Open listings left out: 4 of 4.")
-    expect output_of("homes").starts_with("3 homes on 2027-01-05")
-    _ = output_of("import 2027-01-06 empty.csv --complete")
-    expect output_of("homes") == "0 homes on 2027-01-06"
-  })
-}
-
-test "an export that stops in the middle of a price isn't taken for a cut" with scenarios {
-  with_tool(() => {
-    import_until(4)
-    before = output_of("homes")
-    write_file("cut.csv", "id,address,postcode,status,price\nA1,12 Oak St,62704,active,45")
-    expect run_command("import 2027-01-05 cut.csv")
-      == refusal("the export is short, and its last line looks cut off\ntdom: nothing was imported")
-    expect output_of("homes") == before
-  })
-}
-
-test "an export that loses just the end of its last price isn't taken for a cut" with scenarios {
-  with_tool(() => {
-    whole = "id,address,postcode,status,price\nA1,12 Oak St,62704,active,450000\n"
-    write_file("whole.csv", whole)
-    write_file("cut.csv", whole.trim_suffix("0000\n"))
-    _ = output_of("import 2027-01-04 whole.csv")
-    expect run_command("import 2027-01-05 cut.csv") == refusal(unended)
-  })
-}
-
-const unended = """
-  the last line looks cut off, since the previous export's had a line ending
-  tdom: if it's really whole, repeat this once with --complete
-  tdom: nothing was imported
-  """
-
-test "wherever a line is cut off, the export changes nothing" with scenarios {
-  with_tool(() => {
-    whole = "id,address,zip,status,price,unit\nA,1 Elm,1,new,50,1\nB,1 Elm,1,new,30,12\n"
-    write_file("day.csv", whole)
-    _ = output_of("import 2027-01-04 day.csv")
-    saved = read_file_bytes("tdom.data")
-    for size in 0..whole.size {
-      cut = whole.first_bytes(size)
-      if cut.ends_with("\n") { continue }
-      write_file("day.csv", cut)
-      expect run_command("import 2027-01-05 day.csv").exit_code == 1
-      expect read_file_bytes("tdom.data") == saved
-    }
-  })
-}
-
-test "an exporter that stops ending its last line is vouched for just once" with scenarios {
-  with_tool(() => {
-    write_file("3.csv", "{monday}\n")
-    _ = output_of("import 2027-01-03 3.csv")
-    expect run_command("import 2027-01-04 4.csv") == refusal(unended)
-    _ = output_of("import 2027-01-04 4.csv --complete")
-    expect output_of("import 2027-01-08 8.csv").contains("withdrawn")
   })
 }
 

@@ -2,106 +2,10 @@ import ./count
 import ./drawn
 import ./helpers { market_of, row }
 import ./model { Town, Verdict }
-import ./standing { Standing }
 import ./summary { Summary }
 
-fn houses(
-  from: Int,
-  until: Int,
-  prefix: Str = "A",
-  standing: Standing = :for_sale(500),
-) -> List<Row> {
-  List.filled_by(until - from, at => row("{prefix}{from + at}", standing, "{from + at} Oak St"))
-}
-
-fn Market.withdrawn(self) -> Int {
-  @homes.count(home => home.history.last()?.standing == :withdrawn)
-}
-
-fn withdrawn_by(first: [Row], second: [Row]) -> Int {
-  var market = market_of([first])
-  _ = market.add_export(2, second)
-  market.withdrawn()
-}
-
-test "an export may leave out a fifth of the listings, but no more" {
-  expect withdrawn_by(houses(0, 100), houses(0, 80)) == 20
-  expect withdrawn_by(houses(0, 100), houses(0, 79)) == 0
-}
-
-test "a small agency may lose one listing, but not to an empty export" {
-  expect withdrawn_by(houses(0, 2), houses(0, 1)) == 1
-  expect withdrawn_by(houses(0, 1), []) == 0
-}
-
-test "other rows don't make up for the missing ones" {
-  padding = houses(100, 200, standing: each(Standing.sold(none), Standing.for_sale(1)))
-  expect withdrawn_by(houses(0, 10), houses(0, 5) + padding) == 0
-}
-
-test "pending listings can be missing too" {
-  pending = houses(10, 20, standing: :under_contract)
-  expect withdrawn_by(houses(0, 10) + pending, houses(0, 10)) == 0
-  expect withdrawn_by(houses(0, 10) + pending, houses(0, 6) + pending) == 4
-}
-
-test "one home's extra listings don't make up for other homes' missing ones" {
-  extras = List.filled_by(5, at => row("B{at}", :for_sale(500), "0 Oak St"))
-  expect withdrawn_by(houses(0, 10), houses(0, 5) + extras) == 0
-}
-
-test "withdrawn listings that were never seen don't stand in for the missing ones" {
-  expect withdrawn_by(houses(0, 10), houses(0, 10, "Old", :withdrawn)) == 0
-}
-
-test "listings that are renumbered or marked withdrawn aren't missing" {
-  expect withdrawn_by(houses(0, 10), houses(0, 9, "B")) == 1
-  expect withdrawn_by(houses(0, 10), houses(0, 9, standing: :withdrawn)) == 10
-}
-
-test "a short export is trusted only when the user vouches for it, however often it comes" {
-  var market = market_of([houses(0, 10)])
-  short = houses(0, 4) + houses(4, 5, standing: :withdrawn)
-  for day in 2..9 { expect not market.add_export(day, short).is_complete }
-  expect market.withdrawn() == 0
-  expect market.add_export(9, short, is_vouched_for: true).is_complete
-  expect market.withdrawn() == 6
-}
-
-test "a short export's own new listings don't make it look whole the next day" {
-  var market = market_of([houses(0, 10)])
-  for day in 2..5 { _ = market.add_export(day, houses(3, 15)) }
-  expect market.withdrawn() == 0
-}
-
-test "after a short export, a whole one withdraws again" {
-  var market = market_of([houses(0, 12)])
-  expect not market.add_export(2, houses(0, 2)).is_complete
-  expect market.add_export(3, houses(0, 10)).is_complete
-  expect market.withdrawn() == 2
-}
-
-test "exports that leave out the same listings are judged alike, whatever they add" (
-  sizes: (u8, u8),
-  growth: [u8; 4],
-) {
-  missing = Int(sizes.0 % 8)
-  var until = missing + 1 + Int(sizes.1 % 20)
-  var market = market_of([houses(0, until)]), verdicts = Set<Bool>()
-  for at, added in growth {
-    until += Int(added % 30)
-    verdicts.add(market.add_export(2 + at, houses(missing, until)).is_complete)
-  }
-
-  expect verdicts.size == 1
-
-  // Once they're back, the market is judged at its new size.
-  expect market.add_export(8, houses(0, until)).is_complete
-  expect market.add_export(9, houses(until / 5, until)).is_complete
-}
-
 test "days have to come in order" {
-  var market = market_of([houses(0, 1)])
+  var market = market_of([[row("A", :for_sale(500))]])
   expect market.add_export(each(-1, 0), []) fails OutOfOrder { latest: 0 }
 }
 

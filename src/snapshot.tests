@@ -1,3 +1,5 @@
+import server/scenarios
+import ./commands { news_on, output_of, with_tool }
 import ./drawn { Says }
 import ./helpers { a, b, row }
 import ./history { next_snapshot }
@@ -154,4 +156,37 @@ test "whatever two agents say for five days, it adds up, and one sale sells the 
 
     worlds = reached.values()
   }
+}
+
+test "a sale that falls through after it's marked sold keeps the count" with scenarios {
+  with_tool(() => {
+    _ = news_on("01-04", ["A1,active,450000"])
+    _ = news_on("02-04", ["A1,sold,440000"])
+    expect news_on("02-05", ["A1,active,430000"])
+      == ["3 Elm Rd, 1 sale fell through, cut by 20,000 32 430,000 450,000 A1"]
+  })
+}
+
+test "an old sale doesn't sell a home that's withdrawn and relisted" with scenarios {
+  with_tool(() => {
+    old_sale = "B0,sold,100000"
+    _ = news_on("01-04", ["B1,active,300000"])
+    expect news_on("02-04", [old_sale, "B1,active,300000"]).is_empty()
+    expect news_on("02-05", [old_sale]) == ["3 Elm Rd, 1 withdrawn 32 300,000 300,000 -"]
+    expect news_on("02-08", [old_sale, "B2,active,300000"])
+      == ["3 Elm Rd, 1 relisted 33 300,000 300,000 B2"]
+  })
+}
+
+test "a stale pending listing doesn't hide another's cut" with scenarios {
+  with_tool(() => {
+    _ = output_of("buyer set Kim 310,000")
+    _ = news_on("01-04", ["C1,active,330000", "C2,active,330000"])
+    _ = news_on("02-04", ["C1,pending,330000", "C2,active,330000"])
+    expect news_on("02-05", ["C1,pending,330000", "C2,active,305000"]) == [
+      "3 Elm Rd, 1 sale fell through, cut by 25,000 32 305,000 330,000 C1, C2",
+      "Newly within budget for Kim (310,000):",
+      "3 Elm Rd, 1 305,000 32 days C1, C2",
+    ]
+  })
 }
