@@ -2,7 +2,7 @@ import ./count
 import ./details { Details }
 import ./drawn
 import ./export { Row }
-import ./helpers { dated, market_of, oak, oka, row }
+import ./helpers { market_of, oak, oka, row }
 import ./home_report
 import ./market { Market }
 import ./standing { Standing }
@@ -237,45 +237,6 @@ test "a new listing is compared with the row that counts, of a listing at both a
   _ = market.join(["A"])
   _ = market.add_export(2, [newer, older, Row { ..newer, id: "B" }])
   expect groups(market) == ["A A B"]
-}
-
-// Returns each home's days as of the latest import.
-fn days(market: Market) -> List<Int> {
-  market.homes.map(home => count.days_for_sale(home.history, 90, market.imports.size - 1))
-}
-
-test "listings keep their list dates through a join and a split" {
-  var market = market_of([[dated(-5, oka("A")), dated(-9, oak("B"))], [oka("A"), oak("B")]])
-  _ = market.join(["A", "B"])
-  expect days(market) == [11]
-  _ = market.add_export(2, [oka("A"), oak("B"), dated(-20, oka("C"))])
-  expect days(market) == [23]
-  for id in ["C", "B"] { _ = market.split([id]) }
-  expect days(market) == [8, 12, 23]
-}
-
-test "an id at two addresses has its first row's date, and a split gives each its own again" {
-  var market = market_of([[dated(-5, oka())], [dated(-9, oak())]])
-  expect days(market) == [6, 11]
-  _ = market.join(["A"])
-  expect days(market) == [7]
-  _ = market.split(["12 Oak St"])
-  expect days(market) == [6, 11]
-}
-
-test "a list date that a join cancels counts again after a split" {
-  var market = market_of([[oka("A")], [], [dated(-9, oak("B"))]])
-  _ = market.join(["A", "B"])
-  expect days(market) == [2]
-  _ = market.split(["B"])
-  expect days(market) == [1, 12]
-}
-
-test "a listing that moves to its home's other address gains nothing there" {
-  var market = market_of([[oka("A"), oak("B")]])
-  _ = market.join(["A", "B"])
-  _ = market.add_export(1, [dated(-9, oak("A")), oak("B")])
-  expect days(market) == [2]
 }
 
 test "any address as printed names its home in show, join and split" (choices: [u8; 3], odd: Char) {

@@ -1,15 +1,14 @@
 import random
 import ./drawn
-import ./export { Row }
 import ./helpers { row }
 import ./model { Town }
 import ./model_report { squeeze }
-import ./standing { Price, Standing }
+import ./standing { Price }
 
 // The budgets fall below, on and between the drawn prices.
-const buyers: List<(Text, Price)> = [("Pat", 399), ("Kim", 400), ("Lou", 499), ("Max", 500)]
+pub const buyers: List<(Text, Price)> = [("Pat", 399), ("Kim", 400), ("Lou", 499), ("Max", 500)]
 
-fn market_with_buyers(gap: Int) -> Market {
+pub fn market_with_buyers(gap: Int) -> Market {
   var market = Market()
   market.gap = gap
   for (name, budget) in buyers { market.put_buyer(name, budget) }
@@ -66,45 +65,9 @@ test "buyers who come late or change their budgets hear just what the model says
 }
 
 // Returns the homes that each buyer is told of, in an order that their days don't decide.
-fn homes_told(market: Market, day: Day) -> List<List<Size>> {
+pub fn homes_told(market: Market, day: Day) -> List<List<Size>> {
   updates = updates_on(market, day)
   market.buyers.map(
     buyer => news_for(buyer, market, updates, day).map(update => update.position).sorted()
   )
-}
-
-// Corrects the homes that have these ids, or does nothing if that's refused.
-fn correct(edit market: Market, ids: [Text]) {
-  {
-    if ids.size == 1 { _ = market.split(ids) } else { _ = market.join(ids) }
-  } catch _ {}
-}
-
-test "list dates change no price, cut, change or alert, and take no day away" (seed: u64, gap: u8) {
-  var plain = market_with_buyers(gap % 8), dated = market_with_buyers(gap % 8)
-  var rng = random.new(~seed)
-  for export in drawn.dated_exports(seed, 20) {
-    rows = export.rows()
-    undated = rows.map(each => Row { ..each, list_date: none })
-    expect dated.add_export(export.day, rows, export.is_vouched_for)
-      == plain.add_export(export.day, undated, export.is_vouched_for)
-    expect homes_told(dated, export.day) == homes_told(plain, export.day)
-
-    ids = List.filled_by(rng.below(3), _ => "L{rng.below(5)}{rng.below(3)}")
-    correct(edit plain, ids)
-    correct(edit dated, ids)
-    budget = buyers[rng.below(buyers.size)].1
-    plain.put_buyer("Kim", budget)
-    dated.put_buyer("Kim", budget)
-
-    expect dated.buyers == plain.buyers and dated.homes.size == plain.homes.size
-    for at, home in dated.homes {
-      history = plain.homes[at].history
-      expect changes.latest(home.history, dated.gap) == changes.latest(history, plain.gap)
-      before = Summary(history, plain.gap, export.day)
-      after = Summary(home.history, dated.gap, export.day)
-      expect Summary { ..after, began: before.began, days: before.days } == before
-      expect after.days >= before.days and after.began <= before.began
-    }
-  }
 }

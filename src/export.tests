@@ -1,13 +1,13 @@
 import ./apartment { Apartment }
 
-const header = "id,address,postcode,status,price\n"
+pub const header = "id,address,postcode,status,price\n"
 
 // The exports are read on 2027-01-04.
-const today: Day = 20_822
+pub const today: Day = 20_822
 
-fn rows_of(text: Str) -> List<Row> { parse(text, today).rows }
+pub fn rows_of(text: Str) -> List<Row> { parse(text, today).rows }
 
-fn problems_of(text: Str) -> List<Text> {
+pub fn problems_of(text: Str) -> List<Text> {
   _ = rows_of(text) catch invalid { return invalid.problems }
   []
 }
@@ -190,55 +190,4 @@ test "a damaged export is read or refused, and its row is never skipped" (at: u8
   var row = "A,Flat 2 1 Oak St,62704,active,\"1,000.50\""
   row.insert(Int(at) % row.size, damage)
   expect not problems_of(header + row).is_empty() or not rows_of(header + row).is_empty()
-}
-
-test "the list date is found under each of its headings" {
-  heading = each("listed", "List Date", "LISTING_DATE", "Date Listed")
-  expect rows_of("{heading},{header} 2027-01-02 ,A,1 Oak St,1,active,5")[0].list_date == today - 2
-}
-
-// Reads a row of one listing for each of the dates. Returns its list date, and the bad ones' count.
-fn read_dates(dates: [Str]) -> (Day?, Size) {
-  lines = dates.map(date => "{date},A,1 Oak St,1,active,5\n")
-  parsed = parse("listed,{header}{lines.join("")}", today)
-  expect parsed.rows.size == 1
-  (parsed.rows[0].list_date, parsed.bad_dates)
-}
-
-test "a list date may be blank, the import's date, or up to 3,650 days before it" {
-  expect read_dates([each("", " ")]) == (none, 0)
-  expect read_dates(["2027-01-04"]) == (today, 0)
-  expect read_dates(["2017-01-06"]) == (today - 3650, 0)
-}
-
-test "any other list date is taken as blank, and counted" {
-  written = each("2027-01-05", "2017-01-05", "0000-01-01", "2026-02-30", "1/2/2027", "last week")
-  expect read_dates([written]) == (none, 1)
-}
-
-test "rows that differ only in their list dates are repeats, and the earliest is taken" {
-  expect read_dates(["2027-01-03", "2027-01-01", "", "2027-01-02"]) == (today - 3, 0)
-  expect read_dates(["1900-01-01", "2027-01-03", "soon"]) == (today - 1, 1)
-  expect problems_of("listed,{header}2027-01-02,A,a,1,active,5\n2027-01-01,A,a,1,active,6")
-    == ["line 3: listing A differs from an earlier row of the same listing"]
-}
-
-test "a yes-or-no Listed column beside List Date is ignored" {
-  parsed = parse("Listed,List Date,{header}Yes,2027-01-02,A,1 Oak St,1,active,5", today)
-  expect (parsed.rows[0].list_date, parsed.bad_dates) == (today - 2, 0)
-}
-
-test "of any headings for the list date, exactly one is read, and Listed only if there's no other" (
-  choices: [u8; 4],
-) {
-  names = ["Listed", "LISTED?", " listed", "List Date", "listing_date", "Date Listed"]
-  chosen = choices.first_items(each(1..5)).map(choice => Int(choice) % names.size)
-  headings = chosen.map(choice => names[choice]).join(",")
-  cells = chosen.map(choice => "{Date.from_day_number(today - choice)}").join(",")
-  text = "{headings},{header}{cells},A,1 Oak St,1,active,5"
-  plain = chosen.filter(choice => choice >= 3)
-  match if plain.is_empty() { chosen } else { plain } {
-    [only] => expect rows_of(text)[0].list_date == today - only
-    else => expect problems_of(text)[0].ends_with("are both the list_date column")
-  }
 }

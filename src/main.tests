@@ -577,103 +577,6 @@ test "a flat is shown by the address that's printed for it" with scenarios {
   })
 }
 
-fn bad_dates_in(rows: Str) -> Text {
-  "tdom: the list date in {rows} was taken as blank, "
-    + "since it isn't YYYY-MM-DD, is after the import's date or is too long before it\n"
-}
-
-test "days are counted from each new listing's list date" with scenarios {
-  with_tool(() => {
-    headings = "id,address,postcode,status,price,agent,beds,List Date"
-    var rows = """
-      A1,3 Elm Rd,62704,active,500000,Ann,4,
-      B1,12 Oak St,62704,active,450000,Ann,3,2026-10-01
-      C1,9 Mill Rd,62704,active,600000,Bo,2,2027-01-02
-      D1,5 Ash St,62704,pending,520000,Cy,3,2026-11-15
-      """
-    first = """
-      2027-01-04: 4 listings
-
-      Address           Change          Days   Asking  At first  Listings
-      12 Oak St, 62704  new               96  450,000   450,000  B1 (Ann)
-      9 Mill Rd, 62704  new                3  600,000   600,000  C1 (Bo)
-      3 Elm Rd, 62704   new                1  500,000   500,000  A1 (Ann)
-      5 Ash St, 62704   under contract     0        -         -  D1 (Cy)
-      """
-    expect run_import("2027-01-04", headings, rows) == CommandResult { stdout: "{first}\n" }
-    expect output_of("buyer set Kim 440,000") == "Kim  440,000"
-
-    rows = """
-      A1,3 Elm Rd,62704,active,500000,Ann,4,2026-12-01
-      B1,12 Oak St,62704,active,430000,Ann,3,2027-01-11
-      D1,5 Ash St,62704,pending,520000,Cy,3,2026-11-15
-      E1,7 Fir Ln,62704,active,400000,Bo,2,2027-01-09
-      """
-    second = """
-      2027-01-11: 4 listings
-
-      Address           Change         Days   Asking  At first  Listings
-      12 Oak St, 62704  cut by 20,000   103  430,000   450,000  B1 (Ann)
-      9 Mill Rd, 62704  withdrawn         9  600,000   600,000  -
-      7 Fir Ln, 62704   new               3  400,000   400,000  E1 (Bo)
-
-      Newly within budget for Kim (440,000):
-        12 Oak St, 62704  430,000  103 days  B1 (Ann)
-        7 Fir Ln, 62704   400,000    3 days  E1 (Bo)
-      """
-    expect run_import("2027-01-11", headings, rows) == CommandResult { stdout: "{second}\n" }
-    expect output_of("homes") == """
-      4 homes on 2027-01-11
-      Address           Status          Since       Days   Asking  At first  Cuts  Listings
-      12 Oak St, 62704  for sale        2026-10-01   103  430,000   450,000     1  B1 (Ann)
-      3 Elm Rd, 62704   for sale        2027-01-04     8  500,000   500,000     0  A1 (Ann)
-      7 Fir Ln, 62704   for sale        2027-01-09     3  400,000   400,000     0  E1 (Bo)
-      5 Ash St, 62704   under contract  2027-01-04     0        -         -     0  D1 (Cy)
-      """
-    expect output_of("show B1") == """
-      12 Oak St, 62704 (beds 3)
-      103 days for sale and 1 cut from 2026-10-01 to 2027-01-11
-
-      Date        Status     Asking  Change         Listings
-      2027-01-04  for sale  450,000  new            B1 (Ann)
-      2027-01-11  for sale  430,000  cut by 20,000  B1 (Ann)
-      """
-    expect output_of("report 2027-01-04") == first
-
-    newcomers = """
-      F1,2 Yew Ct,62704,active,700000,Cy,3,last week
-      G1,4 Yew Ct,62704,active,710000,Cy,3,2027-01-13
-      H1,6 Yew Ct,62704,active,720000,Cy,3,1900-01-01
-      J1,8 Yew Ct,62704,active,730000,Cy,3,2027-01-12
-      """
-    third = """
-      2027-01-12: 8 listings
-
-      Address          Change  Days   Asking  At first  Listings
-      2 Yew Ct, 62704  new        1  700,000   700,000  F1 (Cy)
-      4 Yew Ct, 62704  new        1  710,000   710,000  G1 (Cy)
-      6 Yew Ct, 62704  new        1  720,000   720,000  H1 (Cy)
-      8 Yew Ct, 62704  new        1  730,000   730,000  J1 (Cy)
-      """
-    expect run_import("2027-01-12", headings, "{rows}\n{newcomers}")
-      == CommandResult { stdout: "{third}\n", stderr: bad_dates_in("3 rows") }
-  })
-}
-
-test "bad list dates are counted in any row, but only if the import goes ahead" with scenarios {
-  with_tool(() => {
-    write_file("day.csv", "id,address,zip,status,price,listed\nA,1 Elm,1,sold,5,soon\n")
-    for day in ["04", "05"] {
-      ran = run_command("import 2027-01-{day} day.csv")
-      expect (ran.exit_code, ran.stderr) == (0, bad_dates_in("1 row"))
-      expect run_command("report") == CommandResult { stdout: ran.stdout }
-    }
-
-    expect run_command("import 2027-01-05 day.csv")
-      == refusal("2027-01-05 is already imported, so give a later date or undo it")
-  })
-}
-
 test "flats that share only a district, a building or a street are kept apart" with scenarios {
   with_tool(() => {
     first = """
@@ -757,75 +660,6 @@ test "respelled flats are relisted with their cuts, and a printed address is fou
 
       Date        Status     Asking  Change  Listings
       2027-01-04  for sale  500,000  new     A1 (Ann)
-      """
-  })
-}
-
-test "list dates go back only to the latest sale, contract or withdrawal" with scenarios {
-  with_tool(() => {
-    headings = "id,address,postcode,status,price,agent,Listed,List Date"
-    first = """
-      A1,12 Oak St,62704,active,450000,Ann,Yes,2026-10-01
-      B1,3 Elm Rd,62704,active,350000,Ann,Yes,
-      C1,5 Ash Ln,62704,active,250000,Ann,Yes,
-      D1,7 Fir Ave,62704,active,550000,Ann,Yes,
-      E1,9 Mill Rd,62704,active,650000,Ann,Yes,
-      """
-    expect report_of("2027-01-04", headings, first) == """
-      2027-01-04: 5 listings
-
-      Address           Change  Days   Asking  At first  Listings
-      12 Oak St, 62704  new       96  450,000   450,000  A1 (Ann)
-      3 Elm Rd, 62704   new        1  350,000   350,000  B1 (Ann)
-      5 Ash Ln, 62704   new        1  250,000   250,000  C1 (Ann)
-      7 Fir Ave, 62704  new        1  550,000   550,000  D1 (Ann)
-      9 Mill Rd, 62704  new        1  650,000   650,000  E1 (Ann)
-      """
-
-    second = """
-      A1,12 Oak St,62704,sold,440000,Ann,No,2026-10-01
-      B1,3 Elm Rd,62704,pending,350000,Ann,Yes,
-      C1,5 Ash Ln,62704,withdrawn,250000,Ann,No,
-      D1,7 Fir Ave,62704,withdrawn,550000,Ann,No,
-      E1,9 Mill Rd,62704,sold,640000,Ann,No,
-      """
-    expect report_of("2027-01-10", headings, second) == """
-      2027-01-10: 5 listings
-
-      Address           Change            Days   Asking  At first  Listings
-      12 Oak St, 62704  sold for 440,000   101  450,000   450,000  -
-      3 Elm Rd, 62704   under contract       6  350,000   350,000  B1 (Ann)
-      5 Ash Ln, 62704   withdrawn            6  250,000   250,000  -
-      7 Fir Ave, 62704  withdrawn            6  550,000   550,000  -
-      9 Mill Rd, 62704  sold for 640,000     6  650,000   650,000  -
-      """
-
-    third = """
-      A2,12 Oak St,62704,active,480000,Bo,Yes,2026-10-01
-      B2,3 Elm Rd,62704,active,350000,Bo,Yes,2027-01-04
-      C2,5 Ash Ln,62704,active,250000,Bo,Yes,2027-01-09
-      D2,7 Fir Ave,62704,active,550000,Bo,Yes,2027-01-10
-      E2,9 Mill Rd,62704,active,700000,Bo,Yes,2027-02-08
-      """
-    expect report_of("2027-02-10", headings, third) == """
-      2027-02-10: 5 listings
-
-      Address           Change                          Days   Asking  At first  Listings
-      7 Fir Ave, 62704  relisted                          38  550,000   550,000  D2 (Bo)
-      3 Elm Rd, 62704   sale fell through, relisted        7  350,000   350,000  B2 (Bo)
-      5 Ash Ln, 62704   relisted                           7  250,000   250,000  C2 (Bo)
-      9 Mill Rd, 62704  listed again, with a new count     3  700,000   700,000  E2 (Bo)
-      12 Oak St, 62704  listed again, with a new count     1  480,000   480,000  A2 (Bo)
-      """
-
-    expect output_of("homes") == """
-      5 homes on 2027-02-10
-      Address           Status    Since       Days   Asking  At first  Cuts  Listings
-      7 Fir Ave, 62704  for sale  2027-01-04    38  550,000   550,000     0  D2 (Bo)
-      3 Elm Rd, 62704   for sale  2027-01-04     7  350,000   350,000     0  B2 (Bo)
-      5 Ash Ln, 62704   for sale  2027-01-04     7  250,000   250,000     0  C2 (Bo)
-      9 Mill Rd, 62704  for sale  2027-02-08     3  700,000   700,000     0  E2 (Bo)
-      12 Oak St, 62704  for sale  2027-02-10     1  480,000   480,000     0  A2 (Bo)
       """
   })
 }
