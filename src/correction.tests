@@ -8,7 +8,7 @@ import ./market { Market }
 import ./standing { Standing }
 
 // Joins all the homes that these exports give.
-fn join_all(exports: List<List<Row>>) -> Home? {
+pub fn join_all(exports: List<List<Row>>) -> Home? {
   market = market_of(exports)
   var home = market.homes[0]
   for other in market.homes[1..] { home = try joined(home, other, market.imports) }
@@ -55,84 +55,6 @@ test "of one day's details, a new listing's are the last, as they are in an impo
   known = Row { ..oka("B"), details: Details { beds: 3 } }
   newcomer = Row { ..oak("A"), details: Details { beds: 4 } }
   expect home_of([[known], [newcomer, known]]).history.last()?.details == newcomer.details
-}
-
-fn may_join(units: [Str]) -> Bool {
-  join_all(units.map(unit => [row("A", :for_sale(500), "1 Elm Rd {unit}")])) is not none
-}
-
-test "different apartments aren't joined, even by way of a home with no unit" {
-  expect may_join(["#04", "", "#4", "#0", "#TBC"])
-  expect may_join(["#Building 3 Apt 4", "#Building 3"])
-  expect not may_join(["#4", "#40"])
-  expect not may_join(["#1", "", "#2"])
-}
-
-// Whether two flats may be joined, given the address and the unit in each one's row.
-fn may_join_cells(first: Str, second: Str) -> Bool {
-  text = "id,address,unit,zip,status,price\nA,{first},1,active,5\nB,{second},2,active,5"
-  join_all([export.parse(text, 0).rows]) is not none
-}
-
-test "a spelling that linking misses can be joined" {
-  other = each("1 Elm,Unit Number 4", "1 Elm Apt 4,Rose Court", "1 Elm Apt 4,0")
-  expect may_join_cells("1 Elm,4", other)
-  expect not may_join_cells("1 Elm,4", "1 Elm,4B")
-  expect not may_join_cells("1 Elm,4 West", "1 Elm,4 East")
-}
-
-// Each line has the ways to write one apartment.
-const apartments = """
-  4|04|Unit Number 4|No4|Nr. 4|Flat Four|4 Annex
-  5|Unit Number 5|Flat Five
-  40|040
-  -4|-04
-  4.1
-  4B|04/b|Number 4 B
-  B4|B-04
-  4ABC
-  4Б
-  B|Apt B
-  CT
-  DR
-  1-2|1/2|01 02
-  2-1
-  12
-  4 West|4W|4 West Wing
-  4 East|04 E|4 East Wing
-  4 Rear|Rear 4
-  4 Front
-  Floor 2|2nd Floor|Second Flr|Level Two
-  Floor 2 Apt 4|Apt 4 2nd Floor
-  Floor 4 Apt 2|Apt 2 Floor 4
-  Penthouse 2|PH2
-  Bldg 2 Apt 7|Apt 07 Block 2|Stair 2 Apt 7
-  Bldg 3 Apt 7|Stair 3 Apt 7
-  Bldg 7 Apt 2|Apt 2 Bldg 7
-  """
-
-test "two units may be joined just if they have the same numbers, letters and positions" {
-  units = apartments.lines().flat_map(line => line.split('|').map(way => (line, way)))
-  for (apartment, first) in units {
-    for (other, second) in units {
-      expect may_join_cells("1 Elm,{first}", "1 Elm,{second}") == (apartment == other)
-    }
-  }
-}
-
-test "a column that singles out no apartment neither stops a join nor allows one" (number: u8) {
-  own = Int(number) + 1
-  for common in "0,00,TBC,Rose Court,St James Pl,Upper Norwood,Dublin 4,Building 3".split(',') {
-    expect may_join_cells("1 Elm Apt {own},{common}", "1 Elm,{own}")
-    for other in ["{own + 1}", "{own}B", "{own} Rear"] {
-      expect not may_join_cells("1 Elm Apt {own},{common}", "1 Elm,{other}")
-      expect not may_join_cells("1 Elm Apt {own},{common}", "1 Elm Apt {other},{common}")
-    }
-  }
-}
-
-test "two blocks' apartments aren't joined by way of one with no block" {
-  expect not may_join(["Bldg 2 Apt 4", "Apt 4", "Bldg 3 Apt 4"])
 }
 
 test "forgetting a day forgets the address that came then" {

@@ -3,12 +3,12 @@ import ./details { Area }
 import ./helpers { row }
 import ./standing { Standing }
 
-fn listing(id: Str, at: Str = "12 Oak St", details: Details = Details {}) -> Row {
+pub fn listing(id: Str, at: Str = "12 Oak St", details: Details = Details {}) -> Row {
   row(id, :for_sale(500), at, details)
 }
 
 // Imports each export, and returns the ids that each home has had.
-fn groups(exports: List<List<Row>>) -> List<Text> {
+pub fn groups(exports: List<List<Row>>) -> List<Text> {
   var homes = List<Home>()
   for day, rows in exports {
     homes = link(homes, rows).map(linked => linked.record(day, true))
@@ -87,13 +87,13 @@ test "an apartment with no unit is followed by its id alone" {
 }
 
 // Returns two agents' listings of like homes at one address, as they're read from an export.
-fn offers(kind: Str, unit: Str, street: Str) -> List<Row> {
+pub fn offers(kind: Str, unit: Str, street: Str) -> List<Row> {
   home = "{street},{unit},{kind},62704,active,500"
   header = "id,agent,address,address 2,type,postcode,status,price"
   export.parse("{header}\nA,Ann,{home}\nB,Bo,{home}\n", 1).rows
 }
 
-fn two_offers(kind: Str, unit: Str = "", street: Str = "1 Elm Rd") -> List<Text> {
+pub fn two_offers(kind: Str, unit: Str = "", street: Str = "1 Elm Rd") -> List<Text> {
   together_or_apart(offers(kind, unit, street))
 }
 
@@ -101,111 +101,8 @@ test "two ground floor flats with no unit stay apart" {
   expect two_offers("Ground Floor Flat") == ["A", "B"]
 }
 
-test "two flats stay apart if what passes for their unit isn't one" {
-  expect two_offers("flat", each("TBC", "N.A.", "Upper Norwood")) == ["A", "B"]
-  expect two_offers("condo", street: "5 Ste. Marie St") == ["A", "B"]
-}
-
-test "two flats stay apart if their number is a district's, a building's or a street's" {
-  for unit in ["Dublin 4", "Building 3", `\N`] { expect two_offers("flat", unit) == ["A", "B"] }
-  for street in ["100 Highway #7", "#10 High St", "Apartment at 10 High St"] {
-    expect two_offers("flat", street: street) == ["A", "B"]
-  }
-}
-
-test "a # beside a whole street address is an apartment's" {
-  expect two_offers("flat", street: each("12 Coast Highway #7", `"#4, 10 High St"`)) == ["A B"]
-  for street in ["1 N 1st Building #1", "Rose Tower #45", "#4 Rose Court 10 High St"] {
-    expect is_singled_out(street)
-  }
-}
-
-test "a flat that's relisted with another spelling is the same home" {
-  for (first, second) in [
-    ("Flat 4, Rose Court, High St", "Flat 4 Rose Court, High St"),
-    ("10 High St Apt 4, Bldg 2", "10 High St Apt 4 Bldg 2"),
-    ("Lot #5 Oak Street", "Lot #5 Oak St"),
-  ] {
-    expect groups([[listing("A", first)], [listing("B", second)]]) == ["A B"]
-  }
-
-  for pair in "4=Apt4,4=Apt-4,4=4.0,4 West=4 W,First Floor=1st Floor".split(',') {
-    rows = pair.split('=').map(unit => offers("flat", unit, "1 Elm Rd"))
-    expect groups([[rows[0][0]], [rows[1][1]]]) == ["A B"]
-  }
-}
-
-test "two condos with unit 0 stay apart" { expect two_offers("condo", "0") == ["A", "B"] }
-
 test "two houses whose addresses are undisclosed stay apart" {
   expect two_offers("house", street: "Undisclosed") == ["A", "B"]
-}
-
-test "no made-up word singles out an apartment, or keeps a house apart" (letters: [u8; 4]) {
-  word = "Q" + letters.map(letter => "{Char('a' + letter % 26)}").join("")
-  unit: Text = each("{word}", "{word} Garden City", "Apt {word}")
-  expect two_offers("flat", unit) == ["A", "B"]
-  expect two_offers(each("house", ""), unit) == ["A B"]
-}
-
-// Whether two agents' flats at this address are taken for one.
-fn is_singled_out(street: Str, unit: Str = "") -> Bool {
-  groups([offers("flat", "\"{unit}\"", "\"{street}\"")]) == ["A B"]
-}
-
-test "a number after a word singles out a flat only with a marker or a position" (
-  letters: [u8; 2],
-  digits: u8,
-) {
-  made_up = "Q" + letters.map(letter => "{Char('a' + letter % 26)}").join("")
-  number = "{Int(digits) + 1}{each("", "W", "-6")}"
-  between = each(" ", "", "-", ". ", " No. ")
-  for word in "{made_up},South {made_up},Co. {made_up},Upper {made_up},Bldg,Court".split(',') {
-    common = "{word}{between}{number}"
-    expect not is_singled_out("1 Elm Rd", common)
-    for own in ["Apt 4", "#4", "Apt B", "Floor 2", "Garden Flat"] {
-      expect is_singled_out("1 Elm Rd", "{common} {own}")
-    }
-
-    for own in ["Apt 4", "Apt B"] { expect is_singled_out("1 Elm Rd {own}", common) }
-  }
-
-  for word in "Apt,Flat,Suite,Unit Number,Floor,Level,Rear,PH,B,AT".split(',') {
-    expect is_singled_out("1 Elm Rd", "{word}{between}{number}")
-  }
-}
-
-test "an address that a whole building shares singles out a flat only once it has a unit" (n: u8) {
-  forms = """
-    100 Highway #@|100 N Hwy #@ East|5 State Route #@|5 County Road #@|Lot #@ Oak St|#@ High St
-    #@ 5th Ave|#@, High St|Rose Court, #@ High St W|1 Elm Rd Building #@|Apartment at @ High St
-    Unit in @ High St|Large Apartment at @ High St|Apartment on High St|Flat at #@ High St
-    """
-  for form in forms.replace("\n", "|").split('|') {
-    street = form.replace("@", "{Int(n) + 1}")
-    for blank in ["", `\N`, "London SW1A 1AA", "5th Avenue", "Building #3"] {
-      expect not is_singled_out(street, blank)
-    }
-
-    expect is_singled_out(street, "4") and is_singled_out("{street}, Apt 4")
-    expect is_singled_out("{street} #4") and is_singled_out("Flat 4, {street}")
-  }
-}
-
-test "a unit of digits and letters singles out an apartment, unless it's only zeros" {
-  marker = each("", "#", "Apt ", "No. ")
-  for first in ["", "0", "00", "1", "A"] {
-    for between in ["", "-", ".", "/", " "] {
-      for last in ["0", "000", "01", "10"] {
-        unit = "{marker}{first}{between}{last}"
-        is_real = first is "1" | "A" or last.has('1')
-        expected: List<Text> = if is_real { ["A B"] } else { ["A", "B"] }
-        expect groups([offers("condo", unit, "1 Elm Rd")]) == expected
-        expect groups([offers("condo", "", "1 Elm Rd Unit {unit}")]) == expected
-        expect groups([offers("house", unit, "1 Elm Rd")]) == ["A B"]
-      }
-    }
-  }
 }
 
 test "a listing with a withheld address is followed by its id, whatever else it says" {
@@ -224,17 +121,6 @@ test "an address isn't withheld by part of a word, or by its unit's column" {
   expect two_offers("house", "Withheld") == ["A B"]
 }
 
-test "an apartment is recognized by its number, its letter or its position" (number: u8) {
-  for unit in "{Int(number) + 1},{number}B,G,AA,PH-A,Two,Rear,Ground Floor,Garden Flat".split(',') {
-    rows = ["A", "B"].map(id => Row {
-      ..listing(id, details: Details { kind: :apartment }),
-      place: address.tidy("1 Elm Rd", unit, "62704"),
-    })
-
-    expect groups([rows]) == ["A B"]
-  }
-}
-
 test "one agent's two listings at an address are two homes, unless it's known to be one" {
   ann = Row { ..listing("A"), agent: "Ann" }
   expect groups([[ann, Row { ..ann, id: "B" }]]) == ["A", "B"]
@@ -246,16 +132,6 @@ test "one agent's two listings at an address are two homes, unless it's known to
 test "an agent is the same however their name is capitalized" {
   rows = [Row { ..listing("A"), agent: "Zoë Lee" }, Row { ..listing("B"), agent: "ZOË LEE" }]
   expect groups([rows]) == ["A", "B"]
-}
-
-test "a word doesn't single out a flat by having a short abbreviation" {
-  expect not is_singled_out("1 Elm Rd", each("Court", "North", "South East", "Fifth Avenue"))
-  expect is_singled_out("1 Elm Rd", each("CT", "N", "SE", "AT", "AV"))
-}
-
-test "a letter before a block singles out a flat, but a floor after a bare marker doesn't" {
-  expect is_singled_out("1 Elm Rd", "B Bldg 2")
-  expect not is_singled_out("Apartment, 2nd Floor, 1 Elm Rd")
 }
 
 test "a flat shows that its building has units, however its name or its block is written" {

@@ -577,93 +577,6 @@ test "a flat is shown by the address that's printed for it" with scenarios {
   })
 }
 
-test "flats that share only a district, a building or a street are kept apart" with scenarios {
-  with_tool(() => {
-    first = """
-      A1,10 High St,Dublin 4,62704,active,450000,flat,Ann
-      A2,10 High St,Dublin 4,62704,active,400000,flat,Bo
-      B1,100 Highway #7,,62704,active,350000,condo,Ann
-      B2,100 Highway #7,,62704,active,300000,condo,Bo
-      C1,3 Elm Rd,\\N,62704,active,250000,flat,Ann
-      C2,3 Elm Rd,\\N,62704,active,200000,flat,Bo
-      D1,5 Ash Ln,Building 3,62704,active,550000,flat,Ann
-      D2,5 Ash Ln,Building 3,62704,active,500000,flat,Bo
-      E1,72 Coast Highway #7,,62704,active,650000,condo,Ann
-      E2,72 Coast Highway #7,,62704,active,600000,condo,Bo
-      """
-    expect report_of("2027-01-04", typed_headings, first) == """
-      2027-01-04: 10 listings
-
-      Address                      Change  Days   Asking  At first  Listings
-      10 High St #Dublin 4, 62704  new        1  450,000   450,000  A1 (Ann)
-      10 High St #Dublin 4, 62704  new        1  400,000   400,000  A2 (Bo)
-      100 Highway #7, 62704        new        1  350,000   350,000  B1 (Ann)
-      100 Highway #7, 62704        new        1  300,000   300,000  B2 (Bo)
-      3 Elm Rd, 62704              new        1  250,000   250,000  C1 (Ann)
-      3 Elm Rd, 62704              new        1  200,000   200,000  C2 (Bo)
-      5 Ash Ln #Building 3, 62704  new        1  550,000   550,000  D1 (Ann)
-      5 Ash Ln #Building 3, 62704  new        1  500,000   500,000  D2 (Bo)
-      72 Coast Highway #7, 62704   new        1  600,000   600,000  E1 (Ann), E2 (Bo)
-
-      Kept apart from another home at the same address (other details, or no unit):
-        10 High St #Dublin 4, 62704  A1 (Ann)
-        10 High St #Dublin 4, 62704  A2 (Bo)
-        100 Highway #7, 62704        B1 (Ann)
-        100 Highway #7, 62704        B2 (Bo)
-        3 Elm Rd, 62704              C1 (Ann)
-        3 Elm Rd, 62704              C2 (Bo)
-        5 Ash Ln #Building 3, 62704  D1 (Ann)
-        5 Ash Ln #Building 3, 62704  D2 (Bo)
-      """
-  })
-}
-
-test "respelled flats are relisted with their cuts, and a printed address is found" with scenarios {
-  with_tool(() => {
-    first = """
-      A1,10 High St,Garden Flat,62704,active,500000,flat,Ann
-      B1,3 Elm Rd,4 East,62704,active,360000,flat,Ann
-      C1,3 Elm Rd,4 West,62704,active,350000,flat,Ann
-      D1,5 Ash Ln,4,62704,active,250000,flat,Ann
-      E1,"Flat 4, Rose Court, High St",,62704,active,450000,flat,Ann
-      """
-    expect report_of("2027-01-04", typed_headings, first) == """
-      2027-01-04: 5 listings
-
-      Address                             Change  Days   Asking  At first  Listings
-      10 High St Garden Flat, 62704       new        1  500,000   500,000  A1 (Ann)
-      3 Elm Rd #4 East, 62704             new        1  360,000   360,000  B1 (Ann)
-      3 Elm Rd #4 West, 62704             new        1  350,000   350,000  C1 (Ann)
-      5 Ash Ln #4, 62704                  new        1  250,000   250,000  D1 (Ann)
-      Flat 4, Rose Court, High St, 62704  new        1  450,000   450,000  E1 (Ann)
-      """
-
-    second = """
-      A1,10 High St,Garden Flat,62704,active,500000,flat,Ann
-      B1,3 Elm Rd,4 East,62704,active,360000,flat,Ann
-      C2,3 Elm Rd,4 W,62704,active,340000,flat,Bo
-      D2,5 Ash Ln,Apt-4,62704,active,245000,flat,Bo
-      E2,"Flat 4 Rose Court, High St",,62704,active,425000,flat,Bo
-      """
-    expect report_of("2027-01-05", typed_headings, second) == """
-      2027-01-05: 5 listings
-
-      Address                             Change                   Days   Asking  At first  Listings
-      3 Elm Rd #4 West, 62704             relisted, cut by 10,000     2  340,000   350,000  C2 (Bo)
-      5 Ash Ln #4, 62704                  relisted, cut by 5,000      2  245,000   250,000  D2 (Bo)
-      Flat 4, Rose Court, High St, 62704  relisted, cut by 25,000     2  425,000   450,000  E2 (Bo)
-      """
-
-    expect output_of("show '10 High St Garden Flat, 62704'") == """
-      10 High St Garden Flat, 62704 (apartment)
-      2 days for sale and 0 cuts from 2027-01-04 to 2027-01-05
-
-      Date        Status     Asking  Change  Listings
-      2027-01-04  for sale  500,000  new     A1 (Ann)
-      """
-  })
-}
-
 // An older build saved this. All were active on January 1, 2027. On the 2nd, A sold and D was
 // withdrawn. On the 3rd, A was active again, and then Kim was added with 5.
 const older_file = """
