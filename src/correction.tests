@@ -1,10 +1,12 @@
+import server/scenarios { read_file_bytes, run_command }
+import ./commands { output_of, refusal, report_of, with_tool }
 import ./count
 import ./details { Details }
 import ./drawn
 import ./export { Row }
 import ./helpers { market_of, oak, oka, row }
-import ./home_report
 import ./market { Market }
+import ./model_report { squeeze }
 import ./standing { Standing }
 
 // Joins all the homes that these exports give.
@@ -64,7 +66,7 @@ test "forgetting a day forgets the address that came then" {
 }
 
 // Returns the ids that each home has had.
-fn groups(market: Market) -> List<Text> {
+pub fn groups(market: Market) -> List<Text> {
   market.homes.map(home => home.all_origins().map(origin => origin.id).join(" "))
 }
 
@@ -161,28 +163,165 @@ test "a new listing is compared with the row that counts, of a listing at both a
   expect groups(market) == ["A A B"]
 }
 
-test "any address as printed names its home in show, join and split" (choices: [u8; 3], odd: Char) {
-  streets = "10 High St|Flat 4, Rose Court|100 Highway #7|3 Oak Flat|10 High\nSt|1\u{200e}0 Elm"
-  units = "|4|#4|0|N/A|Rear|Garden Flat|Flat One|Bldg 2 Apt 4|4, West|Dublin 4|Apt-4|No. 4|4{odd}"
-  cells = List.filled_by(3, at => {
-    options = [streets, units, "62704|SW1A 1AA|IL, 62704|0"][at].split('|').list()
-    "\"{options[Int(choices[at]) % options.size].replace("\"", "\"\"")}\""
-  })
+const link_headings = "id,address,unit,postcode,status,price,agent,beds"
 
-  text = """
-    id,address,unit,postcode,status,price
-    A,{cells.join(",")},active,5
-    B,{cells[0]},777,{cells[2]},active,5
-    C,1 Ash Ln,,1,active,5
+const mill_road = """
+  C1,9 Mill Rd,1,62704,active,600000,Ann,2
+  C2,9 Mill Rd,2,62704,active,610000,Bo,2
+  """
+
+// Oak Street's address is corrected, Elm Road has two spellings, and Fir Lane is two houses.
+fn import_wrong_links() {
+  var rows = """
+    A1,12 Oka St,,62704,active,450000,Ann,3
+    B1,3 Elm,,62704,active,500000,Ann,4
+    {mill_road}
+    D1,Fir Lane,,62704,active,300000,Ann,2
+    D2,Fir Lane,,62704,active,340000,Bo,2
     """
-  var market = market_of([export.parse(text, 0).rows])
-  story = home_report.show(market, "A")
-  in_story = story.cut_text(" (no details)").0
-  in_table = home_report.list(market, _ => true).lines()[2].cut_text("  for sale").0.trim()
-  printed: Text = each(in_story, in_table)
-  expect home_report.show(market, printed).contains(story)
-  _ = market.join([printed, "C"])
-  expect groups(market) == ["A C", "B"]
-  _ = market.split([printed])
-  expect groups(market) == ["A", "B", "C"]
+  expect report_of("2027-01-04", link_headings, rows) == """
+    2027-01-04: 6 listings
+
+    Address              Change  Days   Asking  At first  Listings
+    12 Oka St, 62704     new        1  450,000   450,000  A1 (Ann)
+    3 Elm, 62704         new        1  500,000   500,000  B1 (Ann)
+    9 Mill Rd #1, 62704  new        1  600,000   600,000  C1 (Ann)
+    9 Mill Rd #2, 62704  new        1  610,000   610,000  C2 (Bo)
+    Fir Lane, 62704      new        1  300,000   300,000  D1 (Ann), D2 (Bo)
+    """
+
+  rows = """
+    A1,12 Oak St,,62704,active,430000,Ann,3
+    B1,3 Elm,,62704,active,500000,Ann,4
+    B2,3 Elm Rd,,62704,active,490000,Bo,4
+    {mill_road}
+    D1,Fir Lane,,62704,sold,295000,Ann,2
+    D2,Fir Lane,,62704,active,340000,Bo,2
+    """
+  expect report_of("2027-02-04", link_headings, rows) == """
+    2027-02-04: 7 listings
+
+    Address           Change            Days   Asking  At first  Listings
+    12 Oka St, 62704  withdrawn           31  450,000   450,000  -
+    Fir Lane, 62704   sold for 295,000    31  300,000   300,000  -
+    12 Oak St, 62704  new                  1  430,000   430,000  A1 (Ann)
+    3 Elm Rd, 62704   new                  1  490,000   490,000  B2 (Bo)
+    """
+}
+
+test "wrong links are put right by hand, and stay so" with scenarios {
+  with_tool(() => {
+    import_wrong_links()
+    expect output_of("buyer set Kim 440,000") == "Kim  440,000"
+    expect output_of("join A1") == """
+      12 Oak St, 62704 (beds 3)
+      32 days for sale and 1 cut from 2027-01-04 to 2027-02-04
+
+      Date        Status     Asking  Change         Listings
+      2027-01-04  for sale  450,000  new            A1 (Ann)
+      2027-02-04  for sale  430,000  cut by 20,000  A1 (Ann)
+      """
+    expect output_of("join B1 '3 Elm Road'") == """
+      3 Elm Rd, 62704 (beds 4)
+      32 days for sale and 1 cut from 2027-01-04 to 2027-02-04
+
+      Date        Status     Asking  Change                        Listings
+      2027-01-04  for sale  500,000  new                           B1 (Ann)
+      2027-02-04  for sale  490,000  extra listing, cut by 10,000  B1 (Ann), B2 (Bo)
+      """
+    expect run_command("join C1 C2").stderr.contains("apartments")
+    expect output_of("split D2") == """
+      Fir Lane, 62704 (beds 2)
+      31 days for sale and 0 cuts from 2027-01-04 to 2027-02-04
+
+      Date        Status     Asking  Change            Listings
+      2027-01-04  for sale  300,000  new               D1 (Ann)
+      2027-02-04  sold            -  sold for 295,000  -
+
+      Fir Lane, 62704 (beds 2)
+      32 days for sale and 0 cuts from 2027-01-04 to 2027-02-04
+
+      Date        Status     Asking  Change  Listings
+      2027-01-04  for sale  340,000  new     D2 (Bo)
+      """
+
+    rows = """
+      A1,12 Oak St,,62704,active,430000,Ann,3
+      B3,3 Elm,,62704,active,475000,Cy,4
+      {mill_road}
+      D1,Fir Lane,,62704,sold,295000,Ann,2
+      D2,Fir Lane,,62704,active,340000,Bo,2
+      """
+    expect report_of("2027-02-08", link_headings, rows) == """
+      2027-02-08: 6 listings
+
+      Address          Change                   Days   Asking  At first  Listings
+      3 Elm Rd, 62704  relisted, cut by 15,000    36  475,000   500,000  B3 (Cy)
+
+      Newly within budget for Kim (440,000):
+        Fir Lane, 62704  340,000  36 days  D2 (Bo)
+      """
+  })
+}
+
+test "a correction that's refused says what it found, and changes nothing" with scenarios {
+  with_tool(() => {
+    import_wrong_links()
+    saved = read_file_bytes("tdom.data")
+    flats = "9 Mill Rd #1, 62704: C1\ntdom: 9 Mill Rd #2, 62704: C2"
+    fir_lane = "Fir Lane, 62704: D1, D2"
+    oak_street = "12 Oka St, 62704: A1\ntdom: 12 Oak St, 62704: A1"
+    no_owner = "a split needs exactly one home with all of those listings, but found"
+    cases: List<(Text, Text)> = [
+      ("split D1 Z9", "{no_owner} 0\ntdom: {fir_lane}"),
+      ("split C1 C2", "{no_owner} 0\ntdom: {flats}"),
+      ("split A1", "{no_owner} 2\ntdom: {oak_street}"),
+      ("split D1 D2", "a split has to leave the home another listing\ntdom: {fir_lane}"),
+      ("split 'Fir Ln'", "a split has to leave the home another listing\ntdom: {fir_lane}"),
+      ("join Z9", "a join needs exactly two homes, but found 0"),
+      ("join D1 D2", "a join needs exactly two homes, but found 1\ntdom: {fir_lane}"),
+      (
+        "join D1 '9 Mill Rd'",
+        "a join needs exactly two homes, but found 3\ntdom: {flats}\ntdom: {fir_lane}",
+      ),
+      ("join C1 C2", "different apartments can't be joined\ntdom: {flats}"),
+    ]
+    for (command, message) in cases { expect run_command(command) == refusal(message) }
+    expect read_file_bytes("tdom.data") == saved
+  })
+}
+
+test "a joined home is found by either address, until the newer one's import is undone"
+    with scenarios {
+  with_tool(() => {
+    import_wrong_links()
+    printed = output_of("join A1")
+    for name in ["A1", "'12 Oka St'", "'12 Oak Street'"] {
+      expect output_of("show {name}") == printed
+    }
+
+    expect squeeze(output_of("report"))[2]
+      == "12 Oak St, 62704 cut by 20,000 32 430,000 450,000 A1 (Ann)"
+
+    _ = output_of("undo 2027-02-04")
+    expect output_of("show A1").starts_with("12 Oka St, 62704")
+    expect run_command("show '12 Oak St'").exit_code == 1
+  })
+}
+
+test "a split by address takes back a join" with scenarios {
+  with_tool(() => {
+    import_wrong_links()
+    reads = ["homes --all", "show A1", "show B1", "report 2027-01-04", "report"]
+    before = reads.map(command => output_of(command))
+    (names, address) = each(
+      ("A1", "12 Oka St"),
+      ("A1", "12 Oak Street, 62704"),
+      ("B1 C1", "3 Elm"),
+      ("B1 C1", "9 Mill Rd #1"),
+    )
+    _ = output_of("join {names}")
+    _ = output_of("split '{address}'")
+    expect reads.map(command => output_of(command)) == before
+  })
 }

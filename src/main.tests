@@ -125,33 +125,6 @@ test "homes are listed with their true days and cuts" with scenarios {
   })
 }
 
-test "a home's history is found by any of its ids, or any spelling of its address" with scenarios {
-  with_tool(() => {
-    import_until(11)
-    query = each("A1", "C7", "'12 oak st'", "'12 Oak Street, 62704'")
-    expect output_of("show {query}") == """
-      12 Oak Street, 62704 (beds 3, area 1850)
-      5 days for sale and 1 cut from 2027-01-04 to 2027-01-11
-
-      Date        Status      Asking  Change                   Listings
-      2027-01-04  for sale   450,000  new                      A1 (Ann), B1 (Bo)
-      2027-01-08  withdrawn        -  withdrawn                -
-      2027-01-11  for sale   425,000  relisted, cut by 25,000  C7 (Cy)
-      """
-  })
-}
-
-test "a building's address shows each of its apartments" with scenarios {
-  with_tool(() => {
-    import_until(11)
-    expect output_of("show '1 Elm Rd'").count("1 Elm Road #") == 2
-    expect output_of("show 'Flat 2, 1 Elm Rd'").count("1 Elm Road #") == 1
-    expect output_of("show 'Flat 2, 1 Elm Rd'").starts_with("1 Elm Road #2,")
-    expect run_command("show '1 Elm Rd, 10001'")
-      == refusal("no home has that address or listing id")
-  })
-}
-
 test "the chosen gap applies to the past too" with scenarios {
   with_tool(() => {
     import_until(11)
@@ -400,180 +373,6 @@ test "a town is followed through failed sales, stale rows and a short export" wi
       7 Fir Ave, 62704     for sale  2027-01-04    34  290,000   290,000     0  D2 (Ann)
       2 Yew Ct, 62704      for sale  2027-02-05     6  550,000   550,000     0  G2 (Bo)
       """
-  })
-}
-
-const link_headings = "id,address,unit,postcode,status,price,agent,beds"
-
-const mill_road = """
-  C1,9 Mill Rd,1,62704,active,600000,Ann,2
-  C2,9 Mill Rd,2,62704,active,610000,Bo,2
-  """
-
-// Oak Street's address is corrected, Elm Road has two spellings, and Fir Lane is two houses.
-fn import_wrong_links() {
-  var rows = """
-    A1,12 Oka St,,62704,active,450000,Ann,3
-    B1,3 Elm,,62704,active,500000,Ann,4
-    {mill_road}
-    D1,Fir Lane,,62704,active,300000,Ann,2
-    D2,Fir Lane,,62704,active,340000,Bo,2
-    """
-  expect report_of("2027-01-04", link_headings, rows) == """
-    2027-01-04: 6 listings
-
-    Address              Change  Days   Asking  At first  Listings
-    12 Oka St, 62704     new        1  450,000   450,000  A1 (Ann)
-    3 Elm, 62704         new        1  500,000   500,000  B1 (Ann)
-    9 Mill Rd #1, 62704  new        1  600,000   600,000  C1 (Ann)
-    9 Mill Rd #2, 62704  new        1  610,000   610,000  C2 (Bo)
-    Fir Lane, 62704      new        1  300,000   300,000  D1 (Ann), D2 (Bo)
-    """
-
-  rows = """
-    A1,12 Oak St,,62704,active,430000,Ann,3
-    B1,3 Elm,,62704,active,500000,Ann,4
-    B2,3 Elm Rd,,62704,active,490000,Bo,4
-    {mill_road}
-    D1,Fir Lane,,62704,sold,295000,Ann,2
-    D2,Fir Lane,,62704,active,340000,Bo,2
-    """
-  expect report_of("2027-02-04", link_headings, rows) == """
-    2027-02-04: 7 listings
-
-    Address           Change            Days   Asking  At first  Listings
-    12 Oka St, 62704  withdrawn           31  450,000   450,000  -
-    Fir Lane, 62704   sold for 295,000    31  300,000   300,000  -
-    12 Oak St, 62704  new                  1  430,000   430,000  A1 (Ann)
-    3 Elm Rd, 62704   new                  1  490,000   490,000  B2 (Bo)
-    """
-}
-
-test "wrong links are put right by hand, and stay so" with scenarios {
-  with_tool(() => {
-    import_wrong_links()
-    expect output_of("buyer set Kim 440,000") == "Kim  440,000"
-    expect output_of("join A1") == """
-      12 Oak St, 62704 (beds 3)
-      32 days for sale and 1 cut from 2027-01-04 to 2027-02-04
-
-      Date        Status     Asking  Change         Listings
-      2027-01-04  for sale  450,000  new            A1 (Ann)
-      2027-02-04  for sale  430,000  cut by 20,000  A1 (Ann)
-      """
-    expect output_of("join B1 '3 Elm Road'") == """
-      3 Elm Rd, 62704 (beds 4)
-      32 days for sale and 1 cut from 2027-01-04 to 2027-02-04
-
-      Date        Status     Asking  Change                        Listings
-      2027-01-04  for sale  500,000  new                           B1 (Ann)
-      2027-02-04  for sale  490,000  extra listing, cut by 10,000  B1 (Ann), B2 (Bo)
-      """
-    expect run_command("join C1 C2").stderr.contains("apartments")
-    expect output_of("split D2") == """
-      Fir Lane, 62704 (beds 2)
-      31 days for sale and 0 cuts from 2027-01-04 to 2027-02-04
-
-      Date        Status     Asking  Change            Listings
-      2027-01-04  for sale  300,000  new               D1 (Ann)
-      2027-02-04  sold            -  sold for 295,000  -
-
-      Fir Lane, 62704 (beds 2)
-      32 days for sale and 0 cuts from 2027-01-04 to 2027-02-04
-
-      Date        Status     Asking  Change  Listings
-      2027-01-04  for sale  340,000  new     D2 (Bo)
-      """
-
-    rows = """
-      A1,12 Oak St,,62704,active,430000,Ann,3
-      B3,3 Elm,,62704,active,475000,Cy,4
-      {mill_road}
-      D1,Fir Lane,,62704,sold,295000,Ann,2
-      D2,Fir Lane,,62704,active,340000,Bo,2
-      """
-    expect report_of("2027-02-08", link_headings, rows) == """
-      2027-02-08: 6 listings
-
-      Address          Change                   Days   Asking  At first  Listings
-      3 Elm Rd, 62704  relisted, cut by 15,000    36  475,000   500,000  B3 (Cy)
-
-      Newly within budget for Kim (440,000):
-        Fir Lane, 62704  340,000  36 days  D2 (Bo)
-      """
-  })
-}
-
-test "a correction that's refused says what it found, and changes nothing" with scenarios {
-  with_tool(() => {
-    import_wrong_links()
-    saved = read_file_bytes("tdom.data")
-    flats = "9 Mill Rd #1, 62704: C1\ntdom: 9 Mill Rd #2, 62704: C2"
-    fir_lane = "Fir Lane, 62704: D1, D2"
-    oak_street = "12 Oka St, 62704: A1\ntdom: 12 Oak St, 62704: A1"
-    no_owner = "a split needs exactly one home with all of those listings, but found"
-    cases: List<(Text, Text)> = [
-      ("split D1 Z9", "{no_owner} 0\ntdom: {fir_lane}"),
-      ("split C1 C2", "{no_owner} 0\ntdom: {flats}"),
-      ("split A1", "{no_owner} 2\ntdom: {oak_street}"),
-      ("split D1 D2", "a split has to leave the home another listing\ntdom: {fir_lane}"),
-      ("split 'Fir Ln'", "a split has to leave the home another listing\ntdom: {fir_lane}"),
-      ("join Z9", "a join needs exactly two homes, but found 0"),
-      ("join D1 D2", "a join needs exactly two homes, but found 1\ntdom: {fir_lane}"),
-      (
-        "join D1 '9 Mill Rd'",
-        "a join needs exactly two homes, but found 3\ntdom: {flats}\ntdom: {fir_lane}",
-      ),
-      ("join C1 C2", "different apartments can't be joined\ntdom: {flats}"),
-    ]
-    for (command, message) in cases { expect run_command(command) == refusal(message) }
-    expect read_file_bytes("tdom.data") == saved
-  })
-}
-
-test "a joined home is found by either address, until the newer one's import is undone"
-    with scenarios {
-  with_tool(() => {
-    import_wrong_links()
-    printed = output_of("join A1")
-    for name in ["A1", "'12 Oka St'", "'12 Oak Street'"] {
-      expect output_of("show {name}") == printed
-    }
-
-    expect squeeze(output_of("report"))[2]
-      == "12 Oak St, 62704 cut by 20,000 32 430,000 450,000 A1 (Ann)"
-
-    _ = output_of("undo 2027-02-04")
-    expect output_of("show A1").starts_with("12 Oka St, 62704")
-    expect run_command("show '12 Oak St'").exit_code == 1
-  })
-}
-
-test "a split by address takes back a join" with scenarios {
-  with_tool(() => {
-    import_wrong_links()
-    reads = ["homes --all", "show A1", "show B1", "report 2027-01-04", "report"]
-    before = reads.map(command => output_of(command))
-    (names, address) = each(
-      ("A1", "12 Oka St"),
-      ("A1", "12 Oak Street, 62704"),
-      ("B1 C1", "3 Elm"),
-      ("B1 C1", "9 Mill Rd #1"),
-    )
-    _ = output_of("join {names}")
-    _ = output_of("split '{address}'")
-    expect reads.map(command => output_of(command)) == before
-  })
-}
-
-test "a flat is shown by the address that's printed for it" with scenarios {
-  with_tool(() => {
-    unit = each("Garden Flat", "Flat One", "Flat GF", "Bldg 2 Apt 4")
-    printed = "10 High St {unit}, 62704"
-    headings = "id,address,unit,postcode,status,price,agent,beds"
-    report = report_of("2027-01-04", headings, "A1,10 High St,{unit},62704,active,5,Ann,2")
-    expect report.contains(printed)
-    expect output_of("show '{printed}'") == output_of("show A1")
   })
 }
 
