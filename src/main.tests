@@ -1,13 +1,11 @@
-// These tests run the real main on a simulated machine.
-import server/scenarios {
-  CommandResult, check_all_or_nothing, check_concurrent, read_file_bytes, run_command, write_file,
-}
+// The daily commands, end to end. A test of one subject is in that subject's file, even if it runs
+// the commands too.
+import server/scenarios { read_file_bytes, run_command, write_file }
 import ./commands {
   import_until, monday, next_monday, output_of, refusal, report_of, run_import, typed_headings,
   with_tool,
 }
 import ./drawn
-import ./helpers { from_base64 }
 import ./model { Town }
 import ./model_report { squeeze }
 
@@ -162,28 +160,6 @@ test "an import that's refused changes nothing" with scenarios {
       == refusal("2027-01-08 is already imported, so give a later date or undo it")
     expect run_command("import 2027-02-30 11.csv").exit_code == 2
     expect read_file_bytes("tdom.data") == saved
-  })
-}
-
-test "a file that isn't whole, or isn't ours, is never overwritten" (size: u16) with scenarios {
-  with_tool(() => {
-    import_until(4)
-    saved = read_file_bytes("tdom.data") else panic("the import saves")
-    write_file("cut", saved[..Int(size) % saved.size])
-    for name in ["cut", "4.csv"] {
-      expect run_command("import 2027-01-08 8.csv --data {name}")
-        == refusal("the data file is damaged, or isn't one of tdom's")
-    }
-  })
-}
-
-test "a data file whose address has been damaged is refused" with scenarios {
-  with_tool(() => {
-    import_until(4)
-    saved = read_file_bytes("tdom.data") else panic("the import saves")
-    write_file("tdom.data", saved.replace("12 oak st", "13 oak st"))
-    expect run_command("import 2027-01-08 8.csv")
-      == refusal("the data file is damaged, or isn't one of tdom's")
   })
 }
 
@@ -373,114 +349,5 @@ test "a town is followed through failed sales, stale rows and a short export" wi
       7 Fir Ave, 62704     for sale  2027-01-04    34  290,000   290,000     0  D2 (Ann)
       2 Yew Ct, 62704      for sale  2027-02-05     6  550,000   550,000     0  G2 (Bo)
       """
-  })
-}
-
-// An older build saved this. All were active on January 1, 2027. On the 2nd, A sold and D was
-// withdrawn. On the 3rd, A was active again, and then Kim was added with 5.
-const older_file = """
-  dGRvbY2/CnGE5BtNO9hpbbGjBOpBwk8ncrLFg6+Z8qnztAYAAAEBGVNRg6+Z8qnztAYGAAEBGVRRg6+Z8qnztAYEAAEBGVVR
-  pAM5Ba7LKvpIMSBFbG0sIDGjBE81wqqyxVDlweGBGfQBhFA7FI1Luq7n4ODg4BlTUaEFqxxPNdhdMXhBvhlTUcHhgRn0AUFB
-  AEDBfN0Z9AGEUDsUjUu6rufg4ODgGVRRoQWrHE812F0xeEG+GVRRwXzdGfQBQUEAQMHhgRn0AYRQOxSNS7qu5+Dg4OAZVVGh
-  BascTzXYXTF4Qb4ZVVHB4YEZ9AFBQQBAgxpVW3Ky8kExRTEgZWxtQEgyIEVsbSwgMaIETzXCqrLFUOXB4YEZ9AGEUDsUjUu6
-  rufg4ODgGVNRoQWrHE812F0xeEG+GVNRweGBGfQBQUQAQMCWYYRQOxSNS7qu5+Dg4OAZVFGhBascTzXYXTF4Qb4ZU1HAlmFB
-  RABAgxpVW3Ky8kExRTIgZWxtQEszIEVsbSAjMCwgMaEETzXCqrLFUOXB4YEZvAKEUDsUjUu6rufAU3/g4OAZU1GiBascTzXY
-  XTF4Qb4ZU1HB4YEZvAJCRTEAQBlTUcHhgRkgA0JFMgBAgxpVW3Ky8kExRTMgZWxtQTBLV2l0aGhlbGQsIDGhBE81wqqyxVDl
-  weGBGbwChFA7FI1Luq7n4ODg4BlTUaIFqxxPNdhdMXhBvhlTUcHhgRm8AkJGMQBAGVNRweGBGSADQkYyAECDGlVbcrLyQTFI
-  d2l0aGhlbGRAGFqhAt8wMplDS2ltGfQB
-  """
-
-fn with_older_file(scene: fn()) {
-  with_tool(() => {
-    write_file("tdom.data", from_base64(older_file))
-    scene()
-  })
-}
-
-test "an older file's failed sale is counted, and its merges and buyers stay" with scenarios {
-  with_older_file(() => {
-    write_file(
-      "day.csv",
-      """
-        id,address,zip,status,price,type
-        A,1 Elm,1,active,5,
-        D,2 Elm,1,active,5,
-        E1,3 Elm #0,1,active,7,flat
-        E2,3 Elm #0,1,active,8,flat
-        F1,Withheld,1,active,7,
-        F2,Withheld,1,active,8,
-        """,
-    )
-    expect output_of("import 2027-01-04 day.csv --complete") == """
-      2027-01-04: 6 listings
-
-      Address   Change    Days  Asking  At first  Listings
-      2 Elm, 1  relisted     2       5         5  D
-      """
-    expect squeeze(output_of("homes"))[2..] == [
-      "3 Elm #0, 1 for sale 2027-01-01 4 7 7 0 E1, E2",
-      "Withheld, 1 for sale 2027-01-01 4 7 7 0 F1, F2",
-      "1 Elm, 1 for sale 2027-01-01 3 5 5 0 A",
-      "2 Elm, 1 for sale 2027-01-01 2 5 5 0 D",
-    ]
-  })
-}
-
-test "an older file's listings gain nothing from list dates, but a new one does" with scenarios {
-  with_older_file(() => {
-    rows = ["A,1 Elm", "D,2 Elm", "G,4 Elm"].map(start => "{start},1,active,5,2026-12-26")
-    _ = report_of("2027-01-04", "id,address,zip,status,price,listed", rows.join("\n"), "--complete")
-    expect squeeze(output_of("homes"))[2..] == [
-      "4 Elm, 1 for sale 2026-12-26 10 5 5 0 G",
-      "1 Elm, 1 for sale 2027-01-01 3 5 5 0 A",
-      "2 Elm, 1 for sale 2027-01-01 2 5 5 0 D",
-    ]
-  })
-}
-
-test "an older file's homes can be split and joined" with scenarios {
-  with_older_file(() => {
-    for command in ["split E2", "split F1", "join F1 D"] { _ = output_of(command) }
-    expect squeeze(output_of("homes"))[2..] == [
-      "2 Elm, 1 for sale 2027-01-01 3 7 5 0 F1",
-      "3 Elm #0, 1 for sale 2027-01-01 3 7 7 0 E1",
-      "3 Elm #0, 1 for sale 2027-01-01 3 8 8 0 E2",
-      "Withheld, 1 for sale 2027-01-01 3 8 8 0 F2",
-      "1 Elm, 1 for sale 2027-01-01 2 5 5 0 A",
-    ]
-  })
-}
-
-table Concurrent | arguments: Str {
-  friday         | "import 2027-01-08 8.csv"
-  monday         | "import 2027-01-11 11.csv"
-  homes          | "homes"
-  undo           | "undo 2027-01-04"
-  buyer          | "buyer set Kim 430000"
-  join           | "join A1 A2"
-  split          | "split B1"
-}
-
-test "two commands at once act as if one ran after the other" (
-  first: Concurrent,
-  second: Concurrent,
-) with scenarios {
-  with_tool(() => {
-    import_until(4)
-    check_concurrent(first.arguments, second.arguments)
-  })
-}
-
-test "whatever fails, an import happens whole or not at all" with scenarios {
-  with_tool(() => {
-    import_until(4)
-    check_all_or_nothing("import 2027-01-08 8.csv", reads: ["homes --all"])
-  })
-}
-
-test "whatever fails, a correction happens whole or not at all" with scenarios {
-  with_tool(() => {
-    import_until(4)
-    check_all_or_nothing(each("join A1 A2", "split B1"), reads: ["homes --all"])
   })
 }
