@@ -18,6 +18,9 @@ pub data Place {
   older_key: Text? = none,
 }
 
+// Has the form of `v1_rules.key`, so that the two can be compared.
+pub fn Place.key(self) -> Text { "{@postcode}\n{@street}\n{@unit}" }
+
 pub fn Place.building(self) -> Place {
   Place { ..self, unit: "", apartment: none, older_key: none }
 }
@@ -220,7 +223,7 @@ pub fn abbreviated(written: [Text]) -> List<Text> {
 }
 
 // Drops the last four digits of a ZIP+4, and the leading zeros that a spreadsheet would lose.
-pub fn tidy_postcode(postcode: Str) -> Text {
+fn tidy_postcode(postcode: Str) -> Text {
   code = words(postcode).join("").replace("-", "")
   if not code.bytes.all(byte => byte.is_digit()) { return code }
   zip = if code.size == 9 { code.first_bytes(5) } else { code[..] }
@@ -228,7 +231,7 @@ pub fn tidy_postcode(postcode: Str) -> Text {
 }
 
 // Returns the words in lower case, without accents or the punctuation that means nothing.
-pub fn words(text: Str) -> List<Text> {
+fn words(text: Str) -> List<Text> {
   if text.bytes.all(byte => byte.is_letter() or byte.is_digit() or byte == ' ') {
     return text.words().map(word => word.lower_ascii())
   }

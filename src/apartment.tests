@@ -232,7 +232,7 @@ test "different apartments aren't joined, even by way of a home with no unit" {
 // Whether two flats may be joined, given the address and the unit in each one's row.
 fn may_join_cells(first: Str, second: Str) -> Bool {
   text = "id,address,unit,zip,status,price\nA,{first},1,active,5\nB,{second},2,active,5"
-  join_all([export.parse(text, 0).rows]) is not none
+  join_all([export.rows_of(text)]) is not none
 }
 
 test "a spelling that linking misses can be joined" {

@@ -5,8 +5,6 @@ import unicode
 import ./address { Place, Written }
 import ./amount { Amount }
 import ./details { Area, Details, Kind, Rooms }
-import ./home { Home }
-import ./older_address { Directory }
 import ./snapshot { Day }
 import ./standing { Price, Standing }
 
@@ -55,9 +53,9 @@ type Line { header: read Header, cells: [Text] }
 type BadRow { problem: Text }
 
 // Reads the export of `day`. Its rows are put in the order of their ids, so that the export's own
-// order decides nothing. A row at the address of one of the `homes` gets that home's place.
-pub fn parse(text: Str, day: Day, homes: [Home] = []) -> Parsed {
-  directory = Directory(homes)
+// order decides nothing. `locate` gives each row its place, from its id and its address as written
+// and as tidied. That can't wait until afterwards, since the place decides which rows are repeats.
+pub fn parse(text: Str, day: Day, locate: fn(Str, Written, take Place) -> Place) -> Parsed {
   var rows = Map<(Text, Place), Row>(), badly_dated = Set<(Text, Place)>(), problems = List<Text>()
   {
     var reader = csv.reader(text, csv.guess_separator(text))
@@ -71,7 +69,7 @@ pub fn parse(text: Str, day: Day, homes: [Home] = []) -> Parsed {
       if reader.row.all(cell => cell.is_blank()) { continue }
       {
         line = Line { header, cells: reader.row }
-        row = parse_row(line, day, directory)
+        row = parse_row(line, day, locate)
         if row.list_date is none and not cell(line, :list_date).is_empty() {
           badly_dated.add((row.id, row.place))
         }
@@ -158,7 +156,7 @@ fn add_row(edit rows: Map<(Text, Place), Row>, row: Row) {
   }
 }
 
-fn parse_row(line: Line, day: Day, directory: Directory) -> Row {
+fn parse_row(line: Line, day: Day, locate: fn(Str, Written, take Place) -> Place) -> Row {
   id = filled_cell(line, :listing_id)
   street = filled_cell(line, :address)
   unit = cell(line, :unit)
@@ -173,7 +171,7 @@ fn parse_row(line: Line, day: Day, directory: Directory) -> Row {
     } else {
       "{street}, {postcode}"
     },
-    place: directory.locate(id, Written { address: street, unit, postcode }, place),
+    place: locate(id, Written { address: street, unit, postcode }, place),
     is_address_withheld: address.is_withheld(street),
     details: Details {
       kind: kind_named(keyword(cell(line, :type))),

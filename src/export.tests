@@ -5,7 +5,9 @@ pub const header = "id,address,postcode,status,price\n"
 // The exports are read on 2027-01-04.
 pub const today: Day = 20_822
 
-pub fn rows_of(text: Str) -> List<Row> { parse(text, today).rows }
+pub fn read_text(text: Str) -> Parsed { parse(text, today, (_, _, take tidied) => tidied) }
+
+pub fn rows_of(text: Str) -> List<Row> { read_text(text).rows }
 
 pub fn problems_of(text: Str) -> List<Text> {
   _ = rows_of(text) catch invalid { return invalid.problems }

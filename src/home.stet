@@ -4,10 +4,10 @@ import ./address { Place, Search }
 import ./count { is_in_order }
 import ./export { Row }
 import ./history
-import ./older_address
 import ./origin { Origin }
 import ./snapshot { Day, Snapshot, withdraws_nothing }
 import ./statement { LogEntry, Statement }
+import ./v1_upgrade
 
 pub type Home {
   // The address that it's shown under.
@@ -76,8 +76,8 @@ pub fn Home.has_had(self, id: Str, place: Place) -> Bool {
 pub fn Home.retidy(edit self) {
   claim @address == old @address and @history == old @history
 
-  @place = older_address.retidy(@place, @address)
-  for edit each in @origins { each.place = older_address.retidy(each.place, each.address) }
+  @place = v1_upgrade.retidy(@place, @address)
+  for edit each in @origins { each.place = v1_upgrade.retidy(each.place, each.address) }
 }
 
 // What any import owes a home: its addresses and its past are kept, and only a complete export

@@ -90,7 +90,7 @@ test "an apartment with no unit is followed by its id alone" {
 pub fn offers(kind: Str, unit: Str, street: Str) -> List<Row> {
   home = "{street},{unit},{kind},62704,active,500"
   header = "id,agent,address,address 2,type,postcode,status,price"
-  export.parse("{header}\nA,Ann,{home}\nB,Bo,{home}\n", 1).rows
+  export.rows_of("{header}\nA,Ann,{home}\nB,Bo,{home}\n")
 }
 
 pub fn two_offers(kind: Str, unit: Str = "", street: Str = "1 Elm Rd") -> List<Text> {

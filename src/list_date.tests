@@ -7,7 +7,7 @@ import ./commands { output_of, refusal, report_of, run_import, with_tool }
 import ./count { days_for_sale, first_day }
 import ./daily_report { buyers, homes_told, market_with_buyers }
 import ./drawn
-import ./export { Row, header, parse, problems_of, rows_of, today }
+import ./export { Row, header, problems_of, read_text, rows_of, today }
 import ./helpers { a, b, dated, history_of, market_of, oak, oka, row }
 import ./market { Market }
 import ./snapshot { Day }
@@ -22,7 +22,7 @@ test "the list date is found under each of its headings" {
 // Reads a row of one listing for each of the dates. Returns its list date, and the bad ones' count.
 fn read_dates(dates: [Str]) -> (Day?, Size) {
   lines = dates.map(date => "{date},A,1 Oak St,1,active,5\n")
-  parsed = parse("listed,{header}{lines.join("")}", today)
+  parsed = read_text("listed,{header}{lines.join("")}")
   expect parsed.rows.size == 1
   (parsed.rows[0].list_date, parsed.bad_dates)
 }
@@ -46,7 +46,7 @@ test "rows that differ only in their list dates are repeats, and the earliest is
 }
 
 test "a yes-or-no Listed column beside List Date is ignored" {
-  parsed = parse("Listed,List Date,{header}Yes,2027-01-02,A,1 Oak St,1,active,5", today)
+  parsed = read_text("Listed,List Date,{header}Yes,2027-01-02,A,1 Oak St,1,active,5")
   expect (parsed.rows[0].list_date, parsed.bad_dates) == (today - 2, 0)
 }
 

@@ -10,6 +10,7 @@ import ./buyer
 import ./correction
 import ./count { Gap }
 import ./daily_report
+import ./directory
 import ./export
 import ./home_report
 import ./market { Market }
@@ -89,7 +90,7 @@ fn run(command: Command, path: Path) -> Text {
 fn import_export(date: Date, text: Str, options: ImportOptions, path: Path) -> Text {
   is_ended = text.ends_with("\n")
   (reply, bad_dates) = storage.change(path, (edit market) => {
-    parsed = export.parse(text, date.day_number(), market.homes)
+    parsed = directory.read_export(text, date.day_number(), market.homes)
     was_ended = market.imports.last()?.is_ended else false
     imported = market.add_export(date.day_number(), parsed.rows, options.complete, is_ended)
 

@@ -58,7 +58,7 @@ test "any address as printed names its home in show, join and split" (choices: [
     B,{cells[0]},777,{cells[2]},active,5
     C,1 Ash Ln,,1,active,5
     """
-  var market = market_of([export.parse(text, 0).rows])
+  var market = market_of([export.rows_of(text)])
   story = home_report.show(market, "A")
   in_story = story.cut_text(" (no details)").0
   in_table = home_report.list(market, _ => true).lines()[2].cut_text("  for sale").0.trim()

@@ -1,6 +1,7 @@
 import io
 import random
 import system { FakeDisk }
+import ./directory
 import ./export { Row }
 import ./helpers { from_base64 }
 import ./home_report
@@ -68,7 +69,7 @@ fn older_market() -> Market {
 
 fn import_rows(edit market: Market, rows: Str) {
   day = market.imports[market.imports.size - 1].day + 1
-  parsed = export.parse("{header}\n{rows}", day, market.homes)
+  parsed = directory.read_export("{header}\n{rows}", day, market.homes)
   _ = market.add_export(day, parsed.rows, is_vouched_for: true)
 }
 
@@ -136,21 +137,21 @@ test "however listings were spelled for an older build, each finds its own home 
     id = "L{rng.below(4)}"
     street = "{if rng.below(3) == 0 { draw_words(edit rng) } else { "" }} 1 {draw_words(edit rng)}"
     unit = draw_words(edit rng)
-    saved = older_key(Written { address: street, unit, postcode: "1" })
+    saved = v1_rules.key(street, unit, "1")
     [postcode, saved_street, saved_unit] = saved.split('\n').list() else panic("a key has three")
     place = Place { postcode, street: saved_street, unit: saved_unit }
     if rows.any(row => row.id == id and row.place == place) { continue }
     line = "{id},\"{street}\",\"{unit}\",1,active,5,house"
-    rows.push(Row { ..export.parse("{header}\n{line}", 0).rows[0], place })
+    rows.push(Row { ..export.rows_of("{header}\n{line}")[0], place })
     lines.push(line)
   }
 
   before = linking.link([], rows).map(link => link.record(0, true))
   var homes = copy before
   for edit home in homes { home.retidy() }
-  expect export.parse("{header}\n{lines.join("\n")}", 1, homes).rows.size == rows.size
+  expect directory.read_export("{header}\n{lines.join("\n")}", 1, homes).rows.size == rows.size
   for at, line in lines {
-    again = export.parse("{header}\n{line}", 1, homes).rows[0]
+    again = directory.read_export("{header}\n{line}", 1, homes).rows[0]
     expect homes.map(home => home.came_with(again)) == before.map(home => home.came_with(rows[at]))
   }
 }
