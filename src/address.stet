@@ -1,5 +1,6 @@
 // Tidies addresses, so that two spellings of one place compare equal. Where tidying could make two
 // places look alike, the difference is kept: a missed link is better than a wrong one.
+import bytes { Bytes }
 import printf
 import text_search
 import unicode
@@ -14,16 +15,16 @@ pub data Place {
   unit: Text,
   // What a join compares, if the unit singles out an apartment.
   apartment: Apartment? = none,
-  // What an older build made of the address, if that differs. It keeps that build's places apart.
-  older_key: Text? = none,
+  // The key that version 1 saved for the address, if that differs. It keeps its places apart.
+  v1_key: Text? = none,
 }
+
+pub Place is Bytes { v1_key as "older_key" }
 
 // Has the form of `v1_rules.key`, so that the two can be compared.
 pub fn Place.key(self) -> Text { "{@postcode}\n{@street}\n{@unit}" }
 
-pub fn Place.building(self) -> Place {
-  Place { ..self, unit: "", apartment: none, older_key: none }
-}
+pub fn Place.building(self) -> Place { Place { ..self, unit: "", apartment: none, v1_key: none } }
 
 // An apartment at "Rose Court, 10 High St, Bldg 2" is also in the building "10 High St".
 pub fn Place.buildings(self) -> List<Place> {

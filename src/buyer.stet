@@ -81,8 +81,8 @@ pub fn Buyer.forget(edit self, day: Day, homes: [Home]) {
   }
 }
 
-// Whether a wait can go on for a corrected home: it's away, or it's come back but is too dear. An
-// older build didn't save when its buyers came, so they may have missed any home.
+// Whether a wait can go on for a corrected home: it's away, or it's come back but is too dear. A
+// build from before `raised_on` didn't save when its buyers came, so they may have missed any home.
 fn Buyer.may_await(self, history: [Snapshot]) -> Bool {
   :for_sale(price) = history[history.size - 1].standing else return true
   price > @budget and (@raised_on.is_empty() or @raised_on.any(day => was_away_on(history, day)))

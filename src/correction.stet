@@ -2,7 +2,7 @@
 import ./address { Place, Search }
 import ./home { Home }
 import ./market { Import }
-import ./older_import
+import ./unlogged_import
 import ./origin { Origin }
 
 // Why a correction can't be made, and then a line for each home that it found.
@@ -139,7 +139,7 @@ fn rebuild(origins: [Origin], sources: [Home], imports: [Import]) -> Home {
   for imported in imports {
     said = sources.flat_map(source => {
       if imported.is_logged or source.is_corrected() { return source.rows_on(imported.day) }
-      older_import.likely_rows(source, sources, imported.day, imported.is_complete)
+      unlogged_import.likely_rows(source, sources, imported.day, imported.is_complete)
     })
 
     rows = said.filter(row => origins.any(origin => origin.is_of(row)))

@@ -35,7 +35,7 @@ fn Directory.new(homes: [Home]) -> Directory {
 fn Directory.add(edit self, place: read Place, home: Size) {
   from place
 
-  for name in [some(place.key()), place.older_key] {
+  for name in [some(place.key()), place.v1_key] {
     edit sites = @sites.get_or_insert(name else continue, [])
     if edit sites.first_where(site => site.place == place) is some(known) {
       if known.homes.last() != home { known.homes.push(home) }
@@ -57,8 +57,8 @@ fn Directory.locate(self, id: Str, written: Written, take tidied: Place) -> Plac
   sites = nearby + (@sites.get(v1_key) else [])
   ranked = sites.filter_map(site => {
     is_known = site.homes.any(at => @homes[at].has_had(id, site.place))
-    was_same = (site.place.older_key else site.place.key()) == v1_key
-    is_same = Place { ..site.place, older_key: none } == tidied
+    was_same = (site.place.v1_key else site.place.key()) == v1_key
+    is_same = Place { ..site.place, v1_key: none } == tidied
     is_same_apartment = tidied.has_known_unit() and site.place.apartment == tidied.apartment
     is_fit = is_same or (was_same and (is_known or is_same_apartment))
     if is_fit { ((is_known, was_same, is_same), site.place) } else { none }

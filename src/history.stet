@@ -36,7 +36,7 @@ fn released_by(rows: [Row], history: [Snapshot]) -> List<Text> {
 }
 
 // Maps each listing that's ignored for a sale to the listing that sold the home. Snapshots don't
-// save that, and working it out serves older data files too.
+// save that, and working it out serves every earlier build's files too.
 fn sellers(history: [Snapshot]) -> Map<Text, Text> {
   var found = Map<Text, Text>()
   for at in 1..history.size {

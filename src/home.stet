@@ -72,7 +72,7 @@ pub fn Home.has_had(self, id: Str, place: Place) -> Bool {
   }
 }
 
-// Replaces the places that an older build saved with today's.
+// Replaces the places that version 1 of the address rules saved with today's.
 pub fn Home.retidy(edit self) {
   claim @address == old @address and @history == old @history
 

@@ -18,7 +18,7 @@ pub data Import {
   is_complete: Bool,
   // Whether the file's last line had a line ending.
   is_ended: Bool = false,
-  // Whether the homes logged their rows, which an older build's didn't.
+  // Whether the homes logged their rows, which they didn't in builds from before the log.
   is_logged: Bool = false,
 }
 
@@ -29,11 +29,14 @@ pub type Market {
   pub readonly homes: List<Home> = [],
   pub readonly imports: List<Import> = [],
   pub readonly buyers: List<Buyer> = [],
-  // Whether the homes' places are still those of an older build.
-  has_older_places: Bool = true,
+  // Whether the homes' places are still those of version 1 of the address rules.
+  has_v1_places: Bool = true,
 }
 
-pub Market is Bytes { is_saved = true }
+pub Market is Bytes {
+  is_saved = true
+  has_v1_places as "has_older_places"
+}
 
 pub data OutOfOrder { latest: Day }
 
@@ -58,13 +61,13 @@ pub UnknownBuyer is Shown {
   fn text(self) -> Text { "there's no buyer named {@name}" }
 }
 
-pub fn Market.new() -> Market { Market { has_older_places: false } }
+pub fn Market.new() -> Market { Market { has_v1_places: false } }
 
 // Brings a market that has just been read up to date.
 pub fn Market.retidy(edit self) {
-  if not @has_older_places { return }
+  if not @has_v1_places { return }
   for edit home in @homes { home.retidy() }
-  @has_older_places = false
+  @has_v1_places = false
 }
 
 spec fn keeps_budgets(before: [Buyer], after: [Buyer]) -> Bool {

@@ -38,7 +38,7 @@ pub fn addresses(origins: [Origin]) -> List<Origin> {
 pub fn shown(origins: [Origin]) -> Origin {
   require not origins.is_empty()
 
-  // The oldest data files don't mark the addresses that are withheld.
+  // In a file from before withheld addresses were marked, only the street shows that.
   firsts = addresses(origins)
   firsts.last_where(
     each => not each.is_address_withheld and not address.is_withheld(each.place.street)

@@ -1,11 +1,24 @@
 // Keeps the market in one file, which is replaced whole or not at all.
+//
+// Every earlier build's files are still read. Comments and tests name those builds by what they
+// came before, and saved/ has their layouts.
+//
+//   Before          Layouts   What copes with them
+//   checksums       0001      `try_decode`, below
+//   `repriced`      to 0002   Its default
+//   `awaited`       to 0003   Its default
+//   withheld marks  to 0004   `origin.shown`
+//   the log         to 0005   unlogged_import.stet
+//   `raised_on`     to 0005   `Buyer.may_await`
+//   list dates      to 0006   Their default
+//   today's places  to 0007   v1_upgrade.stet and directory.stet, which call them "version 1"
 import bytes
 import crc
 import error
 import io
 import ./market { Market }
 
-// A file is this mark, a CRC-32 and the market's bytes. An older file has just the market's bytes.
+// A file is this mark, a CRC-32 and the market's bytes. Before checksums, it was just those bytes.
 const mark = "tdom"
 
 pub fn load(path: Path) -> Market { decode(io.read(path)) }

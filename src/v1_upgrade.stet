@@ -16,5 +16,5 @@ pub fn retidy(saved: Place, printed: Str) -> Place {
   // Where the street isn't in doubt, the unit's last part is taken to be from its own column.
   undivided = places.first() else address.tidy(saved.street, saved.unit, saved.postcode)
   place = places.last_where(each => each.street == undivided.street) else undivided
-  Place { ..place, older_key: if place.key() == saved_key { none } else { saved_key } }
+  Place { ..place, v1_key: if place.key() == saved_key { none } else { saved_key } }
 }

@@ -31,9 +31,10 @@ const last_export = """
   L1,Lot 5 Oak St,,1,active,5,house
   """
 
-// An older build saved this after that export, and a join of L1. The day before, F1's unit was
-// "4 West", and G1 and L1 had just their first rows. It merged A1 with A2, and B1 with B2.
-const older_file = """
+// The last build with version 1's places saved this after that export, and a join of L1, so it has
+// the layout saved/0007. The day before, F1's unit was "4 West", and G1 and L1 had just their first
+// rows. It merged A1 with A2, and B1 with B2.
+const v1_file = """
   dGRvbdr9+dmE5BtNO9hpbbGiBepBwk8ncpy3ssWDr5nyqfO0DQAAAQEBGVNRg6+Z8qnztA8NAQEBARlUUa0GOQWrUwBupZeu
   yyr6UjEgRWxtICNEdWJsaW4gNCwgMWBgAKEETzXCqrLFUOXB4YEZ9AGEUDsUjUu6rufAU3/g4OAZU1GiB6scFB9PNRo92F0x
   eEG+GVNR4MHhgRn0AeBCQTEAQBlTUeDB4YEZ9AHgQkEyAECDGlVbcrLyQTFFMSBlbG1HZHVibGluNE8yIEhpZ2h3YXkgIzcs
@@ -61,8 +62,8 @@ const older_file = """
   UeDB4YEZ9AHgQkcxAECDGlVbcrLyQTFFNyBlbG1BNBhaYA==
   """
 
-fn older_market() -> Market {
-  io.save("tdom.data", from_base64(older_file))
+fn v1_market() -> Market {
+  io.save("tdom.data", from_base64(v1_file))
   if each(false, true) { _ = storage.change("tdom.data", (edit _market) => "") }
   storage.load("tdom.data")
 }
@@ -73,16 +74,16 @@ fn import_rows(edit market: Market, rows: Str) {
   _ = market.add_export(day, parsed.rows, is_vouched_for: true)
 }
 
-test "an older file's listings keep their homes and histories, if they're exported unchanged" {
-  var market = older_market()
+test "a version 1 file's listings keep their homes and histories, if they're exported unchanged" {
+  var market = v1_market()
   expect market.homes.size == 13
   before = market.homes
   for _ in 0..2 { import_rows(edit market, last_export) }
   expect market.homes == before
 }
 
-test "what an older build merged or joined can be split, and stays so" {
-  var market = older_market()
+test "what version 1 merged or joined can be split, and stays so" {
+  var market = v1_market()
   for name in ["A2", "B2", "Lot #5 Oak Street, 1"] { _ = market.split([name]) }
   expect market.homes.size == 16
   before = market.homes
@@ -90,8 +91,8 @@ test "what an older build merged or joined can be split, and stays so" {
   expect market.homes == before
 }
 
-test "an older file's homes are found by their addresses, in any case" {
-  market = older_market()
+test "a version 1 file's homes are found by their addresses, in any case" {
+  market = v1_market()
   for home in market.homes {
     expect home_report.show(market, home.address.upper_ascii()).contains(home.address)
   }
@@ -99,13 +100,13 @@ test "an older file's homes are found by their addresses, in any case" {
 
 // Returns the address of the home that a new listing joins, or none if it starts one.
 fn home_for(cells: Str, kind: Str = "flat") -> Text? {
-  var market = older_market()
+  var market = v1_market()
   known = market.homes.size
   import_rows(edit market, "Z,{cells},1,active,4,{kind}")
   market.homes[..known].first_where(home => home.has_listing("Z"))?.address
 }
 
-test "a relisting joins the older file's home that was spelled like it" {
+test "a relisting joins the version 1 file's home that was spelled like it" {
   expect home_for("6 Elm,4 West") == "6 Elm #4 West, 1"
   expect home_for("6 Elm,4 W") == "6 Elm #4 W, 1"
   expect home_for("9 Elm,Building 3 Apt 4") == "9 Elm Building 3 Apt 4, 1"
@@ -113,13 +114,13 @@ test "a relisting joins the older file's home that was spelled like it" {
   expect home_for("Lot #5 Oak Street,", "house") == "Lot 5 Oak St, 1"
 }
 
-test "an older file's flat takes no new listing, if its number was never an apartment's" {
+test "a version 1 file's flat takes no new listing, if its number was never an apartment's" {
   for cells in ["1 Elm,Dublin 4", "2 Highway #7,", "#3 Elm,", `4 Elm,\N`] {
     expect home_for(cells) is none
   }
 }
 
-test "a relisting joins an older file's home under a spelling that's only now the same" {
+test "a relisting joins a version 1 file's home under a spelling that's only now the same" {
   expect home_for(`"Flat 4, Rose Ct, Elm",`) == "Flat 4 Rose Court, Elm, 1"
   expect home_for("8 Elm,1st Floor") == "8 Elm #First Floor, 1"
   expect home_for(`"9 Elm Apt 4, Bldg 3",`) == "9 Elm Building 3 Apt 4, 1"
@@ -131,7 +132,7 @@ fn draw_words(edit rng: random.Rng) -> Text {
   List.filled_by(rng.below(4), _ => all[rng.below(all.size)]).join(" ")
 }
 
-test "however listings were spelled for an older build, each finds its own home again" (seed: u64) {
+test "however listings were spelled for version 1, each finds its own home again" (seed: u64) {
   var rng = random.new(seed), lines = List<Text>(), rows = List<Row>()
   for _ in 0..60 {
     id = "L{rng.below(4)}"

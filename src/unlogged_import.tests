@@ -6,7 +6,7 @@ import ./helpers { from_base64, oak, oka, row }
 import ./market { Import, Market }
 import ./model_report { squeeze }
 
-fn as_older(imports: [Import]) -> List<Import> {
+fn as_unlogged(imports: [Import]) -> List<Import> {
   imports.map(imported => Import { ..imported, is_logged: false })
 }
 
@@ -22,7 +22,7 @@ fn joined_standings(exports: List<(Bool, List<Row>)>) -> List<Standing> {
   }
 
   [first, second] = market.homes.filter(home => home.has_listing("A")) else panic("A moves once")
-  home = correction.joined(first, second, as_older(imports)) else panic("they have no units")
+  home = correction.joined(first, second, as_unlogged(imports)) else panic("they have no units")
   home.history.map(snapshot => snapshot.standing)
 }
 
@@ -57,7 +57,7 @@ test "splitting what was joined gives back both histories, with no log to go by"
     _ = market.add_export(export.day, export.rows(), export.is_vouched_for)
   }
 
-  imports = as_older(market.imports)
+  imports = as_unlogged(market.imports)
   for at, second in market.homes {
     for first in market.homes[..at] {
       home = correction.joined(first, second, imports) else continue
@@ -67,9 +67,10 @@ test "splitting what was joined gives back both histories, with no log to go by"
   }
 }
 
-// An older build saved this. All were active on January 1, 2027. On the 2nd, A sold and D was
-// withdrawn. On the 3rd, A was active again, and then Kim was added with 5.
-const older_file = """
+// This has the layout saved/0002, so it's from before the log, and also before buyers awaited homes
+// or withheld addresses were marked. All were active on January 1, 2027. On the 2nd, A sold and D
+// was withdrawn. On the 3rd, A was active again, and then Kim was added with 5.
+const unlogged_file = """
   dGRvbY2/CnGE5BtNO9hpbbGjBOpBwk8ncrLFg6+Z8qnztAYAAAEBGVNRg6+Z8qnztAYGAAEBGVRRg6+Z8qnztAYEAAEBGVVR
   pAM5Ba7LKvpIMSBFbG0sIDGjBE81wqqyxVDlweGBGfQBhFA7FI1Luq7n4ODg4BlTUaEFqxxPNdhdMXhBvhlTUcHhgRn0AUFB
   AEDBfN0Z9AGEUDsUjUu6rufg4ODgGVRRoQWrHE812F0xeEG+GVRRwXzdGfQBQUEAQMHhgRn0AYRQOxSNS7qu5+Dg4OAZVVGh
@@ -81,15 +82,15 @@ const older_file = """
   d2l0aGhlbGRAGFqhAt8wMplDS2ltGfQB
   """
 
-fn with_older_file(scene: fn()) {
+fn with_unlogged_file(scene: fn()) {
   with_tool(() => {
-    write_file("tdom.data", from_base64(older_file))
+    write_file("tdom.data", from_base64(unlogged_file))
     scene()
   })
 }
 
-test "an older file's failed sale is counted, and its merges and buyers stay" with scenarios {
-  with_older_file(() => {
+test "an unlogged file's failed sale is counted, and its merges and buyers stay" with scenarios {
+  with_unlogged_file(() => {
     write_file(
       "day.csv",
       """
@@ -117,8 +118,8 @@ test "an older file's failed sale is counted, and its merges and buyers stay" wi
   })
 }
 
-test "an older file's listings gain nothing from list dates, but a new one does" with scenarios {
-  with_older_file(() => {
+test "an unlogged file's listings gain nothing from list dates, but a new one does" with scenarios {
+  with_unlogged_file(() => {
     rows = ["A,1 Elm", "D,2 Elm", "G,4 Elm"].map(start => "{start},1,active,5,2026-12-26")
     _ = report_of("2027-01-04", "id,address,zip,status,price,listed", rows.join("\n"), "--complete")
     expect squeeze(output_of("homes"))[2..] == [
@@ -129,8 +130,8 @@ test "an older file's listings gain nothing from list dates, but a new one does"
   })
 }
 
-test "an older file's homes can be split and joined" with scenarios {
-  with_older_file(() => {
+test "an unlogged file's homes can be split and joined" with scenarios {
+  with_unlogged_file(() => {
     for command in ["split E2", "split F1", "join F1 D"] { _ = output_of(command) }
     expect squeeze(output_of("homes"))[2..] == [
       "2 Elm, 1 for sale 2027-01-01 3 7 5 0 F1",

@@ -1,5 +1,5 @@
-// Older builds kept no log, so what their exports said has to be read from the snapshots. Those
-// show each row that changed something, and each open listing's row in a complete export.
+// What an export said has to be read from the snapshots, if a build from before the log imported
+// it. They show each row that changed something, and each open listing's row in a complete export.
 import ./export { Row }
 import ./home { Home }
 import ./snapshot { Day, Listing, Snapshot }
