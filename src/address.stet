@@ -2,11 +2,15 @@
 // places look alike, the difference is kept: a missed link is better than a wrong one.
 import bytes { Bytes }
 import printf
-import text_search
 import unicode
 import ./apartment { Apartment }
-import ./street { is_block_word, is_house_number, shorter_forms, take_blocks }
-import ./unit_phrase { Phrase, is_name, is_number, is_ordinal, phrases, spelling, take_name }
+import ./spelling { cut_before_number, words }
+import ./street { shorter_forms, take_blocks }
+import ./unit_phrase { Phrase, phrases, take_name }
+import ./vocabulary {
+  abbreviated, has_digit, is_block_word, is_direction, is_house_number, is_name, is_ordinal,
+  is_street_word, is_unit_marker, is_unit_number,
+}
 
 // A tidied address. `unit` is empty if none was given.
 pub data Place {
@@ -38,63 +42,6 @@ pub fn Place.buildings(self) -> List<Place> {
 
 pub fn Place.has_known_unit(self) -> Bool { @apartment is not none }
 
-const abbreviations: Map<Text, Text> = Map.of_pairs([
-  ("alley", "aly"),
-  ("avenue", "ave"),
-  ("av", "ave"),
-  ("boulevard", "blvd"),
-  ("building", "bldg"),
-  ("circle", "cir"),
-  ("close", "cl"),
-  ("court", "ct"),
-  ("crescent", "cres"),
-  ("drive", "dr"),
-  ("gardens", "gdns"),
-  ("heights", "hts"),
-  ("highway", "hwy"),
-  ("lane", "ln"),
-  ("mount", "mt"),
-  ("parkway", "pkwy"),
-  ("place", "pl"),
-  ("road", "rd"),
-  ("route", "rte"),
-  ("saint", "st"),
-  ("square", "sq"),
-  ("street", "st"),
-  ("terrace", "ter"),
-  ("trail", "trl"),
-  ("north", "n"),
-  ("south", "s"),
-  ("east", "e"),
-  ("west", "w"),
-  ("northeast", "ne"),
-  ("northwest", "nw"),
-  ("southeast", "se"),
-  ("southwest", "sw"),
-  ("first", "1st"),
-  ("second", "2nd"),
-  ("third", "3rd"),
-  ("fourth", "4th"),
-  ("fifth", "5th"),
-  ("sixth", "6th"),
-  ("seventh", "7th"),
-  ("eighth", "8th"),
-  ("ninth", "9th"),
-  ("tenth", "10th"),
-])
-
-pub fn abbreviate(word: Str) -> Str {
-  short = abbreviations.get(word) else return word
-  short
-}
-
-pub fn is_direction(word: Str) -> Bool { word is "n" | "s" | "e" | "w" | "ne" | "nw" | "se" | "sw" }
-
-// Whether it's short for a word such as Street or Court.
-pub fn is_street_word(word: Str) -> Bool {
-  not is_direction(word) and abbreviations.any((_, short) => short == word)
-}
-
 // The unit may be in the address, in `unit` or in both. If they differ, both are kept. Wherever an
 // apartment's building is written, its name goes before the street, and its block after.
 pub fn tidy(address: Str, unit: Str, postcode: Str) -> Place {
@@ -114,7 +61,7 @@ pub fn tidy(address: Str, unit: Str, postcode: Str) -> Place {
   blocks.dedup()
   block = blocks.flat_map(each => each)
   street.extend(block)
-  spelled = spelling(given)
+  spelled = unit_phrase.spelled(given)
   if not block.is_empty() { given.insert(0, Phrase { words: block, is_marked: false }) }
   Place {
     postcode: tidy_postcode(postcode),
@@ -209,59 +156,12 @@ pub fn label_unit(unit: Str) -> Text {
   if words(unit).any(word => is_unit_marker(word)) { unit } else { "#{unit}" }
 }
 
-pub fn abbreviated(written: [Text]) -> List<Text> {
-  var found = List<Text>()
-  for word in written {
-    short = abbreviate(word)
-    if short is "e" | "w" and edit found.last() is some(last) and last is "n" | "s" {
-      last.add(short)  // N.W. is NW.
-    } else {
-      found.push(short)
-    }
-  }
-
-  found
-}
-
 // Drops the last four digits of a ZIP+4, and the leading zeros that a spreadsheet would lose.
 fn tidy_postcode(postcode: Str) -> Text {
   code = words(postcode).join("").replace("-", "")
   if not code.bytes.all(byte => byte.is_digit()) { return code }
   zip = if code.size == 9 { code.first_bytes(5) } else { code[..] }
   unicode.split_prefix_where(zip, c => c == '0').1
-}
-
-// Returns the words in lower case, without accents or the punctuation that means nothing.
-fn words(text: Str) -> List<Text> {
-  if text.bytes.all(byte => byte.is_letter() or byte.is_digit() or byte == ' ') {
-    return text.words().map(word => word.lower_ascii())
-  }
-
-  chars = " {text_search.fold(text)} ".char_list()
-  var spaced = ""
-  for at in 1..chars.size - 1 {
-    match replacement(chars[at - 1], chars[at], chars[at + 1]) {
-      some(tidied) => spaced.add(tidied)
-      none => spaced.push_char(chars[at])
-    }
-  }
-
-  unicode.words(spaced).map(word => "{word}")
-}
-
-// 4-B is 4B, but 1-12 isn't 112, 1.2 isn't 12, and the basement's -1 isn't 1.
-fn replacement(before: Char, char: Char, after: Char) -> Str? {
-  match char {
-    '#' => " # "
-    ',' | '(' | ')' | ':' => " "
-    '\'' | '’' => ""
-    '.' if before.is_digit() and after.is_digit() => "."
-    '.' => " "
-    '-' | '–' if after.is_digit() and not unicode.is_letter(before) => "-"
-    '-' | '–' if before.is_digit() or after.is_digit() => ""
-    '-' | '–' => " "
-    else => none
-  }
 }
 
 // Returns the words of the street, and those of the unit, which mostly runs from its marker to a
@@ -313,7 +213,7 @@ const unnamed_unit = "apartment at"
 fn marked_words(text: Str) -> List<Text> {
   var found = List<Text>()
   for word in take words(text) {
-    if unit_phrase.cut_before_number(word) is some((name, number))
+    if cut_before_number(word) is some((name, number))
         and (is_unit_marker(name) or is_block_word(name)) {
       found.extend([name, number])
     } else {
@@ -361,7 +261,7 @@ fn is_house_sign(part: [Text], at: Size, street: [Text], later: [List<Text>]) ->
     if is_name(part[next]) and not is_unit_marker(part[next - 2]) { starts.push(part[next - 1]) }
   }
 
-  is_number(number)
+  has_digit(number)
     and not (before + starts).any(word => is_house_number(word))
     and (before.is_empty() or part[at + 2..].any(word => is_name(word) and not is_block_word(word)))
 }
@@ -374,22 +274,4 @@ fn find_unit(phrase: [Text]) -> Size? {
   }
 
   none
-}
-
-pub fn is_unit_marker(word: Str) -> Bool {
-  word is "#" | "apartment" | "apt" | "flat" | "ste" | "suite" | "unit"
-}
-
-pub fn is_unit_number(word: Str) -> Bool { word.size == 1 or is_number(word) }
-
-// "4 B" is 4b, but "1 12" is 1-12.
-pub fn join_unit(pieces: [Text]) -> Text {
-  var unit = ""
-  for piece in pieces {
-    first = piece.bytes.first() else continue
-    if unit.bytes.last() is some(last) and last.is_digit() == first.is_digit() { unit.push('-') }
-    unit.add(piece)
-  }
-
-  unit
 }

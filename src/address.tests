@@ -1,3 +1,5 @@
+import ./vocabulary { abbreviations }
+
 fn at(address: Str, unit: Str = "") -> Place { tidy(address, unit, "62704") }
 
 test "spellings of one street address are one place" {
@@ -37,12 +39,12 @@ const ordinals: List<Text> = [
   "Eighth 8th", "Ninth 9th", "Tenth 10th", "11th",
 ]
 
-const vocabulary: List<Text> = directions + street_words + ordinals
+const known_words: List<Text> = directions + street_words + ordinals
 
 test "each word's spellings are one place, and no two words are" {
   (before, after) = each(("12", "Oak St"), ("12 Oak", ""))
   var seen = Set.of([at("{before} {after}")])
-  for word in vocabulary {
+  for word in known_words {
     places = word.words().map(spelling => at("{before} {spelling} {after}"))
     expect Set.of(places).size == 1
     expect seen.add(places[0])
@@ -50,7 +52,7 @@ test "each word's spellings are one place, and no two words are" {
 }
 
 test "every word that's abbreviated is in the vocabulary above" {
-  spellings = vocabulary.join(" ").lower_ascii()
+  spellings = known_words.join(" ").lower_ascii()
   for word, _ in abbreviations { expect spellings.words().has(word) }
 }
 
@@ -117,7 +119,7 @@ test "in a unit or after a # too, each word's spellings are one place, and no tw
     ("100 Ste Genevieve @", ""),
   )
   var seen = Set.of([at(address.replace("@", ""), unit.replace("@", ""))])
-  for word in vocabulary {
+  for word in known_words {
     places = word.words().map(way => at(address.replace("@", way), unit.replace("@", way)))
     expect Set.of(places).size == 1
     expect seen.add(places[0])

@@ -1,7 +1,8 @@
 // What a join compares of a unit: its numbers, letters and positions, which are its marks.
 import unicode
-import ./address { join_unit }
-import ./unit_phrase { Phrase, is_name, is_number, is_ordinal, is_position, number_words }
+import ./spelling { join_unit }
+import ./unit_phrase { Phrase }
+import ./vocabulary { has_digit, is_name, is_ordinal, is_position, means_number, number_words }
 
 pub data Apartment {
   marks: Text,
@@ -16,7 +17,7 @@ pub fn Apartment.new(unit: [Phrase]) -> Apartment {
     is_all_name = phrase.words.any(word => is_name(word)) and not phrase.singles_out()
     var is_in_name = false
     for word in phrase.words {
-      if not phrase.is_letters and (is_name(word) or word is "number" | "num" | "nr") {
+      if not phrase.is_letters and (is_name(word) or means_number(word)) {
         is_in_name = is_in_name or is_name(word)
         continue
       }
@@ -69,7 +70,7 @@ fn without_leading_zeros(number: Str) -> Str {
 fn arranged(marks: [Text]) -> Text {
   var ordered = List<Text>(), positions = List<Text>()
   for at, mark in marks {
-    is_floor_number = is_number(mark)
+    is_floor_number = has_digit(mark)
       and marks[..at] is [.., "floor" | "flr" | "level"]
       and not (marks[..at] is [.., before, _] and (is_ordinal(before) or is_position(before)))
     match mark {

@@ -6,6 +6,7 @@ import ./details { Details }
 import ./export { Row }
 import ./helpers { row }
 import ./linking { groups, listing, offers, two_offers }
+import ./address
 
 // Whether two agents' flats at this address are taken for one.
 fn is_singled_out(street: Str, unit: Str = "") -> Bool {

@@ -1,13 +1,6 @@
 // A street address's words, once the unit is out of them: a building's name, a house number and a
 // street, and a block such as "Bldg 2".
-import ./address { abbreviate, is_unit_number }
-import ./unit_phrase { is_number, is_ordinal, number_words }
-
-pub fn is_house_number(word: Str) -> Bool {
-  (is_number(word) and not is_ordinal(word)) or number_words.has(word)
-}
-
-pub fn is_block_word(word: Str) -> Bool { abbreviate(word) is "bldg" | "block" | "phase" | "tower" }
+import ./vocabulary { is_block_word, is_house_number, is_unit_number }
 
 // Removes the blocks from both ends of these words, and returns each one's two words.
 pub fn take_blocks(edit words: List<Text>) -> List<List<Text>> {

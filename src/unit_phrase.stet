@@ -1,9 +1,10 @@
 // Reads a unit's words, and judges whether they single out an apartment.
 import unicode
-import ./address {
-  abbreviate, abbreviated, is_direction, is_street_word, is_unit_marker, is_unit_number, join_unit,
+import ./spelling { cut_before_number, join_unit }
+import ./vocabulary {
+  abbreviate, abbreviated, has_digit, is_direction, is_house_number, is_letters, is_name,
+  is_ordinal, is_position, is_side, is_unit_marker, is_unit_number,
 }
-import ./street { is_block_word, is_house_number }
 
 // A run of a unit's abbreviated words, without markers. "Building 3 Apt 4" has "bldg 3" and "4".
 pub data Phrase {
@@ -27,7 +28,7 @@ pub fn phrases(unit_words: [Text]) -> List<Phrase> {
     is_marked = false
   }
 
-  if spelling(found) is "n/a" | "na" | "none" | "null" | `\n` | "tba" | "tbd" | "unknown" | "?" {
+  if spelled(found) is "n/a" | "na" | "none" | "null" | `\n` | "tba" | "tbd" | "unknown" | "?" {
     return []
   }
 
@@ -39,7 +40,7 @@ pub fn phrases(unit_words: [Text]) -> List<Phrase> {
   found
 }
 
-pub fn spelling(unit: [Phrase]) -> Text { join_unit(unit.flat_map(phrase => phrase.words)) }
+pub fn spelled(unit: [Phrase]) -> Text { join_unit(unit.flat_map(phrase => phrase.words)) }
 
 // Parts "Dublin4" and "4West" into two words, and takes a spreadsheet's "4.0" for 4.
 fn pieces(word: Str) -> List<Text> {
@@ -54,18 +55,10 @@ fn pieces(word: Str) -> List<Text> {
   [word]
 }
 
-// Returns the word and the number that are run together in one such as "Apt4".
-pub fn cut_before_number(word: Str) -> (Text, Text)? {
-  (start, number) = unicode.split_prefix_where(word, char => not char.is_digit())
-  if start.is_empty() or number.is_empty() { return none }
-  name = unicode.split_where(start, char => not unicode.is_letter(char)).join("")
-  if name.char_count() >= 3 or name == "no" { (name, "{number}") } else { none }
-}
-
 // Whether the unit's column only says again what the address has, or how that begins.
 pub fn repeats(column: [Phrase], in_address: [Phrase]) -> Bool {
-  said = spelling(column)
-  said == spelling(in_address)
+  said = spelled(column)
+  said == spelled(in_address)
     or (in_address.first() is some(phrase) and phrase.words.first() == said)
 }
 
@@ -91,7 +84,7 @@ pub fn size_before_street(words: [Text]) -> Size {
   rest = abbreviated(words[at + 1..])
   next = rest.first() else return words.size
   is_whole_unit = (is_house_number(words[at]) or words[at].size == 1)
-    and (next.size > 1 or is_number(next) or is_direction(next))
+    and (next.size > 1 or has_digit(next) or is_direction(next))
     and not rest.any(word => is_unit_marker(word))
 
   // A name that has a number after it, as in "Flat 4 Room 2", is more of the unit.
@@ -113,7 +106,7 @@ pub fn Phrase.singles_out(self) -> Bool {
     if is_one_letter or (@is_marked and (is_letters(own) or is_position(own))) { return true }
   }
 
-  if @words.find_last_where(word => is_number(word)) is some(last) {
+  if @words.find_last_where(word => has_digit(word)) is some(last) {
     return are_positions(@words[last + 1..])
   }
 
@@ -132,7 +125,7 @@ fn Phrase.has_own_number(self) -> Bool {
   for at, word in @words {
     starts_name = is_ordinal(word) and @words.get(at + 1) is some(next) and is_name(next)
     is_in_name = is_name(word) or starts_name or (is_in_name and not is_position(word))
-    if is_number(word) and not is_in_name { return true }
+    if has_digit(word) and not is_in_name { return true }
   }
 
   false
@@ -141,33 +134,4 @@ fn Phrase.has_own_number(self) -> Bool {
 // A letter may go with them, as in "PH A".
 fn are_positions(words: [Text]) -> Bool {
   words.any(word => is_position(word)) and words.all(word => word.size == 1 or is_position(word))
-}
-
-pub fn is_number(word: Str) -> Bool { word.bytes.any(byte => byte.is_digit()) }
-
-pub fn is_ordinal(word: Str) -> Bool {
-  (digits, ending) = unicode.split_prefix_where(word, char => char.is_digit())
-  not digits.is_empty() and ending is "st" | "nd" | "rd" | "th"
-}
-
-fn is_letters(word: Str) -> Bool { word.size <= 2 and word.bytes.any(byte => byte.is_letter()) }
-
-pub const number_words: List<Text> = [
-  "one", "two", "three", "four", "five", "six", "seven", "eight", "nine", "ten",
-]
-
-const positions: List<Text> = [
-  "floor", "flr", "level", "basement", "garden", "ground",
-  "lower", "middle", "upper", "top", "penthouse", "ph", "front", "rear", "back", "left", "right",
-]
-
-pub fn is_position(word: Str) -> Bool { positions.has(word) or number_words.has(word) }
-
-fn is_side(word: Str) -> Bool { is_position(word) or is_direction(abbreviate(word)) }
-
-// A name is a word of three letters or more, or its abbreviation, that isn't about an apartment.
-pub fn is_name(word: Str) -> Bool {
-  not is_number(abbreviate(word))
-    and (word.char_list().count(char => unicode.is_letter(char)) >= 3 or is_street_word(word))
-    and not (is_side(word) or is_unit_marker(word) or word is "number" | "num")
 }
