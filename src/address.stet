@@ -1,7 +1,6 @@
 // Tidies addresses, so that two spellings of one place compare equal. Where tidying could make two
 // places look alike, the difference is kept: a missed link is better than a wrong one.
 import bytes { Bytes }
-import printf
 import unicode
 import ./apartment { Apartment }
 import ./spelling { cut_before_number, words }
@@ -80,80 +79,6 @@ pub fn is_withheld(address: Str) -> Bool {
   unicode.split_where(address, char => not unicode.is_letter(char)).any(word => {
     word.equals_no_case_ascii("undisclosed") or word.equals_no_case_ascii("withheld")
   })
-}
-
-// An address as an export's cells give it.
-pub data Written { address: Str, unit: Str, postcode: Str }
-
-pub fn Written.place(self) -> Place { tidy(@address, @unit, @postcode) }
-
-// Returns the ways to take a printed address apart again. The postcode may be left off.
-pub fn readings(printed: Str) -> List<Written> {
-  var whole: List<Written> = [Written { address: printed, unit: "", postcode: "" }]
-  for at, byte in printed.bytes {
-    if byte != ',' { continue }
-    whole.push(Written { address: printed[..at], unit: "", postcode: printed[at + 1..] })
-  }
-
-  var divided = List<Written>()
-  for reading in whole {
-    for at, byte in reading.address.bytes {
-      if byte != ' ' { continue }
-      unit = reading.address[at + 1..]
-      if label_unit(unit) == unit {
-        divided.push(Written { ..reading, address: reading.address[..at], unit })
-      }
-    }
-  }
-
-  whole + divided
-}
-
-// A listing id or an address that someone typed.
-pub type Search { pub readonly query: Text, readings: List<Place>, is_narrowed: Bool = false }
-
-pub fn Search.new(query: Str) -> Search {
-  Search { query, readings: readings(query).map(reading => reading.place()) }
-}
-
-// Returns a search that finds just these places, besides the id.
-pub fn Search.narrowed_to(self, places: [Place]) -> Search {
-  Search { query: @query, readings: places, is_narrowed: true }
-}
-
-// With no unit it finds the whole building, and with no postcode it looks in every town.
-pub fn Search.finds(self, place: Place) -> Bool {
-  if @is_narrowed { return @readings.has(place) }
-  @readings.any(wanted => is_reading_of(wanted, place))
-}
-
-// Whether it finds the place by its very unit, or lack of one.
-pub fn Search.finds_exactly(self, place: Place) -> Bool {
-  @readings.any(wanted => wanted.unit == place.unit and is_reading_of(wanted, place))
-}
-
-// Whether the query is this address as it's printed.
-pub fn Search.quotes(self, address: Str) -> Bool {
-  if @query.is_ascii() and address.is_ascii() { return @query == address }
-  visible(@query) == visible(address)
-}
-
-// Printing drops some characters, and replaces others with U+FFFD.
-fn visible(text: Str) -> Text { printf.replace_control_chars(text).replace("\u{fffd}", "") }
-
-fn is_reading_of(wanted: Place, place: Place) -> Bool {
-  if not wanted.postcode.is_empty() and wanted.postcode != place.postcode { return false }
-  if not wanted.unit.is_empty() {
-    return wanted.street == place.street and wanted.unit == place.unit
-  }
-
-  place.street.contains(wanted.street)
-    and place.buildings().any(building => building.street == wanted.street)
-}
-
-// Returns a unit as it's shown after a street: "4B" is "#4B", and "Apt 4B" stays as it is.
-pub fn label_unit(unit: Str) -> Text {
-  if words(unit).any(word => is_unit_marker(word)) { unit } else { "#{unit}" }
 }
 
 // Drops the last four digits of a ZIP+4, and the leading zeros that a spreadsheet would lose.

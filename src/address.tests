@@ -196,9 +196,6 @@ test "a placeholder isn't a unit" {
   expect at("10 High St", placeholder).unit.is_empty()
 }
 
-expect label_unit("4B") == "#4B"
-expect label_unit("Apt 4B") == "Apt 4B"
-
 test "units that look alike stay apart" {
   units = ["", "1", "-1", "01", "12", "1.2", "1/2", "112", "1-12", "11-2", "1A", "A1", "A", "Rear"]
   expect Set.of(units.map(unit => at("10 High St", unit))).size == units.size

@@ -1,9 +1,10 @@
 // Works out the homes that a correction makes, from what their listings said.
-import ./address { Place, Search }
+import ./address { Place }
 import ./home { Home }
 import ./market { Import }
-import ./unlogged_import
 import ./origin { Origin }
+import ./search { Search }
+import ./unlogged_import
 
 // Why a correction can't be made, and then a line for each home that it found.
 pub data Refusal { lines: List<Text> }

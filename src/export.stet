@@ -2,11 +2,12 @@
 import csv
 import time { Date }
 import unicode
-import ./address { Place, Written }
+import ./address { Place }
 import ./amount { Amount }
 import ./details { Area, Details, Kind, Rooms }
 import ./snapshot { Day }
 import ./standing { Price, Standing }
+import ./written { Written }
 
 // `address` is for people to read, and `place` is for matching.
 pub data Row {
@@ -158,21 +159,19 @@ fn add_row(edit rows: Map<(Text, Place), Row>, row: Row) {
 
 fn parse_row(line: Line, day: Day, locate: fn(Str, Written, take Place) -> Place) -> Row {
   id = filled_cell(line, :listing_id)
-  street = filled_cell(line, :address)
-  unit = cell(line, :unit)
-  postcode = filled_cell(line, :postcode)
-  place = address.tidy(street, unit, postcode)
-  is_unit_separate = not unit.is_empty() and place != address.tidy(street, "", postcode)
+  cells = Written {
+    address: filled_cell(line, :address),
+    unit: cell(line, :unit),
+    postcode: filled_cell(line, :postcode),
+  }
+
+  tidied = cells.place()
   Row {
     id,
     agent: cell(line, :agent),
-    address: if is_unit_separate {
-      "{street} {address.label_unit(unit)}, {postcode}"
-    } else {
-      "{street}, {postcode}"
-    },
-    place: locate(id, Written { address: street, unit, postcode }, place),
-    is_address_withheld: address.is_withheld(street),
+    address: cells.printed(tidied),
+    place: locate(id, cells, tidied),
+    is_address_withheld: address.is_withheld(cells.address),
     details: Details {
       kind: kind_named(keyword(cell(line, :type))),
       beds: number(line, :beds),

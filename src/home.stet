@@ -1,10 +1,11 @@
 // A remembered property, with a snapshot for each day on which something about it changed.
 import bytes { Bytes }
-import ./address { Place, Search }
+import ./address { Place }
 import ./count { is_in_order }
 import ./export { Row }
 import ./history
 import ./origin { Origin }
+import ./search { Search }
 import ./snapshot { Day, Snapshot, withdraws_nothing }
 import ./statement { LogEntry, Statement }
 import ./v1_upgrade

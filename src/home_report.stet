@@ -1,11 +1,11 @@
 // Reports on homes as they stand after the latest export.
 import printf
 import unicode
-import ./address
 import ./changes
 import ./count { Gap }
 import ./home { Home }
 import ./market { Market }
+import ./search { Search }
 import ./snapshot { Day, Snapshot }
 import ./summary { Summary }
 import ./wording { date, money_or_dash }
@@ -52,7 +52,7 @@ pub NotFound is Shown {
 
 // Tells the story of each home that has this listing id or address.
 pub fn show(market: Market, query: Str) -> Text {
-  search = address.Search(query)
+  search = Search(query)
   found = market.homes.filter(home => home.is_found_by(search))
   if found.is_empty() { fail NotFound {} }
   stories(market, found)

@@ -1,6 +1,7 @@
 import random
 import ./details { Area }
 import ./helpers { row }
+import ./search { Search }
 import ./standing { Standing }
 
 pub fn listing(id: Str, at: Str = "12 Oak St", details: Details = Details {}) -> Row {
@@ -137,7 +138,7 @@ test "an agent is the same however their name is capitalized" {
 test "a flat shows that its building has units, however its name or its block is written" {
   flat = listing("U", each("12 Oak St #9 Rose Court", "12 Oak St #9 Bldg 2"))
   expect together_or_apart([flat, listing("A"), listing("B")]) == ["U", "A", "B"]
-  expect address.Search("12 Oak St").finds(flat.place)
+  expect Search("12 Oak St").finds(flat.place)
 }
 
 test "a house with an annex is still recognized" {

@@ -2,11 +2,12 @@
 // file is loaded.
 import ./address { Place }
 import ./v1_rules
+import ./written
 
 // Returns today's place for one that version 1 saved, given its printed address.
 pub fn retidy(saved: Place, printed: Str) -> Place {
   saved_key = saved.key()
-  places = address.readings(printed).filter_map(reading => {
+  places = written.readings(printed).filter_map(reading => {
     if v1_rules.tidy_postcode(reading.postcode) != saved.postcode { return none }
     v1_key = v1_rules.key(reading.address, reading.unit, reading.postcode)
     if v1_key == saved_key { reading.place() } else { none }
