@@ -177,6 +177,7 @@ test "a unit is found wherever it's written" {
     ("10 High St", "No. 4 B"),
     ("10 High St", "Apt.4B"),
     ("10 High St #4B", ""),
+    ("10 High St Flat #4B", ""),
     ("10 High St, Unit #4B", "n/a"),
     ("10 High St Apt 4B", "4b"),
     ("10 High St Apt 4", "B"),
@@ -189,6 +190,11 @@ test "a unit is found wherever it's written" {
     unit: "4b",
     apartment: Apartment { marks: "4b", own_marks: "4b" },
   }
+}
+
+test "a unit that isn't named has the spelling that saved files hold" {
+  place = at(each("Apartment at 10 High St", "Flat in 10 High St"))
+  expect place == Place { postcode: "62704", street: "10 high st", unit: "apartment at" }
 }
 
 test "a placeholder isn't a unit" {

@@ -1,9 +1,10 @@
 // Reads a unit's words, and judges whether they single out an apartment.
 import unicode
 import ./spelling { cut_before_number, join_unit }
+import ./token { Token }
 import ./vocabulary {
-  abbreviate, abbreviated, has_digit, is_direction, is_house_number, is_letters, is_name,
-  is_ordinal, is_position, is_side, is_unit_marker, is_unit_number,
+  abbreviate, abbreviated, has_digit, is_direction, is_letters, is_name, is_ordinal, is_position,
+  is_side, is_unit_number,
 }
 
 // A run of a unit's abbreviated words, without markers. "Building 3 Apt 4" has "bldg 3" and "4".
@@ -15,17 +16,24 @@ pub data Phrase {
 }
 
 // Returns the phrases of a unit that's given in one place, which are none for a placeholder.
-pub fn phrases(unit_words: [Text]) -> List<Phrase> {
+pub fn phrases(unit: [Token]) -> List<Phrase> {
   var found = List<Phrase>(), is_marked = false
-  for word in unit_words.flat_map(each => pieces(each)) {
-    if is_unit_marker(word) { is_marked = true }
-    if is_unit_marker(word) or word == "no" { continue }
-    if found.is_empty() or (is_marked and not is_name(word)) {
-      found.push(Phrase { words: [], is_marked })
+  for each in unit {
+    if each is :marker(_) {
+      is_marked = true
+      continue
     }
 
-    found[found.size - 1].words.push(word)
-    is_marked = false
+    for word in pieces(each.spelled()) {
+      // "No. 4" is 4. Other words for "number" stay in the spelling, and only a join skips them.
+      if word == "no" { continue }
+      if found.is_empty() or (is_marked and not is_name(word)) {
+        found.push(Phrase { words: [], is_marked })
+      }
+
+      found[found.size - 1].words.push(word)
+      is_marked = false
+    }
   }
 
   if spelled(found) is "n/a" | "na" | "none" | "null" | `\n` | "tba" | "tbd" | "unknown" | "?" {
@@ -69,29 +77,6 @@ pub fn take_name(edit unit: List<Phrase>) -> List<Text> {
   start: Int = (last.words.find_last_where(word => not is_name(word)) else -1) + 1
   is_after_side = last.words is [.., word, _] and is_side(word)
   if last.is_letters or is_after_side { [] } else { last.words.split_off(start) }
-}
-
-// Whether the words after a comma are more of the unit, as in "Apt 4, 2nd Floor".
-pub fn continues_unit(words: [Text]) -> Bool {
-  words.any(word => is_side(word))
-    and not words.any(word => is_name(word))
-    and not is_house_number(words[0])
-}
-
-// Returns how many of an address's first words are its unit's, which is 2 in "Flat 4 Rose Court".
-pub fn size_before_street(words: [Text]) -> Size {
-  at = words.find_where(word => not is_unit_marker(word)) else return words.size
-  rest = abbreviated(words[at + 1..])
-  next = rest.first() else return words.size
-  is_whole_unit = (is_house_number(words[at]) or words[at].size == 1)
-    and (next.size > 1 or has_digit(next) or is_direction(next))
-    and not rest.any(word => is_unit_marker(word))
-
-  // A name that has a number after it, as in "Flat 4 Room 2", is more of the unit.
-  last_name = rest.find_last_where(word => is_name(word)) else return words.size
-  is_numbered =
-    rest.get(last_name + 1) is some(word) and is_unit_number(word) and not is_direction(word)
-  if is_whole_unit and not is_numbered { at + 1 } else { words.size }
 }
 
 // A number, a letter or two, or a position singles out an apartment. Zeros may be a placeholder,
