@@ -4,11 +4,10 @@ import bytes { Bytes }
 import unicode
 import ./apartment { Apartment }
 import ./spelling { words }
-import ./street { shorter_forms, take_blocks }
+import ./street { Street, shorter_forms }
 import ./street_line { split_off_unit }
 import ./token { tokens }
-import ./unit_phrase { Phrase, phrases, take_name }
-import ./vocabulary { abbreviated }
+import ./unit_phrase { Phrase, combined, phrases, take_name }
 
 // A tidied address. `unit` is empty if none was given.
 pub data Place {
@@ -31,47 +30,51 @@ pub fn Place.building(self) -> Place { Place { ..self, unit: "", apartment: none
 // An apartment at "Rose Court, 10 High St, Bldg 2" is also in the building "10 High St".
 pub fn Place.buildings(self) -> List<Place> {
   var found: List<Place> = [@building()]
-  if @has_known_unit() {
+  if @singles_out_apartment() {
     for shorter in shorter_forms(@street) { found.push(Place { ..@building(), street: shorter }) }
   }
 
   found
 }
 
-pub fn Place.has_known_unit(self) -> Bool { @apartment is not none }
+pub fn Place.singles_out_apartment(self) -> Bool { @apartment is not none }
 
-// The unit may be in the address, in `unit` or in both. If they differ, both are kept. Wherever an
-// apartment's building is written, its name goes before the street, and its block after.
+// The unit may be in the address, in `unit` or in both.
 pub fn tidy(address: Str, unit: Str, postcode: Str) -> Place {
   (street_tokens, unit_tokens) = split_off_unit(address)
-  var street = abbreviated(street_tokens.map(each => each.spelled()))
-  var blocks = take_blocks(edit street)
-  var given = phrases(unit_tokens), beside = phrases(tokens(unit))
-  is_known = given.any(phrase => phrase.singles_out()) or beside.any(phrase => phrase.singles_out())
-  if is_known {
-    for edit phrase in given { blocks.append(take_blocks(edit phrase.words)) }
-    for edit phrase in beside { blocks.append(take_blocks(edit phrase.words)) }
-    add_name(edit street, take_name(edit beside))
+  var street = Street(street_tokens)
+  in_address = phrases(unit_tokens)
+  in_column = phrases(tokens(unit))
+  singles_out = in_address.any(phrase => phrase.singles_out_apartment())
+    or in_column.any(phrase => phrase.singles_out_apartment())
+  own = if singles_out {
+    without_building(in_address, in_column, edit street)
+  } else {
+    combined(in_address, in_column)
   }
 
-  if not unit_phrase.repeats(beside, given) { given.append(beside) }
-  if is_known { add_name(edit street, take_name(edit given)) }
-  blocks.sort()
-  blocks.dedup()
-  block = blocks.flat_map(each => each)
-  street.extend(block)
-  spelled = unit_phrase.spelled(given)
-  if not block.is_empty() { given.insert(0, Phrase { words: block, is_marked: false }) }
   Place {
     postcode: tidy_postcode(postcode),
-    street: street.join(" "),
-    unit: spelled,
-    apartment: if is_known { Apartment(given) } else { none },
+    street: street.spelled(),
+    unit: unit_phrase.spelled(own),
+    apartment: if singles_out { Apartment(street.block(), own) } else { none },
   }
 }
 
-fn add_name(edit street: List<Text>, name: [Text]) {
-  if street.first_items(name.size) != name { street = name + street }
+// Returns an apartment's unit, once what it says of its building has been moved to the street.
+fn without_building(
+  take in_address: List<Phrase>,
+  take in_column: List<Phrase>,
+  edit street: Street,
+) -> List<Phrase> {
+  for edit phrase in in_address { street.take_blocks_from(edit phrase.words) }
+  for edit phrase in in_column { street.take_blocks_from(edit phrase.words) }
+
+  // The column's name goes first, since the rest of it may only repeat the address's unit.
+  street.add_name(take_name(edit in_column))
+  var unit = combined(in_address, in_column)
+  street.add_name(take_name(edit unit))
+  unit
 }
 
 // Whether the address says that it isn't the real one, so that any number of homes may share it.

@@ -161,7 +161,7 @@ test "however two flats are written, they're one place only if every part is the
   replacement: u8,
 ) {
   first = written_flat(choices, first_styles)
-  expect first.has_known_unit() and written_flat(choices, second_styles) == first
+  expect first.singles_out_apartment() and written_flat(choices, second_styles) == first
   for part, options in flat_parts {
     var changed = copy choices
     changed[part] = replacement

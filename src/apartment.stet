@@ -10,11 +10,13 @@ pub data Apartment {
   own_marks: Text,
 }
 
-pub fn Apartment.new(unit: [Phrase]) -> Apartment {
+// `block` has the words of its building's block, such as "bldg 2", or is empty.
+pub fn Apartment.new(take block: List<Text>, take unit: List<Phrase>) -> Apartment {
+  if not block.is_empty() { unit.insert(0, Phrase { words: block, is_marked: false }) }
   var all = List<Text>(), own = List<Text>()
   for phrase in unit {
     if phrase.is_zero() { continue }
-    is_all_name = phrase.words.any(word => is_name(word)) and not phrase.singles_out()
+    is_all_name = phrase.words.any(word => is_name(word)) and not phrase.singles_out_apartment()
     var is_in_name = false
     for word in phrase.words {
       if not phrase.is_letters and (is_name(word) or means_number(word)) {

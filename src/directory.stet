@@ -60,7 +60,7 @@ fn Directory.locate(self, id: Str, written: Written, take tidied: Place) -> Plac
     is_known = site.homes.any(at => @homes[at].has_had(id, site.place))
     was_same = (site.place.v1_key else site.place.key()) == v1_key
     is_same = Place { ..site.place, v1_key: none } == tidied
-    is_same_apartment = tidied.has_known_unit() and site.place.apartment == tidied.apartment
+    is_same_apartment = tidied.singles_out_apartment() and site.place.apartment == tidied.apartment
     is_fit = is_same or (was_same and (is_known or is_same_apartment))
     if is_fit { ((is_known, was_same, is_same), site.place) } else { none }
   })

@@ -20,14 +20,14 @@ fn Link.new(take home: Home) -> Link {
   Link { home, details }
 }
 
-// A new listing never joins a home whose details differ, or an apartment whose unit isn't known.
+// A new listing never joins a home whose details differ, or an apartment that isn't singled out.
 // Nor does it if either's address is withheld.
 spec fn may_join(row: Row, home: Home, known: Details) -> Bool {
   row.standing is not :withdrawn
     and not row.is_address_withheld
     and not home.is_withheld_at(row.place)
     and known.agrees_with(row.details)
-    and (row.place.has_known_unit()
+    and (row.place.singles_out_apartment()
       or (known.kind != :apartment and row.details.kind != :apartment))
 }
 
@@ -129,11 +129,11 @@ pub fn link(take homes: List<Home>, rows: [Row]) -> List<Link> {
   links
 }
 
-// Returns the places with no known unit, in buildings that have some other unit.
+// Returns the places that single out no apartment, in buildings that have some other unit.
 fn beside_other_units(places: [Place]) -> Set<Place> {
   var units = Map<Place, Set<Text>>()
   for place in places {
-    if not place.has_known_unit() { units[place.building()] = Set() }
+    if not place.singles_out_apartment() { units[place.building()] = Set() }
   }
 
   for place in places {
@@ -144,7 +144,7 @@ fn beside_other_units(places: [Place]) -> Set<Place> {
   }
 
   Set.of(places.filter(place => {
-    not place.has_known_unit()
+    not place.singles_out_apartment()
       and units.get(place.building()) is some(given)
       and given.any(unit => unit != place.unit)
   }))
@@ -195,9 +195,9 @@ fn Link.could_be(self, row: Row, is_divided: Bool) -> Bool {
   // The withdrawal of a listing that was never seen says nothing about the home's other listings.
   if row.standing is :withdrawn { return false }
   if @home.is_withheld_at(row.place) { return false }
-  is_unit_unknown =
-    not row.place.has_known_unit() and may_be_apartment(@details.kind, row.details.kind, is_divided)
-  not is_unit_unknown and @details.agrees_with(row.details)
+  may_be_neighbor = not row.place.singles_out_apartment()
+    and may_be_apartment(@details.kind, row.details.kind, is_divided)
+  not may_be_neighbor and @details.agrees_with(row.details)
 }
 
 // A building's apartments are often identical, so without a unit their details prove nothing.

@@ -63,11 +63,13 @@ fn pieces(word: Str) -> List<Text> {
   [word]
 }
 
-// Whether the unit's column only says again what the address has, or how that begins.
-pub fn repeats(column: [Phrase], in_address: [Phrase]) -> Bool {
-  said = spelled(column)
-  said == spelled(in_address)
+// Keeps both, unless the unit's column only says again what the address has, or how that begins.
+pub fn combined(take in_address: List<Phrase>, take in_column: List<Phrase>) -> List<Phrase> {
+  said = spelled(in_column)
+  is_repeat = said == spelled(in_address)
     or (in_address.first() is some(phrase) and phrase.words.first() == said)
+  if not is_repeat { in_address.append(in_column) }
+  in_address
 }
 
 // Removes the name that ends a unit, as in "Apt 4 Rose Court". One word after a position stays,
@@ -81,7 +83,7 @@ pub fn take_name(edit unit: List<Phrase>) -> List<Text> {
 
 // A number, a letter or two, or a position singles out an apartment. Zeros may be a placeholder,
 // and a name and its number may be a district or a building, which many apartments share.
-pub fn Phrase.singles_out(self) -> Bool {
+pub fn Phrase.singles_out_apartment(self) -> Bool {
   if @is_zero() { return false }
   if @is_letters or @has_own_number() { return true }
 
