@@ -39,6 +39,15 @@ pub fn Place.buildings(self) -> List<Place> {
 
 pub fn Place.singles_out_apartment(self) -> Bool { @apartment is not none }
 
+// An address that a listing came with.
+pub data Address {
+  // For matching.
+  place: Place,
+  // For people to read.
+  printed: Text,
+  is_withheld: Bool = false,
+}
+
 // The unit may be in the address, in `unit` or in both.
 pub fn tidy(address: Str, unit: Str, postcode: Str) -> Place {
   (street_tokens, unit_tokens) = split_off_unit(address)

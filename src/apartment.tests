@@ -6,7 +6,7 @@ import ./details { Details }
 import ./export { Row }
 import ./helpers { row }
 import ./linking { groups, listing, offers, two_offers }
-import ./address
+import ./address { Address, tidy }
 
 // Whether two agents' flats at this address are taken for one.
 fn is_singled_out(street: Str, unit: Str = "") -> Bool {
@@ -100,7 +100,7 @@ test "an apartment is recognized by its number, its letter or its position" (num
   for unit in "{Int(number) + 1},{number}B,G,AA,PH-A,Two,Rear,Ground Floor,Garden Flat".split(',') {
     rows = ["A", "B"].map(id => Row {
       ..listing(id, details: Details { kind: :apartment }),
-      place: address.tidy("1 Elm Rd", unit, "62704"),
+      address: Address { place: tidy("1 Elm Rd", unit, "62704"), printed: "" },
     })
 
     expect groups([rows]) == ["A B"]

@@ -13,7 +13,7 @@ pub fn Refusal.new(reason: Str, homes: [Home], found: [Size]) -> Refusal {
   var lines: List<Text> = [reason]
   for at in found {
     ids = homes[at].history[homes[at].history.size - 1].listings.map(listing => listing.id)
-    lines.push("{homes[at].address}: {ids.join(", ")}")
+    lines.push("{homes[at].printed_address}: {ids.join(", ")}")
   }
 
   Refusal { lines }
@@ -36,7 +36,7 @@ fn places_where(homes: [Home], found: [Size], is_wanted: fn(Origin) -> Bool) -> 
 
 // An address as it's printed stands for just that address, and not for its whole building.
 fn as_printed(search: Search, homes: [Home], found: [Size]) -> Search? {
-  places = places_where(homes, found, origin => search.quotes(origin.address))
+  places = places_where(homes, found, origin => search.quotes(origin.printed_address))
   if places.is_empty() { none } else { search.narrowed_to(places) }
 }
 

@@ -39,10 +39,11 @@ test "a day counts once, however the joined listings overlap" {
 }
 
 test "a home is shown under its newest address, but not if that's withheld" {
-  hidden = Row { ..row("H", :for_sale(500), "Withheld"), is_address_withheld: each(true, false) }
-  expect home_of([[oka("B")], [oak("A")], [oka("C")]]).address == "12 Oak St"
-  expect home_of([[oak("A"), oka("B")]]).address == "12 Oka St"
-  expect home_of([[oka()], [hidden]]).address == "12 Oka St"
+  var hidden = row("H", :for_sale(500), "Withheld")
+  hidden.address.is_withheld = each(true, false)
+  expect home_of([[oka("B")], [oak("A")], [oka("C")]]).printed_address == "12 Oak St"
+  expect home_of([[oak("A"), oka("B")]]).printed_address == "12 Oka St"
+  expect home_of([[oka()], [hidden]]).printed_address == "12 Oka St"
 }
 
 test "a joined home's details are the last that an open listing gave" {
@@ -62,7 +63,7 @@ test "of one day's details, a new listing's are the last, as they are in an impo
 test "forgetting a day forgets the address that came then" {
   var home = home_of([[oka()], [oak()]])
   home.forget(1)
-  expect (home.address, home.places()) == ("12 Oka St", [oka().place])
+  expect (home.printed_address, home.places()) == ("12 Oka St", [oka().address.place])
 }
 
 // Returns the ids that each home has had.
@@ -76,7 +77,7 @@ test "an address with no unit can be split from the apartment that it was joined
   )
   var market = market_of([rows])
   _ = market.join(["A", "B"])
-  expect market.split(["1 Elm"]).map(home => home.address) == ["1 Elm #1", "1 Elm "]
+  expect market.split(["1 Elm"]).map(home => home.printed_address) == ["1 Elm #1", "1 Elm "]
   expect groups(market) == ["A", "B", "C"]
 }
 
@@ -101,7 +102,8 @@ test "a known listing may move to the home's other address, unless another home 
 }
 
 test "a new listing joins at either address, unless that's withheld or an apartment's with no unit" {
-  hidden = Row { ..row("A", :for_sale(500), "Withheld"), is_address_withheld: true }
+  var hidden = row("A", :for_sale(500), "Withheld")
+  hidden.address.is_withheld = true
   flat = Row { ..row("B", :for_sale(500), "1 Elm #1"), details: Details { kind: :apartment } }
   no_unit = row("C", :for_sale(500), "1 Elm")
   var market = market_of([[hidden, flat, no_unit]])
@@ -138,7 +140,7 @@ test "splitting what was joined gives back both homes, and changes no other" (se
     _ = market.add_export(export.day, export.rows(), export.is_vouched_for)
   }
 
-  expected = market.homes.map(home => (home.address, home.history))
+  expected = market.homes.map(home => (home.printed_address, home.history))
   ids = market.homes.map(home => home.all_origins().map(origin => origin.id))
   for at, second in ids {
     for first in ids[..at] {
@@ -149,7 +151,7 @@ test "splitting what was joined gives back both homes, and changes no other" (se
       }
 
       _ = corrected.split(second)
-      expect corrected.homes.map(home => (home.address, home.history)) == expected
+      expect corrected.homes.map(home => (home.printed_address, home.history)) == expected
     }
   }
 }

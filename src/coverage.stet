@@ -23,7 +23,7 @@ spec fn left_out(home: Home, rows: [Row]) -> Int {
   absent = latest.listings.count(each => each.is_live() and not rows.any(row => row.id == each.id))
   new_ids = rows.count(row => {
     not latest.listings.any(each => each.id == row.id)
-      and rows.first_where(each => each.id == row.id)?.place == row.place
+      and rows.first_where(each => each.id == row.id)?.address.place == row.address.place
   })
 
   max(absent - new_ids, 0)
@@ -33,12 +33,14 @@ spec fn left_out(home: Home, rows: [Row]) -> Int {
 // at any of the home's places, and nor is a new one.
 pub spec fn surely_left_out(home: Home, rows: [Row]) -> Int {
   latest = home.history.last() else return 0
-  if rows.any(row => home.is_at(row.place) and not latest.listings.any(each => each.id == row.id)) {
+  if rows.any(
+    row => home.is_at(row.address.place) and not latest.listings.any(each => each.id == row.id)
+  ) {
     return 0
   }
 
   latest.listings.count(each => {
-    each.is_live() and not rows.any(row => home.is_at(row.place) and row.id == each.id)
+    each.is_live() and not rows.any(row => home.is_at(row.address.place) and row.id == each.id)
   })
 }
 
@@ -57,7 +59,7 @@ pub fn Coverage.new(links: [Link], rows: Int) -> Coverage {
     // A new id at two of a joined home's addresses is one listing.
     replacements = link.rows.count(row => {
       not latest.has_listing(row.id)
-        and link.rows.first_where(each => each.id == row.id)?.place == row.place
+        and link.rows.first_where(each => each.id == row.id)?.address.place == row.address.place
     })
 
     expected += live.size

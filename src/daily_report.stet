@@ -18,7 +18,7 @@ fn Update.new(market: Market, position: Size, day: Day) -> Update {
   home = market.homes[position]
   history = home.history_until(day)
   summary = Summary(history, market.gap, day)
-  Update { position, address: home.address, history, summary }
+  Update { position, address: home.printed_address, history, summary }
 }
 
 pub fn render(market: Market, imported: Import) -> Text {

@@ -2,7 +2,7 @@
 // one another, and old sales linger.
 import random
 import time { Date }
-import ./address { Place }
+import ./address { Address, Place }
 import ./amount { Amount }
 import ./apartment { Apartment }
 import ./details { Details }
@@ -55,7 +55,7 @@ pub fn Export.csv(self) -> Text {
     }
 
     listed = row.list_date.map(day => "{Date.from_day_number(day)}") else ""
-    text += "{row.id},{row.agent},{row.address},{details},{standing},{listed}\n"
+    text += "{row.id},{row.agent},{row.address.printed},{details},{standing},{listed}\n"
   }
 
   text
@@ -125,15 +125,17 @@ fn row_of(property: Property, slot: Slot, says: Says) -> Row? {
   Row {
     id: "L{Int(property)}{Int(slot)}",
     agent: slot.agent,
-    address: "{address}, 62704",
-    place: Place {
-      postcode: "62704",
-      street: property.street,
-      unit: property.unit,
-      apartment: if property.unit.is_empty() {
-        none
-      } else {
-        Apartment { marks: property.unit, own_marks: property.unit }
+    address: Address {
+      printed: "{address}, 62704",
+      place: Place {
+        postcode: "62704",
+        street: property.street,
+        unit: property.unit,
+        apartment: if property.unit.is_empty() {
+          none
+        } else {
+          Apartment { marks: property.unit, own_marks: property.unit }
+        },
       },
     },
     details: match slot {

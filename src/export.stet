@@ -2,20 +2,17 @@
 import csv
 import time { Date }
 import unicode
-import ./address { Place }
+import ./address { Address, Place }
 import ./amount { Amount }
 import ./details { Area, Details, Kind, Rooms }
 import ./snapshot { Day }
 import ./standing { Price, Standing }
 import ./written { Written }
 
-// `address` is for people to read, and `place` is for matching.
 pub data Row {
   id: Text,
   agent: Text,
-  address: Text,
-  place: Place,
-  is_address_withheld: Bool = false,
+  address: Address,
   details: Details,
   standing: Standing,
   list_date: Day? = none,
@@ -72,7 +69,7 @@ pub fn parse(text: Str, day: Day, locate: fn(Str, Written, take Place) -> Place)
         line = Line { header, cells: reader.row }
         row = parse_row(line, day, locate)
         if row.list_date is none and not cell(line, :list_date).is_empty() {
-          badly_dated.add((row.id, row.place))
+          badly_dated.add((row.id, row.address.place))
         }
 
         add_row(edit rows, row)
@@ -86,7 +83,7 @@ pub fn parse(text: Str, day: Day, locate: fn(Str, Written, take Place) -> Place)
 
   if not problems.is_empty() { fail Invalid { problems } }
   Parsed {
-    rows: rows.values().sorted_by(row => (row.id[..], row.address[..])),
+    rows: rows.values().sorted_by(row => (row.id[..], row.address.printed[..])),
     bad_dates: badly_dated.size,
   }
 }
@@ -147,7 +144,7 @@ fn keyword(text: Str) -> Text {
 }
 
 fn add_row(edit rows: Map<(Text, Place), Row>, row: Row) {
-  edit kept = rows.get_or_insert((row.id, row.place), row)
+  edit kept = rows.get_or_insert((row.id, row.address.place), row)
   if kept == row { return }
 
   // A list date never refuses an export, so rows that differ only in that are repeats.
@@ -169,9 +166,11 @@ fn parse_row(line: Line, day: Day, locate: fn(Str, Written, take Place) -> Place
   Row {
     id,
     agent: cell(line, :agent),
-    address: cells.printed(tidied),
-    place: locate(id, cells, tidied),
-    is_address_withheld: address.is_withheld(cells.address),
+    address: Address {
+      printed: cells.printed(tidied),
+      place: locate(id, cells, tidied),
+      is_withheld: address.is_withheld(cells.address),
+    },
     details: Details {
       kind: kind_named(keyword(cell(line, :type))),
       beds: number(line, :beds),

@@ -22,12 +22,14 @@ test "columns are found by their usual names, and others are ignored" {
     Row {
       id: "A1",
       agent: "Ann",
-      address: "10 High Street #4B, 62704",
-      place: Place {
-        postcode: "62704",
-        street: "10 high st",
-        unit: "4b",
-        apartment: Apartment { marks: "4b", own_marks: "4b" },
+      address: Address {
+        printed: "10 High Street #4B, 62704",
+        place: Place {
+          postcode: "62704",
+          street: "10 high st",
+          unit: "4b",
+          apartment: Apartment { marks: "4b", own_marks: "4b" },
+        },
       },
       details: Details { kind: :apartment, beds: 2, baths: 1.5, area: 1020 },
       standing: :for_sale(250_000),
@@ -38,7 +40,7 @@ test "columns are found by their usual names, and others are ignored" {
 test "the unit's column is found under many headings" {
   heading = each("Unit #", "UnitNumber", "Flat No.", "Apt/Suite", "Address Line 2")
   rows = rows_of("{heading},Units,Number,{header}4B,20,1,A,10 High St,1,active,5")
-  expect rows[0].place.unit == "4b"
+  expect rows[0].address.place.unit == "4b"
 }
 
 test "only a listing that's for sale needs a price" {
@@ -117,7 +119,7 @@ test "each column is found under each of its headings" {
   })
 
   expect found.all(rows => rows == found[0])
-  expect found[0][0].place.unit == "4" and found[0][0].agent == "Ann"
+  expect found[0][0].address.place.unit == "4" and found[0][0].agent == "Ann"
   expect found[0][0].details == Details { kind: :apartment, beds: 2, baths: 1, area: 900 }
 }
 
@@ -143,12 +145,13 @@ test "no choice of other columns changes what's read" (choices: List<(u8, Bool)>
 }
 
 test "a unit that's given twice is shown once" {
-  expect rows_of("unit,{header}2,A,1 Elm Rd Apt 2,1,active,5")[0].address == "1 Elm Rd Apt 2, 1"
+  expect rows_of("unit,{header}2,A,1 Elm Rd Apt 2,1,active,5")[0].address.printed
+    == "1 Elm Rd Apt 2, 1"
 }
 
 test "apartments that share an id are each kept" {
   rows = rows_of(header + "A,1 Elm Rd #2,1,active,5\nA,1 Elm Rd #1,1,active,6\n")
-  expect rows.map(row => row.place.unit) == ["1", "2"]
+  expect rows.map(row => row.address.place.unit) == ["1", "2"]
 }
 
 expect rows_of(header).is_empty()

@@ -1,6 +1,6 @@
 // What several modules' tests share.
 import codec
-import ./address
+import ./address { Address, tidy }
 import ./details { Details }
 import ./export { Row }
 import ./history { next_snapshot }
@@ -14,7 +14,8 @@ pub fn row(
   at: Str = "12 Oak St",
   details: Details = Details {},
 ) -> Row {
-  Row { id, agent: "", address: at, place: address.tidy(at, "", "62704"), details, standing }
+  address = Address { place: tidy(at, "", "62704"), printed: at }
+  Row { id, agent: "", address, details, standing }
 }
 
 // Two listings of one home.

@@ -1,6 +1,6 @@
 // A remembered property, with a snapshot for each day on which something about it changed.
 import bytes { Bytes }
-import ./address { Place }
+import ./address { Address, Place }
 import ./count { is_in_order }
 import ./export { Row }
 import ./history
@@ -11,10 +11,10 @@ import ./statement { LogEntry, Statement }
 import ./v1_upgrade
 
 pub type Home {
-  // The address that it's shown under.
+  // The `Address` that it's shown under, as its first listing there wrote it. Saved files have it
+  // spread out like this, and nesting it would make every command's load about 8% slower.
   pub readonly place: Place,
-  // As its first listing there wrote it.
-  pub readonly address: Text,
+  pub readonly printed_address: Text,
   pub readonly is_address_withheld: Bool = false,
   pub readonly history: List<Snapshot>,
   log: List<LogEntry> = [],
@@ -24,17 +24,20 @@ pub type Home {
   // There's one snapshot for a day, however many agents list the home.
   claim is_in_order(@history)
 
-pub Home is Bytes
+pub Home is Bytes { printed_address as "address" }
 
-pub fn Home.new(row: Row) -> Home {
-  Row { place, address, is_address_withheld, .. } = row
-  Home { place, address, is_address_withheld, history: [] }
+pub fn Home.new(take address: Address) -> Home {
+  Address { place, printed: printed_address, is_withheld: is_address_withheld } = take address
+  Home { place, printed_address, is_address_withheld, history: [] }
+}
+
+fn Home.shown_address(self) -> Address {
+  Address { place: @place, printed: @printed_address, is_withheld: @is_address_withheld }
 }
 
 // Returns a home with no history yet, for the listings that have these origins.
 pub fn Home.corrected(origins: [Origin]) -> Home {
-  Origin { place, address, is_address_withheld, .. } = origin.shown(origins)
-  Home { place, address, is_address_withheld, history: [], origins }
+  Home { ..Home(origin.shown(origins).address()), origins }
 }
 
 pub fn Home.is_corrected(self) -> Bool { not @origins.is_empty() }
@@ -63,7 +66,7 @@ pub fn Home.is_withheld_at(self, place: Place) -> Bool {
 }
 
 // Whether the home has had this row's id at this row's address.
-pub fn Home.came_with(self, row: Row) -> Bool { @has_had(row.id, row.place) }
+pub fn Home.came_with(self, row: Row) -> Bool { @has_had(row.id, row.address.place) }
 
 pub fn Home.has_had(self, id: Str, place: Place) -> Bool {
   if @is_corrected() {
@@ -75,10 +78,12 @@ pub fn Home.has_had(self, id: Str, place: Place) -> Bool {
 
 // Replaces the places that version 1 of the address rules saved with today's.
 pub fn Home.retidy(edit self) {
-  claim @address == old @address and @history == old @history
+  claim @printed_address == old @printed_address and @history == old @history
 
-  @place = v1_upgrade.retidy(@place, @address)
-  for edit each in @origins { each.place = v1_upgrade.retidy(each.place, each.address) }
+  @place = v1_upgrade.retidy(@place, @printed_address)
+  for edit each in @origins {
+    each.place = v1_upgrade.retidy(each.place, each.printed_address)
+  }
 }
 
 // What any import owes a home: its addresses and its past are kept, and only a complete export
@@ -97,7 +102,7 @@ pub spec fn follows_from(before: Home, after: Home, is_complete: Bool) -> Bool {
 
 pub fn Home.record(edit self, day: Day, rows: [Row], is_complete: Bool) {
   // Nothing about another apartment, or another building, gets into this home's history.
-  proved require every row in rows { @is_at(row.place) }
+  proved require every row in rows { @is_at(row.address.place) }
   require if @history.last() is some(latest) { latest.day < day }
   claim follows_from(old self, self, is_complete)
 
@@ -116,7 +121,8 @@ pub fn Home.record(edit self, day: Day, rows: [Row], is_complete: Bool) {
   next = @next_snapshot(day, rows, is_complete)
   if @is_corrected() {
     arrivals = rows.filter(row => row.standing is not :withdrawn and not @came_with(row))
-    @origins.append(arrivals.map(row => Origin(row, day)).sorted_by(each => each.arrival()))
+    added = arrivals.map(row => Origin(row.id, day, row.address, row.list_date))
+    @origins.append(added.sorted_by(each => each.arrival()))
   }
 
   statements = @statements_of(rows, next)
@@ -177,14 +183,7 @@ pub fn Home.all_origins(self) -> List<Origin> {
   var found = List<Origin>()
   for snapshot in @history {
     for listing in snapshot.listings[found.size..] {
-      found.push(Origin {
-        id: listing.id,
-        day: snapshot.day,
-        place: @place,
-        address: @address,
-        is_address_withheld: @is_address_withheld,
-        list_date: listing.list_date,
-      })
+      found.push(Origin(listing.id, snapshot.day, @shown_address(), listing.list_date))
     }
   }
 
@@ -206,10 +205,11 @@ pub fn Home.forget(edit self, day: Day) {
   if @log.last()?.day == day { _ = @log.pop() }
   @origins.retain(each => each.day != day)
   if @is_corrected() {
-    Origin { place, address, is_address_withheld, .. } = origin.shown(@origins)
-    @place = place
-    @address = address
-    @is_address_withheld = is_address_withheld
+    self = Home {
+      ..Home.corrected(@origins),
+      history: replace(edit @history, []),
+      log: replace(edit @log, []),
+    }
   }
 }
 
@@ -225,6 +225,6 @@ pub fn Home.has_listing(self, id: Str) -> Bool {
 pub fn Home.is_found_by(self, search: Search) -> Bool {
   @has_listing(search.query)
     or search.finds(@place)
-    or search.quotes(@address)
-    or @origins.any(each => search.finds(each.place) or search.quotes(each.address))
+    or search.quotes(@printed_address)
+    or @origins.any(each => search.finds(each.place) or search.quotes(each.printed_address))
 }

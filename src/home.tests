@@ -3,7 +3,7 @@ import ./helpers { row }
 
 test "only the days on which something changed are kept" {
   first = row("A", :for_sale(500))
-  var home = Home(first)
+  var home = Home(first.address)
   for day in 1..=3 { home.record(day, [first], true) }
   for day in 4..=6 { home.record(day, [row("A", :for_sale(450))], true) }
   expect home.history.map(snapshot => snapshot.day) == [1, 4]
@@ -14,12 +14,12 @@ test "only the days on which something changed are kept" {
 test "a home knows what its listings said in each export, short or not" (seed: u64) {
   exports = drawn.exports(seed, 30, properties: 1)
   first = exports.flat_map(export => export.rows()).first() else return
-  var home = Home(first), expected = List<List<Row>>()
+  var home = Home(first.address), expected = List<List<Row>>()
   for export in exports {
     // In half of the runs the agents agree on the details, so that snapshots imply more.
     rows = export.rows().map(row => Row {
       ..row,
-      address: home.address,
+      address: first.address,
       details: if seed % 2 == 0 { first.details } else { row.details },
     })
 

@@ -33,7 +33,7 @@ pub fn list(market: Market, is_wanted: fn(Snapshot) -> Bool) -> Text {
 
 fn cells(home: Home, latest: Snapshot, summary: Summary) -> List<Text> {
   [
-    home.address,
+    home.printed_address,
     latest.standing.status().label,
     date(summary.began),
     "{summary.days}",
@@ -79,7 +79,7 @@ fn story(home: Home, gap: Gap, today: Day) -> Text {
     ])
   }
 
-  "{printf.replace_control_chars(home.address)} ({wording.details(latest.details)})\n"
+  "{printf.replace_control_chars(home.printed_address)} ({wording.details(latest.details)})\n"
     + "{wording.days(summary.days)} for sale and {summary.cuts.with_noun("cut", "cuts")} "
     + "from {date(summary.began)} to {date(today)}\n\n"
     + unicode.format_table(lines, [:left, :left, :right])

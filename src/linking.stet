@@ -13,7 +13,7 @@ pub type Link {
   // What's known of the home, including from those rows.
   details: Details,
 }
-  claim every row in @rows { @home.is_at(row.place) }
+  claim every row in @rows { @home.is_at(row.address.place) }
 
 fn Link.new(take home: Home) -> Link {
   details = home.history.last()?.details else Details {}
@@ -24,15 +24,15 @@ fn Link.new(take home: Home) -> Link {
 // Nor does it if either's address is withheld.
 spec fn may_join(row: Row, home: Home, known: Details) -> Bool {
   row.standing is not :withdrawn
-    and not row.is_address_withheld
-    and not home.is_withheld_at(row.place)
+    and not row.address.is_withheld
+    and not home.is_withheld_at(row.address.place)
     and known.agrees_with(row.details)
-    and (row.place.singles_out_apartment()
+    and (row.address.place.singles_out_apartment()
       or (known.kind != :apartment and row.details.kind != :apartment))
 }
 
 fn Link.add(edit self, row: Row) {
-  proved require @home.is_at(row.place)
+  proved require @home.is_at(row.address.place)
   proved require @home.has_listing(row.id) or may_join(row, @home, @details)
 
   is_second_row = @home.is_corrected() and @rows.any(each => each.id == row.id)
@@ -86,8 +86,9 @@ pub fn link(take homes: List<Home>, rows: [Row]) -> List<Link> {
   // No listing that's on the market or sold is dropped.
   claim every row in rows { row.standing is :withdrawn or is_linked(row, result) }
 
-  divided = beside_other_units(homes.flat_map(home => home.places()) + rows.map(row => row.place))
-    .union(listed_twice_by_one_agent(rows))
+  divided = beside_other_units(
+    homes.flat_map(home => home.places()) + rows.map(row => row.address.place)
+  ).union(listed_twice_by_one_agent(rows))
   var links = List<Link>(), positions = Map<Place, List<Size>>()
   for home in take homes {
     for place in home.places() { positions.get_or_insert(place, []).push(links.size) }
@@ -100,7 +101,7 @@ pub fn link(take homes: List<Home>, rows: [Row]) -> List<Link> {
     invariant every done in 0..number { newcomers.has(done) or is_linked(rows[done], links) }
 
     spec before = links
-    if find_by_id(links, positions.get(row.place) else [], row) is some(at) {
+    if find_by_id(links, positions.get(row.address.place) else [], row) is some(at) {
       links[at].add(row)
       proof stays_linked(before, links, at, row, rows)
     } else {
@@ -115,13 +116,13 @@ pub fn link(take homes: List<Home>, rows: [Row]) -> List<Link> {
 
     spec before = links
     row = rows[number]
-    edit candidates = positions.get_or_insert(row.place, [])
-    if find_by_details(links, candidates, row, divided.has(row.place)) is some(at) {
+    edit candidates = positions.get_or_insert(row.address.place, [])
+    if find_by_details(links, candidates, row, divided.has(row.address.place)) is some(at) {
       links[at].add(row)
       proof stays_linked(before, links, at, row, rows)
     } else if row.standing is not :withdrawn {
       candidates.push(links.size)
-      links.push(Link { home: Home(row), rows: [row], details: row.details })
+      links.push(Link { home: Home(row.address), rows: [row], details: row.details })
       proof stays_linked(before, links, before.size, row, rows)
     }
   }
@@ -155,14 +156,16 @@ fn listed_twice_by_one_agent(rows: [Row]) -> Set<Place> {
   var seen = Set<(Place, Text)>(), repeated = Set<Place>()
   for row in rows {
     if row.agent.is_empty() or not row.standing.is_open() { continue }
-    if not seen.add((row.place, unicode.name_key(row.agent))) { repeated.add(row.place) }
+    if not seen.add((row.address.place, unicode.name_key(row.agent))) {
+      repeated.add(row.address.place)
+    }
   }
 
   repeated
 }
 
 fn find_by_id(links: [Link], candidates: [Size], row: Row) -> Size? {
-  claim if result is some(at) { at < links.size and links[at].home.is_at(row.place) }
+  claim if result is some(at) { at < links.size and links[at].home.is_at(row.address.place) }
   claim if result is some(at) { links[at].home.has_listing(row.id) }
 
   // A joined home may have had the id at another of its addresses, but one that had it here wins.
@@ -171,18 +174,18 @@ fn find_by_id(links: [Link], candidates: [Size], row: Row) -> Size? {
     links[each].home.has_listing(row.id) and links[each].home.came_with(row)
   }) else candidates[first]
 
-  if not links[at].home.is_at(row.place) { panic("homes are indexed by their places") }
+  if not links[at].home.is_at(row.address.place) { panic("homes are indexed by their places") }
   at
 }
 
 fn find_by_details(links: [Link], candidates: [Size], row: Row, is_divided: Bool) -> Size? {
-  claim if result is some(at) { at < links.size and links[at].home.is_at(row.place) }
+  claim if result is some(at) { at < links.size and links[at].home.is_at(row.address.place) }
   claim if result is some(at) { may_join(row, links[at].home, links[at].details) }
 
-  if row.is_address_withheld { return none }
+  if row.address.is_withheld { return none }
   var agreeing = List<Size>()
   for at in candidates {
-    if not links[at].home.is_at(row.place) { panic("homes are indexed by their places") }
+    if not links[at].home.is_at(row.address.place) { panic("homes are indexed by their places") }
     if links[at].could_be(row, is_divided) { agreeing.push(at) }
   }
 
@@ -194,8 +197,8 @@ fn find_by_details(links: [Link], candidates: [Size], row: Row, is_divided: Bool
 fn Link.could_be(self, row: Row, is_divided: Bool) -> Bool {
   // The withdrawal of a listing that was never seen says nothing about the home's other listings.
   if row.standing is :withdrawn { return false }
-  if @home.is_withheld_at(row.place) { return false }
-  may_be_neighbor = not row.place.singles_out_apartment()
+  if @home.is_withheld_at(row.address.place) { return false }
+  may_be_neighbor = not row.address.place.singles_out_apartment()
     and may_be_apartment(@details.kind, row.details.kind, is_divided)
   not may_be_neighbor and @details.agrees_with(row.details)
 }

@@ -1,4 +1,5 @@
 import random
+import ./address { Address }
 import ./details { Area }
 import ./helpers { row }
 import ./search { Search }
@@ -138,7 +139,7 @@ test "an agent is the same however their name is capitalized" {
 test "a flat shows that its building has units, however its name or its block is written" {
   flat = listing("U", each("12 Oak St #9 Rose Court", "12 Oak St #9 Bldg 2"))
   expect together_or_apart([flat, listing("A"), listing("B")]) == ["U", "A", "B"]
-  expect Search("12 Oak St").finds(flat.place)
+  expect Search("12 Oak St").finds(flat.address.place)
 }
 
 test "a house with an annex is still recognized" {
@@ -171,7 +172,7 @@ fn Group.learn(edit self, row: Row) {
 fn Group.fits(self, row: Row, is_divided: Bool) -> Bool {
   kinds = [@known.kind, row.details.kind].filter_map(kind => kind)
   is_apartment = if kinds.is_empty() { is_divided } else { kinds.has(:apartment) }
-  @unit == row.place.unit
+  @unit == row.address.place.unit
     and not (is_apartment and @unit.is_empty())
     and (@known.area is none or row.details.area is none or @known.area == row.details.area)
 }
@@ -179,16 +180,18 @@ fn Group.fits(self, row: Row, is_divided: Bool) -> Bool {
 // Follows the rules under "Linking" in NOTES.md.
 fn link_plainly(edit found: List<Group>, rows: [Row]) {
   offers = rows.filter(row => {
-    row.place.unit.is_empty() and row.standing is :for_sale(_) | :under_contract
+    row.address.place.unit.is_empty() and row.standing is :for_sale(_) | :under_contract
   })
 
   is_divided = found.any(group => not group.unit.is_empty())
-    or rows.any(row => not row.place.unit.is_empty())
+    or rows.any(row => not row.address.place.unit.is_empty())
     or ["Ann", "Bo"].any(agent => offers.count(row => row.agent == agent) > 1)
 
   var unknown = List<Row>()
   for row in rows {
-    match found.find_where(group => group.unit == row.place.unit and group.ids.has(row.id)) {
+    match found.find_where(
+      group => group.unit == row.address.place.unit and group.ids.has(row.id)
+    ) {
       some(at) => found[at].learn(row)
       none => if row.standing is not :withdrawn { unknown.push(row) }
     }
@@ -200,7 +203,7 @@ fn link_plainly(edit found: List<Group>, rows: [Row]) {
     if exact is [at] {
       found[at].learn(row)
     } else {
-      found.push(Group { unit: row.place.unit, ids: [row.id], known: row.details })
+      found.push(Group { unit: row.address.place.unit, ids: [row.id], known: row.details })
     }
   }
 }
@@ -217,8 +220,10 @@ fn draw_rows(edit rng: random.Rng, units: [Str]) -> List<Row> {
     rows.push(Row {
       id,
       agent: ["", "Ann", "Bo"][rng.below(3)],
-      address: "",
-      place: address.tidy("1 Elm Rd", units[rng.below(units.size)], "1"),
+      address: Address {
+        place: address.tidy("1 Elm Rd", units[rng.below(units.size)], "1"),
+        printed: "",
+      },
       details,
       standing,
     })

@@ -23,12 +23,12 @@ data Archive {
   unused_number: Int = 0,
 }
 
-fn is_same(a: Row, b: Row) -> Bool { a.id == b.id and a.place == b.place }
+fn is_same(a: Row, b: Row) -> Bool { a.id == b.id and a.address.place == b.address.place }
 
 fn Archive.homes(self) -> List<List<Member>> { @members.group_by(member => member.home).values() }
 
 fn address_order(home: [Member]) -> List<Place> {
-  Set.of(home.map(member => member.first.place)).keys()
+  Set.of(home.map(member => member.first.address.place)).keys()
 }
 
 // Returns the row that counts for each of the home's listings, the known ones first.
@@ -36,7 +36,7 @@ fn rows_of(home: [Member], day: Int, rows: [Row]) -> List<Row> {
   var best = Map<Text, Row>()
   for place in address_order(home) {
     for said in rows {
-      if said.place != place
+      if said.address.place != place
           or not home.any(member => member.day <= day and is_same(member.first, said)) {
         continue
       }
@@ -64,7 +64,7 @@ fn Archive.town(self, until: Int) -> Town {
   for at, edit house in town.houses {
     home = @homes()[at]
     newest = address_order(home).last()
-    house.first_row = home.filter(member => member.first.place == newest)[0].first
+    house.first_row = home.filter(member => member.first.address.place == newest)[0].first
   }
 
   town
@@ -128,7 +128,7 @@ fn draw_name(edit rng: random.Rng) -> Text {
 }
 
 fn Member.is_named(self, names: [Text]) -> Bool {
-  names.has(@first.id) or names.has(@first.address)
+  names.has(@first.id) or names.has(@first.address.printed)
 }
 
 fn join(edit archive: Archive, edit market: Market, names: [Text]) {

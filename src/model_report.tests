@@ -25,7 +25,7 @@ pub fn daily(town: Town, verdict: Verdict, rows: Int, gap: Int) -> List<Text> {
   )
   for house in changed {
     news = changes(house, gap).join(", ")
-    lines.push("{house.first_row.address} {news} {figures(house, gap)} {listings(house)}")
+    lines.push("{house.first_row.address.printed} {news} {figures(house, gap)} {listings(house)}")
   }
 
   for name, budget in town.budgets {
@@ -37,20 +37,22 @@ pub fn daily(town: Town, verdict: Verdict, rows: Int, gap: Int) -> List<Text> {
     for house in entered {
       prices = house.prices(gap)
       days = counting(house.days(gap), "day")
-      lines.push("{house.first_row.address} {money(prices.last())} {days} {listings(house)}")
+      lines.push(
+        "{house.first_row.address.printed} {money(prices.last())} {days} {listings(house)}"
+      )
     }
   }
 
   kept_apart = houses.filter(house => {
     house.calendar.size == 1
-      and houses.count(other => other.first_row.place == house.first_row.place) > 1
+      and houses.count(other => other.first_row.address.place == house.first_row.address.place) > 1
   })
 
   if not kept_apart.is_empty() {
     lines.push("Kept apart from another home at the same address (other details, or no unit):")
   }
 
-  lines + kept_apart.map(house => "{house.first_row.address} {listings(house)}")
+  lines + kept_apart.map(house => "{house.first_row.address.printed} {listings(house)}")
 }
 
 pub fn homes(town: Town, gap: Int, is_wanted: fn(Standing) -> Bool) -> List<Text> {
@@ -70,7 +72,7 @@ pub fn homes(town: Town, gap: Int, is_wanted: fn(Standing) -> Bool) -> List<Text
 
     began = date(house.since(gap, town.today))
     numbers = "{figures(house, gap)} {house.cuts(gap)}"
-    lines.push("{house.first_row.address} {status} {began} {numbers} {listings(house)}")
+    lines.push("{house.first_row.address.printed} {status} {began} {numbers} {listings(house)}")
   }
 
   lines

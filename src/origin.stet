@@ -1,5 +1,6 @@
 // The addresses that a home's listings came with.
-import ./address { Place }
+import bytes { Bytes }
+import ./address { Address, Place, is_withheld }
 import ./export { Row }
 import ./snapshot { Day }
 
@@ -7,22 +8,29 @@ import ./snapshot { Day }
 pub data Origin {
   id: Text,
   day: Day,
+  // Its `Address`, spread out as in `Home`.
   place: Place,
-  address: Text,
+  printed_address: Text,
   is_address_withheld: Bool,
   // What that day's row gave. The log leaves dates out, since those of later rows are ignored.
   list_date: Day? = none,
 }
 
-pub fn Origin.new(row: Row, day: Day) -> Origin {
-  Row { id, place, address, is_address_withheld, list_date, .. } = row
-  Origin { id, day, place, address, is_address_withheld, list_date }
+pub Origin is Bytes { printed_address as "address" }
+
+pub fn Origin.new(id: Str, day: Day, take address: Address, list_date: Day?) -> Origin {
+  Address { place, printed: printed_address, is_withheld: is_address_withheld } = take address
+  Origin { id, day, place, printed_address, is_address_withheld, list_date }
+}
+
+pub fn Origin.address(self) -> Address {
+  Address { place: @place, printed: @printed_address, is_withheld: @is_address_withheld }
 }
 
 // Orders origins as the imports met them. The functions below take them in that order.
-pub fn Origin.arrival(self) -> (Day, Text, Text) { (@day, @id, @address) }
+pub fn Origin.arrival(self) -> (Day, Text, Text) { (@day, @id, @printed_address) }
 
-pub fn Origin.is_of(self, row: Row) -> Bool { @id == row.id and @place == row.place }
+pub fn Origin.is_of(self, row: Row) -> Bool { @id == row.id and @place == row.address.place }
 
 // Returns the first origin at each address.
 pub fn addresses(origins: [Origin]) -> List<Origin> {
@@ -40,9 +48,8 @@ pub fn shown(origins: [Origin]) -> Origin {
 
   // In a file from before withheld addresses were marked, only the street shows that.
   firsts = addresses(origins)
-  firsts.last_where(
-    each => not each.is_address_withheld and not address.is_withheld(each.place.street)
-  ) else firsts[firsts.size - 1]
+  firsts.last_where(each => not each.is_address_withheld and not is_withheld(each.place.street))
+    else firsts[firsts.size - 1]
 }
 
 // One id at two addresses is one listing. The newer address's row counts, unless it's withdrawn.
@@ -51,7 +58,7 @@ pub fn is_overruled(row: Row, rows: [Row], origins: [Origin]) -> Bool {
 }
 
 fn weight(row: Row, origins: [Origin]) -> (Bool, Size) {
-  rank = origins.find_where(origin => origin.place == row.place)
+  rank = origins.find_where(origin => origin.place == row.address.place)
     else panic("a home's rows are at its addresses")
   (row.standing is not :withdrawn, rank)
 }

@@ -17,16 +17,14 @@ pub fn Statement.new(row: Row, origin: Size) -> Statement {
 }
 
 pub fn Statement.row(self, origins: [Origin]) -> Row {
-  Origin { id, place, address, is_address_withheld, list_date, .. } = origins[@origin]
+  origin = origins[@origin]
   Row {
-    id,
+    id: origin.id,
     agent: @agent,
-    address,
-    place,
-    is_address_withheld,
+    address: origin.address(),
     details: @details,
     standing: @standing,
-    list_date,
+    list_date: origin.list_date,
   }
 }
 

@@ -94,7 +94,8 @@ test "what version 1 merged or joined can be split, and stays so" {
 test "a version 1 file's homes are found by their addresses, in any case" {
   market = v1_market()
   for home in market.homes {
-    expect home_report.show(market, home.address.upper_ascii()).contains(home.address)
+    expect home_report.show(market, home.printed_address.upper_ascii())
+      .contains(home.printed_address)
   }
 }
 
@@ -103,7 +104,7 @@ fn home_for(cells: Str, kind: Str = "flat") -> Text? {
   var market = v1_market()
   known = market.homes.size
   import_rows(edit market, "Z,{cells},1,active,4,{kind}")
-  market.homes[..known].first_where(home => home.has_listing("Z"))?.address
+  market.homes[..known].first_where(home => home.has_listing("Z"))?.printed_address
 }
 
 test "a relisting joins the version 1 file's home that was spelled like it" {
@@ -141,9 +142,11 @@ test "however listings were spelled for version 1, each finds its own home again
     saved = v1_rules.key(street, unit, "1")
     [postcode, saved_street, saved_unit] = saved.split('\n').list() else panic("a key has three")
     place = Place { postcode, street: saved_street, unit: saved_unit }
-    if rows.any(row => row.id == id and row.place == place) { continue }
+    if rows.any(row => row.id == id and row.address.place == place) { continue }
     line = "{id},\"{street}\",\"{unit}\",1,active,5,house"
-    rows.push(Row { ..export.rows_of("{header}\n{line}")[0], place })
+    var said = export.rows_of("{header}\n{line}")[0]
+    said.address.place = place
+    rows.push(said)
     lines.push(line)
   }
 
