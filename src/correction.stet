@@ -139,6 +139,7 @@ fn rebuild(origins: [Origin], sources: [Home], imports: [Import]) -> Home {
   var home = Home.corrected(origins)
   for imported in imports {
     said = sources.flat_map(source => {
+      // A correction logs every day, even those that were imported before there was a log.
       if imported.is_logged or source.is_corrected() { return source.rows_on(imported.day) }
       unlogged_import.likely_rows(source, sources, imported.day, imported.is_complete)
     })

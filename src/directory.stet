@@ -26,8 +26,7 @@ type Directory { homes: [Home], sites: Map<Text, List<Site>> }
 fn Directory.new(homes: [Home]) -> Directory {
   var directory = Directory { homes, sites: Map() }
   for at, home in homes {
-    directory.add(home.place, at)
-    for origin in home.origins { directory.add(origin.place, at) }
+    for place in home.places() { directory.add(place, at) }
   }
 
   directory
@@ -39,7 +38,7 @@ fn Directory.add(edit self, place: read Place, home: Size) {
   for name in [some(place.key()), place.v1_key] {
     edit sites = @sites.get_or_insert(name else continue, [])
     if edit sites.first_where(site => site.place == place) is some(known) {
-      if known.homes.last() != home { known.homes.push(home) }
+      known.homes.push(home)
     } else {
       sites.push(Site { place, homes: [home] })
     }

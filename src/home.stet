@@ -1,4 +1,9 @@
 // A remembered property, with a snapshot for each day on which something about it changed.
+//
+// A home's addresses are its own and those of its `origins`. Until it's corrected, all of its
+// listings have its own address, so it keeps no origins, and its snapshots stand in for them. Saved
+// files are like that, and a copy of the address for each listing would slow every command. Only
+// `all_origins`, `has_had`, `next_snapshot`, `log_rows` and `forget` ask which kind a home is.
 import bytes { Bytes }
 import ./address { Address, Place }
 import ./count { is_in_order }
@@ -18,7 +23,7 @@ pub type Home {
   pub readonly is_address_withheld: Bool = false,
   pub readonly history: List<Snapshot>,
   log: List<LogEntry> = [],
-  // Empty until the home is corrected, since until then all of its listings have its one address.
+  // Empty until the home is corrected.
   pub readonly origins: List<Origin> = [],
 }
   // There's one snapshot for a day, however many agents list the home.
@@ -36,9 +41,7 @@ fn Home.shown_address(self) -> Address {
 }
 
 // Returns a home with no history yet, for the listings that have these origins.
-pub fn Home.corrected(origins: [Origin]) -> Home {
-  Home { ..Home(origin.shown(origins).address()), origins }
-}
+pub fn Home.corrected(origins: [Origin]) -> Home { Home { ..Home(origin.shown(origins)), origins } }
 
 pub fn Home.is_corrected(self) -> Bool { not @origins.is_empty() }
 
@@ -46,23 +49,29 @@ pub fn Home.is_at(self, place: Place) -> Bool {
   @place == place or @origins.any(each => each.place == place)
 }
 
-// Returns the places of the home's addresses.
-pub fn Home.places(self) -> List<Place> {
-  if @is_corrected() { origin.addresses(@origins).map(first => first.place) } else { [@place] }
+// Returns the places of the home's addresses, each once.
+pub fn Home.places(self) -> List<read Place> {
+  var found: List<read Place> = [@place]
+  for each in @origins {
+    if not found.any(place => place == each.place) { found.push(each.place) }
+  }
+
+  found
 }
 
 // Returns those that had been seen by `day`.
-pub fn Home.places_on(self, day: Day) -> List<Place> {
-  if not @is_corrected() {
-    return if @history_until(day).is_empty() { [] } else { [@place] }
-  }
-
-  origin.addresses(@origins).filter(first => first.day <= day).map(first => first.place)
+pub fn Home.places_on(self, day: Day) -> List<read Place> {
+  @places().filter(place => (@first_origin_at(place)?.day else @history[0].day) <= day)
 }
 
+// Whether the home's address at this one of its places is withheld.
 pub fn Home.is_withheld_at(self, place: Place) -> Bool {
-  if not @is_corrected() { return @is_address_withheld }
-  @origins.first_where(each => each.place == place)?.is_address_withheld == true
+  first = @first_origin_at(place) else return @is_address_withheld
+  first.is_address_withheld
+}
+
+fn Home.first_origin_at(self, place: Place) -> read Origin? {
+  @origins.first_where(each => each.place == place)
 }
 
 // Whether the home has had this row's id at this row's address.
@@ -119,21 +128,9 @@ pub fn Home.record(edit self, day: Day, rows: [Row], is_complete: Bool) {
 
   previous = @history.last() else Snapshot.unlisted(day)
   next = @next_snapshot(day, rows, is_complete)
-  if @is_corrected() {
-    arrivals = rows.filter(row => row.standing is not :withdrawn and not @came_with(row))
-    added = arrivals.map(row => Origin(row.id, day, row.address, row.list_date))
-    @origins.append(added.sorted_by(each => each.arrival()))
-  }
-
-  statements = @statements_of(rows, next)
-  if not next.says_the_same_as(previous) { @history.push(next) }
-  is_as_before = if @log.last() is some(entry) {
-    entry.statements == statements
-  } else {
-    statements is none
-  }
-
-  if not is_as_before { @log.push(LogEntry { day, statements }) }
+  is_changed = not next.says_the_same_as(previous)
+  @log_rows(rows, next)
+  if is_changed { @history.push(next) }
 }
 
 fn Home.next_snapshot(self, day: Day, rows: [Row], is_complete: Bool) -> Snapshot {
@@ -153,18 +150,28 @@ pub fn Home.counted(self, rows: [Row]) -> List<Row> {
     .sorted_by(row => (not @has_listing(row.id), row.id[..]))
 }
 
-// Returns what the log should say of the rows that gave this snapshot.
-fn Home.statements_of(self, rows: [Row], snapshot: Snapshot) -> List<Statement>? {
-  if @is_corrected() {
-    return rows
-      .filter_map(row => Statement(row, try @origins.find_where(each => each.is_of(row))))
-      .sorted_by(each => each.origin)
+// Logs the rows that gave this snapshot, unless the last export's said the same.
+fn Home.log_rows(edit self, rows: [Row], snapshot: Snapshot) {
+  statements: List<Statement>? = if @is_corrected() {
+    @add_origins(rows, snapshot.day)
+    statement.by_origin(rows, @origins)
+  } else {
+    statement.by_listing(rows, snapshot)
   }
 
-  if statement.are_implied(rows, snapshot) { return none }
-  rows.filter_map(
-    row => Statement(row, try snapshot.listings.find_where(each => each.id == row.id))
-  )
+  is_as_before = if @log.last() is some(entry) {
+    entry.statements == statements
+  } else {
+    statements is none
+  }
+
+  if not is_as_before { @log.push(LogEntry { day: snapshot.day, statements }) }
+}
+
+fn Home.add_origins(edit self, rows: [Row], day: Day) {
+  arrivals = rows.filter(row => row.standing is not :withdrawn and not @came_with(row))
+  added = arrivals.map(row => Origin(row.id, day, row.address, row.list_date))
+  @origins.append(added.sorted_by(each => each.arrival()))
 }
 
 // Returns the home's rows in the export of `day`, provided that they were logged. Each has its
@@ -198,6 +205,7 @@ pub spec fn is_without_day(before: Home, after: Home, day: Int) -> Bool {
     and (before.is_corrected() or after.place == before.place)
 }
 
+// If that takes away the address that it was shown under, it's shown under an earlier one.
 pub fn Home.forget(edit self, day: Day) {
   claim is_without_day(old self, self, day)
 
@@ -205,11 +213,7 @@ pub fn Home.forget(edit self, day: Day) {
   if @log.last()?.day == day { _ = @log.pop() }
   @origins.retain(each => each.day != day)
   if @is_corrected() {
-    self = Home {
-      ..Home.corrected(@origins),
-      history: replace(edit @history, []),
-      log: replace(edit @log, []),
-    }
+    self = Home { ..Home.corrected(@origins), history: @history, log: @log }
   }
 }
 

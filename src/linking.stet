@@ -35,6 +35,7 @@ fn Link.add(edit self, row: Row) {
   proved require @home.is_at(row.address.place)
   proved require @home.has_listing(row.id) or may_join(row, @home, @details)
 
+  // An id has one row at each address, so only a corrected home's rows need searching.
   is_second_row = @home.is_corrected() and @rows.any(each => each.id == row.id)
   @rows.push(row)
   if is_second_row {
@@ -86,9 +87,7 @@ pub fn link(take homes: List<Home>, rows: [Row]) -> List<Link> {
   // No listing that's on the market or sold is dropped.
   claim every row in rows { row.standing is :withdrawn or is_linked(row, result) }
 
-  divided = beside_other_units(
-    homes.flat_map(home => home.places()) + rows.map(row => row.address.place)
-  ).union(listed_twice_by_one_agent(rows))
+  divided = beside_other_units(homes, rows).union(listed_twice_by_one_agent(rows))
   var links = List<Link>(), positions = Map<Place, List<Size>>()
   for home in take homes {
     for place in home.places() { positions.get_or_insert(place, []).push(links.size) }
@@ -131,7 +130,10 @@ pub fn link(take homes: List<Home>, rows: [Row]) -> List<Link> {
 }
 
 // Returns the places that single out no apartment, in buildings that have some other unit.
-fn beside_other_units(places: [Place]) -> Set<Place> {
+fn beside_other_units(homes: [Home], rows: [Row]) -> Set<Place> {
+  var places = homes.flat_map(home => home.places())
+  for row in rows { places.push(row.address.place) }
+
   var units = Map<Place, Set<Text>>()
   for place in places {
     if not place.singles_out_apartment() { units[place.building()] = Set() }
@@ -144,11 +146,15 @@ fn beside_other_units(places: [Place]) -> Set<Place> {
     }
   }
 
-  Set.of(places.filter(place => {
-    not place.singles_out_apartment()
-      and units.get(place.building()) is some(given)
-      and given.any(unit => unit != place.unit)
-  }))
+  var found = Set<Place>()
+  for place in places {
+    if place.singles_out_apartment() { continue }
+    if units.get(place.building()) is some(given) and given.any(unit => unit != place.unit) {
+      found.add(place)
+    }
+  }
+
+  found
 }
 
 // Two agents may offer one home, but one agent with two offers at an address likely has two homes.
@@ -197,10 +203,11 @@ fn find_by_details(links: [Link], candidates: [Size], row: Row, is_divided: Bool
 fn Link.could_be(self, row: Row, is_divided: Bool) -> Bool {
   // The withdrawal of a listing that was never seen says nothing about the home's other listings.
   if row.standing is :withdrawn { return false }
-  if @home.is_withheld_at(row.address.place) { return false }
   may_be_neighbor = not row.address.place.singles_out_apartment()
     and may_be_apartment(@details.kind, row.details.kind, is_divided)
-  not may_be_neighbor and @details.agrees_with(row.details)
+  not may_be_neighbor
+    and @details.agrees_with(row.details)
+    and not @home.is_withheld_at(row.address.place)
 }
 
 // A building's apartments are often identical, so without a unit their details prove nothing.

@@ -32,24 +32,24 @@ pub fn Origin.arrival(self) -> (Day, Text, Text) { (@day, @id, @printed_address)
 
 pub fn Origin.is_of(self, row: Row) -> Bool { @id == row.id and @place == row.address.place }
 
-// Returns the first origin at each address.
-pub fn addresses(origins: [Origin]) -> List<Origin> {
-  var seen = Set<Place>(), firsts = List<Origin>()
+// Returns the address of the first origin at each place.
+fn addresses(origins: [Origin]) -> List<Address> {
+  var found = List<Address>()
   for origin in origins {
-    if seen.add(origin.place) { firsts.push(origin) }
+    if not found.any(each => each.place == origin.place) { found.push(origin.address()) }
   }
 
-  firsts
+  found
 }
 
 // A home is shown under its newest address, but under a withheld one only if it has no other.
-pub fn shown(origins: [Origin]) -> Origin {
+pub fn shown(origins: [Origin]) -> Address {
   require not origins.is_empty()
 
   // In a file from before withheld addresses were marked, only the street shows that.
-  firsts = addresses(origins)
-  firsts.last_where(each => not each.is_address_withheld and not is_withheld(each.place.street))
-    else firsts[firsts.size - 1]
+  all = addresses(origins)
+  all.last_where(each => not each.is_withheld and not is_withheld(each.place.street))
+    else all[all.size - 1]
 }
 
 // One id at two addresses is one listing. The newer address's row counts, unless it's withdrawn.

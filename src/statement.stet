@@ -12,8 +12,24 @@ pub data Statement { origin: Size, agent: Text, standing: Standing, details: Det
 // mostly do, which keeps the data file small.
 pub data LogEntry { day: Day, statements: List<Statement>? }
 
-pub fn Statement.new(row: Row, origin: Size) -> Statement {
+fn Statement.new(row: Row, origin: Size) -> Statement {
   Statement { origin, agent: row.agent, standing: row.standing, details: row.details }
+}
+
+// Returns what the rows of a home with these origins say.
+pub fn by_origin(rows: [Row], origins: [Origin]) -> List<Statement> {
+  rows
+    .filter_map(row => Statement(row, try origins.find_where(each => each.is_of(row))))
+    .sorted_by(each => each.origin)
+}
+
+// Does the same for an uncorrected home, whose origins are in the order of its listings. Returns
+// none if the snapshot that the rows gave implies them.
+pub fn by_listing(rows: [Row], snapshot: Snapshot) -> List<Statement>? {
+  if are_implied(rows, snapshot) { return none }
+  rows.filter_map(
+    row => Statement(row, try snapshot.listings.find_where(each => each.id == row.id))
+  )
 }
 
 pub fn Statement.row(self, origins: [Origin]) -> Row {
@@ -47,7 +63,7 @@ pub fn implied_by(snapshot: Snapshot) -> List<Statement> {
 }
 
 // Whether these rows, which gave the snapshot, are just those that it implies.
-pub fn are_implied(rows: [Row], snapshot: Snapshot) -> Bool {
+fn are_implied(rows: [Row], snapshot: Snapshot) -> Bool {
   rows.size == snapshot.listings.count(listing => listing.standing.is_open())
     and rows.all(row => row.standing.is_open() and row.details == snapshot.details)
 }
