@@ -3,10 +3,11 @@ import bitset { BitSet }
 import unicode
 import ./changes
 import ./count { Gap, is_fresh_start, is_in_order }
+import ./day { Day }
 import ./history { was_away_on, was_for_sale_on }
 import ./home { Home }
 import ./reshuffle { Reshuffle }
-import ./snapshot { Day, Snapshot }
+import ./snapshot { Snapshot }
 import ./standing { Price, Standing }
 
 pub type Name = Text where not it.is_blank(), "can't be blank"

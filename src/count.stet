@@ -1,6 +1,7 @@
 // Counts a home's days for sale. A history is its snapshots, oldest first, and each holds until the
 // next one's day.
-import ./snapshot { Day, Snapshot }
+import ./day { Day }
+import ./snapshot { Snapshot }
 import ./stretch { Stretch, count_days, covers, days_covered }
 
 // The most days that a home may be off the market and still continue its count.

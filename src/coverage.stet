@@ -11,8 +11,8 @@ pub data Coverage {
   missing: Int,
 }
 
-// How many of the home's listings are active or pending, apart from those left over from a sale.
-pub spec fn open_listings(home: Home) -> Int {
+// How many of the home's listings are active or pending, apart from those that are ignored.
+pub spec fn live_listings(home: Home) -> Int {
   latest = home.history.last() else return 0
   latest.listings.count(listing => listing.is_live())
 }
@@ -47,7 +47,7 @@ pub spec fn surely_left_out(home: Home, rows: [Row]) -> Int {
 // Counts listings and not rows, since old sales or another town's homes can pad out an export.
 pub fn Coverage.new(links: [Link], rows: Int) -> Coverage {
   claim result.rows == rows
-  claim result.expected == links.sum(link => open_listings(link.home))
+  claim result.expected == links.sum(link => live_listings(link.home))
   claim result.missing == links.sum(link => left_out(link.home, link.rows))
 
   var expected = 0, missing = 0
@@ -79,7 +79,7 @@ pub fn Coverage.is_short(self) -> Bool {
 // Linking can't hide a missing listing, since it only hands out the export's own rows.
 pub proof fn linking_hides_nothing(homes: [Home], rows: [Row], links: [Link]) {
   require linking.is_linking_of(links, homes, rows)
-  claim links.sum(link => open_listings(link.home)) == homes.sum(home => open_listings(home))
+  claim links.sum(link => live_listings(link.home)) == homes.sum(home => live_listings(home))
   claim links.sum(link => left_out(link.home, link.rows))
     >= homes.sum(home => surely_left_out(home, rows))
 

@@ -5,9 +5,10 @@ import unicode
 import ./address { Place }
 import ./buyer { Buyer }
 import ./changes
+import ./day { Day }
 import ./home { Home }
 import ./market { Import, Market }
-import ./snapshot { Day, Snapshot }
+import ./snapshot { Snapshot }
 import ./summary { Summary }
 import ./wording { date, money, money_or_dash }
 

@@ -5,9 +5,9 @@
 // every import has to look its rows up here. That goes for a file that version 1 never saved too,
 // where it keeps a known listing in its home when its unit goes from "West" to "W".
 import ./address { Place }
+import ./day { Day }
 import ./export { Parsed }
 import ./home { Home }
-import ./snapshot { Day }
 import ./v1_rules
 import ./written { Written }
 

@@ -5,9 +5,9 @@ import time { Date }
 import ./address { Address, Place }
 import ./amount { Amount }
 import ./apartment { Apartment }
+import ./day { Day }
 import ./details { Details }
 import ./export { Row }
-import ./snapshot { Day }
 import ./standing { Standing }
 
 // The cottage has the north house's address. The other homes each have a twin with their details.

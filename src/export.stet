@@ -4,8 +4,8 @@ import time { Date }
 import unicode
 import ./address { Address, Place }
 import ./amount { Amount }
+import ./day { Day }
 import ./details { Area, Details, Kind, Rooms }
-import ./snapshot { Day }
 import ./standing { Price, Standing }
 import ./written { Written }
 

@@ -1,11 +1,12 @@
 // What several modules' tests share.
 import codec
 import ./address { Address, tidy }
+import ./day { Day }
 import ./details { Details }
 import ./export { Row }
 import ./history { next_snapshot }
 import ./market { Market }
-import ./snapshot { Day, Snapshot }
+import ./snapshot { Snapshot }
 import ./standing { Standing }
 
 pub fn row(

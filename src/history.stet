@@ -1,6 +1,7 @@
 // Looks back over a home's history, and continues it.
+import ./day { Day }
 import ./export { Row }
-import ./snapshot { Day, Snapshot }
+import ./snapshot { Snapshot }
 
 pub fn was_for_sale_on(history: [Snapshot], day: Int) -> Bool {
   history.last_where(snapshot => snapshot.day <= day)?.standing is some(:for_sale(_))
@@ -43,14 +44,14 @@ fn sellers(history: [Snapshot]) -> Map<Text, Text> {
     before = history[at - 1]
     after = history[at]
     sale = after.listings.first_where(each => {
-      each.standing is :sold(_) and not each.is_leftover and before.has_live_listing(each.id)
+      each.standing is :sold(_) and not each.is_ignored and before.has_live_listing(each.id)
     })
 
     for position, was in before.listings {
       now = after.listings[position]
-      if not now.is_leftover or was.is_revived_by(now.standing) { _ = found.swap_remove(now.id) }
+      if not now.is_ignored or was.is_revived_by(now.standing) { _ = found.swap_remove(now.id) }
       is_for_earlier_sale = found.get(now.id) is some(seller) and after.has_sold_listing(seller)
-      if sale is some(sold) and now.is_leftover and not is_for_earlier_sale {
+      if sale is some(sold) and now.is_ignored and not is_for_earlier_sale {
         found[now.id] = sold.id
       }
     }

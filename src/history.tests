@@ -41,7 +41,7 @@ test "a sale falls through even after another listing's cut has overruled it" {
     == "A B C"
 }
 
-test "a listing that's left over from a real sale stays ignored when the next one falls through" {
+test "a listing that's ignored for a real sale stays so when the next one falls through" {
   expect live([
     [asks, asks],
     [sold, asks],

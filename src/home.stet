@@ -7,11 +7,12 @@
 import bytes { Bytes }
 import ./address { Address, Place }
 import ./count { is_in_order }
+import ./day { Day }
 import ./export { Row }
 import ./history
 import ./origin { Origin }
 import ./search { Search }
-import ./snapshot { Day, Snapshot, withdraws_nothing }
+import ./snapshot { Snapshot, withdraws_nothing }
 import ./statement { LogEntry, Statement }
 import ./v1_upgrade
 

@@ -3,10 +3,11 @@ import printf
 import unicode
 import ./changes
 import ./count { Gap }
+import ./day { Day }
 import ./home { Home }
 import ./market { Market }
 import ./search { Search }
-import ./snapshot { Day, Snapshot }
+import ./snapshot { Snapshot }
 import ./summary { Summary }
 import ./wording { date, money_or_dash }
 

@@ -1,10 +1,10 @@
 // Decides which home each row of an export is about.
 import unicode
 import ./address { Place }
+import ./day { Day }
 import ./details { Details, Kind }
 import ./export { Row }
 import ./home { Home, follows_from }
-import ./snapshot { Day }
 
 // A home, and its rows in the export.
 pub type Link {

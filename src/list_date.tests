@@ -6,11 +6,11 @@ import ./changes
 import ./commands { output_of, refusal, report_of, run_import, with_tool }
 import ./count { days_for_sale, first_day }
 import ./daily_report { buyers, homes_told, market_with_buyers }
+import ./day { Day }
 import ./drawn
 import ./export { Row, header, problems_of, read_text, rows_of, today }
 import ./helpers { a, b, dated, history_of, market_of, oak, oka, row }
 import ./market { Market }
-import ./snapshot { Day }
 import ./standing { Standing }
 import ./summary { Summary }
 

@@ -3,12 +3,12 @@ import bytes { Bytes }
 import ./buyer { Buyer, Name }
 import ./correction { Refusal, is_one_apartment }
 import ./count { Gap }
-import ./coverage { Coverage, linking_hides_nothing, open_listings, surely_left_out }
+import ./coverage { Coverage, linking_hides_nothing, live_listings, surely_left_out }
+import ./day { Day }
 import ./export { Row }
 import ./home { Home, follows_from, is_without_day }
 import ./linking
 import ./reshuffle { Reshuffle, is_ascending }
-import ./snapshot { Day }
 import ./standing { Price, Standing }
 import ./wording { date }
 
@@ -102,7 +102,7 @@ pub fn Market.add_export(
   }
 
   // An export that's empty, or lacks over a fifth of the open listings, is never trusted unasked.
-  spec open = (old @homes).sum(home => open_listings(home))
+  spec open = (old @homes).sum(home => live_listings(home))
   spec lost = (old @homes).sum(home => surely_left_out(home, rows))
   claim if succeeds {
     result.coverage.expected == open and result.coverage.missing >= lost

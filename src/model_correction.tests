@@ -2,6 +2,7 @@
 // all again whenever it's asked anything.
 import random
 import ./address { Place }
+import ./correction
 import ./daily_report
 import ./details { Details, Rooms }
 import ./drawn { Export, Says }
@@ -11,7 +12,6 @@ import ./home_report
 import ./market { Market }
 import ./model { Town }
 import ./model_report { squeeze }
-import ./correction
 
 // A listing's first row at one address, and a number for the home that it belongs to.
 data Member { first: Row, day: Int, home: Int }

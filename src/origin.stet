@@ -1,8 +1,8 @@
 // The addresses that a home's listings came with.
 import bytes { Bytes }
 import ./address { Address, Place, is_withheld }
+import ./day { Day }
 import ./export { Row }
-import ./snapshot { Day }
 
 // One id at one address, and the day on which it was first seen there.
 pub data Origin {

@@ -1,7 +1,8 @@
 // How a correction changed the market's list of homes, which buyers know by their positions.
+import ./day { Day }
 import ./history { was_for_sale_on }
 import ./home { Home }
-import ./snapshot { Day, Snapshot }
+import ./snapshot { Snapshot }
 
 pub data Placed { position: Size, history: List<Snapshot> }
 

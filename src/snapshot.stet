@@ -1,50 +1,10 @@
 // One home's listings on one day, and the single standing that they add up to.
 import bytes { Bytes }
-import time
+import ./day { Day }
 import ./details { Details }
 import ./export { Row }
+import ./listing { Listing }
 import ./standing { Price, Standing }
-
-pub type Day = time.DayNumber
-
-pub data Listing {
-  id: Text,
-  agent: Text,
-  standing: Standing,
-  // When it last went on sale, went under contract, sold or stopped being a leftover.
-  since: Day,
-  // Whether later news has left it out of date: a sale through another listing, or if it's sold
-  // itself, another's new asking price, or an active listing in the export that first showed it.
-  is_leftover: Bool = false,
-  // When it last went from one asking price to another.
-  repriced: Day? = none,
-  // What its first row gave, if that was active.
-  list_date: Day? = none,
-}
-
-fn Listing.new(row: Row, day: Day) -> Listing {
-  list_date = if row.standing is :for_sale(_) { row.list_date } else { none }
-  Listing { id: row.id, agent: row.agent, standing: row.standing, since: day, list_date }
-}
-
-fn Listing.news_day(self) -> Day {
-  claim result == if @repriced is some(day) and day > @since { day } else { @since }
-
-  max(@since, @repriced else @since)
-}
-
-pub fn Listing.is_live(self) -> Bool {
-  claim result == (@standing is :for_sale(_) | :under_contract and not @is_leftover)
-
-  @standing.is_open() and not @is_leftover
-}
-
-// A leftover counts again once its agent does anything but catch up with the sale.
-pub fn Listing.is_revived_by(self, now: Standing) -> Bool {
-  @is_leftover
-    and ((now is :for_sale(_) and now != @standing)
-      or (now is :under_contract and @standing is :sold(_)))
-}
 
 pub type Snapshot {
   pub readonly day: Day,
@@ -84,8 +44,8 @@ spec fn is_lowest_price(listings: [Listing], price: Price) -> Bool {
 
 // No listing that was withdrawn has news as late as this sale's.
 spec fn is_latest_sale(listings: [Listing], sale: Listing) -> Bool {
-  sale.standing is :sold(_) and not sale.is_leftover and every other in listings {
-    if other.standing is :withdrawn and not other.is_leftover { other.since < sale.since }
+  sale.standing is :sold(_) and not sale.is_ignored and every other in listings {
+    if other.standing is :withdrawn and not other.is_ignored { other.since < sale.since }
   }
 }
 
@@ -115,10 +75,10 @@ spec fn is_new_price(row: Row, listings: [Listing]) -> Bool {
   }
 }
 
-// Of the listings from before the sale, all but the one that sold are left over.
+// Of the listings from before the sale, all but the one that sold are ignored.
 spec fn is_sold_through(id: Str, before: [Listing], after: [Listing]) -> Bool {
   after.size >= before.size
-    and every at, listing in before { after[at].is_leftover == (listing.id != id) }
+    and every at, listing in before { after[at].is_ignored == (listing.id != id) }
 }
 
 // A listing says what its row does. With none, or one that's withdrawn, a complete export ends it.
@@ -178,10 +138,10 @@ pub fn Snapshot.next(
   spec is_offered =
     result.standing is :for_sale(_) and rows.any(row => row.standing is :for_sale(_))
   claim every at in @listings.size..result.listings.size {
-    result.listings[at].is_leftover == (is_offered and result.listings[at].standing is :sold(_))
+    result.listings[at].is_ignored == (is_offered and result.listings[at].standing is :sold(_))
   }
 
-  // A sale through one live listing sells the home, and leaves the others over.
+  // A sale through one live listing sells the home, and the others are then ignored.
   spec has_sale = rows.any(row => is_sale(row, @listings))
   claim if has_sale {
     any sale in rows {
@@ -198,19 +158,19 @@ pub fn Snapshot.next(
     rows.any(row => row.standing == result.standing)
   }
 
-  // A new asking price overrules earlier sales. Otherwise only a sale leaves a listing over, and an
+  // A new asking price overrules earlier sales. Otherwise only a sale has a listing ignored, and an
   // agent who lags behind it can't undo it.
   spec has_new_price = rows.any(row => is_new_price(row, @listings))
   claim has_sale or every at, before in @listings {
     after = result.listings[at]
     if has_new_price and before.standing is :sold(_) and after.standing is :sold(_) {
-      after.is_leftover
+      after.is_ignored
     } else if after.standing == before.standing {
-      after.is_leftover == (before.is_leftover and not is_released(after, released))
+      after.is_ignored == (before.is_ignored and not is_released(after, released))
         and after.since == before.since
         and after.repriced == before.repriced
     } else {
-      before.is_leftover or not after.is_leftover
+      before.is_ignored or not after.is_ignored
     }
   }
 
@@ -226,8 +186,8 @@ pub fn Snapshot.next(
 
   // An old sale stays old, whatever its price becomes, so it never sells the home.
   claim has_sale or every at, before in @listings {
-    if before.is_leftover and result.listings[at].standing is :sold(_) {
-      result.listings[at].is_leftover
+    if before.is_ignored and result.listings[at].standing is :sold(_) {
+      result.listings[at].is_ignored
     }
   }
 
@@ -247,14 +207,14 @@ pub fn Snapshot.next(
   sale = listed.first_where(row => row.standing is :sold(_) and @has_live_listing(row.id))
   is_repriced = rows.any(row => @listings.any(listing => listing.is_repriced_by(row)))
   var listings = @listings.map(listing => {
-    is_leftover = listing.is_leftover or (is_repriced and listing.standing is :sold(_))
-    var after = Listing { ..listing, is_leftover }.next(day, listed, is_complete)
-    if after.standing.is_open() and released.has(after.id) { after.is_leftover = false }
+    is_ignored = listing.is_ignored or (is_repriced and listing.standing is :sold(_))
+    var after = Listing { ..listing, is_ignored }.next(day, listed, is_complete)
+    if after.standing.is_open() and released.has(after.id) { after.is_ignored = false }
     after
   })
 
   if sale is some(sold) {
-    for edit listing in listings { listing.is_leftover = listing.id != sold.id }
+    for edit listing in listings { listing.is_ignored = listing.id != sold.id }
   }
 
   spec known = listings
@@ -278,7 +238,7 @@ pub fn Snapshot.next(
   if standing is :for_sale(_) and rows.any(row => row.standing is :for_sale(_)) {
     spec unmarked = listings
     for edit newcomer in listings[@listings.size..] {
-      if newcomer.standing is :sold(_) { newcomer.is_leftover = true }
+      if newcomer.standing is :sold(_) { newcomer.is_ignored = true }
     }
 
     proof sales_change_no_offer(unmarked, listings, standing, @standing)
@@ -318,33 +278,6 @@ pub fn Snapshot.says_the_same_as(self, other: Snapshot) -> Bool {
   @standing == other.standing and @details == other.details and @listings == other.listings
 }
 
-fn Listing.is_repriced_by(self, row: Row) -> Bool {
-  row.id == @id
-    and @standing is :for_sale(_)
-    and row.standing is :for_sale(_)
-    and row.standing != @standing
-}
-
-fn Listing.next(self, day: Day, listed: [Row], is_complete: Bool) -> Listing {
-  row = listed.first_where(each => each.id == @id) else {
-    is_withdrawn = is_complete and @standing.is_open()
-    return if is_withdrawn { Listing { ..self, standing: :withdrawn } } else { self }
-  }
-
-  // A revival has to be later news than the sale, or its withdrawal would sell the home again.
-  is_revived = @is_revived_by(row.standing)
-  is_news = is_revived or row.standing.status() != @standing.status()
-  Listing {
-    id: @id,
-    agent: row.agent,
-    standing: row.standing,
-    since: if is_news { day } else { @since },
-    is_leftover: @is_leftover and not is_revived,
-    repriced: if @is_repriced_by(row) { day } else { @repriced },
-    list_date: @list_date,
-  }
-}
-
 // Agents update their listings at different speeds, so the latest news decides whether the home is
 // under contract. If it isn't, it's for sale at the lowest price that anyone asks.
 fn open_standing(listings: [Listing]) -> Standing? {
@@ -370,7 +303,7 @@ fn open_standing(listings: [Listing]) -> Standing? {
 fn closed_standing(listings: [Listing], previous: Standing) -> Standing {
   claim listings.any(listing => listing.is_live()) or adds_up_to(listings, result, previous)
 
-  current = listings.filter(listing => not listing.is_leftover)
+  current = listings.filter(listing => not listing.is_ignored)
   latest = current.max_by(listing => (listing.since, listing.standing is :withdrawn))
   if latest is some(listing) and listing.standing is :sold(_) { return listing.standing }
   if previous is :sold(_) { previous } else { :withdrawn }

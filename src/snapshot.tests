@@ -49,11 +49,11 @@ test "a sold home stays sold while the second agent catches up" {
   expect found[1..].all(standing => standing == :sold(480))
 }
 
-test "a leftover listing that changes its price is for sale after all" {
+test "an ignored listing that changes its price is for sale after all" {
   expect standings([[a(), b()], [a(:sold(480)), b()], [b(:for_sale(470))]])[2] == :for_sale(470)
 }
 
-test "a leftover listing that goes from sold back under contract is news" {
+test "an ignored listing that goes from sold back under contract is news" {
   expect standings([[a(), b()], [a(:sold(480)), b(:sold(480))], [b(:under_contract)]])[2]
     == :under_contract
 }
@@ -87,7 +87,7 @@ test "a sale may be reported late, under any id, and its price later still" {
     == [:for_sale(500), :withdrawn, :sold(none), :sold(480)]
 }
 
-test "a home that's back on sale through a leftover listing isn't sold again when that goes" {
+test "a home that's back on sale through an ignored listing isn't sold again when that goes" {
   old_sale: List<Row> = if each(true, false) { [a(:sold(480))] } else { [] }
   found = standings([[a(), b()], [a(:sold(480)), b()], old_sale + [b(:for_sale(470))], old_sale])
   expect found[1..] == [:sold(480), :for_sale(470), :withdrawn]

@@ -1,8 +1,9 @@
 // What a home's rows said, which a correction needs to work its history out again.
+import ./day { Day }
 import ./details { Details }
 import ./export { Row }
 import ./origin { Origin }
-import ./snapshot { Day, Snapshot }
+import ./snapshot { Snapshot }
 import ./standing { Standing }
 
 // A row, with its id and address given by a position among the home's origins.

@@ -1,7 +1,7 @@
-import system { FakeDisk }
 import server/scenarios {
   check_all_or_nothing, check_concurrent, read_file_bytes, run_command, write_file,
 }
+import system { FakeDisk }
 import ./commands { import_until, refusal, with_tool }
 import ./export
 import ./helpers { from_base64, row }

@@ -1,5 +1,5 @@
 // Runs of days, which may overlap.
-import ./snapshot { Day }
+import ./day { Day }
 
 // The days from `from` to the one before `until`.
 pub data Stretch { from: Day, until: Int }

@@ -1,6 +1,7 @@
 // A home's figures since its current count began, across all of its listings.
 import ./count { Gap }
-import ./snapshot { Day, Snapshot }
+import ./day { Day }
+import ./snapshot { Snapshot }
 import ./standing { Price }
 
 pub data Summary { began: Day, days: Int, first_price: Price?, last_price: Price?, cuts: Int }

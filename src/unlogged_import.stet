@@ -1,8 +1,10 @@
 // What an export said has to be read from the snapshots, if a build from before the log imported
 // it. They show each row that changed something, and each open listing's row in a complete export.
+import ./day { Day }
 import ./export { Row }
 import ./home { Home }
-import ./snapshot { Day, Listing, Snapshot }
+import ./listing { Listing }
+import ./snapshot { Snapshot }
 import ./standing { Standing }
 import ./statement { Statement }
 
@@ -31,7 +33,7 @@ pub fn likely_rows(home: Home, sources: [Home], day: Day, is_complete: Bool) -> 
 fn shows_row(before: Snapshot, now: Snapshot, standing: Standing) -> Bool {
   new_sale = now.listings[before.listings.size..].first_where(each => each.standing is :sold(_))
   if new_sale is some(sale) and standing is :for_sale(_) and now.standing is :for_sale(_) {
-    return sale.is_leftover
+    return sale.is_ignored
   }
 
   before.details.filled_from(now.details) != now.details

@@ -1,8 +1,10 @@
 // How values are written in reports.
 import time { Date }
 import ./amount { Amount }
+import ./day { Day }
 import ./details { Details }
-import ./snapshot { Day, Listing, Snapshot }
+import ./listing { Listing }
+import ./snapshot { Snapshot }
 
 pub fn date(day: Day) -> Text { "{Date.from_day_number(day)}" }
 
