@@ -6,7 +6,7 @@ import ./count { Gap, is_fresh_start, is_in_order }
 import ./day { Day }
 import ./history { was_away_on, was_for_sale_on }
 import ./home { Home }
-import ./reshuffle { Reshuffle }
+import ./reshuffle { Placed, Reshuffle }
 import ./snapshot { Snapshot }
 import ./standing { Price, Standing }
 
@@ -82,13 +82,6 @@ pub fn Buyer.forget(edit self, day: Day, homes: [Home]) {
   }
 }
 
-// Whether a wait can go on for a corrected home: it's away, or it's come back but is too dear. A
-// build from before `raised_on` didn't save when its buyers came, so they may have missed any home.
-fn Buyer.may_await(self, history: [Snapshot]) -> Bool {
-  :for_sale(price) = history[history.size - 1].standing else return true
-  price > @budget and (@raised_on.is_empty() or @raised_on.any(day => was_away_on(history, day)))
-}
-
 // Hands on what the buyer was due, or was told, of a correction's sources to the homes it made.
 pub fn Buyer.follow(edit self, reshuffle: Reshuffle) {
   claim @name == old @name and @budget == old @budget
@@ -105,31 +98,74 @@ pub fn Buyer.follow(edit self, reshuffle: Reshuffle) {
     }
   }
 
-  awaited = reshuffle.sources.filter(source => @awaited.has(source.position))
-  settled_on = reshuffle.sources.filter_map(source => @settled.get(source.position)).max()
-  is_known = reshuffle.sources.any(source => @can_buy(source.latest().standing))
-    and not awaited.any(source => @can_buy(source.latest().standing))
-  @awaited = BitSet.of(reshuffle.renumber(@awaited.list()))
-  @settled = Map.of_pairs(@settled.filter_map((home, day) => (try reshuffle.moved(home), day)))
-
+  inherited = @inherited_from(reshuffle.sources)
+  @renumber(reshuffle)
   for part in reshuffle.parts {
-    is_news = @can_buy(part.latest().standing) and not is_known
-    is_waiting =
-      not awaited.is_empty() or (settled_on is some(day) and was_away_on(part.history, day))
-    if is_news or (is_waiting and @may_await(part.history)) {
-      @awaited.add(part.position)
-    } else if is_waiting {
-      @settled[part.position] = part.latest().day
-    } else if settled_on is some(day) and was_for_sale_on(part.history, day) {
-      @settled[part.position] = day
+    match @wait_for(part, inherited) {
+      :awaited => @awaited.add(part.position)
+      :settled(day) => @settled[part.position] = day
+      :nothing => {}
     }
   }
+}
 
+// How a buyer stood with a correction's sources.
+data Inherited {
+  was_awaited: Bool,
+  // The latest day as of which an earlier join ended the wait for one.
+  settled_on: Day?,
+  // Whether one was within the budget, and the buyer wasn't still to be told of any that was.
+  is_old_news: Bool,
+}
+
+fn Buyer.inherited_from(self, sources: [Placed]) -> Inherited {
+  awaited = sources.filter(source => @awaited.has(source.position))
+  Inherited {
+    was_awaited: not awaited.is_empty(),
+    settled_on: sources.filter_map(source => @settled.get(source.position)).max(),
+    is_old_news: sources.any(source => @can_buy(source.latest().standing))
+      and not awaited.any(source => @can_buy(source.latest().standing)),
+  }
+}
+
+// Gives the other homes their new positions. The sources are dropped, but the parts take over their
+// past arrivals, so that those days' reports can be printed again.
+fn Buyer.renumber(edit self, reshuffle: Reshuffle) {
+  @awaited = BitSet.of(reshuffle.renumber(@awaited.list()))
+  @settled = Map.of_pairs(@settled.filter_map((home, day) => (try reshuffle.moved(home), day)))
   for day, edit homes in @arrivals {
     had_source = reshuffle.sources.any(source => homes.has(source.position))
     homes = reshuffle.renumber(homes)
     if had_source { homes.append(reshuffle.heirs_of_arrival(day)) }
   }
+}
+
+type Wait = awaited | settled(Day) | nothing
+
+// Decides whether the buyer waits for a home that a correction made.
+fn Buyer.wait_for(self, part: Placed, inherited: Inherited) -> Wait {
+  // A correction prints no alerts, so the next import has to tell of what it brought into budget.
+  if @can_buy(part.latest().standing) and not inherited.is_old_news { return :awaited }
+
+  // A join may have ended the wait because another home was for sale, while this one was away.
+  was_settled_wrongly = inherited.settled_on is some(day) and was_away_on(part.history, day)
+  if inherited.was_awaited or was_settled_wrongly {
+    return if @may_await(part.history) { :awaited } else { :settled(part.latest().day) }
+  }
+
+  // This part was for sale then, but a later split or undo may yet show that some of it wasn't.
+  if inherited.settled_on is some(day) and was_for_sale_on(part.history, day) {
+    return :settled(day)
+  }
+
+  :nothing
+}
+
+// Whether a wait can go on for a corrected home: it's away, or it's come back but is too dear. A
+// build from before `raised_on` didn't save when its buyers came, so they may have missed any home.
+fn Buyer.may_await(self, history: [Snapshot]) -> Bool {
+  :for_sale(price) = history[history.size - 1].standing else return true
+  price > @budget and (@raised_on.is_empty() or @raised_on.any(day => was_away_on(history, day)))
 }
 
 // Before its last snapshot, the home was last for sale within the budget, and in the same count.
