@@ -3,7 +3,8 @@ import ./commands { import_until, news_on, output_of, refusal, with_tool }
 import ./daily_report { render }
 import ./drawn
 import ./helpers { history_of, row }
-import ./market { Import, Market }
+import ./imported { Import }
+import ./market { Market }
 
 // Whether a buyer with 500 hears of a home on the last of these days, with a gap of one day.
 fn hears(days: List<Standing>) -> Bool {

@@ -1,7 +1,7 @@
 // Works out the homes that a correction makes, from what their listings said.
 import ./address { Place }
 import ./home { Home }
-import ./market { Import }
+import ./imported { Import }
 import ./origin { Origin }
 import ./search { Search }
 import ./unlogged_import

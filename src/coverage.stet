@@ -1,4 +1,4 @@
-// Judges whether an export is too short to be trusted with withdrawals.
+// Counts the live listings that an export leaves out, for trust.stet to judge.
 import ./export { Row }
 import ./home { Home }
 import ./linking { Link }
@@ -67,13 +67,6 @@ pub fn Coverage.new(links: [Link], rows: Int) -> Coverage {
   }
 
   Coverage { rows, expected, missing }
-}
-
-// One missing listing is ordinary, even for an agency that only has a few.
-pub fn Coverage.is_short(self) -> Bool {
-  claim result == ((@rows == 0 and @expected > 0) or (@missing >= 2 and @missing * 5 > @expected))
-
-  (@rows == 0 and @expected > 0) or @missing > max(@expected / 5, 1)
 }
 
 // Linking can't hide a missing listing, since it only hands out the export's own rows.

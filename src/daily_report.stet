@@ -7,7 +7,8 @@ import ./buyer { Buyer }
 import ./changes
 import ./day { Day }
 import ./home { Home }
-import ./market { Import, Market }
+import ./imported { Import }
+import ./market { Market }
 import ./snapshot { Snapshot }
 import ./summary { Summary }
 import ./wording { date, money, money_or_dash }

@@ -18,8 +18,13 @@ pub data Row {
   list_date: Day? = none,
 }
 
-// `bad_dates` is how many of the rows had a list date that was taken as blank.
-pub data Parsed { rows: List<Row>, bad_dates: Size }
+pub data Parsed {
+  rows: List<Row>,
+  // How many of the rows had a list date that was taken as blank.
+  bad_dates: Size,
+  // Whether the last line has a line ending.
+  is_ended: Bool,
+}
 
 // Returns what's known of a home once this row is read. A sold or withdrawn row only fills in
 // blanks, since it may linger in the exports long after the home has changed.
@@ -85,6 +90,7 @@ pub fn parse(text: Str, day: Day, locate: fn(Str, Written, take Place) -> Place)
   Parsed {
     rows: rows.values().sorted_by(row => (row.id[..], row.address.printed[..])),
     bad_dates: badly_dated.size,
+    is_ended: text.ends_with("\n"),
   }
 }
 

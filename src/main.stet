@@ -16,6 +16,7 @@ import ./home_report
 import ./market { Market }
 import ./standing { Price }
 import ./storage
+import ./trust
 import ./wording { money }
 
 // Every command saves through the one function that locks the file, and replaces it whole.
@@ -88,26 +89,12 @@ fn run(command: Command, path: Path) -> Text {
 }
 
 fn import_export(date: Date, text: Str, options: ImportOptions, path: Path) -> Text {
-  is_ended = text.ends_with("\n")
   (reply, bad_dates) = storage.change(path, (edit market) => {
     parsed = directory.read_export(text, date.day_number(), market.homes)
-    was_ended = market.imports.last()?.is_ended else false
-    imported = market.add_export(date.day_number(), parsed.rows, options.complete, is_ended)
+    imported = market.add_export(date.day_number(), parsed.rows, options.complete, parsed.is_ended)
 
-    // A download that stops inside a last cell still parses, with 450000 as 45 or unit 12 as 1.
-    if not imported.is_complete and not is_ended {
-      fail export.Invalid { problems: ["the export is short, and its last line looks cut off"] }
-    }
-
-    if was_ended and not is_ended and not options.complete {
-      fail export.Invalid {
-        problems: [
-          "the last line looks cut off, since the previous export's had a line ending",
-          "if it's really whole, repeat this once with --complete",
-        ],
-      }
-    }
-
+    // Only linking shows whether an export is short. If it's refused now, the market isn't saved.
+    trust.check_last_line(market.imports, options.complete)
     (daily_report.render(market, imported), parsed.bad_dates)
   })
 

@@ -7,20 +7,12 @@ import ./coverage { Coverage, linking_hides_nothing, live_listings, surely_left_
 import ./day { Day }
 import ./export { Row }
 import ./home { Home, follows_from, is_without_day }
+import ./imported { Import }
 import ./linking
 import ./reshuffle { Reshuffle, is_ascending }
 import ./standing { Price, Standing }
+import ./trust { is_suspicious }
 import ./wording { date }
-
-pub data Import {
-  day: Day,
-  coverage: Coverage,
-  is_complete: Bool,
-  // Whether the file's last line had a line ending.
-  is_ended: Bool = false,
-  // Whether the homes logged their rows, which they didn't in builds from before the log.
-  is_logged: Bool = false,
-}
 
 pub type Market {
   pub gap: Gap = 90,
@@ -119,7 +111,7 @@ pub fn Market.add_export(
   links = linking.link(replace(edit @homes, []), rows)
   proof linking_hides_nothing(old @homes, rows, links)
   coverage = Coverage(links, rows.size)
-  is_complete = is_vouched_for or not is_suspicious(coverage, @imports)
+  is_complete = trust.is_complete(coverage, @imports, is_vouched_for)
   for link in take links { @homes.push(link.record(day, is_complete)) }
 
   standings = @standings()
@@ -128,27 +120,6 @@ pub fn Market.add_export(
   imported = Import { day, coverage, is_complete, is_ended, is_logged: true }
   @imports.push(imported)
   imported
-}
-
-// Short exports add listings but remove none, so they'd soon make the missing ones seem few. Until
-// there's a complete one, exports are also judged by what was open before the first short one.
-fn is_suspicious(coverage: Coverage, earlier: [Import]) -> Bool {
-  claim if coverage.is_short() { result }
-  claim if earlier.last()?.is_complete != false { result == coverage.is_short() }
-
-  // After short exports, a whole one is trusted again, and one that still lacks as much isn't.
-  claim every first, began in earlier {
-    is_start_of_doubt = (first == 0 or earlier[first - 1].is_complete)
-      and every at in first..earlier.size { not earlier[at].is_complete }
-    if is_start_of_doubt and not coverage.is_short() {
-      result == (coverage.missing >= 2 and coverage.missing * 5 > began.coverage.expected)
-    }
-  }
-
-  last_complete: Int = earlier.find_last_where(each => each.is_complete) else -1
-  first_short = earlier.get(last_complete + 1) else return coverage.is_short()
-  expected = min(coverage.expected, first_short.coverage.expected)
-  coverage.is_short() or Coverage { ..coverage, expected }.is_short()
 }
 
 // Naming the day keeps a repeated command from taking back a second import.

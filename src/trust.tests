@@ -1,4 +1,3 @@
-// Short exports, and those whose last line is cut off.
 import server/scenarios { read_file_bytes, run_command, write_file }
 import ./commands { import_until, monday, output_of, refusal, with_tool }
 import ./export { Row }

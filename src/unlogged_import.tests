@@ -3,7 +3,8 @@ import ./commands { output_of, report_of, with_tool }
 import ./correction
 import ./drawn
 import ./helpers { from_base64, oak, oka, row }
-import ./market { Import, Market }
+import ./imported { Import }
+import ./market { Market }
 import ./model_report { squeeze }
 
 fn as_unlogged(imports: [Import]) -> List<Import> {
