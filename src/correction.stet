@@ -1,9 +1,9 @@
 // Works out the homes that a correction makes, from what their listings said.
-import ./address { Place }
+import ./address/address { Place }
+import ./address/search { Search }
 import ./home { Home }
 import ./imported { Import }
 import ./origin { Origin }
-import ./search { Search }
 import ./unlogged_import
 
 // Why a correction can't be made, and then a line for each home that it found.

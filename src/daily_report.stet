@@ -2,7 +2,7 @@
 import bitset { BitSet }
 import printf
 import unicode
-import ./address { Place }
+import ./address/address { Place }
 import ./buyer { Buyer }
 import ./changes
 import ./day { Day }

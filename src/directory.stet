@@ -4,12 +4,12 @@
 // that it kept apart. Homes stay as they were saved, and exports go on using those spellings, so
 // every import has to look its rows up here. That goes for a file that version 1 never saved too,
 // where it keeps a known listing in its home when its unit goes from "West" to "W".
-import ./address { Place }
+import ./address/address { Place }
+import ./address/v1_rules
+import ./address/written { Written }
 import ./day { Day }
 import ./export { Parsed }
 import ./home { Home }
-import ./v1_rules
-import ./written { Written }
 
 // Reads the export of `day`, placing its rows among these homes.
 pub fn read_export(text: Str, day: Day, homes: [Home]) -> Parsed {

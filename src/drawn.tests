@@ -2,9 +2,9 @@
 // one another, and old sales linger.
 import random
 import time { Date }
-import ./address { Address, Place }
+import ./address/address { Address, Place }
+import ./address/apartment { Apartment }
 import ./amount { Amount }
-import ./apartment { Apartment }
 import ./day { Day }
 import ./details { Details }
 import ./export { Row }

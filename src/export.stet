@@ -2,12 +2,12 @@
 import csv
 import time { Date }
 import unicode
-import ./address { Address, Place }
+import ./address/address { Address, Place }
+import ./address/written { Written }
 import ./amount { Amount }
 import ./day { Day }
 import ./details { Area, Details, Kind, Rooms }
 import ./standing { Price, Standing }
-import ./written { Written }
 
 pub data Row {
   id: Text,

@@ -1,4 +1,4 @@
-import ./apartment { Apartment }
+import ./address/apartment { Apartment }
 
 pub const header = "id,address,postcode,status,price\n"
 

@@ -1,6 +1,6 @@
 // What several modules' tests share.
 import codec
-import ./address { Address, tidy }
+import ./address/address { Address, tidy }
 import ./day { Day }
 import ./details { Details }
 import ./export { Row }

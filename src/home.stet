@@ -5,16 +5,16 @@
 // files are like that, and a copy of the address for each listing would slow every command. Only
 // `all_origins`, `has_had`, `next_snapshot`, `log_rows` and `forget` ask which kind a home is.
 import bytes { Bytes }
-import ./address { Address, Place }
+import ./address/address { Address, Place }
+import ./address/search { Search }
+import ./address/v1_upgrade
 import ./count { is_in_order }
 import ./day { Day }
 import ./export { Row }
 import ./history
 import ./origin { Origin }
-import ./search { Search }
 import ./snapshot { Snapshot, withdraws_nothing }
 import ./statement { LogEntry, Statement }
-import ./v1_upgrade
 
 pub type Home {
   // The `Address` that it's shown under, as its first listing there wrote it. Saved files have it

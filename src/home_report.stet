@@ -1,12 +1,12 @@
 // Reports on homes as they stand after the latest export.
 import printf
 import unicode
+import ./address/search { Search }
 import ./changes
 import ./count { Gap }
 import ./day { Day }
 import ./home { Home }
 import ./market { Market }
-import ./search { Search }
 import ./snapshot { Snapshot }
 import ./summary { Summary }
 import ./wording { date, money_or_dash }

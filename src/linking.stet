@@ -1,6 +1,6 @@
 // Decides which home each row of an export is about.
 import unicode
-import ./address { Place }
+import ./address/address { Place }
 import ./day { Day }
 import ./details { Details, Kind }
 import ./export { Row }

@@ -1,8 +1,8 @@
 import random
-import ./address { Address }
+import ./address/address { Address }
+import ./address/search { Search }
 import ./details { Area }
 import ./helpers { row }
-import ./search { Search }
 import ./standing { Standing }
 
 pub fn listing(id: Str, at: Str = "12 Oak St", details: Details = Details {}) -> Row {

@@ -1,7 +1,7 @@
 // A slow, plain version of the rules for corrections. It keeps every export whole, and reads them
 // all again whenever it's asked anything.
 import random
-import ./address { Place }
+import ./address/address { Place }
 import ./correction
 import ./daily_report
 import ./details { Details, Rooms }

@@ -1,6 +1,6 @@
 // The addresses that a home's listings came with.
 import bytes { Bytes }
-import ./address { Address, Place, is_withheld }
+import ./address/address { Address, Place, is_withheld }
 import ./day { Day }
 import ./export { Row }
 

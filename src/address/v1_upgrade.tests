@@ -1,13 +1,13 @@
 import io
 import random
 import system { FakeDisk }
-import ./directory
-import ./export { Row }
-import ./helpers { from_base64 }
-import ./home_report
-import ./linking
-import ./market { Market }
-import ./storage
+import ../directory
+import ../export { Row }
+import ../helpers { from_base64 }
+import ../home_report
+import ../linking
+import ../market { Market }
+import ../storage
 
 with Fs, Disk, FileInfo, FileControl = FakeDisk.new()
 

@@ -1,12 +1,12 @@
 // Which units single out an apartment, which spellings are linked, and which may be joined.
 import server/scenarios
+import ../commands { output_of, report_of, typed_headings, with_tool }
+import ../correction { join_all }
+import ../details { Details }
+import ../export { Row }
+import ../helpers { row }
+import ../linking { groups, listing, offers, two_offers }
 import ./address { Address, tidy }
-import ./commands { output_of, report_of, typed_headings, with_tool }
-import ./correction { join_all }
-import ./details { Details }
-import ./export { Row }
-import ./helpers { row }
-import ./linking { groups, listing, offers, two_offers }
 
 // Whether two agents' flats at this address are taken for one.
 fn is_singled_out(street: Str, unit: Str = "") -> Bool {

@@ -1,10 +1,10 @@
 // Finding a home by what someone typed.
 import server/scenarios { run_command }
-import ./commands { import_until, output_of, refusal, report_of, with_tool }
-import ./correction { groups }
-import ./export
-import ./helpers { market_of }
-import ./home_report
+import ../commands { import_until, output_of, refusal, report_of, with_tool }
+import ../correction { groups }
+import ../export
+import ../helpers { market_of }
+import ../home_report
 
 test "a home's history is found by any of its ids, or any spelling of its address" with scenarios {
   with_tool(() => {
