@@ -2,8 +2,8 @@
 //
 // A home's addresses are its own and those of its `origins`. Until it's corrected, all of its
 // listings have its own address, so it keeps no origins, and its snapshots stand in for them. Saved
-// files are like that, and a copy of the address for each listing would slow every command. Only
-// `all_origins`, `has_had`, `next_snapshot`, `log_rows` and `forget` ask which kind a home is.
+// files are like that, and a copy of the address for each listing would slow every command. Here,
+// only `all_origins`, `has_had`, `next_snapshot`, `log_rows` and `forget` ask which kind it is.
 import bytes { Bytes }
 import ./address/address { Address, Place }
 import ./address/search { Search }

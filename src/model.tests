@@ -1,5 +1,5 @@
-// A slow, plain version of the rules in NOTES.md, for the tests to compare the program with. It
-// shares only types with the program, so that one slip can't change both.
+// A slow, plain version of the rules in README.md and NOTES.md, for the tests to compare the
+// program with. It shares only types with the program, so that one slip can't change both.
 import ./drawn { Export }
 import ./export { Row }
 import ./standing { Price, Standing }

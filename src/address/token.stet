@@ -17,7 +17,7 @@ pub fn Token.is_word(self, is_wanted: fn(Str) -> Bool) -> Bool {
 // Like a name, an unnamed unit may be shared by a whole building.
 pub fn Token.is_name(self) -> Bool { self is :unnamed_unit or @is_word(is_name) }
 
-// Returns how it's spelled in a place. Saved places have these spellings.
+// Returns how it's spelled in a place. Saved places have "apartment at", so that can't change.
 pub fn Token.spelled(self) -> Text {
   match self {
     :word(word) | :marker(word) => word
