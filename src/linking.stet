@@ -118,10 +118,14 @@ pub fn link(take homes: List<Home>, rows: [Row]) -> List<Link> {
     edit candidates = positions.get_or_insert(row.address.place, [])
     if find_by_details(links, candidates, row, divided.has(row.address.place)) is some(at) {
       links[at].add(row)
+
+      // Adding a row to one home takes none from another.
       proof stays_linked(before, links, at, row, rows)
     } else if row.standing is not :withdrawn {
       candidates.push(links.size)
       links.push(Link { home: Home(row.address), rows: [row], details: row.details })
+
+      // Nor does starting a new home.
       proof stays_linked(before, links, before.size, row, rows)
     }
   }

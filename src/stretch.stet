@@ -24,6 +24,7 @@ pub fn count_days(stretches: [Stretch], within: Stretch) -> Int {
   sorted = stretches.sorted_by(each => each.from)
   var days = 0, reached: Int = within.from
   for done, stretch in sorted {
+    // The days before `reached` have been counted, and it stays within the wanted ones.
     invariant within.from <= reached <= max(within.from, within.until)
     invariant days == days_covered(stretches, within.from, reached)
     invariant every each in sorted[..done] {
